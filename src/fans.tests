@@ -1,0 +1,60 @@
+import ./cache { count_misses }
+import ./plain { Sketch, SmallCache, few_corners, triangle }
+
+// The paper's method with a real queue, and searches in place of tables.
+fn plain_fans(triangles: [Triangle], size: Int) -> List<Triangle> {
+  var waiting = copy triangles, done = List<Triangle>(), queue = List<u32>(), center: u32? = none
+  while waiting.size > 0 {
+    hub = center else waiting[0].corners[0]
+    fan = waiting.filter(each_one => each_one.corners.has(hub))
+    waiting.retain(each_one => not each_one.corners.has(hub))
+    done.extend(fan)
+    for corner in plain.corners_of(fan) {
+      if not queue.has(corner) { queue.push(corner) }
+      if queue.size > size { queue.remove(0) }
+    }
+
+    left = plain.corners_of(waiting)
+    center = plain.corners_of(done).last_where(corner => left.has(corner))
+    var best = -1
+    for corner in plain.corners_of(fan).filter(corner => left.has(corner)) {
+      age = if queue.find(corner) is some(at) { queue.size - at } else { size + 1 }
+      score = if age + 2 * left.count(other => other == corner) <= size { age } else { 0 }
+      if score > best { (center, best) = (corner, score) }
+    }
+  }
+
+  done
+}
+
+test "a fan is finished before the next begins" {
+  first = triangle(0, 1, 2)
+  apart = triangle(7, 8, 9)
+  beyond = triangle(2, 1, 4)
+  beside = triangle(3, 0, 2)
+  expect in_fans([first, apart, beyond, beside], 10, 16) == [first, beside, beyond, apart]
+  expect in_fans([], 0, 16).is_empty()
+}
+
+test "each triangle comes out once, as it was" (sketch: Sketch, size: SmallCache) {
+  triangles = plain.triangles_of(sketch)
+  ordered = in_fans(triangles, few_corners, size)
+  expect ordered.map(each_one => each_one.corners.list()).sorted()
+    == triangles.map(each_one => each_one.corners.list()).sorted()
+}
+
+test "any triangles get the plain version's order" (sketch: Sketch, size: SmallCache) {
+  triangles = plain.triangles_of(sketch)
+  expect in_fans(triangles, few_corners, size) == plain_fans(triangles, size)
+}
+
+test "a surface gets the plain version's order" (seed: u64, size: SmallCache) {
+  triangles = plain.shuffled_grid(7, seed)
+  expect in_fans(triangles, 49, size) == plain_fans(triangles, size)
+}
+
+test "a shuffled surface goes from nearly 3 misses a triangle to under 0.7" {
+  triangles = plain.shuffled_grid(60, 1)
+  expect count_misses(triangles, 3600, 16) * 10 > 29 * triangles.size
+  expect count_misses(in_fans(triangles, 3600, 16), 3600, 16) * 10 < 7 * triangles.size
+}
