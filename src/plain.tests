@@ -17,8 +17,8 @@ pub fn triangles_of(sketch: Sketch) -> List<Triangle> {
   sketch.map(((a, b, c)) => triangle(a, b, c))
 }
 
-// A square of side * side corners, with its triangles in no useful order.
-pub fn shuffled_grid(side: Int, seed: u64) -> List<Triangle> {
+// A square of side * side corners, row by row.
+pub fn grid(side: Int) -> List<Triangle> {
   var triangles = List<Triangle>()
   for row in 0..side - 1 {
     for column in 0..side - 1 {
@@ -28,7 +28,11 @@ pub fn shuffled_grid(side: Int, seed: u64) -> List<Triangle> {
     }
   }
 
-  var rng = random.new(seed)
+  triangles
+}
+
+pub fn shuffled_grid(side: Int, seed: u64) -> List<Triangle> {
+  var triangles = grid(side), rng = random.new(seed)
   rng.shuffle(edit triangles)
   triangles
 }

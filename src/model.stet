@@ -1,0 +1,20 @@
+// A model in memory: named parts, whose triangles refer to shared tables of vertices.
+import ./mesh { Triangle }
+
+// What a viewer processes and caches. Each number counts from 1 in its table, and 0 means none.
+pub data Corner { position: u32, texture: u32 = 0, normal: u32 = 0 }
+
+// The `o` and `g` lines in effect. Viewers differ on whether a group outlasts the next `o` line, so
+// which of the two came last is part of the name.
+pub data Name { object: List<u8>? = none, group: List<u8>? = none, object_is_last: Bool = false }
+
+// Materials are numbered from 1 as they first appear, and 0 means none.
+pub data Look { material: u32 = 0, smoothing: List<u8>? = none }
+
+// Each part numbers its own corners, so the work on it doesn't depend on the size of the others.
+pub data Part {
+  name: Name = Name {},
+  is_order_sensitive: Bool = false,
+  corners: List<Corner> = [],
+  triangles: List<Triangle> = [],
+}

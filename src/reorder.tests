@@ -1,0 +1,54 @@
+import ./mesh { Triangle }
+import ./model { Corner }
+import ./plain { Sketch, SmallCache, few_corners, triangle }
+
+fn part_of(triangles: [Triangle], corner_count: Size) -> Part {
+  Part { triangles, corners: List.filled_by(corner_count, i => Corner { position: u32(i + 1) }) }
+}
+
+test "a new order is used if it causes fewer misses" {
+  var part = part_of([triangle(0, 1, 2), triangle(4, 5, 6), triangle(2, 1, 3)], 7)
+  expect improve(edit part, [Look {}], 3)
+    == Outcome { verdict: :reordered, misses_before: 9, misses_after: 7 }
+  expect part.triangles == [triangle(0, 1, 2), triangle(2, 1, 3), triangle(4, 5, 6)]
+}
+
+test "a tie keeps the old order" {
+  given = part_of([triangle(0, 1, 2), triangle(4, 5, 6), triangle(2, 1, 3)], 7)
+  var part = copy given
+  expect improve(edit part, [Look {}], 16)
+    == Outcome { verdict: :no_gain, misses_before: 7, misses_after: 7 }
+  expect part == given
+}
+
+test "an order that's better than fans is kept" {
+  // Two rows fit in the cache, so row by row, each corner is processed just once.
+  given = part_of(plain.grid(8), 64)
+  expect count_misses(fans.in_fans(given.triangles, 64, 16), 64, 16) > 64
+  var part = copy given
+  expect improve(edit part, [Look {}], 16)
+    == Outcome { verdict: :no_gain, misses_before: 64, misses_after: 64 }
+  expect part == given
+}
+
+test "an order-sensitive part is left alone, however bad its order" {
+  given = Part { ..part_of(plain.shuffled_grid(10, 1), 100), is_order_sensitive: true }
+  var part = copy given
+  expect improve(edit part, [Look {}], 16).verdict == :order_sensitive and part == given
+}
+
+test "a new order keeps each material together" {
+  red = Triangle { corners: [4, 5, 6], look: 1 }
+  var part = part_of([triangle(0, 1, 2), red, triangle(2, 1, 3), triangle(7, 8, 9)], 10)
+  expect improve(edit part, [Look {}, Look { material: 1 }], 3).verdict == :reordered
+  expect part.triangles == [triangle(0, 1, 2), triangle(2, 1, 3), triangle(7, 8, 9), red]
+}
+
+test "a real queue agrees that the part is no worse" (sketch: Sketch, size: SmallCache) {
+  given = plain.triangles_of(sketch)
+  var part = part_of(given, few_corners)
+  outcome = improve(edit part, [Look {}], size)
+  expect outcome.misses_before == plain.misses(plain.corners_of(given), size)
+  expect outcome.misses_after == plain.misses(plain.corners_of(part.triangles), size)
+  expect outcome.misses_after < outcome.misses_before or part.triangles == given
+}
