@@ -1,0 +1,72 @@
+import ./model { Run }
+
+const vertices = "v 0 0 0\nv 1 0 0\nv 0 1 0\nvt 0 0\nvt 1 1\nvn 0 0 1\n"
+
+fn corners_in(face: Str) -> List<(u32, u32, u32)> {
+  text = vertices + face
+  part = read(text).parts[0]
+  corners = part.triangles[0].corners.map(number => part.corners[number])
+  corners.map(corner => (corner.position, corner.texture, corner.normal))
+}
+
+fn problem_in(line: Str) -> Problem? {
+  _ = read(vertices + line).parts.size catch e {
+    expect e.line_number == 7
+    return e.problem
+  }
+
+  none
+}
+
+test corners_in {
+  "f 3 1 2"                  => [(3, 0, 0), (1, 0, 0), (2, 0, 0)]
+  "f 1/2 2//1 3/1/1"         => [(1, 2, 0), (2, 0, 1), (3, 1, 1)]
+  "f -1/-2/-1 -3 02"         => [(3, 1, 1), (1, 0, 0), (2, 0, 0)]
+  " f\t1  1 \t2 # a sliver " => [(1, 0, 0), (1, 0, 0), (2, 0, 0)]
+  "f -1 -2 -3\nv 1 1 1"      => [(3, 0, 0), (2, 0, 0), (1, 0, 0)]
+}
+
+test problem_in {
+  "f 1 2 3"                       => none
+  "f"                             => :too_few_corners
+  "f 1 2 # 3"                     => :too_few_corners
+  "f 1 2 3 1"                     => :too_many_corners
+  "f 1 2 4"                       => :no_such_vertex
+  "f 0 1 2"                       => :no_such_vertex
+  "f 1 2 -4"                      => :no_such_vertex
+  "f 1/3 2 3"                     => :no_such_vertex
+  "f 1//2 2 3"                    => :no_such_vertex
+  "f 1 2 99999999999999999999999" => :no_such_vertex
+  "f 1 2 x"                       => :bad_corner
+  "f 1 2 3.0"                     => :bad_corner
+  "f 1 2-1"                       => :bad_corner
+  "f 1/ 2 3"                      => :bad_corner
+  "f 1 2 3//"                     => :bad_corner
+  "f 1/1/1/1 2 3"                 => :bad_corner
+  "v 1 2 \\\n3"                   => :continued
+  "l 1 2"                         => :unsupported
+  "solid skull"                   => :unsupported
+}
+
+test "any kind of line ending will do, and so will a byte-order mark" {
+  end = each("\n", "\r\n", "\r")
+  text = concat([byte_order_mark, "# skull{end}{end}v 1.50 2e0 -0 {end}f 1 1 1{end}"])
+  model = read(text)
+  expect model.notes == ["# skull".bytes] and model.positions == ["v 1.50 2e0 -0".bytes]
+  expect model.parts[0].triangles.size == 1
+  expect read(concat([text, "?"])) fails Unreadable { line_number: 5, problem: :unsupported }
+}
+
+test "a name that comes back is the same part, and one with no triangles is none" {
+  text = vertices + "g jaw\nf 1 2 3\ng empty\ng skull\nf 1 2 3\ng jaw\nf 1 2 3\ns 1\nf 3 2 1\n"
+  model = read(text)
+  expect model.parts.map(part => part.name)
+    == [Name { group: copy "jaw".bytes }, Name { group: copy "skull".bytes }]
+  expect model.runs
+    == [Run { part: 0, size: 1 }, Run { part: 1, size: 1 }, Run { part: 0, size: 2 }]
+}
+
+test "groups of one name in two objects are two parts" {
+  text = vertices + "o left\ng lobe\nf 1 2 3\no right\ng lobe\nf 1 2 3\n"
+  expect read(text).parts.size == 2
+}
