@@ -34,3 +34,13 @@ pub data Model {
   parts: List<Part> = [],
   runs: List<Run> = [],  // The order in which the parts' triangles are drawn.
 }
+
+// Visits each run's triangles in drawing order, with the number of their part.
+pub fn Model.each_run<E>(self, visit: fn(Size, [Triangle]) fails E) {
+  var drawn = List.filled(@parts.size, 0)
+  for run in @runs {
+    start = drawn[run.part]
+    visit(run.part, @parts[run.part].triangles[start..start + run.size])
+    drawn[run.part] += run.size
+  }
+}

@@ -1,0 +1,98 @@
+// Writes a model as a Wavefront OBJ file: its notes, then its vertices, and then its triangles.
+import ./model { Corner, Look, Model, Name }
+
+const piece_size = 1 << 18
+
+// Passes the file to `add` a piece at a time.
+pub fn write<E>(model: Model, add: fn([u8]) fails E) {
+  var out = List<u8>()
+  write_lines(model.notes, edit out, add)
+  write_lines(model.positions, edit out, add)
+  write_lines(model.textures, edit out, add)
+  write_lines(model.normals, edit out, add)
+
+  var name = Name {}, look = Look {}
+  model.each_run((number, triangles) => {
+    part = model.parts[number]
+    var is_new_part = part.name != name, look_number: u32? = none
+    if is_new_part { put_name(edit out, part.name, name) }
+    name = part.name
+    for triangle in triangles {
+      if triangle.look != look_number {
+        put_look(edit out, model.looks[triangle.look], look, is_new_part, model.materials)
+        look = model.looks[triangle.look]
+        look_number = triangle.look
+        is_new_part = false
+      }
+
+      out.push('f')
+      for corner in triangle.corners { put_corner(edit out, part.corners[corner]) }
+      out.push('\n')
+      pass_on_if_full(edit out, add)
+    }
+  })
+
+  add(out)
+}
+
+fn write_lines<E>(lines: [[u8]], edit out: List<u8>, add: fn([u8]) fails E) {
+  for line in lines {
+    out.extend(line)
+    out.push('\n')
+    pass_on_if_full(edit out, add)
+  }
+}
+
+inline fn pass_on_if_full<E>(edit out: List<u8>, add: fn([u8]) fails E) {
+  if out.size < piece_size { return }
+  add(out)
+  out.clear()
+}
+
+// The line that came last in the input comes last here too, even if it hasn't changed.
+fn put_name(edit out: List<u8>, name: Name, previous: Name) {
+  if name.object_is_last {
+    if name.group != previous.group { put_setting(edit out, "g", name.group) }
+    put_setting(edit out, "o", name.object)
+  } else {
+    if name.object != previous.object { put_setting(edit out, "o", name.object) }
+    put_setting(edit out, "g", name.group)
+  }
+}
+
+// Each part states its look afresh, since some viewers forget it at a new name.
+fn put_look(
+  edit out: List<u8>,
+  look: Look,
+  previous: Look,
+  is_new_part: Bool,
+  materials: [List<u8>],
+) {
+  if look.material != previous.material or (is_new_part and look.material != 0) {
+    if look.material == 0 { panic("triangles with no material come before all others") }
+    put_setting(edit out, "usemtl", materials[look.material - 1])
+  }
+
+  if look.smoothing != previous.smoothing or (is_new_part and look.smoothing is not none) {
+    put_setting(edit out, "s", look.smoothing else copy "off".bytes)  // That's OBJ's default.
+  }
+}
+
+fn put_setting(edit out: List<u8>, keyword: Str, setting: List<u8>?) {
+  value = setting else panic("parts that lack a name come before those that have it")
+  out.extend(keyword)
+  if not value.is_empty() { out.push(' ') }
+  out.extend(value)
+  out.push('\n')
+}
+
+inline fn put_corner(edit out: List<u8>, corner: Corner) {
+  out.push(' ')
+  out.extend_number(corner.position, 10)
+  if corner.texture != 0 or corner.normal != 0 { out.push('/') }
+  if corner.texture != 0 { out.extend_number(corner.texture, 10) }
+  if corner.normal != 0 {
+    out.push('/')
+    out.extend_number(corner.normal, 10)
+  }
+}

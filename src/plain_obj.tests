@@ -1,0 +1,95 @@
+// Generated OBJ files, and a slow reader that says what a viewer would draw for one. Nothing here
+// calls the program's code.
+
+// A triangle with all that applies to it. Its corners are the text of their vertices.
+pub data Drawn {
+  object: Text = "",
+  group: Text = "",
+  last_name: Text = "",  // Some viewers go by just the latest `o` or `g` line.
+  material: Text = "",
+  smoothing: Text = "off",
+  corners: List<Text> = [],
+}
+
+pub fn Drawn.part(self) -> Text { "{@object}|{@group}|{@last_name}" }
+pub fn Drawn.key(self) -> Text { "{@part()}|{@material}|{@smoothing}|{@corners}" }
+
+pub fn lines_of(file: Str, keyword: Str) -> List<Text> {
+  file.lines().filter(line => line.starts_with("{keyword} ")).map(line => "{line}")
+}
+
+pub fn view(file: Str) -> List<Drawn> {
+  var drawn = List<Drawn>(), state = Drawn {}, tables = [List<Text>(), List<Text>(), List<Text>()]
+  for line in file.lines() {
+    (keyword, rest) = line.cut(' ')
+    value = "{rest else ""}"
+    match keyword {
+      "v" => tables[0].push(line)
+      "vt" => tables[1].push(line)
+      "vn" => tables[2].push(line)
+      "o" => state = Drawn { ..state, object: value, last_name: line }
+      "g" => state = Drawn { ..state, group: value, last_name: line }
+      "usemtl" => state.material = value
+      "s" => state.smoothing = value
+      "f" => drawn.push(Drawn {
+        ..state,
+        corners: value.words().map(word => look_up(word, tables)),
+      })
+      else => {}
+    }
+  }
+
+  drawn
+}
+
+fn look_up(corner: Str, tables: [List<Text>]) -> Text {
+  var text = ""
+  for kind, digits in corner.split('/').list() {
+    number = digits.to_int() else continue
+    text += tables[kind][if number < 0 { tables[kind].size + number } else { number - 1 }] + ";"
+  }
+
+  text
+}
+
+pub table Setting | line: Str {
+  object_a        | "o a"
+  object_b        | "o b"
+  group_x         | "g x"
+  group_y         | "g y"
+  group_x_y       | "g x y"
+  group_a         | "g a"
+  no_group        | "g"
+  red             | "usemtl red"
+  blue            | "usemtl blue"
+  smooth          | "s 1"
+  flat            | "s off"
+  comment         | "# a note"
+}
+
+pub table Form | suffix: Str {
+  bare         | ""
+  textured     | "/2"
+  lit          | "//2"
+  both         | "/1/-1"
+}
+
+pub type Index = Int where 1 <= it <= 7
+pub type Face = (Index, Index, Index)
+pub data Stretch { setting: Setting?, adds_vertex: Bool, form: Form, faces: List<Face> }
+
+// Every vertex has its own text. A corner of 7 stands for the latest position.
+pub fn file_of(stretches: [Stretch]) -> Text {
+  var file = "mtllib body.mtl\nvt 0 1\nvt 0 2\nvn 0 0 1\nvn 0 0 2\nvn 0 0 3\n"
+  for n in 1..=6 { file += "v {n} 0 0\n" }
+  for at, stretch in stretches {
+    if stretch.setting is some(setting) { file += "{setting.line}\n" }
+    if stretch.adds_vertex { file += "v 0 {at} 1\n" }
+    for (a, b, c) in stretch.faces {
+      corners = [a, b, c].map(n => "{if n == 7 { -1 } else { n }}{stretch.form.suffix}")
+      file += "f {corners.join(" ")}\n"
+    }
+  }
+
+  file
+}
