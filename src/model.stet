@@ -8,6 +8,14 @@ pub data Corner { position: u32, texture: u32 = 0, normal: u32 = 0 }
 // which of the two came last is part of the name.
 pub data Name { object: List<u8>? = none, group: List<u8>? = none, object_is_last: Bool = false }
 
+// Such as "skull/jaw", or "default", which is what OBJ calls a part with no name.
+pub fn Name.title(self) -> List<u8> {
+  object = @object else []
+  group = @group else []
+  if object.is_empty() and group.is_empty() { return copy "default".bytes }
+  if object.is_empty() or group.is_empty() { object + group } else { concat([object, "/", group]) }
+}
+
 // Materials are numbered from 1 as they first appear, and 0 means none.
 pub data Look { material: u32 = 0, smoothing: List<u8>? = none }
 

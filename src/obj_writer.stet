@@ -74,7 +74,12 @@ fn put_look(
   }
 
   if look.smoothing != previous.smoothing or (is_new_part and look.smoothing is not none) {
-    put_setting(edit out, "s", look.smoothing else copy "off".bytes)  // That's OBJ's default.
+    // A smoothing group can't be unset, but "off" is OBJ's default.
+    if look.smoothing is none {
+      out.extend("s off\n")
+    } else {
+      put_setting(edit out, "s", look.smoothing)
+    }
   }
 }
 

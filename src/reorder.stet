@@ -1,7 +1,7 @@
 // Decides the order in which each part's triangles are drawn.
 import ./cache { CacheSize, count_misses }
 import ./fans
-import ./model { Look, Part }
+import ./model { Look, Model, Part }
 
 pub table Verdict | text: Str {
   reordered       | "reordered"
@@ -10,9 +10,25 @@ pub table Verdict | text: Str {
 }
 
 pub data Outcome { verdict: Verdict, misses_before: Size, misses_after: Size }
+data Job { part: Part, outcome: Outcome? = none }
+
+// Returns what happened to each part. Parts don't affect each other, so they run on all cores.
+pub fn reorder(edit model: Model, size: CacheSize) -> List<Outcome> {
+  var jobs = List<Job>()
+  for part in take model.parts.take() { jobs.push(Job { part }) }
+  jobs.parallel_each((_, edit job) => { job.outcome = improve(edit job.part, model.looks, size) })
+
+  var outcomes = List<Outcome>()
+  for job in take jobs {
+    outcomes.push(job.outcome else panic("every job has run"))
+    model.parts.push(take job.part)
+  }
+
+  outcomes
+}
 
 // Puts a part's triangles in fans, if that's allowed and causes fewer misses.
-pub fn improve(edit part: Part, looks: [Look], size: CacheSize) -> Outcome {
+fn improve(edit part: Part, looks: [Look], size: CacheSize) -> Outcome {
   // Only the triangles' order may change, and never that of an order-sensitive part.
   claim part == Part { ..old part, triangles: part.triangles }
   claim if part.is_order_sensitive { part.triangles == old part.triangles }

@@ -1,0 +1,35 @@
+// The table of cache misses that the user is shown.
+import printf
+import ./cache { CacheSize }
+import ./model { Part }
+import ./reorder { Outcome }
+
+pub fn report(parts: [Part], outcomes: [Outcome], size: CacheSize) -> Text {
+  require parts.size == outcomes.size
+
+  var text = "Cache misses per triangle, with a cache of {size.with_noun("corner", "corners")}:\n"
+  text += row("triangles", "before", "after", "{"order".pad_end(21)}  part")
+  for at, part in parts {
+    outcome = outcomes[at]
+    title = printf.replace_control_chars(part.name.title().utf8_lossy())
+    remark = "{outcome.verdict.text.pad_end(21)}  {title}"
+    text += counts_row(part.triangles.size, outcome.misses_before, outcome.misses_after, remark)
+  }
+
+  triangles = parts.sum(part => part.triangles.size)
+  before = outcomes.sum(outcome => outcome.misses_before)
+  after = outcomes.sum(outcome => outcome.misses_after)
+  text + counts_row(triangles, before, after, "in all")
+}
+
+fn counts_row(triangles: Int, before: Int, after: Int, remark: Str) -> Text {
+  row(triangles.with_commas(), ratio(before, triangles), ratio(after, triangles), remark)
+}
+
+fn row(triangles: Str, before: Str, after: Str, remark: Str) -> Text {
+  "{triangles.pad_start(11)}  {before.pad_start(6)}  {after.pad_start(6)}  {remark}\n"
+}
+
+fn ratio(misses: Int, triangles: Int) -> Text {
+  if triangles == 0 { "-" } else { (F64(misses) / F64(triangles)).to_fixed(3) }
+}
