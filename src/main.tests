@@ -2,7 +2,7 @@
 import server/scenarios { CommandResult, check_all_or_nothing, read_file, run_command, write_file }
 
 const vertices = "v 1 0 0\nv 2 0 0\nv 3 0 0\nv 4 0 0\nv 5 0 0\nv 6 0 0\nv 7 0 0\n"
-const scattered = "f 1 2 3\nf 5 6 7\nf 3 2 4\n"
+const scattered = "f 1 2 3\nf 5 6 4\nf 3 2 7\n"
 const head = "{vertices}o head\ng jaw\n{scattered}g tooth\nf 1 2 3\n"
 
 fn with_model(model: Str, scene: fn()) {
@@ -29,7 +29,8 @@ test "she gets the reordered model and its misses per triangle" with scenarios {
       """
     expect run_command("in.obj out.obj --cache 3") == CommandResult { stdout }
     expect read_file("out.obj")
-      == "{vertices}o head\ng jaw\nf 1 2 3\nf 3 2 4\nf 5 6 7\ng tooth\nf 1 2 3\n"
+      == "v 1 0 0\nv 2 0 0\nv 3 0 0\nv 7 0 0\nv 5 0 0\nv 6 0 0\nv 4 0 0\n"
+        + "o head\ng jaw\nf 1 2 3\nf 3 2 4\nf 5 6 7\ng tooth\nf 1 2 3\n"
     expect read_file("in.obj") == head
   })
 }

@@ -6,14 +6,13 @@ pub data Corner { position: u32, texture: u32 = 0, normal: u32 = 0 }
 
 // The `o` and `g` lines in effect. Viewers differ on whether a group outlasts the next `o` line, so
 // which of the two came last is part of the name.
-pub data Name { object: List<u8>? = none, group: List<u8>? = none, object_is_last: Bool = false }
+pub data Name { object: List<u8> = [], group: List<u8> = [], object_is_last: Bool = false }
 
 // Such as "skull/jaw", or "default", which is what OBJ calls a part with no name.
 pub fn Name.title(self) -> List<u8> {
-  object = @object else []
-  group = @group else []
-  if object.is_empty() and group.is_empty() { return copy "default".bytes }
-  if object.is_empty() or group.is_empty() { object + group } else { concat([object, "/", group]) }
+  if @object.is_empty() and @group.is_empty() { return copy "default".bytes }
+  separator = if @object.is_empty() or @group.is_empty() { "" } else { "/" }
+  concat([@object, separator, @group])
 }
 
 // Materials are numbered from 1 as they first appear, and 0 means none.

@@ -66,6 +66,11 @@ test "a name that comes back is the same part, and one with no triangles is none
     == [Run { part: 0, size: 1 }, Run { part: 1, size: 1 }, Run { part: 0, size: 2 }]
 }
 
+test "a `g` with no name is the same as no group" {
+  expect read(vertices + "o a\nf 1 2 3\ng\no a\nf 1 2 3\n").parts.size == 1
+  expect read(vertices + "f 1 2 3\ng jaw\ng\nf 1 2 3\n").parts.size == 1
+}
+
 test "groups of one name in two objects are two parts" {
   text = vertices + "o left\ng lobe\nf 1 2 3\no right\ng lobe\nf 1 2 3\n"
   expect read(text).parts.size == 2

@@ -74,17 +74,14 @@ fn put_look(
   }
 
   if look.smoothing != previous.smoothing or (is_new_part and look.smoothing is not none) {
-    // A smoothing group can't be unset, but "off" is OBJ's default.
-    if look.smoothing is none {
-      out.extend("s off\n")
-    } else {
-      put_setting(edit out, "s", look.smoothing)
+    match look.smoothing {
+      some(group) => put_setting(edit out, "s", group)
+      none => put_setting(edit out, "s", "off")  // It can't be unset, but this is OBJ's default.
     }
   }
 }
 
-fn put_setting(edit out: List<u8>, keyword: Str, setting: List<u8>?) {
-  value = setting else panic("parts that lack a name come before those that have it")
+fn put_setting(edit out: List<u8>, keyword: Str, value: [u8]) {
   out.extend(keyword)
   if not value.is_empty() { out.push(' ') }
   out.extend(value)

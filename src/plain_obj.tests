@@ -5,7 +5,7 @@
 pub data Drawn {
   object: Text = "",
   group: Text = "",
-  last_name: Text = "",  // Some viewers go by just the latest `o` or `g` line.
+  last_name: Text = "g",  // Some viewers go by just the latest `o` or `g` line.
   material: Text = "",
   smoothing: Text = "off",
   corners: List<Text> = [],

@@ -1,6 +1,7 @@
 // Decides the order in which each part's triangles are drawn.
 import ./cache { CacheSize, count_misses }
 import ./fans
+import ./first_use
 import ./model { Look, Model, Part }
 
 pub table Verdict | text: Str {
@@ -12,8 +13,15 @@ pub table Verdict | text: Str {
 pub data Outcome { verdict: Verdict, misses_before: Size, misses_after: Size }
 data Job { part: Part, outcome: Outcome? = none }
 
-// Returns what happened to each part. Parts don't affect each other, so they run on all cores.
+// Returns what happened to each part.
 pub fn reorder(edit model: Model, size: CacheSize) -> List<Outcome> {
+  outcomes = improve_parts(edit model, size)
+  first_use.arrange(edit model)
+  outcomes
+}
+
+// Parts don't affect each other, so they run on all cores.
+fn improve_parts(edit model: Model, size: CacheSize) -> List<Outcome> {
   var jobs = List<Job>()
   for part in take model.parts.take() { jobs.push(Job { part }) }
   jobs.parallel_each((_, edit job) => { job.outcome = improve(edit job.part, model.looks, size) })

@@ -1,0 +1,56 @@
+// Tries the rules in NOTES.md from file to file, as judged by the slow reader in plain_obj.tests.
+import ./obj_reader
+import ./obj_writer
+import ./plain { SmallCache }
+import ./plain_obj { Drawn, Stretch, file_of, lines_of, view }
+import ./reorder { Outcome, reorder }
+
+fn reordered(file: Str, size: SmallCache) -> (Text, List<Outcome>) {
+  var model = obj_reader.read(file), bytes = List<u8>()
+  outcomes = reorder(edit model, size)
+  obj_writer.write(model, piece => bytes.extend(piece))
+  (bytes.into_text() else panic("the input was text"), outcomes)
+}
+
+fn misses(drawn: [Drawn], size: Int) -> Int {
+  plain.misses(drawn.flat_map(one => one.corners.map(corner => (one.material, corner))), size)
+}
+
+test "every triangle keeps its corners, facing, part and look" (
+  stretches: List<Stretch>,
+  size: SmallCache,
+) {
+  file = file_of(stretches)
+  (written, _) = reordered(file, size)
+  expect view(written).map(one => one.key()).sorted() == view(file).map(one => one.key()).sorted()
+}
+
+test "a part changes only for fewer misses, as reported" (
+  stretches: List<Stretch>,
+  size: SmallCache,
+) {
+  file = file_of(stretches)
+  (written, outcomes) = reordered(file, size)
+  old_parts = view(file).group_by(one => one.part())
+  new_parts = view(written).group_by(one => one.part())
+  expect new_parts.keys() == old_parts.keys() and outcomes.size == old_parts.size
+  for at, name in old_parts.keys() {
+    expect outcomes[at].misses_before == misses(old_parts[name], size)
+    expect outcomes[at].misses_after == misses(new_parts[name], size)
+    expect outcomes[at].misses_after < outcomes[at].misses_before
+      or new_parts[name] == old_parts[name]
+  }
+}
+
+test "vertices are in first-use order, and none is lost" (
+  stretches: List<Stretch>,
+  size: SmallCache,
+) {
+  file = file_of(stretches)
+  (written, _) = reordered(file, size)
+  used = view(written).flat_map(one => one.corners).join("").replace(";", "\n")
+  for keyword in ["v", "vt", "vn"] {
+    expected = Set.of(lines_of(used, keyword) + lines_of(file, keyword)).keys()
+    expect lines_of(written, keyword) == expected
+  }
+}
