@@ -4,6 +4,7 @@
 import cli
 import io
 import ./cache { CacheSize }
+import ./marks
 import ./obj_reader
 import ./obj_writer
 import ./reorder { reorder }
@@ -14,10 +15,16 @@ import ./report { report }
 data Options {
   model: cli.File,
   out: cli.File,
-  cache: CacheSize = 16,  // how many corners the viewer's cache holds
+  cache: CacheSize = 16,        // how many corners the viewer's cache holds
+  order_sensitive: List<Text>,  // keep this part's triangle sequence (may be repeated)
 }
 
-Options is cli.Cli { model as "MODEL", out as "OUT", cache as "-c --cache N" }
+Options is cli.Cli {
+  model as "MODEL",
+  out as "OUT",
+  cache as "-c --cache N",
+  order_sensitive as "-s --order-sensitive PART"
+}
 
 type OutputIsInput {}
 
@@ -26,6 +33,7 @@ fn run(options: Options) -> Text {
   if io.is_same_file(options.model.path(), options.out.path()) { fail OutputIsInput {} }
   file = io.read(options.model.path())
   var model = obj_reader.read(file)
+  marks.apply(edit model, options.order_sensitive.map(name => copy name.bytes))
   outcomes = reorder(edit model, options.cache)
   io.save_with(options.out.path(), add => obj_writer.write(model, add))
   report(model.parts, outcomes, options.cache)
@@ -37,6 +45,8 @@ fn main() -> u8 {
     return match failure {
       obj_reader.Unreadable(e) =>
         io.report(1, "triorder: line {e.line_number}: {e.problem.message}")
+      marks.UnknownPart(e) =>
+        io.report(1, "triorder: no part has the order-sensitive name {e.name.utf8_lossy()}")
       OutputIsInput(_) => io.report(2, "triorder: OUT is the model itself, so choose another name")
       io.Error(e) => io.report(2, "triorder: {e}")
     }

@@ -35,6 +35,19 @@ test "she gets the reordered model and its misses per triangle" with scenarios {
   })
 }
 
+test "a part that's marked once stays order-sensitive in later runs" with scenarios {
+  with_model(head, () => {
+    row = "3   3.000   3.000  kept, order-sensitive  head/jaw\n"
+    expect run_command("in.obj out.obj -c 3 --order-sensitive jaw").stdout.contains(row)
+    expect run_command("out.obj again.obj -c 3").stdout.contains(row)
+    expect read_file("again.obj") == read_file("out.obj")
+  })
+}
+
+test "a misspelled order-sensitive part is refused" with scenarios {
+  expect_refusal(head, "in.obj out.obj -s jaws", 1, "no part has the order-sensitive name jaws")
+}
+
 test "a model with no triangles has no ratio" with scenarios {
   with_model(vertices, () => {
     expect run_command("in.obj out.obj").stdout.ends_with("  0       -       -  in all\n")

@@ -29,10 +29,10 @@ pub data Part {
 // The next `size` triangles of a part, drawn one after another.
 pub data Run { part: Size, size: Size, has_material: Bool = false }
 
-// Vertices and notes are lines of the file, borrowed as they're written. No coordinate is ever
+// Vertices are lines of the file, borrowed as they're written. No coordinate is ever
 // parsed or printed, so none can be rounded.
 pub data Model {
-  notes: List<[u8]> = [],  // Comments and `mtllib` lines.
+  notes: List<List<u8>> = [],  // Comments and `mtllib` lines.
   positions: List<[u8]> = [],
   textures: List<[u8]> = [],
   normals: List<[u8]> = [],

@@ -52,7 +52,7 @@ fn Reader.read_line(edit self, line: [u8]) {
   from line
 
   if line.is_empty() { return }
-  if line[0] == '#' { return @model.notes.push(line) }
+  if line[0] == '#' { return @model.notes.push(copy line) }
   if line.ends_with("\\") { fail Problem.continued }
 
   var keyword_size = 1
@@ -63,7 +63,7 @@ fn Reader.read_line(edit self, line: [u8]) {
     "v" => add_vertex(edit @model.positions, line)
     "vt" => add_vertex(edit @model.textures, line)
     "vn" => add_vertex(edit @model.normals, line)
-    "mtllib" => @model.notes.push(line)
+    "mtllib" => @model.notes.push(copy line)
     else => @read_setting(line[..keyword_size], rest)
   }
 }

@@ -6,7 +6,7 @@ const piece_size = 1 << 18
 // Passes the file to `add` a piece at a time.
 pub fn write<E>(model: Model, add: fn([u8]) fails E) {
   var out = List<u8>()
-  write_lines(model.notes, edit out, add)
+  write_lines(model.notes.map(note => note[..]), edit out, add)
   write_lines(model.positions, edit out, add)
   write_lines(model.textures, edit out, add)
   write_lines(model.normals, edit out, add)

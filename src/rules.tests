@@ -1,4 +1,5 @@
 // Tries the rules in NOTES.md from file to file, as judged by the slow reader in plain_obj.tests.
+import ./marks
 import ./obj_reader
 import ./obj_writer
 import ./plain { SmallCache }
@@ -7,6 +8,7 @@ import ./reorder { Outcome, reorder }
 
 fn reordered(file: Str, size: SmallCache) -> (Text, List<Outcome>) {
   var model = obj_reader.read(file), bytes = List<u8>()
+  marks.apply(edit model, [])
   outcomes = reorder(edit model, size)
   obj_writer.write(model, piece => bytes.extend(piece))
   (bytes.into_text() else panic("the input was text"), outcomes)
@@ -40,6 +42,14 @@ test "a part changes only for fewer misses, as reported" (
     expect outcomes[at].misses_after < outcomes[at].misses_before
       or new_parts[name] == old_parts[name]
   }
+}
+
+test "order-sensitive triangles keep their sequence" (stretches: List<Stretch>, size: SmallCache) {
+  // This name can cover several parts, whose triangles may alternate.
+  file = file_of(stretches) + "g x\nf 1 2 3\n# order-sensitive: x\n"
+  (written, _) = reordered(file, size)
+  expect view(written).filter(one => one.group.has('x'))
+    == view(file).filter(one => one.group.has('x'))
 }
 
 test "vertices are in first-use order, and none is lost" (

@@ -1,0 +1,50 @@
+import ./obj_reader
+
+const body = """
+  v 0 0 0
+  f 1 1 1
+  o arm
+  g skin left
+  f 1 1 1
+  g bone
+  f 1 1 1
+  o leg
+  g skin
+  f 1 1 1
+  g nothing
+
+  """
+
+// The titles of the parts that a comment marks.
+fn marked_by(comment: Str) -> List<Text> {
+  file = body + comment
+  var model = obj_reader.read(file)
+  apply(edit model, [])
+  model.parts.filter(part => part.is_order_sensitive).map(part => part.name.title().utf8_lossy())
+}
+
+test marked_by {
+  "# the skin is order-sensitive"                   => []
+  "# order-sensitive: bone"                         => ["arm/bone"]
+  "##Order-Sensitive  bone"                         => ["arm/bone"]
+  "# order-sensitive: arm"                          => ["arm/skin left", "arm/bone"]
+  "# order-sensitive: skin"                         => ["arm/skin left", "leg/skin"]
+  "# order-sensitive: skin left"                    => ["arm/skin left"]
+  "# order-sensitive: leg/skin"                     => ["leg/skin"]
+  "# order-sensitive: default"                      => ["default"]
+  "# order-sensitive: left\n# order-sensitive: leg" => ["arm/skin left", "leg/skin"]
+}
+
+test "a mark that matches no triangles is refused" {
+  name = each("Bone", "ski", "nothing", "")
+  expect marked_by("# order-sensitive: {name}") fails UnknownPart { .. }
+}
+
+test "a name from the command line becomes a comment, once" {
+  file = body + "# order-sensitive: bone"
+  var model = obj_reader.read(file)
+  apply(edit model, [copy "leg".bytes, copy "bone".bytes, copy "leg".bytes])
+  expect model.parts.map(part => part.is_order_sensitive) == [false, false, true, true]
+  expect model.notes.map(note => note.utf8_lossy())
+    == ["# order-sensitive: bone", "# order-sensitive: leg"]
+}
