@@ -2,7 +2,7 @@
 import ./cache { CacheSize, count_misses }
 import ./fans
 import ./first_use
-import ./model { Look, Model, Part }
+import ./model { Look, Model, Part, Run }
 
 pub table Verdict | text: Str {
   reordered       | "reordered"
@@ -16,6 +16,7 @@ data Job { part: Part, outcome: Outcome? = none }
 // Returns what happened to each part.
 pub fn reorder(edit model: Model, size: CacheSize) -> List<Outcome> {
   outcomes = improve_parts(edit model, size)
+  model.runs = gathered(model.runs, model.parts)
   first_use.arrange(edit model)
   outcomes
 }
@@ -33,6 +34,24 @@ fn improve_parts(edit model: Model, size: CacheSize) -> List<Outcome> {
   }
 
   outcomes
+}
+
+// Joins a scattered part's runs where the first one was, so that a viewer draws it in one go.
+// - Order-sensitive runs aren't joined, because one mark can cover several parts that alternate.
+// - Runs with a material aren't joined to those without, because OBJ can't unset a material.
+fn gathered(runs: [Run], parts: [Part]) -> List<Run> {
+  var joined = List<Run>(), places = Map<(Size, Bool), Size>()
+  for run in runs {
+    place = if parts[run.part].is_order_sensitive {
+      joined.size
+    } else {
+      places.get_or_insert((run.part, run.has_material), joined.size)
+    }
+
+    if place == joined.size { joined.push(run) } else { joined[place].size += run.size }
+  }
+
+  joined
 }
 
 // Puts a part's triangles in fans, if that's allowed and causes fewer misses.

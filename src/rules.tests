@@ -52,6 +52,18 @@ test "order-sensitive triangles keep their sequence" (stretches: List<Stretch>, 
     == view(file).filter(one => one.group.has('x'))
 }
 
+test "a scattered part is gathered where it began" {
+  vertices = "v 1\nv 2\nv 3\n"
+  (written, _) = reordered(vertices + "g a\nf 1 2 3\ng b\nf 2 3 1\ng a\nf 3 1 2\n", 14)
+  expect written == vertices + "g a\nf 1 2 3\nf 3 1 2\ng b\nf 2 3 1\n"
+}
+
+test "gathering gives no triangle a material or a smoothing group that it didn't have" {
+  start = "v 1\nv 2\nv 3\ng a\nf 1 2 3\n"
+  (written, _) = reordered(start + "g b\nf 2 3 1\ng a\ns 1\nf 3 1 2\nusemtl red\nf 3 2 1\n", 14)
+  expect written == start + "s 1\nf 3 1 2\ng b\ns off\nf 2 3 1\ng a\nusemtl red\ns 1\nf 3 2 1\n"
+}
+
 test "vertices are in first-use order, and none is lost" (
   stretches: List<Stretch>,
   size: SmallCache,
