@@ -47,6 +47,11 @@ pub fn arrange(edit model: Model) {
     }
   }
 
+  if not model.colors.is_empty() {
+    var places = copy new_positions[1..]
+    move_in_place(edit model.colors, edit places)
+  }
+
   move_in_place(edit model.positions, edit new_positions[1..])
   move_in_place(edit model.textures, edit new_textures[1..])
   move_in_place(edit model.normals, edit new_normals[1..])

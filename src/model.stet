@@ -1,5 +1,6 @@
 // A model in memory: named parts, whose triangles refer to shared tables of vertices.
 import ./mesh { Triangle }
+import ./paint { Color }
 
 // What a viewer processes and caches. Each number counts from 1 in its table, and 0 means none.
 pub data Corner { position: u32, texture: u32 = 0, normal: u32 = 0 }
@@ -34,6 +35,7 @@ pub data Run { part: Size, size: Size, has_material: Bool = false }
 pub data Model {
   notes: List<List<u8>> = [],  // Comments and `mtllib` lines.
   positions: List<[u8]> = [],
+  colors: List<Color> = [],  // One for each position, or none at all.
   textures: List<[u8]> = [],
   normals: List<[u8]> = [],
   materials: List<List<u8>> = [],

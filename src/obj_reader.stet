@@ -3,6 +3,7 @@
 import ./builder { Builder }
 import ./mesh { max_triangles }
 import ./model { Corner, Look, Model, Name }
+import ./paint
 
 const blanks = ascii_set(" \t")
 const line_ends = ascii_set("\r\n")
@@ -15,6 +16,8 @@ pub table Problem  | message: LogLine {
   too_many_corners | "this face has more than three corners, so export the model as triangles"
   bad_corner       | "expected a corner such as 1, 1/2, 1//3 or 1/2/3"
   no_such_vertex   | "this face refers to a vertex that isn't defined above it"
+  bad_paint        | "expected eight hexadecimal digits for each color"
+  uneven_paint     | "the #MRGB comments don't have exactly one color for each vertex"
   too_large        | "the model has too many triangles or vertices to number in 32 bits"
 }
 
@@ -44,6 +47,10 @@ pub fn read(file: [u8]) -> Model {
     line_number += 1
   }
 
+  if reader.model.colors.size != 0 and reader.model.colors.size != reader.model.positions.size {
+    fail Unreadable { line_number: line_number - 1, problem: :uneven_paint }
+  }
+
   (parts, runs, looks) = (take reader.builder).finish()
   Model { ..take reader.model, materials: reader.materials.keys(), parts, runs, looks }
 }
@@ -52,7 +59,7 @@ fn Reader.read_line(edit self, line: [u8]) {
   from line
 
   if line.is_empty() { return }
-  if line[0] == '#' { return @model.notes.push(copy line) }
+  if line[0] == '#' { return @read_comment(line) }
   if line.ends_with("\\") { fail Problem.continued }
 
   var keyword_size = 1
@@ -66,6 +73,11 @@ fn Reader.read_line(edit self, line: [u8]) {
     "mtllib" => @model.notes.push(copy line)
     else => @read_setting(line[..keyword_size], rest)
   }
+}
+
+fn Reader.read_comment(edit self, line: [u8]) {
+  if not paint.is_paint(line) { return @model.notes.push(copy line) }
+  if not paint.read_line(line, edit @model.colors) { fail Problem.bad_paint }
 }
 
 fn add_vertex(edit vertices: List<[u8]>, line: [u8]) {

@@ -27,25 +27,29 @@ test corners_in {
 }
 
 test problem_in {
-  "f 1 2 3"                       => none
-  "f"                             => :too_few_corners
-  "f 1 2 # 3"                     => :too_few_corners
-  "f 1 2 3 1"                     => :too_many_corners
-  "f 1 2 4"                       => :no_such_vertex
-  "f 0 1 2"                       => :no_such_vertex
-  "f 1 2 -4"                      => :no_such_vertex
-  "f 1/3 2 3"                     => :no_such_vertex
-  "f 1//2 2 3"                    => :no_such_vertex
-  "f 1 2 99999999999999999999999" => :no_such_vertex
-  "f 1 2 x"                       => :bad_corner
-  "f 1 2 3.0"                     => :bad_corner
-  "f 1 2-1"                       => :bad_corner
-  "f 1/ 2 3"                      => :bad_corner
-  "f 1 2 3//"                     => :bad_corner
-  "f 1/1/1/1 2 3"                 => :bad_corner
-  "v 1 2 \\\n3"                   => :continued
-  "l 1 2"                         => :unsupported
-  "solid skull"                   => :unsupported
+  "f 1 2 3"                        => none
+  "f"                              => :too_few_corners
+  "f 1 2 # 3"                      => :too_few_corners
+  "f 1 2 3 1"                      => :too_many_corners
+  "f 1 2 4"                        => :no_such_vertex
+  "f 0 1 2"                        => :no_such_vertex
+  "f 1 2 -4"                       => :no_such_vertex
+  "f 1/3 2 3"                      => :no_such_vertex
+  "f 1//2 2 3"                     => :no_such_vertex
+  "f 1 2 99999999999999999999999"  => :no_such_vertex
+  "f 1 2 x"                        => :bad_corner
+  "f 1 2 3.0"                      => :bad_corner
+  "f 1 2-1"                        => :bad_corner
+  "f 1/ 2 3"                       => :bad_corner
+  "f 1 2 3//"                      => :bad_corner
+  "f 1/1/1/1 2 3"                  => :bad_corner
+  "v 1 2 \\\n3"                    => :continued
+  "#MRGB ff000001ff000002FF00000A" => none
+  "#MRGB ff000001ff000002ff0000"   => :bad_paint
+  "#MRGB ff000001ff000002ff00000g" => :bad_paint
+  "#MRGB ff000001ff000002"         => :uneven_paint
+  "l 1 2"                          => :unsupported
+  "solid skull"                    => :unsupported
 }
 
 test "any kind of line ending will do, and so will a byte-order mark" {

@@ -1,5 +1,6 @@
 // Writes a model as a Wavefront OBJ file: its notes, then its vertices, and then its triangles.
 import ./model { Corner, Look, Model, Name }
+import ./paint
 
 const piece_size = 1 << 18
 
@@ -8,6 +9,7 @@ pub fn write<E>(model: Model, add: fn([u8]) fails E) {
   var out = List<u8>()
   write_lines(model.notes.map(note => note[..]), edit out, add)
   write_lines(model.positions, edit out, add)
+  paint.write_lines(model.colors, line => write_lines([line], edit out, add))
   write_lines(model.textures, edit out, add)
   write_lines(model.normals, edit out, add)
 

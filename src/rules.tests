@@ -64,6 +64,15 @@ test "gathering gives no triangle a material or a smoothing group that it didn't
   expect written == start + "s 1\nf 3 1 2\ng b\ns off\nf 2 3 1\ng a\nusemtl red\ns 1\nf 3 2 1\n"
 }
 
+test "a sculpt's paint stays on its vertices" (face: plain_obj.Face) {
+  var file = ""
+  for n in 1..=70 { file += "v {n.hex(8)}\n#MRGB {n.hex(8)}\n" }
+  (written, _) = reordered(file + "f {face.0 * 10} {face.1 * 9} {face.2}\n", 14)
+  paint = lines_of(written, "#MRGB").map(line => line.replace("#MRGB ", ""))
+  expect paint.map(line => line.size) == [64 * 8, 6 * 8]
+  expect paint.join("") == lines_of(written, "v").join("").replace("v ", "")
+}
+
 test "vertices are in first-use order, and none is lost" (
   stretches: List<Stretch>,
   size: SmallCache,
