@@ -1,0 +1,70 @@
+#!/bin/sh
+# Runs the built program, $PROGRAM, on a detailed model, and on shapes that would take hours if any
+# step were quadratic. Each takes about a second.
+set -e
+export LC_ALL=C
+
+# A digest of a model's triangles, each with its part and its coordinates, in any order.
+digest() {
+  awk '$1 == "v" { v[++n] = $2 "," $3 } $1 == "g" { g = $2 }
+       $1 == "f" { print g, v[$2 + 0], v[$3 + 0], v[$4 + 0] }' "$1" | sort | cksum
+}
+
+reorder() {
+  timeout 60 "$PROGRAM" "$1.obj" out.obj > report
+  test "$(digest "$1.obj")" = "$(digest out.obj)"
+}
+
+# A million triangles in three parts, shuffled together.
+awk 'BEGIN {
+  side = 708; count = 2 * (side - 1) * (side - 1)
+  for (i = 0; i < side * side; i++) print "v", i % side, int(i / side), 0
+  for (i = 0; i < count; i++) {
+    t = (i * 618041) % count; cell = int(t / 2); row = int(cell / (side - 1)); a = cell + row + 1
+    print "g part" int(row * 3 / side)
+    if (t % 2) print "f", a, a + 1, a + side; else print "f", a + 1, a + side + 1, a + side
+  }
+}' > surface.obj
+reorder surface
+test "$(grep -c '^g ' out.obj)" = 3
+grep -q '999,698   3.000   0.6[0-4][0-9]  in all' report
+
+# The reported misses are those of a real queue, and no vertex is used before its turn.
+recount=$(awk '
+  $1 == "g" { split("", held); split("", queue) }
+  $1 == "f" {
+    triangles++
+    for (k = 2; k <= 4; k++) {
+      if ($k > highest + 1) exit 1
+      if ($k > highest) highest = $k + 0
+      if ($k in held) continue
+      slot = misses++ % 16
+      if (slot in queue) delete held[queue[slot]]
+      queue[slot] = $k; held[$k] = 1
+    }
+  }
+  END { printf "%.3f", misses / triangles }' out.obj)
+grep -q " $recount  in all" report
+
+# One vertex is in every triangle. In the second model, it has another normal each time.
+for has_normals in 0 1; do
+  awk -v has_normals=$has_normals 'BEGIN {
+    n = 300000
+    for (i = 0; i <= n; i++) { print "v", i, 0, 0; print "vn", i, 0, 1 }
+    for (i = 0; i < n; i++) {
+      t = (i * 185407) % n
+      print "f", (has_normals ? "1//" (t + 1) : 1), t + 2, (t + 1) % n + 2
+    }
+  }' > hub.obj
+  reorder hub
+done
+
+# Every triangle is a part of its own with its own material, and half of them are marked.
+awk 'BEGIN {
+  for (i = 1; i <= 200000; i++) {
+    print "v", i, 0, 0; print "g p" i; print "usemtl m" i; print "f 1", int(i / 2) + 1, i
+    if (i % 2) print "# order-sensitive: p" i
+  }
+}' > crumbs.obj
+reorder crumbs
+test "$(grep -c 'kept, order-sensitive' report)" = 100000
