@@ -6,6 +6,10 @@ import ./model { Corner, Look, Name, Part, Run }
 // shared within it. Batches are numbered from 1.
 data FirstCorner { batch: u32 = 0, texture: u32 = 0, normal: u32 = 0, number: u32 = 0 }
 
+// Triangles are placed a group at a time, so that the memory for their corners arrives meanwhile.
+const max_waiting = 128
+data Waiting { corners: [Corner; 3], part: Size, look: u32, batch: u32 }
+
 pub type Builder {
   parts: List<Part>,
   runs: List<Run>,
@@ -17,6 +21,8 @@ pub type Builder {
   // and the borders of parts, are hashed.
   first_corners: List<FirstCorner>,
   other_corners: Map<(u32, Corner), u32>,
+
+  waiting: List<Waiting>,
 
   // Where the next triangle goes.
   part: Size,
@@ -33,6 +39,7 @@ pub fn Builder.new() -> Builder {
     batches: Map(),
     first_corners: [],
     other_corners: Map(),
+    waiting: [],
     part: 0,
     look: 0,
     batch: 0,
@@ -53,23 +60,35 @@ pub fn Builder.select(edit self, name: Name, look: Look) {
 
 pub fn Builder.add(edit self, a: Corner, b: Corner, c: Corner) {
   @first_corners.grow_to(Int(max(a.position, max(b.position, c.position))) + 1, FirstCorner {})
-  corners = [@number_of(a), @number_of(b), @number_of(c)]
-  @parts[@part].triangles.push(Triangle { corners, look: @look })
+  for corner in [a, b, c] { @first_corners.prefetch(corner.position) }
+  @waiting.push(Waiting { corners: [a, b, c], part: @part, look: @look, batch: @batch })
   @runs[@runs.size - 1].size += 1
+  if @waiting.size == max_waiting { @place_waiting() }
 }
 
-inline fn Builder.number_of(edit self, corner: Corner) -> u32 {
+fn Builder.place_waiting(edit self) {
+  for at in 0..@waiting.size {
+    next = @waiting[at]
+    var corners = [u32(0); 3]
+    for k, corner in next.corners { corners[k] = @number_of(corner, next.part, next.batch) }
+    @parts[next.part].triangles.push(Triangle { corners, look: next.look })
+  }
+
+  @waiting.clear()
+}
+
+inline fn Builder.number_of(edit self, corner: Corner, part: Size, batch: u32) -> u32 {
   edit first = @first_corners[corner.position]
-  if first.batch == @batch and first.texture == corner.texture and first.normal == corner.normal {
+  if first.batch == batch and first.texture == corner.texture and first.normal == corner.normal {
     return first.number
   }
 
-  edit corners = @parts[@part].corners
+  edit corners = @parts[part].corners
   number = u32(corners.size)
   if first.batch == 0 {
-    first = FirstCorner { batch: @batch, texture: corner.texture, normal: corner.normal, number }
+    first = FirstCorner { batch, texture: corner.texture, normal: corner.normal, number }
   } else {
-    known = @other_corners.get_or_insert((@batch, corner), number)
+    known = @other_corners.get_or_insert((batch, corner), number)
     if known != number { return known }
   }
 
@@ -78,5 +97,6 @@ inline fn Builder.number_of(edit self, corner: Corner) -> u32 {
 }
 
 pub fn Builder.finish(take self) -> (List<Part>, List<Run>, List<Look>) {
+  @place_waiting()
   (take @parts, take @runs, @looks.keys())
 }

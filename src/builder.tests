@@ -17,7 +17,11 @@ fn built(steps: [Step]) -> (List<Part>, List<Run>, List<Look>) {
   builder.finish()
 }
 
-test "the runs give back each triangle, with its part and its look" (steps: List<Step>) {
+test "the runs give back each triangle, with its part and its look" (
+  pattern: List<Step>,
+  is_long: Bool,
+) {
+  steps = if is_long { pattern.repeat(max_waiting / max(pattern.size, 1) + 1) } else { pattern }
   (parts, runs, looks) = built(steps)
   var drawn = List.filled(parts.size, 0), at = 0
   for run in runs {

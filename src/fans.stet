@@ -1,7 +1,7 @@
 // Orders triangles in fans around one corner at a time, in linear time. This is "Tipsify", from
 // Sander, Nehab and Barczak, "Fast Triangle Reordering for Vertex Locality and Reduced Overdraw".
 import ./cache { CacheSize }
-import ./mesh { Triangle }
+import ./mesh { Triangle, prefetch_ahead }
 
 // All that's known of a corner is side by side, so that looking at one is a single trip to memory.
 data CornerState {
@@ -22,7 +22,8 @@ type Walk {
 // Lists the triangles around each corner, in their given order, by a counting sort.
 fn Walk.new(triangles: [Triangle], corner_count: Size, cache_size: CacheSize) -> Walk {
   var corners = List.filled(corner_count, CornerState {})
-  for triangle in triangles {
+  for index, triangle in triangles {
+    prefetch_ahead(corners, triangles, index)
     for corner in triangle.corners { corners[corner].left += 1 }
   }
 
@@ -35,6 +36,7 @@ fn Walk.new(triangles: [Triangle], corner_count: Size, cache_size: CacheSize) ->
 
   var around = List.filled(total, u32(0))
   for index, triangle in triangles {
+    prefetch_ahead(corners, triangles, index)
     for corner in triangle.corners {
       edit state = corners[corner]
       around[state.end] = u32(index)
@@ -51,6 +53,7 @@ fn Walk.draw(edit self, triangle: Triangle) {
     edit state = @corners[corner]
     state.left -= 1
     if state.leaves_at <= @misses {
+      @around.prefetch(state.start)
       @misses += 1
       state.leaves_at = u32(@misses + @cache_size)
     }
@@ -83,6 +86,25 @@ fn Walk.next_center(edit self, fan_start: Size) -> u32? {
   }
 }
 
+// A corner that entered the cache in the last fan will soon be a center, so this starts to fetch
+// its triangles. It takes only the first few, or a corner with thousands would cost quadratic time.
+fn Walk.prefetch_fans(
+  self,
+  fan_start: Size,
+  misses_before: Size,
+  triangles: [Triangle],
+  is_emitted: [Bool],
+) {
+  for corner in @touched[fan_start..] {
+    state = @corners[corner]
+    if state.leaves_at <= misses_before + @cache_size { continue }
+    for index in @around[state.start..state.end].first_items(8) {
+      triangles.prefetch(index)
+      is_emitted.prefetch(index)
+    }
+  }
+}
+
 pub fn in_fans(triangles: [Triangle], corner_count: Size, cache_size: CacheSize) -> List<Triangle> {
   var walk = Walk(triangles, corner_count, cache_size)
   var is_emitted = List.filled(triangles.size, false), ordered = List<Triangle>()
@@ -94,6 +116,7 @@ pub fn in_fans(triangles: [Triangle], corner_count: Size, cache_size: CacheSize)
     var center = triangles[seed].corners[0]
     loop {
       fan_start = walk.touched.size
+      misses_before = walk.misses
       state = walk.corners[center]
       for slot in state.start..state.end {
         index = walk.around[slot]
@@ -103,6 +126,7 @@ pub fn in_fans(triangles: [Triangle], corner_count: Size, cache_size: CacheSize)
         walk.draw(triangles[index])
       }
 
+      walk.prefetch_fans(fan_start, misses_before, triangles, is_emitted)
       center = walk.next_center(fan_start) else break
     }
   }

@@ -1,4 +1,5 @@
 // Moves a model's vertices into the order in which its triangles first use them.
+import ./mesh { lookahead, prefetch_ahead }
 import ./model { Corner, Model }
 
 // Each vertex's new number, by its old one. Both count from 1, so 0 means that it has none yet.
@@ -25,7 +26,16 @@ pub fn arrange(edit model: Model) {
   var normals = Numbering(model.normals.size)
   model.each_run((part, triangles) => {
     corners = model.parts[part].corners
-    for triangle in triangles {
+    for at, triangle in triangles {
+      prefetch_ahead(corners, triangles, at + lookahead)
+      if triangles.get(at + lookahead) is some(later) {
+        for number in later.corners {
+          positions.new_numbers.prefetch(corners[number].position)
+          textures.new_numbers.prefetch(corners[number].texture)
+          normals.new_numbers.prefetch(corners[number].normal)
+        }
+      }
+
       for number in triangle.corners {
         positions.use(corners[number].position)
         textures.use(corners[number].texture)
@@ -69,6 +79,11 @@ fn move_in_place<T: Any>(edit items: [T], edit places: [u32]) {
   while not is_settled {
     is_settled = true
     for from in 0..places.size {
+      if places.get(from + lookahead) is some(later) {
+        items.prefetch(Int(later) - 1)
+        places.prefetch(Int(later) - 1)
+      }
+
       to = Int(places[from]) - 1
       if to == from { continue }
       if places[to] == places[from] { panic("two vertices were given one place") }

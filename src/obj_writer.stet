@@ -1,4 +1,5 @@
 // Writes a model as a Wavefront OBJ file: its notes, then its vertices, and then its triangles.
+import ./mesh { lookahead, prefetch_ahead }
 import ./model { Corner, Look, Model, Name }
 import ./paint
 
@@ -19,7 +20,8 @@ pub fn write<E>(model: Model, add: fn([u8]) fails E) {
     var is_new_part = part.name != name, look_number: u32? = none
     if is_new_part { put_name(edit out, part.name, name) }
     name = part.name
-    for triangle in triangles {
+    for at, triangle in triangles {
+      prefetch_ahead(part.corners, triangles, at)
       if triangle.look != look_number {
         put_look(edit out, model.looks[triangle.look], look, is_new_part, model.materials)
         look = model.looks[triangle.look]
@@ -38,7 +40,8 @@ pub fn write<E>(model: Model, add: fn([u8]) fails E) {
 }
 
 fn write_lines<E>(lines: [[u8]], edit out: List<u8>, add: fn([u8]) fails E) {
-  for line in lines {
+  for at, line in lines {
+    if lines.get(at + lookahead) is some(later) { later.prefetch(0) }
     out.extend(line)
     out.push('\n')
     pass_on_if_full(edit out, add)
