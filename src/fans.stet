@@ -106,30 +106,108 @@ fn Walk.prefetch_fans(
 }
 
 pub fn in_fans(triangles: [Triangle], corner_count: Size, cache_size: CacheSize) -> List<Triangle> {
+  // No triangle is lost, doubled or invented, and each has the same corners in the same order.
+  claim is_permutation(result, triangles)
+
   var walk = Walk(triangles, corner_count, cache_size)
   var is_emitted = List.filled(triangles.size, false), ordered = List<Triangle>()
   ordered.reserve_exact(triangles.size)
 
   // Each seed that's reached begins a connected piece, and the inner loop emits all of that piece.
   for seed in 0..triangles.size {
+    invariant holds_emitted(ordered, triangles, is_emitted)
+    invariant every earlier in 0..seed { is_emitted[earlier] }
+
     if is_emitted[seed] { continue }
     var center = triangles[seed].corners[0]
+    var fan_start = walk.touched.size, misses_before = walk.misses
+    emit(seed, triangles, edit is_emitted, edit ordered)
+    walk.draw(triangles[seed])
     loop {
-      fan_start = walk.touched.size
-      misses_before = walk.misses
+      invariant holds_emitted(ordered, triangles, is_emitted)
+      invariant every earlier in 0..=seed { is_emitted[earlier] }
+
       state = walk.corners[center]
       for slot in state.start..state.end {
+        invariant holds_emitted(ordered, triangles, is_emitted)
+        invariant every earlier in 0..=seed { is_emitted[earlier] }
+
         index = walk.around[slot]
         if is_emitted[index] { continue }
-        is_emitted[index] = true
-        ordered.push(triangles[index])
+        emit(index, triangles, edit is_emitted, edit ordered)
         walk.draw(triangles[index])
       }
 
       walk.prefetch_fans(fan_start, misses_before, triangles, is_emitted)
       center = walk.next_center(fan_start) else break
+      (fan_start, misses_before) = (walk.touched.size, walk.misses)
     }
   }
 
+  prove every triangle: Triangle { ordered.count_of(triangle) == triangles.count_of(triangle) }
   ordered
+}
+
+inline fn emit(
+  index: Size,
+  triangles: [Triangle],
+  edit is_emitted: [Bool],
+  edit ordered: List<Triangle>,
+) {
+  proved require holds_emitted(ordered, triangles, is_emitted)
+  proved require index < triangles.size and not is_emitted[index]
+  claim holds_emitted(ordered, triangles, is_emitted)
+  claim is_emitted == (old is_emitted).with_item_at(index, true)
+
+  prove every triangle: Triangle {
+    copies_emitted(triangle, triangles, is_emitted.with_item_at(index, true), triangles.size)
+      == copies_emitted(triangle, triangles, is_emitted, triangles.size)
+        + Int(triangles[index] == triangle)
+  } by {
+    one_more_emitted(triangle, triangles, is_emitted, triangles.size, index)
+  }
+
+  is_emitted[index] = true
+  ordered.push(triangles[index])
+}
+
+// Whether `ordered` has just the triangles that are flagged as emitted.
+spec fn holds_emitted(ordered: [Triangle], triangles: [Triangle], is_emitted: [Bool]) -> Bool {
+  is_emitted.size == triangles.size and every triangle: Triangle {
+    ordered.count_of(triangle) == copies_emitted(triangle, triangles, is_emitted, triangles.size)
+  }
+}
+
+// How many of the first `n` triangles are flagged, and equal to this one.
+spec fn copies_emitted(
+  triangle: Triangle,
+  triangles: [Triangle],
+  is_emitted: [Bool],
+  n: Int,
+) -> Int {
+  require 0 <= n <= triangles.size, is_emitted.size == triangles.size
+  claim if every i in 0..n { not is_emitted[i] } { result == 0 }
+  claim if every i in 0..n { is_emitted[i] } { result == triangles[..n].count_of(triangle) }
+
+  if n == 0 { return 0 }
+  copies_emitted(triangle, triangles, is_emitted, n - 1)
+    + Int(is_emitted[n - 1] and triangles[n - 1] == triangle)
+}
+
+proof fn one_more_emitted(
+  triangle: Triangle,
+  triangles: [Triangle],
+  is_emitted: [Bool],
+  n: Int,
+  index: Int,
+) {
+  require 0 <= n <= triangles.size, is_emitted.size == triangles.size
+  require 0 <= index < triangles.size, not is_emitted[index]
+  claim copies_emitted(triangle, triangles, is_emitted.with_item_at(index, true), n)
+    == copies_emitted(triangle, triangles, is_emitted, n)
+      + Int(index < n and triangles[index] == triangle)
+
+  if n > 0 {
+    one_more_emitted(triangle, triangles, is_emitted, n - 1, index)
+  }
 }

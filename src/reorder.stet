@@ -58,6 +58,7 @@ fn gathered(runs: [Run], parts: [Part]) -> List<Run> {
 fn improve(edit part: Part, looks: [Look], size: CacheSize) -> Outcome {
   // Only the triangles' order may change, and never that of an order-sensitive part.
   claim part == Part { ..old part, triangles: part.triangles }
+  claim is_permutation(part.triangles, old part.triangles)
   claim if part.is_order_sensitive { part.triangles == old part.triangles }
 
   // The outcome has the real counts.
