@@ -1,9 +1,12 @@
 // Moves a model's vertices into the order in which its triangles first use them.
 import ./mesh { lookahead, prefetch_ahead }
-import ./model { Corner, Model }
+import ./model { Corner, Model, Part }
 
 // Each vertex's new number, by its old one. Both count from 1, so 0 means that it has none yet.
 type Numbering { new_numbers: List<u32>, count: u32 = 0 }
+  claim @new_numbers.size > 0 and @new_numbers[0] == 0
+
+data NewNumbers { positions: List<u32>, textures: List<u32>, normals: List<u32> }
 
 fn Numbering.new(size: Size) -> Numbering { Numbering { new_numbers: List.filled(size + 1, 0) } }
 
@@ -16,11 +19,45 @@ inline fn Numbering.use(edit self, vertex: u32) {
 
 // Vertices that no triangle uses go last, in their old order.
 fn Numbering.finish(take self) -> List<u32> {
+  claim result.size > 0 and result[0] == 0
+
   for vertex in 1..@new_numbers.size { @use(u32(vertex)) }
   take @new_numbers
 }
 
 pub fn arrange(edit model: Model) {
+  // Every corner has the same position, texture coordinates, normal and paint as before.
+  claim model.parts.size == (old model).parts.size
+  claim every p, part in model.parts {
+    identical(part, Part { ..(old model).parts[p], corners: part.corners })
+      and part.corners.size == (old model).parts[p].corners.size
+      and every c, corner in part.corners {
+        is_same(model, corner, old model, (old model).parts[p].corners[c])
+      }
+  }
+
+  // No vertex is lost or altered.
+  claim is_permutation(model.positions, old model.positions)
+  claim is_permutation(model.textures, old model.textures)
+  claim is_permutation(model.normals, old model.normals)
+
+  var numbers = new_numbers(model)
+  renumber(edit model.parts, numbers)
+  if not model.colors.is_empty() {
+    var places = copy numbers.positions[1..]
+    move_in_place(edit model.colors, edit places)
+  }
+
+  move_in_place(edit model.positions, edit numbers.positions[1..])
+  move_in_place(edit model.textures, edit numbers.textures[1..])
+  move_in_place(edit model.normals, edit numbers.normals[1..])
+}
+
+fn new_numbers(model: Model) -> NewNumbers {
+  claim result.positions.first() == 0
+    and result.textures.first() == 0
+    and result.normals.first() == 0
+
   var positions = Numbering(model.positions.size)
   var textures = Numbering(model.textures.size)
   var normals = Numbering(model.normals.size)
@@ -44,27 +81,34 @@ pub fn arrange(edit model: Model) {
     }
   })
 
-  var new_positions = positions.finish()
-  var new_textures = textures.finish()
-  var new_normals = normals.finish()
-  for edit part in model.parts {
-    for edit corner in part.corners {
-      corner = Corner {
-        position: new_positions[corner.position],
-        texture: new_textures[corner.texture],
-        normal: new_normals[corner.normal],
-      }
+  NewNumbers {
+    positions: positions.finish(),
+    textures: textures.finish(),
+    normals: normals.finish(),
+  }
+}
+
+fn renumber(edit parts: [Part], numbers: NewNumbers) {
+  claim every p, part in parts { is_renumbered(part, (old parts)[p], numbers) }
+
+  for at, edit part in parts {
+    invariant every p in 0..at { is_renumbered(parts[p], (old parts)[p], numbers) }
+    invariant every p in at..parts.size { identical(parts[p], (old parts)[p]) }
+
+    renumber_part(edit part, numbers)
+  }
+}
+
+fn renumber_part(edit part: Part, numbers: NewNumbers) {
+  claim is_renumbered(part, old part, numbers)
+
+  for edit corner in part.corners {
+    corner = Corner {
+      position: numbers.positions[corner.position],
+      texture: numbers.textures[corner.texture],
+      normal: numbers.normals[corner.normal],
     }
   }
-
-  if not model.colors.is_empty() {
-    var places = copy new_positions[1..]
-    move_in_place(edit model.colors, edit places)
-  }
-
-  move_in_place(edit model.positions, edit new_positions[1..])
-  move_in_place(edit model.textures, edit new_textures[1..])
-  move_in_place(edit model.normals, edit new_normals[1..])
 }
 
 // Moves each item to its place, counting from 1, with no second copy of the items. The places have
@@ -74,11 +118,29 @@ pub fn arrange(edit model: Model) {
 // depend on each other. Each swap settles one item, and each sweep at least half of those left.
 fn move_in_place<T: Any>(edit items: [T], edit places: [u32]) {
   require items.size == places.size
+  claim every i, place in old places {
+    1 <= place <= items.size and identical(items[place - 1], (old items)[i])
+  }
+
+  claim is_permutation(items, old items)
 
   var is_settled = false
+  spec var now_at = range_list(0, items.size)
   while not is_settled {
+    invariant are_at(now_at, items, places, old items, old places)
+      and is_permutation(items, old items)
+    invariant if is_settled {
+      every i, place in places { place == i + 1 }
+    }
+
     is_settled = true
     for from in 0..places.size {
+      invariant are_at(now_at, items, places, old items, old places)
+        and is_permutation(items, old items)
+      invariant if is_settled {
+        every i in 0..from { places[i] == i + 1 }
+      }
+
       if places.get(from + lookahead) is some(later) {
         items.prefetch(Int(later) - 1)
         places.prefetch(Int(later) - 1)
@@ -89,7 +151,49 @@ fn move_in_place<T: Any>(edit items: [T], edit places: [u32]) {
       if places[to] == places[from] { panic("two vertices were given one place") }
       items.swap(from, to)
       places.swap(from, to)
+      spec now_at = now_at.map(at => if at == from { to } else if at == to { from } else { at })
       is_settled = false
     }
   }
+}
+
+// Whether each of the first items, and its place, can now be found where `now_at` says.
+spec fn are_at<T: Exact>(
+  now_at: [Int],
+  items: [T],
+  places: [u32],
+  first_items: [T],
+  first_places: [u32],
+) -> Bool {
+  now_at.size == items.size == places.size == first_items.size == first_places.size
+    and every i, at in now_at {
+      0 <= at < items.size
+        and identical(items[at], first_items[i])
+        and places[at] == first_places[i]
+    }
+}
+
+spec fn is_same(model: Model, corner: Corner, old_model: Model, old_corner: Corner) -> Bool {
+  is_same_row(model.positions, corner.position, old_model.positions, old_corner.position)
+    and is_same_row(model.textures, corner.texture, old_model.textures, old_corner.texture)
+    and is_same_row(model.normals, corner.normal, old_model.normals, old_corner.normal)
+    and (old_model.colors.size == 0
+      or is_same_row(model.colors, corner.position, old_model.colors, old_corner.position))
+}
+
+spec fn is_same_row<T: Exact>(table: [T], number: Int, old_table: [T], old_number: Int) -> Bool {
+  if old_number == 0 { return number == 0 }
+  1 <= number <= table.size
+    and 1 <= old_number <= old_table.size
+    and identical(table[number - 1], old_table[old_number - 1])
+}
+
+spec fn is_renumbered(part: Part, old_part: Part, numbers: NewNumbers) -> Bool {
+  identical(part, Part { ..old_part, corners: part.corners })
+    and part.corners.size == old_part.corners.size
+    and every c, corner in old_part.corners {
+      numbers.positions.get(corner.position) == part.corners[c].position
+        and numbers.textures.get(corner.texture) == part.corners[c].texture
+        and numbers.normals.get(corner.normal) == part.corners[c].normal
+    }
 }
