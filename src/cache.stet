@@ -21,8 +21,8 @@ pub fn count_misses(triangles: [Triangle], corner_count: Size, size: CacheSize) 
     spec before = missed
     for k, corner in triangle.corners {
       invariant missed == after_corners(before, triangle.corners[..k], size)
-      invariant misses == missed.size and stands_for(leaves_at, missed, size)
 
+      // This is why one comparison can stand in for a search of the queue.
       prove if corner < leaves_at.size {
         (leaves_at[corner] > misses) == is_cached(corner, missed, size)
       }

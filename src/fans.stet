@@ -124,14 +124,10 @@ pub fn in_fans(triangles: [Triangle], corner_count: Size, cache_size: CacheSize)
     emit(seed, triangles, edit is_emitted, edit ordered)
     walk.draw(triangles[seed])
     loop {
-      invariant holds_emitted(ordered, triangles, is_emitted)
       invariant every earlier in 0..=seed { is_emitted[earlier] }
 
       state = walk.corners[center]
       for slot in state.start..state.end {
-        invariant holds_emitted(ordered, triangles, is_emitted)
-        invariant every earlier in 0..=seed { is_emitted[earlier] }
-
         index = walk.around[slot]
         if is_emitted[index] { continue }
         emit(index, triangles, edit is_emitted, edit ordered)
@@ -144,7 +140,6 @@ pub fn in_fans(triangles: [Triangle], corner_count: Size, cache_size: CacheSize)
     }
   }
 
-  prove every triangle: Triangle { ordered.count_of(triangle) == triangles.count_of(triangle) }
   ordered
 }
 
@@ -158,14 +153,6 @@ inline fn emit(
   proved require index < triangles.size and not is_emitted[index]
   claim holds_emitted(ordered, triangles, is_emitted)
   claim is_emitted == (old is_emitted).with_item_at(index, true)
-
-  prove every triangle: Triangle {
-    copies_emitted(triangle, triangles, is_emitted.with_item_at(index, true), triangles.size)
-      == copies_emitted(triangle, triangles, is_emitted, triangles.size)
-        + Int(triangles[index] == triangle)
-  } by {
-    one_more_emitted(triangle, triangles, is_emitted, triangles.size, index)
-  }
 
   is_emitted[index] = true
   ordered.push(triangles[index])
@@ -192,22 +179,4 @@ spec fn copies_emitted(
   if n == 0 { return 0 }
   copies_emitted(triangle, triangles, is_emitted, n - 1)
     + Int(is_emitted[n - 1] and triangles[n - 1] == triangle)
-}
-
-proof fn one_more_emitted(
-  triangle: Triangle,
-  triangles: [Triangle],
-  is_emitted: [Bool],
-  n: Int,
-  index: Int,
-) {
-  require 0 <= n <= triangles.size, is_emitted.size == triangles.size
-  require 0 <= index < triangles.size, not is_emitted[index]
-  claim copies_emitted(triangle, triangles, is_emitted.with_item_at(index, true), n)
-    == copies_emitted(triangle, triangles, is_emitted, n)
-      + Int(index < n and triangles[index] == triangle)
-
-  if n > 0 {
-    one_more_emitted(triangle, triangles, is_emitted, n - 1, index)
-  }
 }

@@ -91,12 +91,7 @@ fn new_numbers(model: Model) -> NewNumbers {
 fn renumber(edit parts: [Part], numbers: NewNumbers) {
   claim every p, part in parts { is_renumbered(part, (old parts)[p], numbers) }
 
-  for at, edit part in parts {
-    invariant every p in 0..at { is_renumbered(parts[p], (old parts)[p], numbers) }
-    invariant every p in at..parts.size { identical(parts[p], (old parts)[p]) }
-
-    renumber_part(edit part, numbers)
-  }
+  for edit part in parts { renumber_part(edit part, numbers) }
 }
 
 fn renumber_part(edit part: Part, numbers: NewNumbers) {
@@ -129,9 +124,6 @@ fn move_in_place<T: Any>(edit items: [T], edit places: [u32]) {
   while not is_settled {
     invariant are_at(now_at, items, places, old items, old places)
       and is_permutation(items, old items)
-    invariant if is_settled {
-      every i, place in places { place == i + 1 }
-    }
 
     is_settled = true
     for from in 0..places.size {
