@@ -48,6 +48,64 @@ test "a misspelled order-sensitive part is refused" with scenarios {
   expect_refusal(head, "in.obj out.obj -s jaws", 1, "no part has the order-sensitive name jaws")
 }
 
+test "she's told when flat shading leaves nothing to share" with scenarios {
+  is_flat = each(false, true)
+  var model: Text = vertices
+  for face in 1..=100 {
+    normal = if is_flat { face } else { 1 }
+    model += "vn 0 0 {face}\nf 1//{normal} 2//{normal} 3//{normal}\n"
+  }
+
+  with_model(model, () => {
+    stdout = run_command("in.obj out.obj").stdout
+    expect stdout.contains("in all\nFew corners are shared, so no order can go below 3.000.")
+      == is_flat
+  })
+}
+
+// A thorough run also tries damaged copies of this model.
+test "a model with every kind of line" with scenarios {
+  model = """
+    mtllib body.mtl
+    v 1 0 0
+    v 2 0 0
+    v 3 0 0
+    #MRGB ff000001ff000002ff000003
+    vt 0 1
+    vt 0 2
+    vn 0 0 1
+    f 3 2 1
+    o arm
+    g skin
+    usemtl pale
+    s 1
+    f -1/2/1 1/1 2//1
+    # order-sensitive: skin
+
+    """
+  with_model(model, () => {
+    expect run_command("in.obj out.obj").exit_code == 0
+    expect read_file("out.obj") == """
+      mtllib body.mtl
+      # order-sensitive: skin
+      v 3 0 0
+      v 2 0 0
+      v 1 0 0
+      #MRGB ff000003ff000002ff000001
+      vt 0 2
+      vt 0 1
+      vn 0 0 1
+      f 1 2 3
+      o arm
+      g skin
+      usemtl pale
+      s 1
+      f 1/1/1 3/2 2//1
+
+      """
+  })
+}
+
 test "a model with no triangles has no ratio" with scenarios {
   with_model(vertices, () => {
     expect run_command("in.obj out.obj").stdout.ends_with("  0       -       -  in all\n")

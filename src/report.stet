@@ -19,7 +19,21 @@ pub fn report(parts: [Part], outcomes: [Outcome], size: CacheSize) -> Text {
   triangles = parts.sum(part => part.triangles.size)
   before = outcomes.sum(outcome => outcome.misses_before)
   after = outcomes.sum(outcome => outcome.misses_after)
-  text + counts_row(triangles, before, after, "in all")
+  text += counts_row(triangles, before, after, "in all")
+
+  corners = parts.sum(part => part.corners.size)
+  if shares_few_corners(corners, triangles) {
+    text += "Few corners are shared, so no order can go below {ratio(corners, triangles)}. "
+    text += "Try exporting with smooth shading, or without normals.\n"
+  }
+
+  text
+}
+
+// A smooth surface has about half a corner for each triangle, and a flat-shaded one up to three. So
+// has a handful of triangles, which needs no advice.
+fn shares_few_corners(corners: Int, triangles: Int) -> Bool {
+  triangles >= 100 and 2 * corners >= 3 * triangles
 }
 
 fn counts_row(triangles: Int, before: Int, after: Int, remark: Str) -> Text {
