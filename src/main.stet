@@ -16,7 +16,7 @@ data Options {
   model: cli.File,
   out: cli.File,
   cache: CacheSize = 16,        // how many corners the viewer's cache holds
-  order_sensitive: List<Text>,  // keep this part's triangle sequence (may be repeated)
+  order_sensitive: List<Text>,  // keep this part's triangle sequence
 }
 
 Options is cli.Cli {
