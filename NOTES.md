@@ -14,3 +14,19 @@
 5. A part's order changes only if that causes fewer misses, and the misses that are reported are the real count.
 6. Vertices come out in the order that they're first used, and none is lost or altered.
 7. A run that fails leaves the model and any earlier output as they were.
+
+## Other rules
+- Two corners are the same to the cache if they have the same position, texture and normal numbers, and the same material. Vertices with equal coordinates aren't merged.
+- A part is an object and a group together, shown as `object/group`, or `default` with neither. As OBJ says, a group lasts past an `o` line, but what follows that line is another part.
+- A part that's scattered through the file is gathered where it began, even if its own order is kept. Its misses, before and after, are those of its own triangles alone.
+- Order-sensitive parts aren't gathered, so they also keep their sequence relative to each other.
+- Triangles before the first `usemtl` stay before it, since OBJ can't unset a material. A new order keeps each of a part's materials together.
+- A mark covers every part with that object or group, including each name in `g skin arm`. Case matters in the name. A mark that matches no triangles is an error.
+- A mark from the command line is saved in the output as a comment, so later runs respect it.
+- Vertex lines are copied as they're written, without checking their numbers. Positions, texture coordinates and normals each get their own first-use order, with unused ones last.
+- ZBrush's `#MRGB` paint moves with its vertices. It's an error if it doesn't have one color for each.
+- Comments and `mtllib` lines move to the top. Blank lines, comments after a face, and names or materials with no triangles are dropped. Lines end in LF, and vertex numbers are positive.
+- These are refused, with their line's number: faces that aren't triangles, lines, points, curves and other statements, lines continued by a backslash, and a face that comes before its vertices.
+- A model with no triangles is accepted. One with over a billion is refused, since numbers are 32 bits.
+- If 100 or more triangles average 1.5 distinct corners each or more, the report ends with advice on exporting.
+- The output can't be the model itself, by any name.
