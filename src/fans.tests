@@ -1,30 +1,8 @@
 import ./cache { count_misses }
 import ./plain { Sketch, SmallCache, few_corners, triangle }
 
-// The paper's method with a real queue, and searches in place of tables.
 fn plain_fans(triangles: [Triangle], size: Int) -> List<Triangle> {
-  var waiting = copy triangles, done = List<Triangle>(), queue = List<u32>(), center: u32? = none
-  while waiting.size > 0 {
-    hub = center else waiting[0].corners[0]
-    fan = waiting.filter(each_one => each_one.corners.has(hub))
-    waiting.retain(each_one => not each_one.corners.has(hub))
-    done.extend(fan)
-    for corner in plain.corners_of(fan) {
-      if not queue.has(corner) { queue.push(corner) }
-      if queue.size > size { queue.remove(0) }
-    }
-
-    left = plain.corners_of(waiting)
-    center = plain.corners_of(done).last_where(corner => left.has(corner))
-    var best = -1
-    for corner in plain.corners_of(fan).filter(corner => left.has(corner)) {
-      age = if queue.find(corner) is some(at) { queue.size - at } else { size + 1 }
-      score = if age + 2 * left.count(other => other == corner) <= size { age } else { 0 }
-      if score > best { (center, best) = (corner, score) }
-    }
-  }
-
-  done
+  plain.fan_order(triangles.map(one => one.corners.list()), size).map(at => triangles[at])
 }
 
 test "a fan is finished before the next begins" {

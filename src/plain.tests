@@ -53,3 +53,31 @@ pub fn misses<T: Equal + Copy>(corners: [T], size: Int) -> Int {
 
   count
 }
+
+// The paper's method with a real queue, and searches in place of tables. Returns the triangles'
+// indexes, in their new order.
+pub fn fan_order<T: Equal + Copy>(triangles: [List<T>], size: Int) -> List<Int> {
+  var waiting = List.filled_by(triangles.size, at => at), done = List<Int>()
+  var queue = List<T>(), center: T? = none
+  while waiting.size > 0 {
+    hub = center else triangles[waiting[0]][0]
+    fan = waiting.filter(at => triangles[at].has(hub))
+    waiting.retain(at => not triangles[at].has(hub))
+    done.extend(fan)
+    for corner in fan.flat_map(at => triangles[at]) {
+      if not queue.has(corner) { queue.push(corner) }
+      if queue.size > size { queue.remove(0) }
+    }
+
+    left = waiting.flat_map(at => triangles[at])
+    center = done.flat_map(at => triangles[at]).last_where(corner => left.has(corner))
+    var best = -1
+    for corner in fan.flat_map(at => triangles[at]).filter(corner => left.has(corner)) {
+      age = if queue.find(corner) is some(at) { queue.size - at } else { size + 1 }
+      score = if age + 2 * left.count(other => other == corner) <= size { age } else { 0 }
+      if score > best { (center, best) = (corner, score) }
+    }
+  }
+
+  done
+}

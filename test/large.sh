@@ -10,9 +10,11 @@ digest() {
        $1 == "f" { print g, v[$2 + 0], v[$3 + 0], v[$4 + 0] }' "$1" | sort | cksum
 }
 
+# The checksums are of what the program wrote before it was tuned.
 reorder() {
   timeout 60 "$PROGRAM" "$1.obj" out.obj > report
   test "$(digest "$1.obj")" = "$(digest out.obj)"
+  test "$(cat out.obj report | cksum)" = "$2"
 }
 
 # A million triangles in three parts, shuffled together.
@@ -25,7 +27,7 @@ awk 'BEGIN {
     if (t % 2) print "f", a, a + 1, a + side; else print "f", a + 1, a + side + 1, a + side
   }
 }' > surface.obj
-reorder surface
+reorder surface "3601501984 28191076"
 test "$(grep -c '^g ' out.obj)" = 3
 grep -q '999,698   3.000   0.6[0-4][0-9]  in all' report
 
@@ -46,6 +48,27 @@ recount=$(awk '
   END { printf "%.3f", misses / triangles }' out.obj)
 grep -q " $recount  in all" report
 
+# A body of uneven parts, with seams. One has two materials, and one has two smoothing groups.
+awk 'BEGIN {
+  side = 400; n = side * side; print "# order-sensitive: part3"
+  for (i = 0; i < n; i++) printf "v %d.%06d -%d.5 0\n", i % side, i, i / side
+  for (i = 0; i < 2 * n; i++) printf "vt 0.%06d 1\n", i
+  for (i = 0; i < n; i++) printf "vn 0 0.%06d 1\n", i
+  for (row = 0; row < side - 1; row += rows) {
+    rows = int((side - row) / 2); count = 2 * rows * (side - 1); print "g part" ++part
+    for (i = 0; i < count; i++) {
+      t = (i * 618041) % count; x = int(t / 2) % (side - 1)
+      a = (row + int(t / 2 / (side - 1))) * side + x; seam = int(x / 50) % 2 * n
+      if (part == 1) print "usemtl", (x < 130 ? "skin" : "nail")
+      if (part == 2) print "s", 1 + i % 3 % 2
+      if (t % 2) print "f", corner(a), corner(a + 1), corner(a + side)
+      else print "f", corner(a + 1), corner(a + side + 1), corner(a + side)
+    }
+  }
+}
+function corner(i) { i = (i * 7919) % n + 1; return i "/" (i + seam) "/" (n + 1 - i) }' > body.obj
+reorder body "485549122 29347002"
+
 # One vertex is in every triangle. In the second model, it has another normal each time.
 for has_normals in 0 1; do
   awk -v has_normals=$has_normals 'BEGIN {
@@ -56,7 +79,7 @@ for has_normals in 0 1; do
       print "f", (has_normals ? "1//" (t + 1) : 1), t + 2, (t + 1) % n + 2
     }
   }' > hub.obj
-  reorder hub
+  if [ $has_normals = 0 ]; then reorder hub "3758170452 13055815"; else reorder hub "1935640496 15344821"; fi
 done
 
 # Every triangle is a part of its own with its own material, and half of them are marked.
@@ -66,5 +89,5 @@ awk 'BEGIN {
     if (i % 2) print "# order-sensitive: p" i
   }
 }' > crumbs.obj
-reorder crumbs
+reorder crumbs "2835498094 25066974"
 test "$(grep -c 'kept, order-sensitive' report)" = 100000

@@ -1,0 +1,180 @@
+// The whole command in its slow and obvious form, which the tuned one has to match byte for byte.
+// It shares only the list of problems with the program.
+import ./obj_reader { Problem, Unreadable }
+import ./plain
+
+type Line = List<u8>
+
+data Face {
+  name: (Line, Line, Bool) = ([], [], false),  // The object, the group, and if the object is last.
+  material: Int = 0,
+  smoothing: Line? = none,
+  corners: List<[Int; 3]> = [],  // Each has a number in each of the three tables, or 0.
+}
+
+data Scene {
+  notes: List<Line> = [],
+  tables: [List<Line>; 3] = [[], [], []],
+  colors: List<Line> = [],
+  materials: List<Line> = [],
+  faces: List<Face> = [],
+}
+
+// A part's triangles, distinct corners, misses before and misses after.
+pub type Counts = (Int, Int, Int, Int)
+
+// A part is order-sensitive if its group has an x in it. The file has to mark those itself.
+pub fn run(file: [u8], size: Int) -> (List<u8>, List<Counts>) {
+  var scene = read(file), counts = List<Counts>(), parts = scene.faces.group_by(face => face.name)
+  for name in parts.keys() {
+    given = parts[name]
+    order = plain.fan_order(given.map(cached), size)
+    proposed = order.map(at => given[at]).sorted_by(face => face.material)
+    before = plain.misses(given.flat_map(cached), size)
+    after = if name.1.has('x') { before } else { plain.misses(proposed.flat_map(cached), size) }
+    counts.push((given.size, Set.of(given.flat_map(cached)).size, before, min(before, after)))
+    if after < before { parts[name] = proposed }
+  }
+
+  // Gathering decides only which part's turn it is. Each part's triangles come in their own order.
+  var turns = Map<((Line, Line, Bool), Bool, Int), Int>(), faces = List<Face>()
+  for at, face in scene.faces {
+    turns.increment((face.name, face.material != 0, if face.name.1.has('x') { at } else { 0 }))
+  }
+
+  for turn, count in turns {
+    for _ in 0..count { faces.push(parts[turn.0].remove(0)) }
+  }
+
+  scene.faces = faces
+  for kind in 0..3 { arrange(edit scene, kind) }
+  (write(scene), counts)
+}
+
+fn cached(face: Face) -> List<(Int, [Int; 3])> { face.corners.map(one => (face.material, one)) }
+
+fn arrange(edit scene: Scene, kind: Int) {
+  used = scene.faces.flat_map(face => face.corners.map(corner => corner[kind]))
+  all = List.filled_by(scene.tables[kind].size, at => at + 1)
+  order = Set.of([0].list() + used + all).keys()
+  scene.tables[kind] = order[1..].map(number => scene.tables[kind][number - 1])
+  if kind == 0 and not scene.colors.is_empty() {
+    scene.colors = order[1..].map(number => scene.colors[number - 1])
+  }
+
+  for edit face in scene.faces {
+    for edit corner in face.corners { corner[kind] = order.find(corner[kind]) else panic("listed") }
+  }
+}
+
+fn read(file: [u8]) -> Scene {
+  text = (file.strip_prefix([0xEF, 0xBB, 0xBF]) else file).replace("\r\n", "\n").replace("\r", "\n")
+  lines = (text.strip_suffix("\n") else text).split('\n').list()
+  var scene = Scene {}, next = Face {}
+  for at, line in lines {
+    read_line(line.trim(), edit scene, edit next) catch problem {
+      fail Unreadable { line_number: at + 1, problem }
+    }
+  }
+
+  if scene.colors.size != 0 and scene.colors.size != scene.tables[0].size {
+    fail Unreadable { line_number: lines.size, problem: :uneven_paint }
+  }
+
+  scene
+}
+
+fn read_line(line: [u8], edit scene: Scene, edit next: Face) {
+  if line.is_empty() { return }
+  if line.strip_prefix("#MRGB ") is some(rest) {
+    for color in rest.trim_start().chunks(8) {
+      if color.size < 8 or color.any(digit => digit.to_digit(16) is none) { fail Problem.bad_paint }
+      scene.colors.push(color)
+    }
+
+    return
+  }
+
+  if line[0] == '#' { return scene.notes.push(line) }
+  if line.ends_with("\\") { fail Problem.continued }
+  keyword = line.cut_in(ascii_set(" \t")).0
+  value = line[keyword.size..].trim_start()
+  match keyword {
+    "v" => scene.tables[0].push(line)
+    "vt" => scene.tables[1].push(line)
+    "vn" => scene.tables[2].push(line)
+    "mtllib" => scene.notes.push(line)
+    "o" => next.name = (copy value, next.name.1, true)
+    "g" => next.name = (next.name.0, copy value, false)
+    "s" => next.smoothing = copy value
+    "usemtl" => {
+      scene.materials.push_unique(copy value)
+      next.material = (scene.materials.find(copy value) else panic("it was just added")) + 1
+    }
+    "f" => scene.faces.push(Face { ..next, corners: corners_of(value, scene) })
+    else => fail Problem.unsupported
+  }
+}
+
+fn corners_of(text: [u8], scene: Scene) -> List<[Int; 3]> {
+  var corners = List<[Int; 3]>()
+  for word in text.cut('#').0.split_in(ascii_set(" \t")) {
+    if word.is_empty() { continue }
+    if corners.size == 3 { fail Problem.too_many_corners }
+    var corner = [0; 3]
+    fields = word.split('/').list()
+    for kind, field in fields {
+      if kind == 3 { fail Problem.bad_corner }
+      if kind == 1 and field.is_empty() and fields.size > 2 { continue }
+      corner[kind] = number_of(field, scene.tables[kind].size)
+    }
+
+    corners.push(corner)
+  }
+
+  if corners.size < 3 { fail Problem.too_few_corners }
+  corners
+}
+
+fn number_of(field: [u8], count: Size) -> Int {
+  unsigned = field.strip_prefix("-") else field
+  digits = unsigned[..unsigned.skip(0, ascii_set("0123456789"))]
+  if digits.is_empty() { fail Problem.bad_corner }
+  number = digits.parse_digits(10) else fail Problem.no_such_vertex
+  if number == 0 or number > count { fail Problem.no_such_vertex }
+  if digits.size < unsigned.size { fail Problem.bad_corner }
+  if unsigned.size < field.size { count + 1 - number } else { number }
+}
+
+fn write(scene: Scene) -> List<u8> {
+  var lines = scene.notes + scene.tables[0], last = Face {}
+  for chunk in scene.colors.chunks(64) { lines.push(concat(["#MRGB ", chunk.flatten()])) }
+  lines += scene.tables[1] + scene.tables[2]
+  for face in scene.faces {
+    (object, group, object_is_last) = face.name
+    is_new = face.name != last.name
+    if object_is_last and group != last.name.1 { lines.push(setting("g", group)) }
+    if object != last.name.0 or (is_new and object_is_last) { lines.push(setting("o", object)) }
+    if is_new and not object_is_last { lines.push(setting("g", group)) }
+    if face.material != 0 and (is_new or face.material != last.material) {
+      lines.push(setting("usemtl", scene.materials[face.material - 1]))
+    }
+
+    if face.smoothing != last.smoothing or (is_new and face.smoothing is not none) {
+      lines.push(setting("s", face.smoothing else copy "off".bytes))
+    }
+
+    lines.push(setting("f", face.corners.map(corner_text).join(" ")))
+    last = face
+  }
+
+  lines.flat_map(line => concat([line, "\n"]))
+}
+
+fn setting(keyword: Str, value: [u8]) -> Line {
+  concat([keyword, if value.is_empty() { "" } else { " " }, value])
+}
+
+fn corner_text(corner: [Int; 3]) -> Text {
+  corner.map(number => if number == 0 { "" } else { "{number}" }).join("/").trim_end_chars("/")
+}

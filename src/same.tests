@@ -1,0 +1,104 @@
+// Compares the program with the plain version in plain_run.tests, on generated files.
+import random
+import ./marks
+import ./obj_reader { Unreadable }
+import ./obj_writer
+import ./plain { SmallCache }
+import ./plain_obj { Setting, Stretch, file_of }
+import ./plain_run { Counts }
+import ./reorder { reorder }
+
+type Answer = saved(List<u8>, List<Counts>) | refused(Unreadable)
+
+const mark = "g x\nf 1 1 1\n# order-sensitive: x"
+
+fn answer(file: [u8], size: SmallCache) -> Answer {
+  var model = obj_reader.read(file) catch e { return :refused(e) }
+  marks.apply(edit model, []) catch _ { panic("the marked part is there") }
+  outcomes = reorder(edit model, size)
+  var bytes = List<u8>(), counts = List<Counts>()
+  obj_writer.write(model, piece => bytes.extend(piece))
+  for at, outcome in outcomes {
+    part = model.parts[at]
+    counts.push(
+      (part.triangles.size, part.corners.size, outcome.misses_before, outcome.misses_after)
+    )
+  }
+
+  :saved(bytes, counts)
+}
+
+fn plain_answer(file: [u8], size: SmallCache) -> Answer {
+  (bytes, counts) = plain_run.run(file, size) catch e { return :refused(e) }
+  :saved(bytes, counts)
+}
+
+fn pick(edit rng: random.Rng, choices: [Str]) -> Text { "{choices[rng.below(choices.size)]}" }
+
+// Mostly as a sculpting program would write it, with some that are long or odd.
+fn any_coordinates(edit rng: random.Rng, oddness: Int) -> Text {
+  var text = ""
+  for _ in 0..if rng.below(20) < oddness { rng.below(9) } else { 3 } {
+    text += " {pick(edit rng, ["", "-"])}{rng.below(10)}.{rng.below(1_000_000).zero_pad(6)}"
+    if rng.below(40) < oddness {
+      text += pick(edit rng, ["e+1", "E-2", " ", "\t", "é", "/", "77"])
+    }
+  }
+
+  text
+}
+
+// A shuffled surface. The seed also picks its line ends, its corners' form and how odd it is.
+fn any_sculpt(seed: u64) -> Text {
+  var rng = random.new(seed), file = ""
+  side = 2 + rng.below(5)
+  oddness = rng.below(2) * rng.below(8)
+  end = pick(edit rng, ["\n", "\n", "\n", "\r\n", "\r", " \n"])
+  forms = ["A", "A", "A/B", "A//C", "A/B/C", "A/B/C", "0000000A/-B"]
+  var form = pick(edit rng, forms)
+  has_paint = rng.below(4) == 0
+  for keyword in ["v", "vt", "vn"] {
+    for n in 0..side * side + 2 {
+      file += "{keyword}{any_coordinates(edit rng, oddness)}{end}"
+      if has_paint and keyword == "v" { file += "#MRGB {n.hex(8)}{end}" }
+    }
+  }
+
+  for face in plain.shuffled_grid(side, seed) {
+    if rng.below(40) < oddness { form = pick(edit rng, forms) }
+    if rng.below(20) < oddness { file += Setting.all[rng.below(Setting.all.size)].line + end }
+    file += "f"
+    for corner in face.corners {
+      seam = if rng.below(10) == 0 { 2 } else { 1 }
+      file += " " + form
+        .replace("A", "{corner + 1}")
+        .replace("B", "{corner + seam}")
+        .replace("C", "{side * side - corner}")
+    }
+
+    file += end
+  }
+
+  file + mark
+}
+
+test "any sketch gets the plain version's answer" (stretches: List<Stretch>, size: SmallCache) {
+  file = file_of(stretches) + mark
+  expect answer(file, size) == plain_answer(file, size)
+}
+
+test "a sculpt gets the plain version's answer" (seed: u64, size: SmallCache) {
+  file = any_sculpt(seed)
+  expect answer(file, size) is :saved(_, _)
+  expect answer(file, size) == plain_answer(file, size)
+}
+
+test "a damaged sculpt gets the plain version's answer" (seed: u64, size: SmallCache) {
+  var file = any_sculpt(seed).into_bytes(), rng = random.new(seed)
+  for _ in 0..1 + rng.below(2) {
+    at = rng.below(file.size - mark.size - 2)
+    file[at] = pick(edit rng, ["0", "9", "/", " ", "-", "\n", "\r", "\\", "#", "f", "v", ":"])[0]
+  }
+
+  expect answer(file, size) == plain_answer(file, size)
+}
