@@ -14,24 +14,26 @@ fn built(steps: [Step]) -> (List<Part>, List<Run>, List<Look>) {
     builder.add(corner_of(step.corners[0]), corner_of(step.corners[1]), corner_of(step.corners[2]))
   }
 
-  builder.finish()
+  builder.finish(3)
 }
 
 test "the runs give back each triangle, with its part and its look" (
   pattern: List<Step>,
   is_long: Bool,
 ) {
-  steps = if is_long { pattern.repeat(max_waiting / max(pattern.size, 1) + 1) } else { pattern }
+  steps = if is_long { pattern.repeat(128 / max(pattern.size, 1) + 1) } else { pattern }
   (parts, runs, looks) = built(steps)
   var drawn = List.filled(parts.size, 0), at = 0
   for run in runs {
     part = parts[run.part]
-    for triangle in part.triangles[drawn[run.part]..drawn[run.part] + run.size] {
+    own_looks = part.spans.flat_map(span => List.filled(span.size, span.look))
+    for own in drawn[run.part]..drawn[run.part] + run.size {
+      triangle = part.triangles[own]
       step = steps[at]
       expect part.name == named(step.group)
-      expect looks[triangle.look].material == step.material
+      expect looks[own_looks[own]].material == step.material
       expect run.has_material == (step.material != 0)
-      expect triangle.corners.map(number => part.corners[number]) == step.corners.map(corner_of)
+      expect triangle.corners.map(number => part.corner(number)) == step.corners.map(corner_of)
       at += 1
     }
 
@@ -46,6 +48,6 @@ test "a corner has one number for each material that its part uses it with" (ste
   for part in parts {
     own = steps.filter(step => named(step.group) == part.name)
     used = own.flat_map(step => step.corners.map(corner => (step.material, corner)))
-    expect part.corners.size == Set.of(used).size
+    expect part.used_corner_count() == Set.of(used).size
   }
 }

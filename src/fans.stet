@@ -105,23 +105,24 @@ fn Walk.prefetch_fans(
   }
 }
 
-pub fn in_fans(triangles: [Triangle], corner_count: Size, cache_size: CacheSize) -> List<Triangle> {
-  // No triangle is lost, doubled or invented, and each has the same corners in the same order.
-  claim is_permutation(result, triangles)
+// Returns the triangles' indexes, in their new order.
+pub fn in_fans(triangles: [Triangle], corner_count: Size, cache_size: CacheSize) -> List<u32> {
+  // No triangle is lost, doubled or invented.
+  claim every index: u32 { result.count_of(index) == Int(index < triangles.size) }
 
   var walk = Walk(triangles, corner_count, cache_size)
-  var is_emitted = List.filled(triangles.size, false), ordered = List<Triangle>()
+  var is_emitted = List.filled(triangles.size, false), ordered = List<u32>()
   ordered.reserve_exact(triangles.size)
 
   // Each seed that's reached begins a connected piece, and the inner loop emits all of that piece.
   for seed in 0..triangles.size {
-    invariant holds_emitted(ordered, triangles, is_emitted)
+    invariant is_emitted.size == triangles.size and holds_emitted(ordered, is_emitted)
     invariant every earlier in 0..seed { is_emitted[earlier] }
 
     if is_emitted[seed] { continue }
     var center = triangles[seed].corners[0]
     var fan_start = walk.touched.size, misses_before = walk.misses
-    emit(seed, triangles, edit is_emitted, edit ordered)
+    emit(u32(seed), edit is_emitted, edit ordered)
     walk.draw(triangles[seed])
     loop {
       invariant every earlier in 0..=seed { is_emitted[earlier] }
@@ -130,7 +131,7 @@ pub fn in_fans(triangles: [Triangle], corner_count: Size, cache_size: CacheSize)
       for slot in state.start..state.end {
         index = walk.around[slot]
         if is_emitted[index] { continue }
-        emit(index, triangles, edit is_emitted, edit ordered)
+        emit(index, edit is_emitted, edit ordered)
         walk.draw(triangles[index])
       }
 
@@ -143,40 +144,19 @@ pub fn in_fans(triangles: [Triangle], corner_count: Size, cache_size: CacheSize)
   ordered
 }
 
-inline fn emit(
-  index: Size,
-  triangles: [Triangle],
-  edit is_emitted: [Bool],
-  edit ordered: List<Triangle>,
-) {
-  proved require holds_emitted(ordered, triangles, is_emitted)
-  proved require index < triangles.size and not is_emitted[index]
-  claim holds_emitted(ordered, triangles, is_emitted)
+inline fn emit(index: u32, edit is_emitted: [Bool], edit ordered: List<u32>) {
+  proved require holds_emitted(ordered, is_emitted)
+  proved require index < is_emitted.size and not is_emitted[index]
+  claim holds_emitted(ordered, is_emitted)
   claim is_emitted == (old is_emitted).with_item_at(index, true)
 
   is_emitted[index] = true
-  ordered.push(triangles[index])
+  ordered.push(index)
 }
 
-// Whether `ordered` has just the triangles that are flagged as emitted.
-spec fn holds_emitted(ordered: [Triangle], triangles: [Triangle], is_emitted: [Bool]) -> Bool {
-  is_emitted.size == triangles.size and every triangle: Triangle {
-    ordered.count_of(triangle) == copies_emitted(triangle, triangles, is_emitted, triangles.size)
+// Whether `ordered` has just the triangles that are flagged as emitted, once each.
+spec fn holds_emitted(ordered: [u32], is_emitted: [Bool]) -> Bool {
+  every index: u32 {
+    ordered.count_of(index) == Int(index < is_emitted.size and is_emitted[index])
   }
-}
-
-// How many of the first `n` triangles are flagged, and equal to this one.
-spec fn copies_emitted(
-  triangle: Triangle,
-  triangles: [Triangle],
-  is_emitted: [Bool],
-  n: Int,
-) -> Int {
-  require 0 <= n <= triangles.size, is_emitted.size == triangles.size
-  claim if every i in 0..n { not is_emitted[i] } { result == 0 }
-  claim if every i in 0..n { is_emitted[i] } { result == triangles[..n].count_of(triangle) }
-
-  if n == 0 { return 0 }
-  copies_emitted(triangle, triangles, is_emitted, n - 1)
-    + Int(is_emitted[n - 1] and triangles[n - 1] == triangle)
 }

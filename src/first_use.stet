@@ -27,12 +27,11 @@ fn Numbering.finish(take self) -> List<u32> {
 
 pub fn arrange(edit model: Model) {
   // Every corner has the same position, texture coordinates, normal and paint as before.
-  claim model.parts.size == (old model).parts.size
-  claim every p, part in model.parts {
+  tested claim model.parts.size == (old model).parts.size
+  tested claim every p, part in model.parts {
     identical(part, Part { ..(old model).parts[p], corners: part.corners })
-      and part.corners.size == (old model).parts[p].corners.size
-      and every c, corner in part.corners {
-        is_same(model, corner, old model, (old model).parts[p].corners[c])
+      and every c in 0..part.corner_count {
+        is_same(model, part.corner(u32(c)), old model, (old model).parts[p].corner(u32(c)))
       }
   }
 
@@ -61,22 +60,23 @@ fn new_numbers(model: Model) -> NewNumbers {
   var positions = Numbering(model.positions.size)
   var textures = Numbering(model.textures.size)
   var normals = Numbering(model.normals.size)
-  model.each_run((part, triangles) => {
-    corners = model.parts[part].corners
-    for at, triangle in triangles {
-      prefetch_ahead(corners, triangles, at + lookahead)
+  model.each_stretch(stretch => {
+    part = model.parts[stretch.part]
+    triangles = part.triangles
+    for at in stretch.start..stretch.end {
+      prefetch_ahead(part.corners, triangles, at + lookahead)
       if triangles.get(at + lookahead) is some(later) {
         for number in later.corners {
-          positions.new_numbers.prefetch(corners[number].position)
-          textures.new_numbers.prefetch(corners[number].texture)
-          normals.new_numbers.prefetch(corners[number].normal)
+          positions.new_numbers.prefetch(part.corner(number).position)
+          textures.new_numbers.prefetch(part.corner(number).texture)
+          normals.new_numbers.prefetch(part.corner(number).normal)
         }
       }
 
-      for number in triangle.corners {
-        positions.use(corners[number].position)
-        textures.use(corners[number].texture)
-        normals.use(corners[number].normal)
+      for number in triangles[at].corners {
+        positions.use(part.corner(number).position)
+        textures.use(part.corner(number).texture)
+        normals.use(part.corner(number).normal)
       }
     }
   })
@@ -89,13 +89,17 @@ fn new_numbers(model: Model) -> NewNumbers {
 }
 
 fn renumber(edit parts: [Part], numbers: NewNumbers) {
-  claim every p, part in parts { is_renumbered(part, (old parts)[p], numbers) }
+  tested claim every p, part in parts { is_renumbered(part, (old parts)[p], numbers) }
 
   for edit part in parts { renumber_part(edit part, numbers) }
 }
 
 fn renumber_part(edit part: Part, numbers: NewNumbers) {
-  claim is_renumbered(part, old part, numbers)
+  tested claim is_renumbered(part, old part, numbers)
+
+  if part.corners.is_empty() {
+    part.corners = List.filled_by(part.corner_count, number => Corner { position: u32(number) })
+  }
 
   for edit corner in part.corners {
     corner = Corner {
@@ -181,11 +185,9 @@ spec fn is_same_row<T: Exact>(table: [T], number: Int, old_table: [T], old_numbe
 }
 
 spec fn is_renumbered(part: Part, old_part: Part, numbers: NewNumbers) -> Bool {
-  identical(part, Part { ..old_part, corners: part.corners })
-    and part.corners.size == old_part.corners.size
-    and every c, corner in old_part.corners {
-      numbers.positions.get(corner.position) == part.corners[c].position
-        and numbers.textures.get(corner.texture) == part.corners[c].texture
-        and numbers.normals.get(corner.normal) == part.corners[c].normal
-    }
+  identical(part, Part { ..old_part, corners: part.corners }) and every c, corner in part.corners {
+    numbers.positions.get(old_part.corner(u32(c)).position) == corner.position
+      and numbers.textures.get(old_part.corner(u32(c)).texture) == corner.texture
+      and numbers.normals.get(old_part.corner(u32(c)).normal) == corner.normal
+  }
 }

@@ -19,7 +19,7 @@ test "each table gets its own order, with unused vertices last" {
   expect model.positions.map(line => line.utf8_lossy()) == ["v d", "v b", "v e", "v a", "v c"]
   expect model.textures.map(line => line.utf8_lossy()) == ["vt q", "vt p"]
   expect model.normals.map(line => line.utf8_lossy()) == ["vn z", "vn x", "vn y"]
-  expect model.parts[0].corners[..3] == [
+  expect model.parts[0].corners[1..4] == [
     Corner { position: 1, texture: 1 },
     Corner { position: 2, normal: 1 },
     Corner { position: 3, texture: 2, normal: 1 },

@@ -7,10 +7,7 @@ pub const max_triangles = 1_000_000_000
 // read at random, so waiting for them would take most of the time.
 pub const lookahead = 16
 
-pub data Triangle {
-  corners: [u32; 3],  // Their order gives the facing direction.
-  look: u32 = 0,      // The number of its material and smoothing group.
-}
+pub data Triangle { corners: [u32; 3] }  // Their order gives the facing direction.
 
 // Starts to fetch the table's rows for a triangle that comes a little after the one at `at`.
 pub inline fn prefetch_ahead<T: Any>(table: [T], triangles: [Triangle], at: Size) {

@@ -19,12 +19,32 @@ pub fn Name.title(self) -> List<u8> {
 // Materials are numbered from 1 as they first appear, and 0 means none.
 pub data Look { material: u32 = 0, smoothing: List<u8>? = none }
 
+// The next `size` triangles of a part, which all have the same look.
+pub data Span { look: u32, size: u32 }
+
 // Each part numbers its own corners, so the work on it doesn't depend on the size of the others.
+// The numbers count from 1, and are below `corner_count`.
 pub data Part {
   name: Name = Name {},
   is_order_sensitive: Bool = false,
-  corners: List<Corner> = [],
+  corner_count: Size = 1,
+  corners: List<Corner> = [],  // If this is empty, each corner is just the position of its number.
   triangles: List<Triangle> = [],
+  spans: List<Span> = [],
+}
+
+pub inline fn Part.corner(self, number: u32) -> Corner {
+  if @corners.is_empty() { Corner { position: number } } else { @corners[number] }
+}
+
+// Counts the different corners in the part's triangles.
+pub fn Part.used_corner_count(self) -> Size {
+  var is_used = List.filled(@corner_count.ceil_div(64), u64(0))
+  for triangle in @triangles {
+    for corner in triangle.corners { is_used[corner / 64] |= u64(1) << (corner % 64) }
+  }
+
+  is_used.sum(word => word.count_ones())
 }
 
 // The next `size` triangles of a part, drawn one after another.
@@ -44,12 +64,28 @@ pub data Model {
   runs: List<Run> = [],  // The order in which the parts' triangles are drawn.
 }
 
-// Visits each run's triangles in drawing order, with the number of their part.
-pub fn Model.each_run<E>(self, visit: fn(Size, [Triangle]) fails E) {
-  var drawn = List.filled(@parts.size, 0)
+// A part's triangles from `start` up to `end`, which all have the same look.
+pub data Stretch { part: Size, start: Size, end: Size, look: u32 }
+
+// Visits all the triangles, in drawing order.
+pub fn Model.each_stretch<E>(self, visit: fn(Stretch) fails E) {
+  var cursors = List.filled(@parts.size, Cursor {})
   for run in @runs {
-    start = drawn[run.part]
-    visit(run.part, @parts[run.part].triangles[start..start + run.size])
-    drawn[run.part] += run.size
+    edit cursor = cursors[run.part]
+    spans = @parts[run.part].spans
+    run_end = cursor.drawn + run.size
+    while cursor.drawn < run_end {
+      if cursor.drawn == cursor.span_end {
+        cursor.span_end += spans[cursor.spans_begun].size
+        cursor.spans_begun += 1
+      }
+
+      end = min(run_end, cursor.span_end)
+      look = spans[cursor.spans_begun - 1].look
+      visit(Stretch { part: run.part, start: cursor.drawn, end, look })
+      cursor.drawn = end
+    }
   }
 }
+
+data Cursor { drawn: Size = 0, spans_begun: Size = 0, span_end: Size = 0 }

@@ -51,7 +51,7 @@ pub fn read(file: [u8]) -> Model {
     fail Unreadable { line_number: line_number - 1, problem: :uneven_paint }
   }
 
-  (parts, runs, looks) = (take reader.builder).finish()
+  (parts, runs, looks) = (take reader.builder).finish(reader.model.positions.size)
   Model { ..take reader.model, materials: reader.materials.keys(), parts, runs, looks }
 }
 

@@ -5,7 +5,7 @@ const vertices = "v 0 0 0\nv 1 0 0\nv 0 1 0\nvt 0 0\nvt 1 1\nvn 0 0 1\n"
 fn corners_in(face: Str) -> List<(u32, u32, u32)> {
   text = vertices + face
   part = read(text).parts[0]
-  corners = part.triangles[0].corners.map(number => part.corners[number])
+  corners = part.triangles[0].corners.map(number => part.corner(number))
   corners.map(corner => (corner.position, corner.texture, corner.normal))
 }
 

@@ -15,22 +15,16 @@ pub fn write<E>(model: Model, add: fn([u8]) fails E) {
   write_lines(model.normals, edit out, add)
 
   var name = Name {}, look = Look {}
-  model.each_run((number, triangles) => {
-    part = model.parts[number]
-    var is_new_part = part.name != name, look_number: u32? = none
+  model.each_stretch(stretch => {
+    part = model.parts[stretch.part]
+    is_new_part = part.name != name
     if is_new_part { put_name(edit out, part.name, name) }
-    name = part.name
-    for at, triangle in triangles {
-      prefetch_ahead(part.corners, triangles, at)
-      if triangle.look != look_number {
-        put_look(edit out, model.looks[triangle.look], look, is_new_part, model.materials)
-        look = model.looks[triangle.look]
-        look_number = triangle.look
-        is_new_part = false
-      }
-
+    put_look(edit out, model.looks[stretch.look], look, is_new_part, model.materials)
+    (name, look) = (part.name, model.looks[stretch.look])
+    for at in stretch.start..stretch.end {
+      prefetch_ahead(part.corners, part.triangles, at)
       out.push('f')
-      for corner in triangle.corners { put_corner(edit out, part.corners[corner]) }
+      for corner in part.triangles[at].corners { put_corner(edit out, part.corner(corner)) }
       out.push('\n')
       pass_on_if_full(edit out, add)
     }

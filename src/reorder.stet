@@ -2,7 +2,9 @@
 import ./cache { CacheSize, count_misses }
 import ./fans
 import ./first_use
-import ./model { Look, Model, Part, Run }
+import ./jobs
+import ./mesh { Triangle }
+import ./model { Look, Model, Part, Run, Span }
 
 pub table Verdict | text: Str {
   reordered       | "reordered"
@@ -11,7 +13,6 @@ pub table Verdict | text: Str {
 }
 
 pub data Outcome { verdict: Verdict, misses_before: Size, misses_after: Size }
-data Job { part: Part, outcome: Outcome? = none }
 
 // Returns what happened to each part.
 pub fn reorder(edit model: Model, size: CacheSize) -> List<Outcome> {
@@ -23,14 +24,20 @@ pub fn reorder(edit model: Model, size: CacheSize) -> List<Outcome> {
 
 // Parts don't affect each other, so they run on all cores.
 fn improve_parts(edit model: Model, size: CacheSize) -> List<Outcome> {
-  var jobs = List<Job>()
-  for part in take model.parts.take() { jobs.push(Job { part }) }
-  jobs.parallel_each((_, edit job) => { job.outcome = improve(edit job.part, model.looks, size) })
+  done = jobs.map(
+    model.parts.take(),
+    part => part.triangles.size,
+    (take given) => {
+      var part = given
+      outcome = improve(edit part, model.looks, size)
+      (part, outcome)
+    },
+  )
 
   var outcomes = List<Outcome>()
-  for job in take jobs {
-    outcomes.push(job.outcome else panic("every job has run"))
-    model.parts.push(take job.part)
+  for (part, outcome) in take done {
+    outcomes.push(outcome)
+    model.parts.push(part)
   }
 
   outcomes
@@ -57,39 +64,59 @@ fn gathered(runs: [Run], parts: [Part]) -> List<Run> {
 // Puts a part's triangles in fans, if that's allowed and causes fewer misses.
 fn improve(edit part: Part, looks: [Look], size: CacheSize) -> Outcome {
   // Only the triangles' order may change, and never that of an order-sensitive part.
-  claim part == Part { ..old part, triangles: part.triangles }
-  claim is_permutation(part.triangles, old part.triangles)
-  claim if part.is_order_sensitive { part.triangles == old part.triangles }
+  claim part == Part { ..old part, triangles: part.triangles, spans: part.spans }
+  tested claim is_permutation(with_looks(part), with_looks(old part))
+  claim if part.is_order_sensitive { part == old part }
 
   // The outcome has the real counts.
-  claim result.misses_before == count_misses(old part.triangles, part.corners.size, size)
-  claim result.misses_after == count_misses(part.triangles, part.corners.size, size)
+  claim result.misses_before == count_misses(old part.triangles, part.corner_count, size)
+  claim result.misses_after == count_misses(part.triangles, part.corner_count, size)
 
   // A new order is used only if it causes fewer misses, so no part is ever made worse.
   claim if result.verdict is :reordered {
     result.misses_after < result.misses_before
   } else {
-    part.triangles == old part.triangles
+    part == old part
   }
 
   claim result.misses_after <= result.misses_before
 
-  before = count_misses(part.triangles, part.corners.size, size)
+  before = count_misses(part.triangles, part.corner_count, size)
   if part.is_order_sensitive {
     return Outcome { verdict: :order_sensitive, misses_before: before, misses_after: before }
   }
 
   // A viewer draws one material at a time. Materials share no corners, so this splits no fan.
-  var proposed = fans.in_fans(part.triangles, part.corners.size, size)
-  if not proposed.is_sorted_by(triangle => looks[triangle.look].material) {
-    proposed.sort_by_int(triangle => looks[triangle.look].material)
-  }
-
-  after = count_misses(proposed, part.corners.size, size)
+  look_of = each_look(part.spans)
+  var order = fans.in_fans(part.triangles, part.corner_count, size)
+  if part.spans.size > 1 { order.sort_by_int(at => looks[look_of[at]].material) }
+  proposed = order.map(at => part.triangles[at])
+  after = count_misses(proposed, part.corner_count, size)
   if after >= before {
     return Outcome { verdict: :no_gain, misses_before: before, misses_after: before }
   }
 
   part.triangles = proposed
+  part.spans = []
+  for at in order {
+    if part.spans.last()?.look != look_of[at] {
+      part.spans.push(Span { look: look_of[at], size: 0 })
+    }
+
+    part.spans[part.spans.size - 1].size += 1
+  }
+
   Outcome { verdict: :reordered, misses_before: before, misses_after: after }
+}
+
+// The look of each triangle.
+fn each_look(spans: [Span]) -> List<u32> {
+  var looks = List<u32>()
+  for span in spans { looks.grow_by(span.size, span.look) }
+  looks
+}
+
+spec fn with_looks(part: Part) -> List<(Triangle, u32)> {
+  looks = each_look(part.spans)
+  List.filled_by(part.triangles.size, at => (part.triangles[at], looks[at]))
 }

@@ -1,9 +1,8 @@
-import ./mesh { Triangle }
-import ./model { Corner }
 import ./plain { Sketch, SmallCache, few_corners, triangle }
 
 fn part_of(triangles: [Triangle], corner_count: Size) -> Part {
-  Part { triangles, corners: List.filled_by(corner_count, i => Corner { position: u32(i + 1) }) }
+  spans = [Span { look: 0, size: u32(triangles.size) }].filter(span => span.size > 0)
+  Part { triangles, corner_count, spans }
 }
 
 test "a new order is used if it causes fewer misses" {
@@ -24,7 +23,8 @@ test "a tie keeps the old order" {
 test "an order that's better than fans is kept" {
   // Two rows fit in the cache, so row by row, each corner is processed just once.
   given = part_of(plain.grid(8), 64)
-  expect count_misses(fans.in_fans(given.triangles, 64, 16), 64, 16) > 64
+  in_fans = fans.in_fans(given.triangles, 64, 16).map(at => given.triangles[at])
+  expect count_misses(in_fans, 64, 16) > 64
   var part = copy given
   expect improve(edit part, [Look {}], 16)
     == Outcome { verdict: :no_gain, misses_before: 64, misses_after: 64 }
@@ -38,10 +38,12 @@ test "an order-sensitive part is left alone, however bad its order" {
 }
 
 test "a new order keeps each material together" {
-  red = Triangle { corners: [4, 5, 6], look: 1 }
+  red = triangle(4, 5, 6)
   var part = part_of([triangle(0, 1, 2), red, triangle(2, 1, 3), triangle(7, 8, 9)], 10)
+  part.spans = [Span { look: 0, size: 1 }, Span { look: 1, size: 1 }, Span { look: 0, size: 2 }]
   expect improve(edit part, [Look {}, Look { material: 1 }], 3).verdict == :reordered
   expect part.triangles == [triangle(0, 1, 2), triangle(2, 1, 3), triangle(7, 8, 9), red]
+  expect part.spans == [Span { look: 0, size: 3 }, Span { look: 1, size: 1 }]
 }
 
 test "a real queue agrees that the part is no worse" (sketch: Sketch, size: SmallCache) {

@@ -21,7 +21,7 @@ pub fn report(parts: [Part], outcomes: [Outcome], size: CacheSize) -> Text {
   after = outcomes.sum(outcome => outcome.misses_after)
   text += counts_row(triangles, before, after, "in all")
 
-  corners = parts.sum(part => part.corners.size)
+  corners = parts.sum(part => part.used_corner_count())
   if shares_few_corners(corners, triangles) {
     text += "Few corners are shared, so no order can go below {ratio(corners, triangles)}. "
     text += "Try exporting with smooth shading, or without normals.\n"

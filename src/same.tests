@@ -21,7 +21,7 @@ fn answer(file: [u8], size: SmallCache) -> Answer {
   for at, outcome in outcomes {
     part = model.parts[at]
     counts.push(
-      (part.triangles.size, part.corners.size, outcome.misses_before, outcome.misses_after)
+      (part.triangles.size, part.used_corner_count(), outcome.misses_before, outcome.misses_after)
     )
   }
 
