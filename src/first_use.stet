@@ -1,6 +1,9 @@
 // Moves a model's vertices into the order in which its triangles first use them.
 import ./mesh { lookahead, prefetch_ahead }
 import ./model { Corner, Model, Part }
+import ./moving { move_in_place }
+import ./paint
+import ./vertex_table { Vertices }
 
 // Each vertex's new number, by its old one. Both count from 1, so 0 means that it has none yet.
 type Numbering { new_numbers: List<u32>, count: u32 = 0 }
@@ -36,20 +39,24 @@ pub fn arrange(edit model: Model) {
   }
 
   // No vertex is lost or altered.
-  claim is_permutation(model.positions, old model.positions)
-  claim is_permutation(model.textures, old model.textures)
-  claim is_permutation(model.normals, old model.normals)
+  tested claim is_permutation(model.positions.lines(), old model.positions.lines())
+  tested claim is_permutation(model.textures.lines(), old model.textures.lines())
+  tested claim is_permutation(model.normals.lines(), old model.normals.lines())
 
   var numbers = new_numbers(model)
   renumber(edit model.parts, numbers)
   if not model.colors.is_empty() {
     var places = copy numbers.positions[1..]
-    move_in_place(edit model.colors, edit places)
+    move_in_place(edit model.colors, paint.color_size, edit places)
   }
 
-  move_in_place(edit model.positions, edit numbers.positions[1..])
-  move_in_place(edit model.textures, edit numbers.textures[1..])
-  move_in_place(edit model.normals, edit numbers.normals[1..])
+  move(edit model.positions, edit numbers.positions)
+  move(edit model.textures, edit numbers.textures)
+  move(edit model.normals, edit numbers.normals)
+}
+
+fn move(edit vertices: Vertices, edit new_numbers: [u32]) {
+  vertices.edit_rows((edit rows, width) => move_in_place(edit rows, width, edit new_numbers[1..]))
 }
 
 fn new_numbers(model: Model) -> NewNumbers {
@@ -110,71 +117,17 @@ fn renumber_part(edit part: Part, numbers: NewNumbers) {
   }
 }
 
-// Moves each item to its place, counting from 1, with no second copy of the items. The places have
-// to be all different, and move along with the items.
-//
-// Following each cycle would wait for memory at every step. This sweeps instead, so its swaps don't
-// depend on each other. Each swap settles one item, and each sweep at least half of those left.
-fn move_in_place<T: Any>(edit items: [T], edit places: [u32]) {
-  require items.size == places.size
-  claim every i, place in old places {
-    1 <= place <= items.size and identical(items[place - 1], (old items)[i])
-  }
-
-  claim is_permutation(items, old items)
-
-  var is_settled = false
-  spec var now_at = range_list(0, items.size)
-  while not is_settled {
-    invariant are_at(now_at, items, places, old items, old places)
-      and is_permutation(items, old items)
-
-    is_settled = true
-    for from in 0..places.size {
-      invariant are_at(now_at, items, places, old items, old places)
-        and is_permutation(items, old items)
-      invariant if is_settled {
-        every i in 0..from { places[i] == i + 1 }
-      }
-
-      if places.get(from + lookahead) is some(later) {
-        items.prefetch(Int(later) - 1)
-        places.prefetch(Int(later) - 1)
-      }
-
-      to = Int(places[from]) - 1
-      if to == from { continue }
-      if places[to] == places[from] { panic("two vertices were given one place") }
-      items.swap(from, to)
-      places.swap(from, to)
-      spec now_at = now_at.map(at => if at == from { to } else if at == to { from } else { at })
-      is_settled = false
-    }
-  }
-}
-
-// Whether each of the first items, and its place, can now be found where `now_at` says.
-spec fn are_at<T: Exact>(
-  now_at: [Int],
-  items: [T],
-  places: [u32],
-  first_items: [T],
-  first_places: [u32],
-) -> Bool {
-  now_at.size == items.size == places.size == first_items.size == first_places.size
-    and every i, at in now_at {
-      0 <= at < items.size
-        and identical(items[at], first_items[i])
-        and places[at] == first_places[i]
-    }
-}
-
 spec fn is_same(model: Model, corner: Corner, old_model: Model, old_corner: Corner) -> Bool {
-  is_same_row(model.positions, corner.position, old_model.positions, old_corner.position)
-    and is_same_row(model.textures, corner.texture, old_model.textures, old_corner.texture)
-    and is_same_row(model.normals, corner.normal, old_model.normals, old_corner.normal)
-    and (old_model.colors.size == 0
-      or is_same_row(model.colors, corner.position, old_model.colors, old_corner.position))
+  (positions, old_positions) = (model.positions.lines(), old_model.positions.lines())
+  (textures, old_textures) = (model.textures.lines(), old_model.textures.lines())
+  (normals, old_normals) = (model.normals.lines(), old_model.normals.lines())
+  colors = model.colors.chunks(paint.color_size).list()
+  old_colors = old_model.colors.chunks(paint.color_size).list()
+  is_same_row(positions, corner.position, old_positions, old_corner.position)
+    and is_same_row(textures, corner.texture, old_textures, old_corner.texture)
+    and is_same_row(normals, corner.normal, old_normals, old_corner.normal)
+    and (old_colors.is_empty()
+      or is_same_row(colors, corner.position, old_colors, old_corner.position))
 }
 
 spec fn is_same_row<T: Exact>(table: [T], number: Int, old_table: [T], old_number: Int) -> Bool {

@@ -1,6 +1,6 @@
 // A model in memory: named parts, whose triangles refer to shared tables of vertices.
 import ./mesh { Triangle }
-import ./paint { Color }
+import ./vertex_table { Vertices }
 
 // What a viewer processes and caches. Each number counts from 1 in its table, and 0 means none.
 pub data Corner { position: u32, texture: u32 = 0, normal: u32 = 0 }
@@ -50,14 +50,12 @@ pub fn Part.used_corner_count(self) -> Size {
 // The next `size` triangles of a part, drawn one after another.
 pub data Run { part: Size, size: Size, has_material: Bool = false }
 
-// Vertices are lines of the file, borrowed as they're written. No coordinate is ever
-// parsed or printed, so none can be rounded.
 pub data Model {
   notes: List<List<u8>> = [],  // Comments and `mtllib` lines.
-  positions: List<[u8]> = [],
-  colors: List<Color> = [],  // One for each position, or none at all.
-  textures: List<[u8]> = [],
-  normals: List<[u8]> = [],
+  positions: Vertices = Vertices("v"),
+  colors: List<u8> = [],  // The digits of one for each position, or none at all.
+  textures: Vertices = Vertices("vt"),
+  normals: Vertices = Vertices("vn"),
   materials: List<List<u8>> = [],
   looks: List<Look> = [],
   parts: List<Part> = [],

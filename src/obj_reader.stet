@@ -4,6 +4,7 @@ import ./builder { Builder }
 import ./mesh { max_triangles }
 import ./model { Corner, Look, Model, Name }
 import ./paint
+import ./vertex_table { Vertices }
 
 const blanks = ascii_set(" \t")
 const line_ends = ascii_set("\r\n")
@@ -47,7 +48,8 @@ pub fn read(file: [u8]) -> Model {
     line_number += 1
   }
 
-  if reader.model.colors.size != 0 and reader.model.colors.size != reader.model.positions.size {
+  color_count = reader.model.colors.size / paint.color_size
+  if color_count != 0 and color_count != reader.model.positions.size {
     fail Unreadable { line_number: line_number - 1, problem: :uneven_paint }
   }
 
@@ -56,8 +58,6 @@ pub fn read(file: [u8]) -> Model {
 }
 
 fn Reader.read_line(edit self, line: [u8]) {
-  from line
-
   if line.is_empty() { return }
   if line[0] == '#' { return @read_comment(line) }
   if line.ends_with("\\") { fail Problem.continued }
@@ -80,9 +80,7 @@ fn Reader.read_comment(edit self, line: [u8]) {
   if not paint.read_line(line, edit @model.colors) { fail Problem.bad_paint }
 }
 
-fn add_vertex(edit vertices: List<[u8]>, line: [u8]) {
-  from line
-
+fn add_vertex(edit vertices: Vertices, line: [u8]) {
   if vertices.size == u32.max_value() { fail Problem.too_large }
   vertices.push(line)
 }

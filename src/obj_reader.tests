@@ -56,7 +56,7 @@ test "any kind of line ending will do, and so will a byte-order mark" {
   end = each("\n", "\r\n", "\r")
   text = concat([byte_order_mark, "# skull{end}{end}v 1.50 2e0 -0 {end}f 1 1 1{end}"])
   model = read(text)
-  expect model.notes == ["# skull".bytes] and model.positions == ["v 1.50 2e0 -0".bytes]
+  expect model.notes == ["# skull".bytes] and model.positions.lines() == ["v 1.50 2e0 -0".bytes]
   expect model.parts[0].triangles.size == 1
   expect read(concat([text, "?"])) fails Unreadable { line_number: 5, problem: :unsupported }
 }

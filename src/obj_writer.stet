@@ -2,17 +2,26 @@
 import ./mesh { lookahead, prefetch_ahead }
 import ./model { Corner, Look, Model, Name }
 import ./paint
+import ./vertex_table { Vertices }
 
 const piece_size = 1 << 18
 
 // Passes the file to `add` a piece at a time.
 pub fn write<E>(model: Model, add: fn([u8]) fails E) {
   var out = List<u8>()
-  write_lines(model.notes.map(note => note[..]), edit out, add)
-  write_lines(model.positions, edit out, add)
-  paint.write_lines(model.colors, line => write_lines([line], edit out, add))
-  write_lines(model.textures, edit out, add)
-  write_lines(model.normals, edit out, add)
+  for note in model.notes {
+    out.extend(note)
+    out.push('\n')
+  }
+
+  write_vertices(model.positions, edit out, add)
+  for colors in model.colors.chunks(256 * paint.line_size) {
+    paint.write(colors, edit out)
+    pass_on_if_full(edit out, add)
+  }
+
+  write_vertices(model.textures, edit out, add)
+  write_vertices(model.normals, edit out, add)
 
   var name = Name {}, look = Look {}
   model.each_stretch(stretch => {
@@ -33,11 +42,9 @@ pub fn write<E>(model: Model, add: fn([u8]) fails E) {
   add(out)
 }
 
-fn write_lines<E>(lines: [[u8]], edit out: List<u8>, add: fn([u8]) fails E) {
-  for at, line in lines {
-    if lines.get(at + lookahead) is some(later) { later.prefetch(0) }
-    out.extend(line)
-    out.push('\n')
+fn write_vertices<E>(vertices: Vertices, edit out: List<u8>, add: fn([u8]) fails E) {
+  for start in 0..vertices.size by 4096 {
+    vertices.write(start, min(start + 4096, vertices.size), edit out)
     pass_on_if_full(edit out, add)
   }
 }
