@@ -1,6 +1,8 @@
 // Decides the order in which each part's triangles are drawn.
+import parallel
 import ./cache { CacheSize, count_misses }
 import ./fans
+import ./fast_fans { Plan, Seeds }
 import ./first_use
 import ./jobs
 import ./mesh { Triangle }
@@ -61,52 +63,111 @@ fn gathered(runs: [Run], parts: [Part]) -> List<Run> {
   joined
 }
 
+// Each core that fills stars has to read all the triangles, so only a huge part gets several.
+const min_share = 1 << 20
+const max_shares = 4
+
 // Puts a part's triangles in fans, if that's allowed and causes fewer misses.
 fn improve(edit part: Part, looks: [Look], size: CacheSize) -> Outcome {
+  require part.spans.sum(span => Int(span.size)) == part.triangles.size
+
   // Only the triangles' order may change, and never that of an order-sensitive part.
-  claim part == Part { ..old part, triangles: part.triangles, spans: part.spans }
+  tested claim part == Part { ..old part, triangles: part.triangles, spans: part.spans }
   tested claim is_permutation(with_looks(part), with_looks(old part))
-  claim if part.is_order_sensitive { part == old part }
+  tested claim if part.is_order_sensitive { part == old part }
 
   // The outcome has the real counts.
-  claim result.misses_before == count_misses(old part.triangles, part.corner_count, size)
-  claim result.misses_after == count_misses(part.triangles, part.corner_count, size)
+  tested claim result.misses_before == count_misses(old part.triangles, part.corner_count, size)
+  tested claim result.misses_after == count_misses(part.triangles, part.corner_count, size)
 
   // A new order is used only if it causes fewer misses, so no part is ever made worse.
-  claim if result.verdict is :reordered {
+  tested claim if result.verdict is :reordered {
     result.misses_after < result.misses_before
   } else {
     part == old part
   }
 
-  claim result.misses_after <= result.misses_before
+  tested claim result.misses_after <= result.misses_before
 
-  before = count_misses(part.triangles, part.corner_count, size)
   if part.is_order_sensitive {
-    return Outcome { verdict: :order_sensitive, misses_before: before, misses_after: before }
+    misses = count_misses(part.triangles, part.corner_count, size)
+    return Outcome { verdict: :order_sensitive, misses_before: misses, misses_after: misses }
   }
 
+  // Stars are large, so they're wasted on triangles that share few corners. Nor do they keep a
+  // triangle's look, which has to follow from its material.
+  by_material = spans_by_material(part.spans, looks)
+  if fast_fans.can_order(part.triangles.size, part.corner_count)
+      and part.corner_count <= 3 * part.triangles.size / 2 + 4
+      and by_material is some((spans, seeds)) {
+    shares = (part.triangles.size / min_share).clamp(1, max_shares)
+    (plan, before) = parallel.both_complete(
+      () => Plan(part.triangles, part.corner_count, seeds, size, shares),
+      () => count_misses(part.triangles, part.corner_count, size),
+    )
+
+    return adopt_if_better(before, plan.misses, () => {
+      plan.write(edit part.triangles)
+      part.spans = spans
+    })
+  }
+
+  improve_plainly(edit part, looks, size)
+}
+
+fn adopt_if_better(before: Size, after: Size, adopt: fn()) -> Outcome {
+  if after >= before {
+    return Outcome { verdict: :no_gain, misses_before: before, misses_after: before }
+  }
+
+  adopt()
+  Outcome { verdict: :reordered, misses_before: before, misses_after: after }
+}
+
+// Returns a span for each material, in order, and where to find their triangles. Returns none if a
+// material has more than one look.
+fn spans_by_material(spans: [Span], looks: [Look]) -> (List<Span>, List<Seeds>)? {
+  var starts = List<u32>(), total = u32(0)
+  for span in spans {
+    starts.push(total)
+    total += span.size
+  }
+
+  var order = List.filled_by(spans.size, at => u32(at))
+  order.sort_by_int(at => looks[spans[at].look].material)
+  var joined = List<Span>(), seeds = List<Seeds>(), done = u32(0)
+  for group in order.chunks_by(at => looks[spans[at].look].material) {
+    look = spans[group[0]].look
+    if group.any(at => spans[at].look != look) { return none }
+    size = u32(group.sum(at => Int(spans[at].size)))
+    done += size
+    joined.push(Span { look, size })
+    for at in group {
+      seeds.push(Seeds { start: starts[at], end: starts[at] + spans[at].size, total: done })
+    }
+  }
+
+  (joined, seeds)
+}
+
+fn improve_plainly(edit part: Part, looks: [Look], size: CacheSize) -> Outcome {
   // A viewer draws one material at a time. Materials share no corners, so this splits no fan.
   look_of = each_look(part.spans)
   var order = fans.in_fans(part.triangles, part.corner_count, size)
   if part.spans.size > 1 { order.sort_by_int(at => looks[look_of[at]].material) }
   proposed = order.map(at => part.triangles[at])
-  after = count_misses(proposed, part.corner_count, size)
-  if after >= before {
-    return Outcome { verdict: :no_gain, misses_before: before, misses_after: before }
-  }
+  before = count_misses(part.triangles, part.corner_count, size)
+  adopt_if_better(before, count_misses(proposed, part.corner_count, size), () => {
+    part.triangles = proposed
+    part.spans = []
+    for at in order {
+      if part.spans.last()?.look != look_of[at] {
+        part.spans.push(Span { look: look_of[at], size: 0 })
+      }
 
-  part.triangles = proposed
-  part.spans = []
-  for at in order {
-    if part.spans.last()?.look != look_of[at] {
-      part.spans.push(Span { look: look_of[at], size: 0 })
+      part.spans[part.spans.size - 1].size += 1
     }
-
-    part.spans[part.spans.size - 1].size += 1
-  }
-
-  Outcome { verdict: :reordered, misses_before: before, misses_after: after }
+  })
 }
 
 // The look of each triangle.
