@@ -1,7 +1,7 @@
 // Sorts a file's triangles into parts as they arrive, and then numbers each part's corners.
 import ./corners { Faces }
 import ./jobs
-import ./model { Corner, Look, Name, Part, Run, Span }
+import ./model { Look, Name, Part, Run, Span }
 
 data Draft { part: Part, faces: Faces = Faces {} }
 
@@ -30,11 +30,12 @@ pub fn Builder.select(edit self, name: Name, look: Look) {
   @runs.push(Run { part: @part, size: 0, has_material })
 }
 
-pub fn Builder.add(edit self, a: Corner, b: Corner, c: Corner) {
+// Adds the triangles of `faces` from `start` up to `end`.
+pub fn Builder.add(edit self, faces: Faces, start: Size, end: Size) {
   edit draft = @drafts[@part]
-  draft.faces.push([a, b, c])
-  draft.part.spans[draft.part.spans.size - 1].size += 1
-  @runs[@runs.size - 1].size += 1
+  draft.faces.extend(faces, start, end)
+  draft.part.spans[draft.part.spans.size - 1].size += u32(end - start)
+  @runs[@runs.size - 1].size += end - start
 }
 
 pub fn Builder.finish(take self, position_count: Size) -> (List<Part>, List<Run>, List<Look>) {

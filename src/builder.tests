@@ -1,3 +1,6 @@
+import arrays
+import ./model { Corner }
+
 type Few = Int where 0 <= it <= 2
 data Step { group: Few, material: Few, corners: [(Few, Few, Few); 3] }
 
@@ -11,7 +14,9 @@ fn built(steps: [Step]) -> (List<Part>, List<Run>, List<Look>) {
   var builder = Builder()
   for step in steps {
     builder.select(named(step.group), Look { material: u32(step.material) })
-    builder.add(corner_of(step.corners[0]), corner_of(step.corners[1]), corner_of(step.corners[2]))
+    var faces = Faces {}
+    faces.push(arrays.map(step.corners, corner_of))
+    builder.add(faces, 0, 1)
   }
 
   builder.finish(3)

@@ -3,8 +3,8 @@
 import ./mesh { Triangle, lookahead }
 import ./model { Corner, Look, Span }
 
-// Each triangle's numbers in the file's three tables. `textures` is empty if no triangle has any,
-// and otherwise has an item for each. So has `normals`.
+// Each triangle's numbers in the file's three tables. `textures` and `normals` may stop early, and
+// the triangles after that have none.
 pub data Faces {
   positions: List<Triangle> = [],
   textures: List<Triangle> = [],
@@ -26,9 +26,28 @@ pub fn Faces.push(edit self, corners: [Corner; 3]) {
 }
 
 inline fn push_if_used(edit column: List<Triangle>, at: Size, numbers: Triangle) {
-  if column.is_empty() and numbers == missing { return }
+  if numbers == missing { return }
   column.grow_to(at, missing)
   column.push(numbers)
+}
+
+// These make room for more numbers, after any triangles that have none.
+pub fn Faces.pad_textures(edit self) { @textures.grow_to(@size(), missing) }
+pub fn Faces.pad_normals(edit self) { @normals.grow_to(@size(), missing) }
+
+// Adds the triangles of `more` from `start` up to `end`.
+pub fn Faces.extend(edit self, more: Faces, start: Size, end: Size) {
+  if start < more.textures.size {
+    @pad_textures()
+    @textures.extend(more.textures.first_items(end)[start..])
+  }
+
+  if start < more.normals.size {
+    @pad_normals()
+    @normals.extend(more.normals.first_items(end)[start..])
+  }
+
+  @positions.extend(more.positions[start..end])
 }
 
 inline fn corners_at(

@@ -5,8 +5,10 @@ import cli
 import io
 import ./cache { CacheSize }
 import ./marks
+import ./model { Model }
 import ./obj_reader
 import ./obj_writer
+import ./piece { Unreadable }
 import ./reorder { reorder }
 import ./report { report }
 
@@ -28,11 +30,29 @@ Options is cli.Cli {
 
 type OutputIsInput {}
 
+// A large file is read in pieces, and is never in memory whole. If it changes meanwhile, what was
+// read counts for nothing.
+fn read_model(path: Path) -> Model {
+  if io.stat(path) is some(stat) and stat.kind is :file and stat.size > obj_reader.piece_size {
+    file = io.open(path)
+    model = obj_reader.read_pieces(
+      stat.size,
+      (at, edit into) => file.read_at(at, edit into),
+    ) catch Unreadable(mistake) {
+      if file.stat() == stat { fail mistake }
+      Model {}
+    }
+
+    if file.stat() == stat { return model }
+  }
+
+  obj_reader.read(io.read(path))
+}
+
 // Returns the report.
 fn run(options: Options) -> Text {
   if io.is_same_file(options.model.path(), options.out.path()) { fail OutputIsInput {} }
-  file = io.read(options.model.path())
-  var model = obj_reader.read(file)
+  var model = read_model(options.model.path())
   marks.apply(edit model, options.order_sensitive.map(name => copy name.bytes))
   outcomes = reorder(edit model, options.cache)
   io.save_with(options.out.path(), add => obj_writer.write(model, add))
@@ -43,8 +63,7 @@ fn main() -> u8 {
   options = cli.read<Options>("triorder") catch e { return cli.report(e) }
   text = run(options) catch failure {
     return match failure {
-      obj_reader.Unreadable(e) =>
-        io.report(1, "triorder: line {e.line_number}: {e.problem.message}")
+      Unreadable(e) => io.report(1, "triorder: line {e.line_number}: {e.problem.message}")
       marks.UnknownPart(e) =>
         io.report(1, "triorder: no part has the order-sensitive name {e.name.utf8_lossy()}")
       OutputIsInput(_) => io.report(2, "triorder: OUT is the model itself, so choose another name")

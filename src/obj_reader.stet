@@ -1,164 +1,148 @@
-// Reads a Wavefront OBJ file. Whatever couldn't be carried through a reordering is refused, and not
-// dropped.
+// Reads a Wavefront OBJ file. Its pieces are read on all cores, and joined in order.
+import cores
 import ./builder { Builder }
-import ./mesh { max_triangles }
-import ./model { Corner, Look, Model, Name }
+import ./corners { Faces }
+import ./model { Look, Model, Name }
 import ./paint
-import ./vertex_table { Vertices }
+import ./piece { Counts, Piece, Setting, Unreadable, margin }
 
-const blanks = ascii_set(" \t")
-const line_ends = ascii_set("\r\n")
+// A piece and what's made from it stay in the processor's cache.
+pub const piece_size = 1 << 18
+
 const byte_order_mark: [u8] = [0xEF, 0xBB, 0xBF]
 
-pub table Problem  | message: LogLine {
-  unsupported      | "expected v, vt, vn, f, o, g, s, usemtl, mtllib or a comment, as in an OBJ mesh"
-  continued        | "a line that's continued with a backslash isn't supported"
-  too_few_corners  | "this face has fewer than three corners"
-  too_many_corners | "this face has more than three corners, so export the model as triangles"
-  bad_corner       | "expected a corner such as 1, 1/2, 1//3 or 1/2/3"
-  no_such_vertex   | "this face refers to a vertex that isn't defined above it"
-  bad_paint        | "expected eight hexadecimal digits for each color"
-  uneven_paint     | "the #MRGB comments don't have exactly one color for each vertex"
-  too_large        | "the model has too many triangles or vertices to number in 32 bits"
-}
-
-pub data Unreadable { line_number: Int, problem: Problem }
-
 type Reader {
-  model: Model,
-  builder: Builder,
-  materials: Map<List<u8>, u32>,
+  model: Model = Model {},
+  builder: Builder = Builder(),
+  materials: Map<List<u8>, u32> = Map(),
   name: Name = Name {},
   look: Look = Look {},
   is_selected: Bool = false,  // Whether the builder knows of the latest name and look.
-  triangle_count: Size = 0,
+  counts: Counts = Counts {},
 }
 
-pub fn read(file: [u8]) -> Model {
-  text = file.strip_prefix(byte_order_mark) else file
-  var reader = Reader { model: Model {}, builder: Builder(), materials: Map() }
-  var at = 0, line_number = 1
-  while at < text.size {
-    end = at + text[at..].find_in_or_end(line_ends)
-    reader.read_line(text[at..end].trim()) catch problem {
-      fail Unreadable { line_number, problem }
+pub fn read(file: [u8], step: Size = piece_size) -> Model {
+  read_pieces(file.size, (at, edit into) => {
+    bytes = file[at..].first_items(into.size)
+    into[..bytes.size].copy_from(bytes)
+    bytes.size
+  }, step)
+}
+
+// `read_at` fills a buffer from an offset, as far as the file goes, and returns the count of bytes.
+pub fn read_pieces<E: Copy>(
+  file_size: Size,
+  read_at: concurrent fn(Int, edit [u8]) -> Int fails E,
+  step: Size = piece_size,
+) -> Model {
+  require step > 0
+
+  reader = cores.fold(
+    List.filled_by(file_size.ceil_div(step), number => number * step),
+    :in_order,
+    Reader {},
+    start => (start, with_lines(start, step, read_at, text => piece.read_ahead(text))),
+    (edit reader, take ahead) => {
+      if ahead.1 is some(next) and next.can_follow(reader.counts) { return reader.add(next) }
+      reader.add(with_lines(ahead.0, step, read_at, text => piece.read_after(reader.counts, text)))
+    },
+  )
+
+  reader.finish()
+}
+
+// Calls `use` with the lines that start in the `step` bytes from `start`, and a margin.
+fn with_lines<R: Owned, E>(
+  start: Size,
+  step: Size,
+  read_at: fn(Int, edit [u8]) -> Int fails E,
+  use: fn([u8]) -> R fails E,
+) -> R {
+  // The byte before the start says whether a line begins there.
+  from = max(start - 1, 0)
+  stop = start + step - from
+  var wanted = stop + 256
+  loop {
+    var text = List.filled(wanted + margin, u8(0))
+    size = read_at(from, edit text[..wanted])
+    is_last = size < wanted
+    first = if start == 0 { 0 } else { line_start(text[..size], 1) else size }
+    end = if first >= stop {
+      first
+    } else {
+      line_start(text[..size], stop) else if is_last { size } else { -1 }
     }
 
-    at = if text[end..].starts_with("\r\n") { end + 2 } else { end + 1 }
-    line_number += 1
-  }
-
-  color_count = reader.model.colors.size / paint.color_size
-  if color_count != 0 and color_count != reader.model.positions.size {
-    fail Unreadable { line_number: line_number - 1, problem: :uneven_paint }
-  }
-
-  (parts, runs, looks) = (take reader.builder).finish(reader.model.positions.size)
-  Model { ..take reader.model, materials: reader.materials.keys(), parts, runs, looks }
-}
-
-fn Reader.read_line(edit self, line: [u8]) {
-  if line.is_empty() { return }
-  if line[0] == '#' { return @read_comment(line) }
-  if line.ends_with("\\") { fail Problem.continued }
-
-  var keyword_size = 1
-  while keyword_size < line.size and not blanks.has(line[keyword_size]) { keyword_size += 1 }
-  rest = line[keyword_size..].trim_start()
-  match line[..keyword_size] {
-    "f" => @read_face(rest)
-    "v" => add_vertex(edit @model.positions, line)
-    "vt" => add_vertex(edit @model.textures, line)
-    "vn" => add_vertex(edit @model.normals, line)
-    "mtllib" => @model.notes.push(copy line)
-    else => @read_setting(line[..keyword_size], rest)
-  }
-}
-
-fn Reader.read_comment(edit self, line: [u8]) {
-  if not paint.is_paint(line) { return @model.notes.push(copy line) }
-  if not paint.read_line(line, edit @model.colors) { fail Problem.bad_paint }
-}
-
-fn add_vertex(edit vertices: Vertices, line: [u8]) {
-  if vertices.size == u32.max_value() { fail Problem.too_large }
-  vertices.push(line)
-}
-
-fn Reader.read_setting(edit self, keyword: [u8], value: [u8]) {
-  match keyword {
-    "o" => @name = Name { ..@name, object: copy value, object_is_last: true }
-    "g" => @name = Name { ..@name, group: copy value, object_is_last: false }
-    "s" => @look.smoothing = copy value
-    "usemtl" => {
-      next = u32.of(@materials.size + 1) else fail Problem.too_large
-      @look.material = @materials.get_or_insert(value, next)
+    if end >= 0 {
+      text[end..end + margin].fill('\n')
+      has_mark = start == 0 and text.starts_with(byte_order_mark)
+      return use(text[if has_mark { byte_order_mark.size } else { first }..end + margin])
     }
-    else => fail Problem.unsupported
-  }
 
-  @is_selected = false
+    wanted *= 2
+  }
 }
 
-fn Reader.read_face(edit self, text: [u8]) {
-  var at = 0
-  a = read_corner(text, edit at, @model)
-  b = read_corner(text, edit at, @model)
-  c = read_corner(text, edit at, @model)
-  if not is_at_end(text, at) { fail Problem.too_many_corners }
-  if @triangle_count == max_triangles { fail Problem.too_large }
+const line_ends = ascii_set("\r\n")
 
+// Returns the first start of a line at or after `from`, if the text goes far enough to tell.
+fn line_start(text: [u8], from: Int) -> Int? {
+  after = from + try (try text.slice(from - 1, text.size - 1)).find_in(line_ends)
+  if text[after - 1] == '\r' and text[after] == '\n' { after + 1 } else { after }
+}
+
+fn Reader.add(edit self, next: Piece) {
+  @model.notes.extend(next.notes)
+  @model.colors.extend(next.colors)
+  @model.positions.extend(next.tables[0])
+  @model.textures.extend(next.tables[1])
+  @model.normals.extend(next.tables[2])
+
+  var added = 0
+  for setting in next.settings {
+    @add_faces(next.faces, added, setting.face)
+    added = setting.face
+    @apply(setting)
+  }
+
+  @add_faces(next.faces, added, next.faces.size())
+  @counts = @counts.plus(next.counts())
+}
+
+fn Reader.add_faces(edit self, faces: Faces, start: Size, end: Size) {
+  if start == end { return }
   if not @is_selected {
     @builder.select(@name, @look)
     @is_selected = true
   }
 
-  @builder.add(a, b, c)
-  @triangle_count += 1
+  @builder.add(faces, start, end)
 }
 
-fn is_at_end(text: [u8], at: Int) -> Bool { at == text.size or text[at] == '#' }
+fn Reader.apply(edit self, setting: Setting) {
+  match setting.keyword {
+    :o => @name = Name { ..@name, object: setting.value, object_is_last: true }
+    :g => @name = Name { ..@name, group: setting.value, object_is_last: false }
+    :s => @look.smoothing = setting.value
+    :usemtl => {
+      next = u32.of(@materials.size + 1) else fail Unreadable {
+        line_number: @counts.lines + setting.line_number,
+        problem: :too_large,
+      }
 
-// Reads `1`, `1/2`, `1//3` or `1/2/3`, and the blanks after it.
-inline fn read_corner(text: [u8], edit at: Int, model: Model) -> Corner {
-  if is_at_end(text, at) { fail Problem.too_few_corners }
-  var corner = Corner { position: read_index(text, edit at, model.positions.size) }
-  if accept(text, edit at, '/') {
-    if text.get(at) != '/' {
-      corner.texture = read_index(text, edit at, model.textures.size)
-    }
-
-    if accept(text, edit at, '/') {
-      corner.normal = read_index(text, edit at, model.normals.size)
+      @look.material = @materials.get_or_insert(setting.value, next)
     }
   }
 
-  if not is_at_end(text, at) and not blanks.has(text[at]) { fail Problem.bad_corner }
-  while at < text.size and blanks.has(text[at]) { at += 1 }
-  corner
+  @is_selected = false
 }
 
-// Reads the number of one of `count` vertices. A negative number counts back from the latest.
-inline fn read_index(text: [u8], edit at: Int, count: Size) -> u32 {
-  claim if succeeds { 1 <= result <= count }
-
-  is_relative = accept(text, edit at, '-')
-  start = at
-  var number: Size = 0
-  while at < text.size and text[at].is_digit() {
-    longer = number * 10 + (text[at] - '0')
-    if longer > count { fail Problem.no_such_vertex }
-    number = longer
-    at += 1
+fn Reader.finish(take self) -> Model {
+  color_count = @model.colors.size / paint.color_size
+  if color_count != 0 and color_count != @model.positions.size {
+    fail Unreadable { line_number: @counts.lines, problem: :uneven_paint }
   }
 
-  if at == start { fail Problem.bad_corner }
-  if number == 0 { fail Problem.no_such_vertex }
-  u32(if is_relative { count + 1 - number } else { number })
-}
-
-inline fn accept(text: [u8], edit at: Int, byte: u8) -> Bool {
-  if text.get(at) != byte { return false }
-  at += 1
-  true
+  (parts, runs, looks) = (take @builder).finish(@model.positions.size)
+  Model { ..take @model, materials: @materials.keys(), parts, runs, looks }
 }

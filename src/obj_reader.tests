@@ -1,4 +1,5 @@
 import ./model { Run }
+import ./piece { Problem }
 
 const vertices = "v 0 0 0\nv 1 0 0\nv 0 1 0\nvt 0 0\nvt 1 1\nvn 0 0 1\n"
 
@@ -55,10 +56,11 @@ test problem_in {
 test "any kind of line ending will do, and so will a byte-order mark" {
   end = each("\n", "\r\n", "\r")
   text = concat([byte_order_mark, "# skull{end}{end}v 1.50 2e0 -0 {end}f 1 1 1{end}"])
-  model = read(text)
+  size = each(1, 2, 3, 4, 11, 12, 1000)
+  model = read(text, size)
   expect model.notes == ["# skull".bytes] and model.positions.lines() == ["v 1.50 2e0 -0".bytes]
   expect model.parts[0].triangles.size == 1
-  expect read(concat([text, "?"])) fails Unreadable { line_number: 5, problem: :unsupported }
+  expect read(concat([text, "?"]), size) fails Unreadable { line_number: 5, problem: :unsupported }
 }
 
 test "a name that comes back is the same part, and one with no triangles is none" {
@@ -78,4 +80,28 @@ test "a `g` with no name is the same as no group" {
 test "groups of one name in two objects are two parts" {
   text = vertices + "o left\ng lobe\nf 1 2 3\no right\ng lobe\nf 1 2 3\n"
   expect read(text).parts.size == 2
+}
+
+test "a line can be longer than many pieces" {
+  note = "# {"x".repeat(each(250..262))}"
+  model = read("{note}\r\n{note}{note}\r\n{vertices}f 1 2 3", each(1, 7, 256))
+  expect model.notes == [note.bytes, concat([note, note])] and model.parts.size == 1
+}
+
+test "a face can't use a vertex from later in the file" {
+  text = "v 1\nv 2\nf 1 2 1\nf 1 2 3\nv 3\nf 1 2 3\n"
+  expect read(text, each(1..40)) fails Unreadable { line_number: 4, problem: :no_such_vertex }
+}
+
+test "a model has a limit of triangles and of vertices, in whichever piece it's reached" {
+  (line, before) = each(
+    ("f 1 1 1\n", Counts { vertices: [1, 0, 0], triangles: 999_999_999 }),
+    ("vt 1\n", Counts { vertices: [0, u32.max_value() - 1, 0] }),
+  )
+
+  one = concat([line, "\n".repeat(margin)])
+  two = concat([line, one])
+  expect piece.read_ahead(one)?.can_follow(before) == true
+  expect piece.read_ahead(two)?.can_follow(before) == false
+  expect piece.read_after(before, two) fails Unreadable { line_number: 2, problem: :too_large }
 }

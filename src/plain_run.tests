@@ -1,6 +1,6 @@
 // The whole command in its slow and obvious form, which the tuned one has to match byte for byte.
 // It shares only the list of problems with the program.
-import ./obj_reader { Problem, Unreadable }
+import ./piece { Problem, Unreadable }
 import ./plain
 
 type Line = List<u8>

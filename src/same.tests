@@ -1,7 +1,8 @@
 // Compares the program with the plain version in plain_run.tests, on generated files.
 import random
 import ./marks
-import ./obj_reader { Unreadable }
+import ./obj_reader
+import ./piece { Unreadable }
 import ./obj_writer
 import ./plain { SmallCache }
 import ./plain_obj { Setting, Stretch, file_of }
@@ -10,10 +11,12 @@ import ./reorder { reorder }
 
 type Answer = saved(List<u8>, List<Counts>) | refused(Unreadable)
 
+type Cut = Int where 5 <= it <= 3000  // The size of the pieces that a file is read in.
+
 const mark = "g x\nf 1 1 1\n# order-sensitive: x"
 
-fn answer(file: [u8], size: SmallCache) -> Answer {
-  var model = obj_reader.read(file) catch e { return :refused(e) }
+fn answer(file: [u8], size: SmallCache, cut: Cut) -> Answer {
+  var model = obj_reader.read(file, cut) catch e { return :refused(e) }
   marks.apply(edit model, []) catch _ { panic("the marked part is there") }
   outcomes = reorder(edit model, size)
   var bytes = List<u8>(), counts = List<Counts>()
@@ -82,23 +85,27 @@ fn any_sculpt(seed: u64) -> Text {
   file + mark
 }
 
-test "any sketch gets the plain version's answer" (stretches: List<Stretch>, size: SmallCache) {
+test "any sketch gets the plain version's answer" (
+  stretches: List<Stretch>,
+  size: SmallCache,
+  cut: Cut,
+) {
   file = file_of(stretches) + mark
-  expect answer(file, size) == plain_answer(file, size)
+  expect answer(file, size, cut) == plain_answer(file, size)
 }
 
-test "a sculpt gets the plain version's answer" (seed: u64, size: SmallCache) {
+test "a sculpt gets the plain version's answer" (seed: u64, size: SmallCache, cut: Cut) {
   file = any_sculpt(seed)
-  expect answer(file, size) is :saved(_, _)
-  expect answer(file, size) == plain_answer(file, size)
+  expect answer(file, size, cut) is :saved(_, _)
+  expect answer(file, size, cut) == plain_answer(file, size)
 }
 
-test "a damaged sculpt gets the plain version's answer" (seed: u64, size: SmallCache) {
+test "a damaged sculpt gets the plain version's answer" (seed: u64, size: SmallCache, cut: Cut) {
   var file = any_sculpt(seed).into_bytes(), rng = random.new(seed)
   for _ in 0..1 + rng.below(2) {
     at = rng.below(file.size - mark.size - 2)
     file[at] = pick(edit rng, ["0", "9", "/", " ", "-", "\n", "\r", "\\", "#", "f", "v", ":"])[0]
   }
 
-  expect answer(file, size) == plain_answer(file, size)
+  expect answer(file, size, cut) == plain_answer(file, size)
 }

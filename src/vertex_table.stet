@@ -23,7 +23,7 @@ const row_margin = 32
 type Width = Int where 8 <= it <= row_margin
 
 pub type Vertices {
-  prefix: Text,  // Such as "vt ", which the rows leave out.
+  pub readonly prefix: Text,  // Such as "vt ", which the rows leave out.
   pub readonly size: Size = 0,
   width: Width = 8,
   rows: List<u8> = [],  // There's spare room at the end.
@@ -120,6 +120,28 @@ fn Vertices.widen(edit self, width: Width) {
   }
 
   @width = width
+}
+
+// Adds all of another table's lines.
+pub fn Vertices.extend(edit self, more: Vertices) {
+  if more.width > @width { @widen(more.width) }
+  if more.width == @width and more.others.is_empty() {
+    @rows.truncate(@size * @width)
+    @rows.extend(more.rows.first_items(more.size * @width))
+    @rows.grow_by(row_margin, 0)
+    @size += more.size
+    return
+  }
+
+  others_before = u64(@others.size)
+  for number in 0..more.size {
+    edit row = @new_row()
+    row.fill(0)
+    row[..more.width].copy_from(more.rows.chunk(number, more.width))
+    if row[0] & 15 == 0 { row.store_le64(0, row.load_le64(0) + (others_before << 4)) }
+  }
+
+  @others.extend(more.others)
 }
 
 // Gives `move` the rows and their width, to put them in another order.

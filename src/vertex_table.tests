@@ -40,3 +40,13 @@ test "an ordinary line takes about half its size" {
   vertices = table_of([copy "vt 0.123456 0.654321".bytes])
   expect vertices.width == 9 and vertices.others.is_empty()
 }
+
+test "tables are joined whatever their widths" (
+  first: List<List<Token>>,
+  second: List<List<Token>>,
+) {
+  var joined = table_of(first.map(line_of))
+  joined.extend(table_of(second.map(line_of)))
+  joined.push("vt 1")
+  expect joined.lines() == (first + second).map(line_of) + [copy "vt 1".bytes]
+}

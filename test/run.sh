@@ -15,6 +15,16 @@ grep -q '3.000  kept, no gain  *jaw' report
 test "$(cat in.obj | exit_code_of /dev/stdin /dev/null)" = 0
 grep -q '3.000  in all' report
 
+# A file that's read in pieces gives what it does through a pipe, and its mistakes have their lines.
+awk 'BEGIN { for (i = 1; i <= 50000; i++) print "v", i, 0, 0 "\nf", i, -1, int(i / 2) + 1 }' > long.obj
+test "$(exit_code_of long.obj out.obj)" = 0
+test "$(cat long.obj | exit_code_of /dev/stdin piped.obj)" = 0
+cmp out.obj piped.obj
+echo 'f 1 2 50001' >> long.obj
+test "$(exit_code_of long.obj out.obj)" = 1
+grep -q 'line 100001: this face refers' errors
+cmp out.obj piped.obj
+
 # Another name for the model is still the model.
 ln -s in.obj link.obj
 test "$(exit_code_of in.obj link.obj)" = 2

@@ -1,0 +1,243 @@
+// Reads some whole lines of an OBJ file. Whatever couldn't be carried through a reordering is
+// refused, and not dropped.
+import ./corners { Faces }
+import ./face_lines { face_margin, past_line_end, read_faces }
+import ./mesh { max_triangles }
+import ./model { Corner }
+import ./paint
+import ./vertex_table { Vertices, line_margin }
+
+const blanks = ascii_set(" \t")
+const line_ends = ascii_set("\r\n")
+
+// How many LFs have to follow a piece's text, so that it can be read many bytes at a time.
+pub const margin = max(face_margin, line_margin + 3)
+
+pub table Problem  | message: LogLine {
+  unsupported      | "expected v, vt, vn, f, o, g, s, usemtl, mtllib or a comment, as in an OBJ mesh"
+  continued        | "a line that's continued with a backslash isn't supported"
+  too_few_corners  | "this face has fewer than three corners"
+  too_many_corners | "this face has more than three corners, so export the model as triangles"
+  bad_corner       | "expected a corner such as 1, 1/2, 1//3 or 1/2/3"
+  no_such_vertex   | "this face refers to a vertex that isn't defined above it"
+  bad_paint        | "expected eight hexadecimal digits for each color"
+  uneven_paint     | "the #MRGB comments don't have exactly one color for each vertex"
+  too_large        | "the model has too many triangles or vertices to number in 32 bits"
+}
+
+pub data Unreadable { line_number: Int, problem: Problem }
+
+// How much of each thing there is in some of a file. Its tables are positions, textures and
+// normals.
+pub data Counts { lines: Int = 0, vertices: [Int; 3] = [0; 3], triangles: Int = 0 }
+
+pub fn Counts.plus(self, more: Counts) -> Counts {
+  Counts {
+    lines: @lines + more.lines,
+    vertices: [
+      @vertices[0] + more.vertices[0],
+      @vertices[1] + more.vertices[1],
+      @vertices[2] + more.vertices[2],
+    ],
+    triangles: @triangles + more.triangles,
+  }
+}
+
+pub type Keyword = o | g | s | usemtl
+
+// A line that applies to the faces from `face` on. Both numbers are within the piece.
+pub data Setting { keyword: Keyword, value: List<u8>, face: Size, line_number: Int }
+
+pub data Piece {
+  line_count: Int = 0,
+  notes: List<List<u8>> = [],
+  tables: [Vertices; 3] = [Vertices("v"), Vertices("vt"), Vertices("vn")],
+  colors: List<u8> = [],
+  faces: Faces = Faces {},
+  settings: List<Setting> = [],
+  needs: [Int; 3] = [0; 3],  // How many vertices have to come before it, for its faces' sake.
+}
+
+pub fn Piece.counts(self) -> Counts {
+  vertices: [Int; 3] = [@tables[0].size, @tables[1].size, @tables[2].size]
+  Counts { lines: @line_count, vertices, triangles: @faces.size() }
+}
+
+// Whether a piece that was read ahead is right, now that it's known what comes before it.
+pub fn Piece.can_follow(self, before: Counts) -> Bool {
+  after = before.plus(@counts())
+  after.triangles <= max_triangles
+    and after.vertices.all(count => count <= u32.max_value())
+    and [0, 1, 2].all(kind => @needs[kind] <= before.vertices[kind])
+}
+
+// Reads a piece, knowing what comes before it. The text ends with the margin.
+pub fn read_after(before: Counts, text: [u8]) -> Piece {
+  var piece = Piece {}, at = 0
+  while at < text.size - margin {
+    at = piece.read_line_at(text, at, before) catch problem {
+      fail Unreadable { line_number: before.lines + piece.line_count, problem }
+    }
+  }
+
+  piece
+}
+
+// Reads a piece quickly, and without knowing what comes before it. Returns none if it has a
+// mistake, or a number that counts back.
+pub fn read_ahead(text: [u8]) -> Piece? {
+  end = text.size - margin
+  var piece = Piece {}, at = 0
+  while at < end {
+    next = piece.read_run(text, at, end)
+    at = if next > at {
+      next
+    } else {
+      piece.read_line_at(text, at, none) catch _ { return none }
+    }
+  }
+
+  piece
+}
+
+// Reads a run of ordinary lines of one kind, and returns where it ends.
+fn Piece.read_run(edit self, text: [u8], at: Size, end: Size) -> Size {
+  before = @counts()
+  next = match (text[at], text[at + 1]) {
+    ('v', 't') => read_vertices(text, at, end, edit @tables[1])
+    ('v', 'n') => read_vertices(text, at, end, edit @tables[2])
+    ('v', _) => read_vertices(text, at, end, edit @tables[0])
+    ('f', _) => {
+      progress = read_faces(text, at, end, edit @faces)
+      @note_use(progress.highest)
+      progress.at
+    }
+    else => return at
+  }
+
+  after = @counts()
+  @line_count += after.triangles - before.triangles + after.vertices.sum() - before.vertices.sum()
+  next
+}
+
+simd fn read_vertices(text: [u8], start: Size, end: Size, edit vertices: Vertices) -> Size {
+  prefix_size = vertices.prefix.size
+  prefix = vertices.prefix.bytes.load_le64_padded()
+  prefix_bits = (u64(1) << (8 * prefix_size)) - 1
+  var at = start
+  while at < end and text.load_le64(at) & prefix_bits == prefix {
+    line_end = vertices.push_packed(text, at + prefix_size) else break
+    at = past_line_end(text, line_end) else panic("a line was packed to its end")
+  }
+
+  at
+}
+
+fn Piece.note_use(edit self, numbers: [Int; 3]) {
+  for kind in 0..3 {
+    @needs[kind] = max(@needs[kind], numbers[kind] - @tables[kind].size)
+  }
+}
+
+// Returns where the next line starts.
+fn Piece.read_line_at(edit self, text: [u8], at: Size, before: Counts?) -> Size {
+  end = at + text[at..].find_in_or_end(line_ends)
+  @line_count += 1
+  @read_line(text[at..end].trim(), before)
+  if text[end..].starts_with("\r\n") { end + 2 } else { end + 1 }
+}
+
+fn Piece.read_line(edit self, line: [u8], before: Counts?) {
+  if line.is_empty() { return }
+  if line[0] == '#' { return @read_comment(line) }
+  if line.ends_with("\\") { fail Problem.continued }
+
+  var keyword_size = 1
+  while keyword_size < line.size and not blanks.has(line[keyword_size]) { keyword_size += 1 }
+  rest = line[keyword_size..].trim_start()
+  match line[..keyword_size] {
+    "f" => @read_face(rest, before)
+    "v" => @add_vertex(0, line, before)
+    "vt" => @add_vertex(1, line, before)
+    "vn" => @add_vertex(2, line, before)
+    "mtllib" => @notes.push(copy line)
+    "o" => @add_setting(:o, rest)
+    "g" => @add_setting(:g, rest)
+    "s" => @add_setting(:s, rest)
+    "usemtl" => @add_setting(:usemtl, rest)
+    else => fail Problem.unsupported
+  }
+}
+
+fn Piece.read_comment(edit self, line: [u8]) {
+  if not paint.is_paint(line) { return @notes.push(copy line) }
+  if not paint.read_line(line, edit @colors) { fail Problem.bad_paint }
+}
+
+fn Piece.add_vertex(edit self, kind: Int, line: [u8], before: Counts?) {
+  if before is some(counts) and counts.vertices[kind] + @tables[kind].size == u32.max_value() {
+    fail Problem.too_large
+  }
+
+  @tables[kind].push(line)
+}
+
+fn Piece.add_setting(edit self, keyword: Keyword, value: [u8]) {
+  @settings.push(Setting { keyword, value, face: @faces.size(), line_number: @line_count })
+}
+
+fn Piece.read_face(edit self, text: [u8], before: Counts?) {
+  if before is none and text.has('-') { fail Problem.no_such_vertex }  // It's read again later.
+  counts = before?.plus(@counts()) else Counts { vertices: [Int(u32.max_value()); 3] }
+  var at = 0
+  a = read_corner(text, edit at, counts.vertices)
+  b = read_corner(text, edit at, counts.vertices)
+  c = read_corner(text, edit at, counts.vertices)
+  if not is_at_end(text, at) { fail Problem.too_many_corners }
+  if counts.triangles == max_triangles { fail Problem.too_large }
+
+  for corner in [a, b, c] { @note_use([corner.position, corner.texture, corner.normal]) }
+  @faces.push([a, b, c])
+}
+
+fn is_at_end(text: [u8], at: Int) -> Bool { at == text.size or text[at] == '#' }
+
+// Reads `1`, `1/2`, `1//3` or `1/2/3`, and the blanks after it.
+inline fn read_corner(text: [u8], edit at: Int, counts: [Int; 3]) -> Corner {
+  if is_at_end(text, at) { fail Problem.too_few_corners }
+  var corner = Corner { position: read_index(text, edit at, counts[0]) }
+  if accept(text, edit at, '/') {
+    if text.get(at) != '/' { corner.texture = read_index(text, edit at, counts[1]) }
+
+    if accept(text, edit at, '/') { corner.normal = read_index(text, edit at, counts[2]) }
+  }
+
+  if not is_at_end(text, at) and not blanks.has(text[at]) { fail Problem.bad_corner }
+  while at < text.size and blanks.has(text[at]) { at += 1 }
+  corner
+}
+
+// Reads the number of one of `count` vertices. A negative number counts back from the latest.
+inline fn read_index(text: [u8], edit at: Int, count: Size) -> u32 {
+  claim if succeeds { 1 <= result <= count }
+
+  is_relative = accept(text, edit at, '-')
+  start = at
+  var number: Size = 0
+  while at < text.size and text[at].is_digit() {
+    longer = number * 10 + (text[at] - '0')
+    if longer > count { fail Problem.no_such_vertex }
+    number = longer
+    at += 1
+  }
+
+  if at == start { fail Problem.bad_corner }
+  if number == 0 { fail Problem.no_such_vertex }
+  u32(if is_relative { count + 1 - number } else { number })
+}
+
+inline fn accept(text: [u8], edit at: Int, byte: u8) -> Bool {
+  if text.get(at) != byte { return false }
+  at += 1
+  true
+}
