@@ -67,12 +67,12 @@ fn new_numbers(model: Model) -> NewNumbers {
   var positions = Numbering(model.positions.size)
   var textures = Numbering(model.textures.size)
   var normals = Numbering(model.normals.size)
-  model.each_stretch(stretch => {
+  for stretch in model.stretches(1 << 16) {
     part = model.parts[stretch.part]
     triangles = part.triangles
     for at in stretch.start..stretch.end {
-      prefetch_ahead(part.corners, triangles, at + lookahead)
-      if triangles.get(at + lookahead) is some(later) {
+      prefetch_ahead(part.corners, triangles, Int(at) + lookahead)
+      if triangles.get(Int(at) + lookahead) is some(later) {
         for number in later.corners {
           positions.new_numbers.prefetch(part.corner(number).position)
           textures.new_numbers.prefetch(part.corner(number).texture)
@@ -86,7 +86,7 @@ fn new_numbers(model: Model) -> NewNumbers {
         normals.use(part.corner(number).normal)
       }
     }
-  })
+  }
 
   NewNumbers {
     positions: positions.finish(),

@@ -2,12 +2,13 @@
 //
 // Reads an OBJ model, puts it in drawing order, saves it, and prints its cache misses.
 import cli
+import file_changes
 import io
 import ./cache { CacheSize }
 import ./marks
 import ./model { Model }
 import ./obj_reader
-import ./obj_writer
+import ./obj_writer { Batch, Pieces }
 import ./piece { Unreadable }
 import ./reorder { reorder }
 import ./report { report }
@@ -49,13 +50,33 @@ fn read_model(path: Path) -> Model {
   obj_reader.read(io.read(path))
 }
 
+// This core writes one batch while the others make the next. It isn't `cores.fold`, because under
+// that the runtime doesn't send the pieces to the disk as it goes, and the final sync takes as long
+// as all the rest. A Writer refuses /dev/null, so an invalid path is left to `io.save_with`.
+fn save_model(model: Model, path: Path) {
+  pieces = Pieces(model)
+  var batches = [Batch {}, Batch {}].list()
+  file_changes.save_by_writer(path, (edit out) => {
+    _ = batches.pipeline(
+      pieces.batch_count(),
+      (number, edit batch) => {
+        pieces.make(number, edit batch)
+        true
+      },
+      (_, edit batch) => for piece in batch.pieces { out.add(piece) },
+    )
+  }) catch io.Error { reason: :invalid, .. } {
+    io.save_with(path, add => pieces.write(add))
+  }
+}
+
 // Returns the report.
 fn run(options: Options) -> Text {
   if io.is_same_file(options.model.path(), options.out.path()) { fail OutputIsInput {} }
   var model = read_model(options.model.path())
   marks.apply(edit model, options.order_sensitive.map(name => copy name.bytes))
   outcomes = reorder(edit model, options.cache)
-  io.save_with(options.out.path(), add => obj_writer.write(model, add))
+  save_model(model, options.out.path())
   report(model.parts, outcomes, options.cache)
 }
 

@@ -63,11 +63,15 @@ pub data Model {
 }
 
 // A part's triangles from `start` up to `end`, which all have the same look.
-pub data Stretch { part: Size, start: Size, end: Size, look: u32 }
+pub data Stretch { part: u32, start: u32, end: u32, look: u32 }
 
-// Visits all the triangles, in drawing order.
-pub fn Model.each_stretch<E>(self, visit: fn(Stretch) fails E) {
-  var cursors = List.filled(@parts.size, Cursor {})
+pub fn Stretch.size(self) -> Size { @end - @start }
+
+// Returns all the triangles in drawing order, with at most `max_size` in a stretch.
+pub fn Model.stretches(self, max_size: Size) -> List<Stretch> {
+  require max_size > 0
+
+  var stretches = List<Stretch>(), cursors = List.filled(@parts.size, Cursor {})
   for run in @runs {
     edit cursor = cursors[run.part]
     spans = @parts[run.part].spans
@@ -78,12 +82,14 @@ pub fn Model.each_stretch<E>(self, visit: fn(Stretch) fails E) {
         cursor.spans_begun += 1
       }
 
-      end = min(run_end, cursor.span_end)
+      end = min(min(run_end, cursor.span_end), cursor.drawn + max_size)
       look = spans[cursor.spans_begun - 1].look
-      visit(Stretch { part: run.part, start: cursor.drawn, end, look })
+      stretches.push(Stretch { part: u32(run.part), start: u32(cursor.drawn), end: u32(end), look })
       cursor.drawn = end
     }
   }
+
+  stretches
 }
 
 data Cursor { drawn: Size = 0, spans_begun: Size = 0, span_end: Size = 0 }

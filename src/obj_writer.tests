@@ -1,10 +1,9 @@
+import ./joined { whole }
 import ./obj_reader
-import ./plain_obj { Stretch, file_of, lines_of, view }
+import ./plain_obj { file_of, lines_of, view }
 
 fn rewritten(file: Str) -> Text {
-  var bytes = List<u8>()
-  write(obj_reader.read(file), piece => bytes.extend(piece))
-  bytes.into_text() else panic("the input was text")
+  whole(obj_reader.read(file)).into_text() else panic("the input was text")
 }
 
 test "a file in the usual layout is written as it was read" {
@@ -34,7 +33,7 @@ test "a file in the usual layout is written as it was read" {
   expect rewritten("") == ""
 }
 
-test "a viewer draws the same from what's written" (stretches: List<Stretch>) {
+test "a viewer draws the same from what's written" (stretches: List<plain_obj.Stretch>) {
   file = file_of(stretches)
   written = rewritten(file)
   expect view(written) == view(file)

@@ -21,6 +21,8 @@ pub fn report(parts: [Part], outcomes: [Outcome], size: CacheSize) -> Text {
   after = outcomes.sum(outcome => outcome.misses_after)
   text += counts_row(triangles, before, after, "in all")
 
+  // Counting the corners takes a while, and isn't needed if there can't be that many.
+  if not shares_few_corners(parts.sum(part => part.corner_count), triangles) { return text }
   corners = parts.sum(part => part.used_corner_count())
   if shares_few_corners(corners, triangles) {
     text += "Few corners are shared, so no order can go below {ratio(corners, triangles)}. "

@@ -1,17 +1,16 @@
 // Tries the rules in NOTES.md from file to file, as judged by the slow reader in plain_obj.tests.
+import ./joined { whole }
 import ./marks
 import ./obj_reader
-import ./obj_writer
 import ./plain { SmallCache }
 import ./plain_obj { Drawn, Stretch, file_of, lines_of, view }
 import ./reorder { Outcome, reorder }
 
 fn reordered(file: Str, size: SmallCache) -> (Text, List<Outcome>) {
-  var model = obj_reader.read(file), bytes = List<u8>()
+  var model = obj_reader.read(file)
   marks.apply(edit model, [])
   outcomes = reorder(edit model, size)
-  obj_writer.write(model, piece => bytes.extend(piece))
-  (bytes.into_text() else panic("the input was text"), outcomes)
+  (whole(model).into_text() else panic("the input was text"), outcomes)
 }
 
 fn misses(drawn: [Drawn], size: Int) -> Int {

@@ -1,9 +1,9 @@
 // Compares the program with the plain version in plain_run.tests, on generated files.
 import random
+import ./joined { whole }
 import ./marks
 import ./obj_reader
 import ./piece { Unreadable }
-import ./obj_writer
 import ./plain { SmallCache }
 import ./plain_obj { Setting, Stretch, file_of }
 import ./plain_run { Counts }
@@ -19,8 +19,7 @@ fn answer(file: [u8], size: SmallCache, cut: Cut) -> Answer {
   var model = obj_reader.read(file, cut) catch e { return :refused(e) }
   marks.apply(edit model, []) catch _ { panic("the marked part is there") }
   outcomes = reorder(edit model, size)
-  var bytes = List<u8>(), counts = List<Counts>()
-  obj_writer.write(model, piece => bytes.extend(piece))
+  var counts = List<Counts>()
   for at, outcome in outcomes {
     part = model.parts[at]
     counts.push(
@@ -28,7 +27,7 @@ fn answer(file: [u8], size: SmallCache, cut: Cut) -> Answer {
     )
   }
 
-  :saved(bytes, counts)
+  :saved(whole(model, 1 + cut % 20), counts)
 }
 
 fn plain_answer(file: [u8], size: SmallCache) -> Answer {

@@ -149,8 +149,9 @@ pub fn Vertices.edit_rows(edit self, move: fn(edit [u8], Size)) {
   move(edit @rows[..@size * @width], @width)
 }
 
-// Adds the lines from `start` up to `end` to `out`, each ending in LF.
-pub simd fn Vertices.write(self, start: Size, end: Size, edit out: List<u8>) {
+// Adds up to `count` lines from `start` on to `out`, each ending in LF.
+pub simd fn Vertices.write(self, start: Size, count: Size, edit out: List<u8>) {
+  end = min(start + count, @size)
   prefix = @prefix.bytes.load_le64_padded()
   room = 8 + line_margin
   var masks_in = [u64(0); 4], at = out.size
