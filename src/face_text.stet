@@ -1,7 +1,5 @@
-// Writes triangles as `f` lines. In drawing order a corner is used several times close together, so
-// its text is made once and copied.
-import ./mesh { lookahead }
-import ./model { Corner, Part, Stretch }
+// Writes triangles as `f` lines. Each corner's text is made once, and copied to its triangles.
+import ./model { Corner }
 
 // The longest is a space and three numbers of ten digits, with slashes.
 const max_corner_size = 33
@@ -10,64 +8,42 @@ const max_line_size = 2 + 3 * max_corner_size
 // How far past its end some text may be read or written.
 const margin = 48
 
-const recent_size = 1024
-
-// The text of some stretches' corners.
+// The text of a batch's corners.
 pub type CornerTexts {
-  uses: List<u32>,    // For each corner of each triangle, the number of its text.
   starts: List<u32>,  // Where each text starts, and where the last ends.
   bytes: List<u8>,
 }
 
-pub simd fn CornerTexts.new(stretches: [Stretch], parts: [Part]) -> CornerTexts {
-  use_count = 3 * stretches.sum(stretch => stretch.size())
-  var uses = List.filled(use_count, u32(0)), keys = List.filled(use_count + 1, u64(0))
-
-  // A corner gets a new text unless it's the latest that fell in its slot. This takes no branch.
-  var recent_keys = [u64(0); recent_size], recent_numbers = [u32(0); recent_size]
-  var used: Size = 0, count = u32(0)
-  for stretch in stretches {
-    for triangle in parts[stretch.part].triangles[stretch.start..stretch.end] {
-      for corner in triangle.corners {
-        key = u64(stretch.part) << 32 | u64(corner)
-        slot = Int((corner *% 0x9E37_79B1) >> 22)
-        is_new = recent_keys[slot] != key
-        known = recent_numbers[slot]
-        number = if is_new { count } else { known }
-        (recent_keys[slot], recent_numbers[slot]) = (key, number)
-        keys[count] = key
-        count += u32(is_new)
-        uses[used] = number
-        used += 1
-      }
-    }
-  }
-
-  var starts = List.filled(count + 1, u32(0))
-  var bytes = List.filled(Int(count) * max_corner_size + margin, u8(0)), at = 0
-  for number, key in keys[..count] {
-    if keys.get(number + lookahead) is some(later) {
-      parts[Int(later >> 32)].corners.prefetch(u32.wrap(later))
+// `textures` and `normals` may be empty.
+pub simd fn CornerTexts.new(positions: [u32], textures: [u32], normals: [u32]) -> CornerTexts {
+  var starts = List.filled(positions.size + 1, u32(0))
+  var bytes = List.filled(positions.size * max_corner_size + margin, u8(0)), at = 0
+  for number, position in positions {
+    corner = Corner {
+      position,
+      texture: textures.get(number) else 0,
+      normal: normals.get(number) else 0,
     }
 
-    at += put_corner(edit bytes[at..][..margin], parts[Int(key >> 32)].corner(u32.wrap(key)))
+    at += put_corner(edit bytes[at..][..margin], corner)
     starts[number + 1] = u32(at)
   }
 
-  CornerTexts { uses, starts, bytes }
+  CornerTexts { starts, bytes }
 }
 
-// Adds the lines of `count` of the stretches' triangles, from `first` on.
-pub simd fn CornerTexts.write(self, first: Size, count: Size, edit out: List<u8>) {
+// Adds a line for each three of `uses`, which are numbers of corners.
+pub simd fn CornerTexts.write(self, uses: [u16], edit out: List<u8>) {
+  count = uses.size / 3
   var at = out.size
-  for triangle in first..first + count {
+  for triangle in 0..count {
     if at + max_line_size + margin > out.size {
-      out.grow_to(at + max_line_size + margin + min(64 * (first + count - triangle), 1 << 13), 0)
+      out.grow_to(at + max_line_size + margin + min(64 * (count - triangle), 1 << 13), 0)
     }
 
     out[at] = 'f'
     at += 1
-    for number in @uses.chunk(triangle, 3) {
+    for number in uses.chunk(triangle, 3) {
       (start, end) = (Int(@starts[number]), Int(@starts[Int(number) + 1]))
       out[at..at + 32].copy_from(@bytes[start..start + 32])
       if end - start > 32 { out[at + 32] = @bytes[start + 32] }

@@ -1,13 +1,6 @@
-import ./mesh { Triangle }
-
 fn text_of(corner: Corner) -> Text {
-  part = Part {
-    corners: [Corner { position: 0 }, corner],
-    triangles: [Triangle { corners: [1, 1, 1] }],
-  }
-
   var out = List<u8>()
-  CornerTexts([Stretch { part: 0, start: 0, end: 1, look: 0 }], [part]).write(0, 1, edit out)
+  CornerTexts([corner.position], [corner.texture], [corner.normal]).write([0, 0, 0], edit out)
   out.utf8_lossy()
 }
 

@@ -5,10 +5,12 @@ import cli
 import file_changes
 import io
 import ./cache { CacheSize }
+import ./drawing { Drawing }
+import ./first_use
 import ./marks
 import ./model { Model }
 import ./obj_reader
-import ./obj_writer { Batch, Pieces }
+import ./obj_writer { Round, Pieces }
 import ./piece { Unreadable }
 import ./reorder { reorder }
 import ./report { report }
@@ -50,20 +52,20 @@ fn read_model(path: Path) -> Model {
   obj_reader.read(io.read(path))
 }
 
-// This core writes one batch while the others make the next. It isn't `cores.fold`, because under
+// This core writes one round while the others make the next. It isn't `cores.fold`, because under
 // that the runtime doesn't send the pieces to the disk as it goes, and the final sync takes as long
 // as all the rest. A Writer refuses /dev/null, so an invalid path is left to `io.save_with`.
-fn save_model(model: Model, path: Path) {
-  pieces = Pieces(model)
-  var batches = [Batch {}, Batch {}].list()
+fn save_drawing(drawing: Drawing, path: Path) {
+  pieces = Pieces(drawing)
+  var rounds = [Round {}, Round {}].list()
   file_changes.save_by_writer(path, (edit out) => {
-    _ = batches.pipeline(
-      pieces.batch_count(),
-      (number, edit batch) => {
-        pieces.make(number, edit batch)
+    _ = rounds.pipeline(
+      pieces.round_count(),
+      (number, edit round) => {
+        pieces.make(number, edit round)
         true
       },
-      (_, edit batch) => for piece in batch.pieces { out.add(piece) },
+      (_, edit round) => for piece in round.pieces { out.add(piece) },
     )
   }) catch io.Error { reason: :invalid, .. } {
     io.save_with(path, add => pieces.write(add))
@@ -76,8 +78,11 @@ fn run(options: Options) -> Text {
   var model = read_model(options.model.path())
   marks.apply(edit model, options.order_sensitive.map(name => copy name.bytes))
   outcomes = reorder(edit model, options.cache)
-  save_model(model, options.out.path())
-  report(model.parts, outcomes, options.cache)
+  text = report(model.parts, outcomes, options.cache)
+  var drawing = Drawing(model)
+  first_use.arrange(edit drawing)
+  save_drawing(drawing, options.out.path())
+  text
 }
 
 fn main() -> u8 {

@@ -1,41 +1,45 @@
 // Writes a model as a Wavefront OBJ file: its notes, then its vertices, and then its triangles.
+import ./drawing { Drawing }
 import ./face_text { CornerTexts }
-import ./model { Look, Model, Name, Stretch }
+import ./model { Look, Name, Stretch }
 import ./paint
 
-// About how many faces make a piece of the file, and how many pieces are made at once.
-pub const piece_size = 2048
-const batch_size = 12
+// How many vertices make a piece of the file, and how many pieces are made in one round.
+pub const vertices_per_piece = 4096
+const round_size = 12
 
-type Job =
-  | notes
-  | positions(Size)
-  | colors(Size)
-  | textures(Size)
-  | normals(Size)
-  | faces(Size, Size)  // The stretches from one number up to another.
+// A table's lines or colors from some vertex on, or the faces of a batch.
+type Job = notes | vertices(Size, Size) | colors(Size, Size) | faces(Size)
 
 // The file's pieces, each of which can be made by itself, on any core.
-pub type Pieces { model: read Model, stretches: List<Stretch>, step: Size, jobs: List<Job> }
+pub type Pieces { drawing: read Drawing, step: Size, jobs: List<Job> }
 
-pub fn Pieces.new(model: Model, step: Size = piece_size) -> Pieces {
+pub fn Pieces.new(drawing: Drawing, step: Size = vertices_per_piece) -> Pieces {
   require step > 0
 
-  stretches = model.stretches(step)
-  jobs = jobs_for(model, stretches, step)
-  Pieces { model, stretches, step, jobs }
+  var jobs: List<Job> = [:notes]
+  for kind, table in drawing.tables {
+    for start in 0..table.vertices.size by step { jobs.push(:vertices(kind, start)) }
+    for start in 0..table.colors.size by color_bytes(step) { jobs.push(:colors(kind, start)) }
+  }
+
+  for number in 0..drawing.batches.size { jobs.push(:faces(number)) }
+  Pieces { drawing, step, jobs }
 }
 
-// Its memory is used again for later batches.
-pub data Batch { pieces: List<List<u8>> = [] }
+// A piece has whole lines of colors.
+fn color_bytes(step: Size) -> Size { (4 * step * paint.color_size).round_up(paint.line_size) }
 
-pub fn Pieces.batch_count(self) -> Size { @jobs.size.ceil_div(batch_size) }
+// Its memory is used again for later rounds.
+pub data Round { pieces: List<List<u8>> = [] }
 
-pub fn Pieces.make(self, number: Int, edit batch: Batch) {
-  jobs = @jobs.chunk_up_to(number, batch_size)
-  batch.pieces.grow_to(jobs.size, [])
-  batch.pieces.truncate(jobs.size)
-  batch.pieces.parallel_each((at, edit out) => {
+pub fn Pieces.round_count(self) -> Size { @jobs.size.ceil_div(round_size) }
+
+pub fn Pieces.make(self, number: Int, edit round: Round) {
+  jobs = @jobs.chunk_up_to(number, round_size)
+  round.pieces.grow_to(jobs.size, [])
+  round.pieces.truncate(jobs.size)
+  round.pieces.parallel_each((at, edit out) => {
     out.clear()
     @run(jobs[at], edit out)
   })
@@ -43,71 +47,51 @@ pub fn Pieces.make(self, number: Int, edit batch: Batch) {
 
 // Passes the whole file to `add`, a piece at a time.
 pub fn Pieces.write<E>(self, add: fn([u8]) fails E) {
-  var batch = Batch {}
-  for number in 0..@batch_count() {
-    @make(number, edit batch)
-    for piece in batch.pieces { add(piece) }
+  var round = Round {}
+  for number in 0..@round_count() {
+    @make(number, edit round)
+    for piece in round.pieces { add(piece) }
   }
-}
-
-// A vertex's line is shorter than a face's.
-fn vertex_step(step: Size) -> Size { 2 * step }
-fn color_step(step: Size) -> Size { step.ceil_div(8) * paint.line_size }
-
-fn jobs_for(model: Model, stretches: [Stretch], step: Size) -> List<Job> {
-  var jobs: List<Job> = [:notes]
-  for start in 0..model.positions.size by vertex_step(step) { jobs.push(:positions(start)) }
-  for start in 0..model.colors.size by color_step(step) { jobs.push(:colors(start)) }
-  for start in 0..model.textures.size by vertex_step(step) { jobs.push(:textures(start)) }
-  for start in 0..model.normals.size by vertex_step(step) { jobs.push(:normals(start)) }
-
-  var first = 0, size = 0
-  for at, stretch in stretches {
-    size += stretch.size()
-    if size < step and at + 1 < stretches.size { continue }
-    jobs.push(:faces(first, at + 1))
-    (first, size) = (at + 1, 0)
-  }
-
-  jobs
 }
 
 fn Pieces.run(self, job: Job, edit out: List<u8>) {
+  tables = @drawing.tables[..]
   match job {
-    :notes => for note in @model.notes {
+    :notes => for note in @drawing.notes {
       out.extend(note)
       out.push('\n')
     }
-    :positions(start) => @model.positions.write(start, vertex_step(@step), edit out)
-    :colors(start) => paint.write(@model.colors[start..].first_items(color_step(@step)), edit out)
-    :textures(start) => @model.textures.write(start, vertex_step(@step), edit out)
-    :normals(start) => @model.normals.write(start, vertex_step(@step), edit out)
-    :faces(first, end) =>
-      put_faces(edit out, @stretches[first..end], @stretches[..first].last(), @model)
+    :vertices(kind, start) => tables[kind].vertices.write(start, @step, edit out)
+    :colors(kind, start) =>
+      paint.write(tables[kind].colors[start..].first_items(color_bytes(@step)), edit out)
+    :faces(number) => put_faces(edit out, @drawing, number)
   }
 }
 
-fn put_faces(edit out: List<u8>, stretches: [Stretch], before: Stretch?, model: Model) {
-  texts = CornerTexts(stretches, model.parts)
-  var previous = before, written = 0
-  for stretch in stretches {
+fn put_faces(edit out: List<u8>, drawing: Drawing, number: Size) {
+  batch = drawing.batches[number]
+  tables = drawing.tables[..]
+  texts =
+    CornerTexts(tables[0].numbers[number], tables[1].numbers[number], tables[2].numbers[number])
+  var previous = drawing.batches[..number].last()?.stretches.last(), written = 0
+  for stretch in batch.stretches {
     if previous is some(last) {
-      put_settings(edit out, stretch, model.parts[last.part].name, model.looks[last.look], model)
+      put_settings(edit out, stretch, drawing.names[last.part], drawing.looks[last.look], drawing)
     } else {
-      put_settings(edit out, stretch, Name {}, Look {}, model)
+      put_settings(edit out, stretch, Name {}, Look {}, drawing)
     }
 
-    texts.write(written, stretch.size(), edit out)
-    written += stretch.size()
+    texts.write(batch.uses[written..written + 3 * stretch.size()], edit out)
+    written += 3 * stretch.size()
     previous = stretch
   }
 }
 
 // Writes what has to change from the name and the look that are in effect.
-fn put_settings(edit out: List<u8>, stretch: Stretch, name: Name, look: Look, model: Model) {
-  is_new_part = model.parts[stretch.part].name != name
-  if is_new_part { put_name(edit out, model.parts[stretch.part].name, name) }
-  put_look(edit out, model.looks[stretch.look], look, is_new_part, model.materials)
+fn put_settings(edit out: List<u8>, stretch: Stretch, name: Name, look: Look, drawing: Drawing) {
+  is_new_part = drawing.names[stretch.part] != name
+  if is_new_part { put_name(edit out, drawing.names[stretch.part], name) }
+  put_look(edit out, drawing.looks[stretch.look], look, is_new_part, drawing.materials)
 }
 
 // The line that came last in the input comes last here too, even if it hasn't changed.

@@ -3,7 +3,7 @@ import ./obj_reader
 import ./plain_obj { file_of, lines_of, view }
 
 fn rewritten(file: Str) -> Text {
-  whole(obj_reader.read(file)).into_text() else panic("the input was text")
+  whole(Drawing(obj_reader.read(file))).into_text() else panic("the input was text")
 }
 
 test "a file in the usual layout is written as it was read" {

@@ -3,7 +3,6 @@ import parallel
 import ./cache { CacheSize, count_misses }
 import ./fans
 import ./fast_fans { Plan, Seeds }
-import ./first_use
 import ./jobs
 import ./mesh { Triangle }
 import ./model { Look, Model, Part, Run, Span }
@@ -20,7 +19,6 @@ pub data Outcome { verdict: Verdict, misses_before: Size, misses_after: Size }
 pub fn reorder(edit model: Model, size: CacheSize) -> List<Outcome> {
   outcomes = improve_parts(edit model, size)
   model.runs = gathered(model.runs, model.parts)
-  first_use.arrange(edit model)
   outcomes
 }
 

@@ -1,5 +1,5 @@
 // Tries the rules in NOTES.md from file to file, as judged by the slow reader in plain_obj.tests.
-import ./joined { whole }
+import ./joined { arranged }
 import ./marks
 import ./obj_reader
 import ./plain { SmallCache }
@@ -10,7 +10,7 @@ fn reordered(file: Str, size: SmallCache) -> (Text, List<Outcome>) {
   var model = obj_reader.read(file)
   marks.apply(edit model, [])
   outcomes = reorder(edit model, size)
-  (whole(model).into_text() else panic("the input was text"), outcomes)
+  (arranged(model).into_text() else panic("the input was text"), outcomes)
 }
 
 fn misses(drawn: [Drawn], size: Int) -> Int {

@@ -1,6 +1,6 @@
 // Compares the program with the plain version in plain_run.tests, on generated files.
 import random
-import ./joined { whole }
+import ./joined { arranged }
 import ./marks
 import ./obj_reader
 import ./piece { Unreadable }
@@ -27,7 +27,7 @@ fn answer(file: [u8], size: SmallCache, cut: Cut) -> Answer {
     )
   }
 
-  :saved(whole(model, 1 + cut % 20), counts)
+  :saved(arranged(model, 1 + cut % 20), counts)
 }
 
 fn plain_answer(file: [u8], size: SmallCache) -> Answer {
