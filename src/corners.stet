@@ -50,82 +50,110 @@ pub fn Faces.extend(edit self, more: Faces, start: Size, end: Size) {
   @positions.extend(more.positions[start..end])
 }
 
-inline fn corners_at(
-  positions: [Triangle],
-  textures: [Triangle],
-  normals: [Triangle],
-  at: Size,
-) -> [Corner; 3] {
-  position = positions[at].corners
-  texture = (textures.get(at) else missing).corners
-  normal = (normals.get(at) else missing).corners
-  [
-    Corner { position: position[0], texture: texture[0], normal: normal[0] },
-    Corner { position: position[1], texture: texture[1], normal: normal[1] },
-    Corner { position: position[2], texture: texture[2], normal: normal[2] },
-  ]
+// A hash table. A bucket is one line of the processor's cache, and its slots are compared all at
+// once. They fill in order, and one is free if its number is 0. A full bucket spills into the next.
+const bucket_size = 4
+type Row = [u32; bucket_size]
+const free: Row = [0; bucket_size]
+
+data Bucket {
+  positions: Row = free,
+  textures: Row = free,
+  normals: Row = free,
+  numbers: Row = free,
 }
 
-// A hash table with linear probing. A slot is free if its number is 0.
-data Slot { corner: Corner = Corner { position: 0 }, number: u32 = 0 }
-
 type Numbers {
-  slots: List<Slot>,
+  buckets: List<Bucket>,
   corners: List<Corner>,
   materials: List<u32>,  // Each corner's material, if the part has several.
 }
 
-inline fn home_of(corner: Corner, material: u32, slot_count: Size) -> Size {
-  low = (u64(corner.position) | u64(corner.texture) << 32) *% 0x9E37_79B9_7F4A_7C15
-  high = (u64(corner.normal) | u64(material) << 32) *% 0xC2B2_AE3D_27D4_EB4F
-  mixed = low +% high
-  Int(((mixed ^ mixed >> 32) *% 0xD6E8_FEB8_6659_FD93).mul_high(u64(slot_count)))
+inline fn home_of(corner: Corner, material: u32, bucket_count: u32) -> u32 {
+  sum = corner.position *% 0x9E37_79B1
+    +% corner.texture *% 0x85EB_CA77
+    +% corner.normal *% 0xC2B2_AE3D
+    +% material *% 0x27D4_EB2F
+  u32((u64((sum ^ sum >> 15) *% 0x2C1B_3C6D) * u64(bucket_count)) >> 32)
 }
 
-inline fn Numbers.of(edit self, corner: Corner, material: u32, home: Size) -> u32 {
-  var at = home
-  loop {
-    slot = @slots[at]
-    if slot.number == 0 { break }
-    if slot.corner == corner and (@materials.is_empty() or @materials[slot.number] == material) {
-      return slot.number
-    }
-
-    at = if at + 1 == @slots.size { 0 } else { at + 1 }
+// Returns a bit for each slot that has the corner or is free.
+inline fn Bucket.candidates(self, corner: Corner) -> u32 {
+  var bits = u32(0)
+  for k in 0..bucket_size {
+    has_it = (@positions[k] == corner.position)
+      & (@textures[k] == corner.texture)
+      & (@normals[k] == corner.normal)
+    bits |= if has_it | (@numbers[k] == 0) { u32(1) << k } else { 0 }
   }
 
-  number = u32(@corners.size)
-  @slots[at] = Slot { corner, number }
-  @corners.push(corner)
-  if not @materials.is_empty() { @materials.push(material) }
-  number
+  bits
 }
 
-// Makes sure that the table won't be over two thirds full with `more` corners added.
+inline fn Bucket.put(edit self, k: Int, corner: Corner, number: u32) {
+  (@positions[k], @textures[k], @normals[k]) = (corner.position, corner.texture, corner.normal)
+  @numbers[k] = number
+}
+
+// Returns the corner's number, giving it the next if it has none.
+inline fn Numbers.of(edit self, corner: Corner, material: u32, home: u32) -> u32 {
+  var at = Int(home)
+  loop {
+    edit bucket = @buckets[at]
+    var candidates = bucket.candidates(corner)
+    while candidates != 0 {
+      k = candidates.trailing_zeros()
+      known = bucket.numbers[k]
+      if known == 0 {
+        number = u32(@corners.size)
+        bucket.put(k, corner, number)
+        @corners.push(corner)
+        if not @materials.is_empty() { @materials.push(material) }
+        return number
+      }
+
+      if @materials.is_empty() or @materials[known] == material { return known }
+      candidates &= candidates - 1
+    }
+
+    at = if at + 1 == @buckets.size { 0 } else { at + 1 }
+  }
+}
+
+// Makes sure that the table won't be over five eighths full with `more` corners added.
 fn Numbers.make_room(edit self, more: Size) {
-  if 3 * (@corners.size + more) <= 2 * @slots.size { return }
-  slot_count = 4 * (@corners.size + more)
-  @slots = []
-  @slots = List.filled(slot_count, Slot {})
+  if 2 * (@corners.size + more) <= 5 * @buckets.size { return }
+  count = u32(@corners.size + more)
+  @buckets = []
+  @buckets = List.filled(count, Bucket {})
   for number in 1..@corners.size {
     if @corners.get(number + lookahead) is some(later) {
-      @slots.prefetch(home_of(later, @materials.get(number + lookahead) else 0, slot_count))
+      @buckets.prefetch(home_of(later, @materials.get(number + lookahead) else 0, count))
     }
 
-    var at = home_of(@corners[number], @materials.get(number) else 0, slot_count)
-    while @slots[at].number != 0 {
-      at = if at + 1 == slot_count { 0 } else { at + 1 }
-    }
-
-    @slots[at] = Slot { corner: @corners[number], number: u32(number) }
+    var at = home_of(@corners[number], @materials.get(number) else 0, count)
+    while not @buckets[at].numbers.has(0) { at = (at + 1) % count }
+    @buckets[at].put(@buckets[at].numbers.count(other => other != 0), @corners[number], u32(number))
   }
 }
 
-// A group's slots are all asked for before any is read, so that they arrive together.
-const group_size = 32
+// Triangles are taken a group at a time, so that their corners can be hashed side by side.
+const group_size = 128
+type Group = [u32; 3 * group_size]
+const zeros: Group = [0; 3 * group_size]
+
+// A column's numbers for the group of triangles from `start` on.
+inline fn load(edit group: Group, column: [Triangle], start: Size) {
+  triangles = column[min(start, column.size)..].first_items(group_size)
+  if triangles.size < group_size { group.fill(0) }
+  for at, triangle in triangles {
+    column.prefetch(start + group_size + at)
+    for k in 0..3 { group[3 * at + k] = triangle.corners[k] }
+  }
+}
 
 // Returns the triangles, with a number for each corner, and the corners, as in a Part.
-pub fn number(
+pub simd fn number(
   take faces: Faces,
   spans: [Span],
   looks: [Look],
@@ -140,37 +168,49 @@ pub fn number(
 
   // A smooth surface has half a corner for each triangle.
   var numbers = Numbers {
-    slots: List.filled(triangles.size * 3 / 2, Slot {}),
+    buckets: List.filled(triangles.size * 5 / 16, Bucket {}),
     corners: [Corner { position: 0 }],
     materials: if is_mixed { [0] } else { [] },
   }
 
   numbers.corners.reserve_exact(triangles.size * 9 / 16)
-  var homes = [[Size(0); 3]; group_size], materials = [u32(0); group_size]
+  var positions = zeros, textures = zeros, normals = zeros, materials = zeros, homes = zeros
   var next_span = 0, span_end = 0, material = u32(0)
   for start in 0..triangles.size by group_size {
     count = min(group_size, triangles.size - start)
     numbers.make_room(3 * count)
-    for k in 0..count {
-      if is_mixed and start + k == span_end {
+    load(edit positions, triangles, start)
+    load(edit textures, faces.textures, start)
+    load(edit normals, faces.normals, start)
+    for at in 0..if is_mixed { count } else { 0 } {
+      if start + at == span_end {
         material = looks[spans[next_span].look].material
         span_end += spans[next_span].size
         next_span += 1
       }
 
-      materials[k] = material
-      corners = corners_at(triangles, faces.textures, faces.normals, start + k)
-      for j in 0..3 {
-        homes[k][j] = home_of(corners[j], material, numbers.slots.size)
-        numbers.slots.prefetch(homes[k][j])
-      }
+      materials[3 * at..3 * at + 3].fill(material)
     }
 
-    for k in 0..count {
-      corners = corners_at(triangles, faces.textures, faces.normals, start + k)
-      for j in 0..3 {
-        triangles[start + k].corners[j] = numbers.of(corners[j], materials[k], homes[k][j])
-      }
+    bucket_count = u32(numbers.buckets.size)
+    for at in 0..3 * group_size {
+      corner = Corner { position: positions[at], texture: textures[at], normal: normals[at] }
+      homes[at] = home_of(corner, materials[at], bucket_count)
+    }
+
+    for home in homes[..24] { numbers.buckets.prefetch(home) }
+    for at in 0..3 * count {
+      if at + 24 < homes.size { numbers.buckets.prefetch(homes[at + 24]) }
+      corner = Corner { position: positions[at], texture: textures[at], normal: normals[at] }
+      positions[at] = numbers.of(corner, materials[at], homes[at])
+    }
+
+    for at in 0..count {
+      triangles[start + at].corners = [
+        positions[3 * at],
+        positions[3 * at + 1],
+        positions[3 * at + 2],
+      ]
     }
   }
 
