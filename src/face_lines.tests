@@ -1,5 +1,7 @@
 import ./piece
 
+const before_it = "# 1234567\n"
+
 // Numbers of every size, in each form, have to be read as piece.stet reads them.
 test "a face is read as it is the slow way" {
   form = each("N", "N/N", "N//N", "N/N/N", "N/", "N//", "/N", "N/N/N/N")
@@ -8,7 +10,7 @@ test "a face is read as it is the slow way" {
   usual = form.replace("N", "12345678")
   odd = each(form.replace("N", number), form.replace_first("N", number).replace("N", "5"))
   line = each("f {odd} {usual} {usual}", "f {usual} {usual} {odd}")
-  text = concat([line, end, "\n".repeat(piece.margin)])
+  text = concat([before_it, line, end, "\n".repeat(piece.margin)])
 
   before = piece.Counts { vertices: [4_000_000_000; 3] }
   expected: Faces? = piece.read_after(before, text).faces catch _ { none }
@@ -20,7 +22,8 @@ test "a face is read as it is the slow way" {
 test "ordinary faces don't need the slow way" {
   corner = each("12345678", "1/22", "333//4444", "55555/666666/7777777")
   line = "f {corner} {corner} {corner}{each("\n", "\r\n", " \n")}"
-  text = concat([line, line, "\n".repeat(face_margin)])
+  text = concat([before_it, line.repeat(70), "\n".repeat(face_margin)])
   var faces = Faces {}
-  expect read_faces(text, 0, 2 * line.size, edit faces).at == 2 * line.size and faces.size() == 2
+  end = text.size - face_margin
+  expect read_faces(text, before_it.size, end, edit faces).at == end and faces.size() == 70
 }

@@ -35,8 +35,8 @@ pub type Vertices {
 
 pub fn Vertices.new(keyword: Str) -> Vertices { Vertices { prefix: "{keyword} " } }
 
-// Up to 32 characters, which are as many as were found before one that has no code.
-data Packed { words: [u64; 2], size: Size }
+// Up to 32 characters, as far as the first control character.
+data Packed { words: [u64; 2], size: Size, all_have_codes: Bool = true }
 
 inline fn code_of(byte: u8) -> u8 {
   var code = if byte -% '0' < 10 { byte -% ('0' - 1) } else { 0 }
@@ -51,7 +51,8 @@ inline fn pack(text: [u8], at: Size) -> Packed {
 
   var codes = [u8(0); 32]
   for k in 0..32 { codes[k] = code_of(text[at + k]) }
-  size = u8(masks.bitmask_x32(k => codes[k] == 0).trailing_zeros())
+  size = u8(masks.bitmask_x32(k => text[at + k] < ' ').trailing_zeros())
+  all_have_codes = masks.bitmask_x32(k => codes[k] == 0).trailing_zeros() == size
   for k in 0..32 {
     codes[k] = if u8(k) < size { codes[k] } else { 0 }
   }
@@ -61,7 +62,7 @@ inline fn pack(text: [u8], at: Size) -> Packed {
     codes.load_le64(16) | codes.load_le64(24) <<% 4,
   ]
 
-  Packed { words, size }
+  Packed { words, size, all_have_codes }
 }
 
 // Adds the line whose text after the keyword and its space is at `at`, and returns where it ends.
@@ -73,6 +74,7 @@ pub inline fn Vertices.push_packed(edit self, text: [u8], at: Size) -> Size? {
   second = if first.size == 32 { pack(text, at + 32) } else { Packed { words: [0, 0], size: 0 } }
   size = first.size + second.size
   if size == 0 or size > max_characters { return none }
+  if not first.all_have_codes or not second.all_have_codes { return none }
   end = at + size
   if (text[end] != '\n' and text[end] != '\r') or text[end - 1] == ' ' { return none }
 
