@@ -85,7 +85,7 @@ simd fn walk(
         touched[top] = corner
         top += 1
         fresh[fresh_count] = corner
-        fresh_count += Int(stars[corner].leaves_at() == 0)
+        fresh_count += Int(stars[corner].leaves_at() <= misses)
       }
 
       // If the center is sure to hit, it doesn't matter where in the triangle it comes.
@@ -103,7 +103,7 @@ simd fn walk(
       top = touched.size
     }
 
-    // A corner that has just been drawn for the first time may soon be a center.
+    // A corner that has just entered the cache may soon be a center.
     for corner in fresh[..fresh_count] {
       for k in 0..star_size { stars.prefetch(stars[corner].spoke(k).next()) }
     }

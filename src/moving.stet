@@ -33,6 +33,7 @@ fn swap_into_sections(edit rows: [u8], width: Size, edit places: [u32], bits: In
     for section in 0..count {
       for from in next_free[section]..min((section + 1) << bits, places.size) {
         edit to = next_free[(Int(places[from]) - 1) >> bits]
+        rows.prefetch((from + 32) * width)
         places.prefetch(to + 16)
         rows.prefetch((to + 8) * width)
         places.swap(from, to)
