@@ -1,4 +1,3 @@
-import arrays
 import ./model { Corner }
 
 type Few = Int where 0 <= it <= 2
@@ -15,7 +14,7 @@ fn built(steps: [Step]) -> (List<Part>, List<Run>, List<Look>) {
   for step in steps {
     builder.select(named(step.group), Look { material: u32(step.material) })
     var faces = Faces {}
-    faces.push(arrays.map(step.corners, corner_of))
+    faces.push([corner_of(step.corners[0]), corner_of(step.corners[1]), corner_of(step.corners[2])])
     builder.add(faces, 0, 1)
   }
 

@@ -3,7 +3,6 @@
 // There's no flag for each triangle. One has been emitted just if one of its corners has none left,
 // because a fan is always finished. And the walk only notes its fans, whose triangles are written
 // out afterward on all cores.
-import hint
 import parallel
 import ./cache { CacheSize }
 import ./mesh { Triangle, lookahead, prefetch_ahead }
@@ -192,7 +191,6 @@ fn emit_extras(
   edit fans: Fans,
   edit touched: List<u32>,
 ) -> u32 {
-  hint.no_inline()
   var misses = misses_before
   for at in extras.partition_point(extra => extra.corner < center)..extras.size {
     if extras[at].corner != center { break }

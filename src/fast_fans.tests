@@ -1,4 +1,3 @@
-import arrays
 import ./cache { count_misses }
 import ./fans
 import ./plain { Sketch, SmallCache, few_corners, triangle }
@@ -7,10 +6,7 @@ type Few = Int where 1 <= it <= 5
 
 // Corner c is renumbered as c * spread + 1.
 fn expect_plain_order(given: [Triangle], spread: Int, size: CacheSize, jobs: Few) {
-  var triangles = given.map(one => Triangle {
-    corners: arrays.map(one.corners, corner => u32(corner * spread + 1)),
-  })
-
+  var triangles = plain.renumbered(given, corner => corner * spread + 1)
   count = Int(plain.corners_of(triangles).max() else 0) + 1
   expected = fans.in_fans(triangles, count, size).map(at => triangles[at])
   all = Seeds { start: 0, end: u32(triangles.size), total: u32(triangles.size) }

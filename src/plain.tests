@@ -17,6 +17,12 @@ pub fn triangles_of(sketch: Sketch) -> List<Triangle> {
   sketch.map(((a, b, c)) => triangle(a, b, c))
 }
 
+pub fn renumbered(triangles: [Triangle], number_of: fn(Int) -> Int) -> List<Triangle> {
+  triangles.map(one => {
+    triangle(number_of(one.corners[0]), number_of(one.corners[1]), number_of(one.corners[2]))
+  })
+}
+
 // A square of side * side corners, row by row.
 pub fn grid(side: Int) -> List<Triangle> {
   var triangles = List<Triangle>()

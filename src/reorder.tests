@@ -1,4 +1,3 @@
-import arrays
 import ./plain { Sketch, SmallCache, few_corners, triangle }
 
 fn part_of(triangles: [Triangle], corner_count: Size) -> Part {
@@ -8,7 +7,7 @@ fn part_of(triangles: [Triangle], corner_count: Size) -> Part {
 
 // A part's corners count from 1.
 fn from_one(triangles: [Triangle]) -> List<Triangle> {
-  triangles.map(one => Triangle { corners: arrays.map(one.corners, corner => corner + 1) })
+  plain.renumbered(triangles, corner => corner + 1)
 }
 
 test "a new order is used if it causes fewer misses" {
