@@ -193,7 +193,7 @@ pub simd fn number(
     }
 
     bucket_count = u32(numbers.buckets.size)
-    for at in 0..3 * group_size {
+    for at in 0..3 * count {
       corner = Corner { position: positions[at], texture: textures[at], normal: normals[at] }
       homes[at] = home_of(corner, materials[at], bucket_count)
     }

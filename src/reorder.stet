@@ -29,6 +29,8 @@ fn improve_parts(edit model: Model, size: CacheSize) -> List<Outcome> {
     part => part.triangles.size,
     (take given) => {
       var part = given
+
+      // allow(slow-guard): it adds up each part's spans once.
       outcome = improve(edit part, model.looks, size)
       (part, outcome)
     },
@@ -70,26 +72,25 @@ fn improve(edit part: Part, looks: [Look], size: CacheSize) -> Outcome {
   require part.spans.sum(span => Int(span.size)) == part.triangles.size
 
   // Only the triangles' order may change, and never that of an order-sensitive part.
-  tested claim part == Part { ..old part, triangles: part.triangles, spans: part.spans }
+  claim part == Part { ..old part, triangles: part.triangles, spans: part.spans }
   tested claim is_permutation(with_looks(part), with_looks(old part))
-  tested claim if part.is_order_sensitive { part == old part }
+  claim if part.is_order_sensitive { part == old part }
 
   // The outcome has the real counts.
-  tested claim result.misses_before == count_misses(old part.triangles, part.corner_count, size)
+  claim result.misses_before == count_misses(old part.triangles, part.corner_count, size)
   tested claim result.misses_after == count_misses(part.triangles, part.corner_count, size)
 
   // A new order is used only if it causes fewer misses, so no part is ever made worse.
-  tested claim if result.verdict is :reordered {
+  claim if result.verdict is :reordered {
     result.misses_after < result.misses_before
   } else {
     part == old part
   }
 
-  tested claim result.misses_after <= result.misses_before
+  claim result.misses_after <= result.misses_before
 
   if part.is_order_sensitive {
-    misses = count_misses(part.triangles, part.corner_count, size)
-    return Outcome { verdict: :order_sensitive, misses_before: misses, misses_after: misses }
+    return kept(:order_sensitive, count_misses(part.triangles, part.corner_count, size))
   }
 
   // Stars are large, so they're wasted on triangles that share few corners. Nor do they keep a
@@ -104,22 +105,23 @@ fn improve(edit part: Part, looks: [Look], size: CacheSize) -> Outcome {
       () => count_misses(part.triangles, part.corner_count, size),
     )
 
-    return adopt_if_better(before, plan.misses, () => {
-      plan.write(edit part.triangles)
-      part.spans = spans
-    })
+    if plan.misses >= before { return kept(:no_gain, before) }
+    plan.write(edit part.triangles)
+    part.spans = spans
+    return Outcome { verdict: :reordered, misses_before: before, misses_after: plan.misses }
   }
 
-  improve_plainly(edit part, looks, size)
+  before = count_misses(part.triangles, part.corner_count, size)
+  (triangles, spans) = in_plain_fans(part, looks, size)
+  after = count_misses(triangles, part.corner_count, size)
+  if after >= before { return kept(:no_gain, before) }
+  part.triangles = triangles
+  part.spans = spans
+  Outcome { verdict: :reordered, misses_before: before, misses_after: after }
 }
 
-fn adopt_if_better(before: Size, after: Size, adopt: fn()) -> Outcome {
-  if after >= before {
-    return Outcome { verdict: :no_gain, misses_before: before, misses_after: before }
-  }
-
-  adopt()
-  Outcome { verdict: :reordered, misses_before: before, misses_after: after }
+fn kept(verdict: Verdict, misses: Size) -> Outcome {
+  Outcome { verdict, misses_before: misses, misses_after: misses }
 }
 
 // Returns a span for each material, in order, and where to find their triangles. Returns none if a
@@ -148,24 +150,19 @@ fn spans_by_material(spans: [Span], looks: [Look]) -> (List<Span>, List<Seeds>)?
   (joined, seeds)
 }
 
-fn improve_plainly(edit part: Part, looks: [Look], size: CacheSize) -> Outcome {
+fn in_plain_fans(part: Part, looks: [Look], size: CacheSize) -> (List<Triangle>, List<Span>) {
   // A viewer draws one material at a time. Materials share no corners, so this splits no fan.
   look_of = each_look(part.spans)
   var order = fans.in_fans(part.triangles, part.corner_count, size)
   if part.spans.size > 1 { order.sort_by_int(at => looks[look_of[at]].material) }
-  proposed = order.map(at => part.triangles[at])
-  before = count_misses(part.triangles, part.corner_count, size)
-  adopt_if_better(before, count_misses(proposed, part.corner_count, size), () => {
-    part.triangles = proposed
-    part.spans = []
-    for at in order {
-      if part.spans.last()?.look != look_of[at] {
-        part.spans.push(Span { look: look_of[at], size: 0 })
-      }
 
-      part.spans[part.spans.size - 1].size += 1
-    }
-  })
+  var spans = List<Span>()
+  for at in order {
+    if spans.last()?.look != look_of[at] { spans.push(Span { look: look_of[at], size: 0 }) }
+    spans[spans.size - 1].size += 1
+  }
+
+  (order.map(at => part.triangles[at]), spans)
 }
 
 // The look of each triangle.
