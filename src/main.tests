@@ -147,3 +147,9 @@ test "the command line is checked" with scenarios {
 test "whatever fails, the output is the old one or the new one" with scenarios {
   with_model(head, () => check_all_or_nothing("in.obj out.obj"))
 }
+
+test "so it is for a model that's read in pieces" with scenarios {
+  set_time_limit(120s)
+  model = "# {"long ".repeat(obj_reader.piece_size / 5)}\n{head}"
+  with_model(model, () => check_all_or_nothing("in.obj out.obj"))
+}
