@@ -116,6 +116,7 @@ pub fn in_fans(triangles: [Triangle], corner_count: Size, cache_size: CacheSize)
 
   // Each seed that's reached begins a connected piece, and the inner loop emits all of that piece.
   for seed in 0..triangles.size {
+    // This isn't needed by the prover, but it's why the claim holds.
     invariant is_emitted.size == triangles.size and holds_emitted(ordered, is_emitted)
     invariant every earlier in 0..seed { is_emitted[earlier] }
 
@@ -125,8 +126,6 @@ pub fn in_fans(triangles: [Triangle], corner_count: Size, cache_size: CacheSize)
     emit(u32(seed), edit is_emitted, edit ordered)
     walk.draw(triangles[seed])
     loop {
-      invariant every earlier in 0..=seed { is_emitted[earlier] }
-
       state = walk.corners[center]
       for slot in state.start..state.end {
         index = walk.around[slot]

@@ -10,14 +10,14 @@ pub fn arrange(edit drawing: Drawing) {
 
 fn arrange_table(edit table: Table) {
   // Every corner has the same vertex and the same paint as before.
-  tested claim at_corners(table.vertices.lines(), table)
-    == old at_corners(table.vertices.lines(), table)
+  tested claim at_corners(table.vertices.packed_rows(), table)
+    == old at_corners(table.vertices.packed_rows(), table)
   tested claim if not table.colors.is_empty() {
     at_corners(colors_of(table), table) == old at_corners(colors_of(table), table)
   }
 
   // No vertex is lost or altered.
-  tested claim is_permutation(table.vertices.lines(), old table.vertices.lines())
+  tested claim is_permutation(table.vertices.packed_rows(), old table.vertices.packed_rows())
 
   var places = renumber(edit table.numbers, table.vertices.size)
   if not table.colors.is_empty() {

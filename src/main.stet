@@ -10,7 +10,7 @@ import ./first_use
 import ./marks
 import ./model { Model }
 import ./obj_reader
-import ./obj_writer { Round, Pieces }
+import ./obj_writer { Pieces, Round }
 import ./piece { Unreadable }
 import ./reorder { reorder }
 import ./report { report }

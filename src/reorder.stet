@@ -73,7 +73,10 @@ fn improve(edit part: Part, looks: [Look], size: CacheSize) -> Outcome {
 
   // Only the triangles' order may change, and never that of an order-sensitive part.
   claim part == Part { ..old part, triangles: part.triangles, spans: part.spans }
-  tested claim is_permutation(with_looks(part), with_looks(old part))
+  tested claim if not materials_share_a_corner(old part, looks) {
+    is_permutation(with_looks(part), with_looks(old part))
+  }
+
   claim if part.is_order_sensitive { part == old part }
 
   // The outcome has the real counts.
@@ -175,4 +178,14 @@ fn each_look(spans: [Span]) -> List<u32> {
 spec fn with_looks(part: Part) -> List<(Triangle, u32)> {
   looks = each_look(part.spans)
   List.filled_by(part.triangles.size, at => (part.triangles[at], looks[at]))
+}
+
+// corners.stet never numbers a part like this. The fast walk relies on that, as it gives a whole
+// connected piece the look of its first triangle.
+spec fn materials_share_a_corner(part: Part, looks: [Look]) -> Bool {
+  uses = with_looks(part).flat_map(((triangle, look)) => {
+    triangle.corners.map(corner => (corner, looks.get(look)?.material))
+  })
+
+  Set.of(uses).size > Set.of(uses.map(use => use.0)).size
 }

@@ -201,7 +201,12 @@ inline fn unpack(first: u64, second: u64, edit out: [u8], at: Size) -> Size {
   masks.bitmask_x32(k => codes[k] == 0).trailing_zeros()
 }
 
-// Every line, for tests and claims.
+// Every row, for claims. A line follows from its row alone, wherever the row is.
+pub spec fn Vertices.packed_rows(self) -> List<List<u8>> {
+  List.filled_by(@size, number => copy @rows.chunk(number, @width))
+}
+
+// Every line, for tests.
 pub fn Vertices.lines(self) -> List<List<u8>> {
   var text = List<u8>()
   @write(0, @size, edit text)
