@@ -28,26 +28,34 @@ That saves tmp/fast.obj, and prints:
 It exits with 1 for a mistake in the model or a part's name, with 2 for a wrong option or a file that can't be read or saved, and with 3 if the model was saved but the report couldn't be printed.
 
 ## Speed
-These are shuffled surfaces on a four-core machine, saved to /dev/null.
+These are shuffled closed surfaces, read from a file and saved to a file, on a shared four-core machine. It was up to 1.6 times as fast when it was quiet. For the body, saving takes over a third of the time, and is limited by the disk.
 
-| Triangles | File | Time | Memory | Misses per triangle |
+| Triangles | File | Time | Memory | Before tuning |
 |-|-|-|-|-|
-| 1 million | 38 MB | 0.3 s | 110 MB | 3.000 to 0.603 |
-| 10 million | 410 MB | 3.3 s | 1.0 GB | 3.000 to 0.605 |
-| 10 million in 20 parts, with textures and normals | 1.1 GB | 3.3 s | 1.6 GB | 3.000 to 0.608 |
-| 10 million, flat-shaded | 910 MB | 6.2 s | 2.7 GB | stays at 3.000 |
+| 1 million | 38 MB | 0.14 s | 63 MB | 0.5 s, 107 MB |
+| 10 million | 410 MB | 1.2 s | 540 MB | 6.3 s, 1,050 MB |
+| 10 million in a body of 200 parts, with textures and normals | 1.1 GB | 1.5 s | 740 MB | 7.1 s, 1,700 MB |
+| 10 million, flat-shaded | 990 MB | 4.9 s | 2,000 MB | 13 s, 2,800 MB |
+
+Some models get the same answer more slowly:
+- A part is ordered by the plain walk in src/fans.stet, and not the fast one, if it shares few corners, has several smoothing groups in one material, or has over 134 million corners or 268 million triangles.
+- Faces with negative vertex numbers are read on one core.
+- A model that comes through a pipe is held in memory whole.
 
 ## What's proved
 These are about the model in memory, for each step that finishes.
-- Reordering a part loses, doubles and invents no triangle. Each keeps its corners in their order, and so its facing direction, and keeps its material and its part.
-- Reordering a part that's flagged as order-sensitive leaves its sequence alone.
-- A part's order changes only if the new one causes fewer misses, and both counts are exactly those of a first-in, first-out cache.
-- Moving the vertices loses none, and leaves every corner with the same position, texture coordinates, normal and paint.
+- Reordering a part that's flagged as order-sensitive leaves it as it was.
+- Reordering a part changes only its list of triangles and their materials and smoothing groups, and not its name or its table of corners.
+- The count of misses before is exactly that of a first-in, first-out cache.
+- A part changes only if the count for its new order is lower. That this second count is right is only tested.
+- The plain walk lists each triangle exactly once. Most parts get the fast walk, which is only tested.
 
 ## What's only tested
-- Reading and writing OBJ, telling which corners are the same, finding the parts that a mark names, running the steps over all the parts, and gathering scattered parts. Generated files are compared before and after by a separate, slow reader.
-- That the vertices end up in first-use order, and that the report prints the right numbers.
-- That the fans are the method's, against a plain version, and that the time is near-linear, on a million triangles and on awkward shapes.
+- That reordering loses, doubles and invents no triangle, and that each keeps its corners in their order, its material and its part. The fast walk is compared with the plain one, and that with a slow version of the method.
+- That moving the vertices loses none, leaves every corner with the same position, texture coordinates, normal and paint, and ends in first-use order.
+- Reading and writing OBJ, packing vertex lines, telling which corners are the same, finding the parts that a mark names, running the steps over all the parts, and gathering scattered parts. Generated files are compared before and after by a separate, slow reader.
+- That the output, the counts and each refusal of a line are those of a slow, plain version of the whole command, in src/plain_run.tests, however the file is cut into pieces.
+- That the report prints the right numbers, and that the time is near-linear, on a million triangles and on awkward shapes.
 - That a failed run or a power cut leaves the old output or the new one, and never touches the model.
 
 Indexes and sums are checked at run time. NOTES.md has the decisions that the spec left open.
