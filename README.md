@@ -28,7 +28,7 @@ That saves tmp/fast.obj, and prints:
 It exits with 1 for a mistake in the model or a part's name, with 2 for a wrong option or a file that can't be read or saved, and with 3 if the model was saved but the report couldn't be printed.
 
 ## Speed
-These are shuffled closed surfaces, read from a file and saved to a file, on a shared four-core machine. It was up to 1.6 times as fast when it was quiet. For the body, saving takes over a third of the time, and is limited by the disk.
+These are shuffled closed surfaces, read from a file and saved to a file, on a shared four-core machine. Its times vary: each of the two middle rows took from 0.9 s to over 2 s as its load changed. For the body, saving takes over a third of the time, and is limited by the disk.
 
 | Triangles | File | Time | Memory | Before tuning |
 |-|-|-|-|-|
