@@ -5,6 +5,8 @@
 import parallel
 import ./mesh { lookahead }
 import ./model { Look, Model, Name, Part, Stretch }
+import ./moving { row_at }
+import ./paint
 import ./vertex_table { Vertices }
 
 // A batch has under twice this many triangles, so its corners can be numbered in 16 bits.
@@ -23,6 +25,17 @@ pub data Table {
   // batch's list is empty if none of its corners has one.
   numbers: List<List<u32>> = [],
 }
+
+// A vertex's line, and its paint, which is empty if it has none.
+pub spec data Vertex { line: List<u8>, paint: List<u8> }
+
+pub spec fn Table.all_vertices(self) -> List<Vertex> {
+  range_list(0, @vertices.given.size).map(at => {
+    Vertex { line: @vertices.given[at], paint: row_at(@colors, at, paint.color_size) }
+  })
+}
+
+pub spec fn Table.vertex(self, number: Int) -> Vertex? { @all_vertices().get(number - 1) }
 
 pub data Drawing {
   notes: List<List<u8>>,

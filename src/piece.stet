@@ -5,7 +5,7 @@ import ./face_lines { face_margin, past_line_end, read_faces }
 import ./mesh { max_triangles }
 import ./model { Corner }
 import ./paint
-import ./vertex_table { Vertices, line_margin }
+import ./vertex_table { Vertices, is_one_line, line_margin }
 
 const blanks = ascii_set(" \t")
 const line_ends = ascii_set("\r\n")
@@ -148,6 +148,8 @@ fn Piece.read_line_at(edit self, text: [u8], at: Size, before: Counts?) -> Size 
 }
 
 fn Piece.read_line(edit self, line: [u8], before: Counts?) {
+  proved require is_one_line(line)
+
   if line.is_empty() { return }
   if line[0] == '#' { return @read_comment(line) }
   if line.ends_with("\\") { fail Problem.continued }
@@ -175,6 +177,8 @@ fn Piece.read_comment(edit self, line: [u8]) {
 }
 
 fn Piece.add_vertex(edit self, kind: Int, line: [u8], before: Counts?) {
+  proved require is_one_line(line)
+
   if before is some(counts) and counts.vertices[kind] + @tables[kind].size == u32.max_value() {
     fail Problem.too_large
   }

@@ -4,7 +4,11 @@
 // Numbers are written with few characters, so each takes four bits. A line is a row of 64-bit
 // words, each with 16 characters: eight in the low halves of its bytes, and the next eight in the
 // high halves. All rows have the width of the longest, so they can be moved in place.
+part proofs/vertex_table
+
 import masks
+import ./moving { move_in_place, row_at }
+import ./orders { are_places, is_moved, placed }
 
 // Code 0 ends a line.
 const characters: [u8; 16] = [
@@ -31,9 +35,18 @@ pub type Vertices {
   // The lines that can't be packed, whole, each ending in LF. The row of one begins with code 0,
   // and its first word has the line's offset above that.
   others: List<u8> = [],
-}
 
-pub fn Vertices.new(keyword: Str) -> Vertices { Vertices { prefix: "{keyword} " } }
+  // The lines as they were given, which is what `write` is proved to give back.
+  pub readonly given: ProofOnly<List<List<u8>>> = proof_only([]),
+}
+  claim @prefix.size <= 8 and @given.size == @size
+  claim holds_lines(@rows, @width, @prefix, @others, @given)
+
+pub fn Vertices.new(keyword: Str) -> Vertices {
+  require keyword.size < 8
+
+  Vertices { prefix: "{keyword} " }
+}
 
 // Up to 32 characters, as far as the first control character.
 data Packed { words: [u64; 2], size: Size, all_have_codes: Bool = true }
@@ -48,6 +61,10 @@ inline fn code_of(byte: u8) -> u8 {
 
 inline fn pack(text: [u8], at: Size) -> Packed {
   require at + 32 <= text.size
+  claim result.size <= 32
+  claim if result.all_have_codes {
+    packs(result.words[0], result.words[1], text[at..at + result.size])
+  }
 
   var codes = [u8(0); 32]
   for k in 0..32 { codes[k] = code_of(text[at + k]) }
@@ -62,6 +79,8 @@ inline fn pack(text: [u8], at: Size) -> Packed {
     codes.load_le64(16) | codes.load_le64(24) <<% 4,
   ]
 
+  proof word_has_codes(codes, 0)
+  proof word_has_codes(codes, 16)
   Packed { words, size, all_have_codes }
 }
 
@@ -69,6 +88,13 @@ inline fn pack(text: [u8], at: Size) -> Packed {
 // Returns none, and adds nothing, unless it can be packed and needs no trimming.
 pub inline fn Vertices.push_packed(edit self, text: [u8], at: Size) -> Size? {
   require at + line_margin <= text.size
+  claim @prefix == old @prefix
+  claim match result {
+    some(end) => at < end < text.size
+      and (text[end] == '\n' or text[end] == '\r')
+      and @given == old @given + [@prefix.bytes + text[at..end]]
+    none => @given == old @given
+  }
 
   first = pack(text, at)
   second = if first.size == 32 { pack(text, at + 32) } else { Packed { words: [0, 0], size: 0 } }
@@ -80,45 +106,76 @@ pub inline fn Vertices.push_packed(edit self, text: [u8], at: Size) -> Size? {
 
   width = size / 16 * 8 + min(size % 16, 8)
   if width > @width { @widen(width) }
-  edit row = @new_row()
+  spec before = @rows
+  edit row = spare_row(edit @rows, @size * @width)
   row.store_le64(0, first.words[0])
   row.store_le64(8, first.words[1])
   row.store_le64(16, second.words[0])
   row.store_le64(24, second.words[1])
+  spec line = @prefix.bytes + text[at..end]
+  proof stored_words(
+    row,
+    first.words[0],
+    first.words[1],
+    second.words[0],
+    second.words[1],
+    text[at..end],
+  )
+  prove line[@prefix.size..] == text[at..end]
+  prove holds_line(row, @prefix, @others, line)
+  proof one_more_line(before, @rows, @width, @prefix, @others, @given, line)
+  @size += 1
+  @given = proof_only(@given + [line])
   end
 }
 
 // Adds any line, which has been trimmed.
 pub fn Vertices.push(edit self, line: [u8]) {
+  proved require is_one_line(line)
+  claim @given == old @given + [line] and @prefix == old @prefix
+
   if line.strip_prefix(@prefix) is some(rest) and rest.size <= max_characters {
-    var padded = [u8('\n'); line_margin]
-    padded[..rest.size].copy_from(rest)
-    if @push_packed(padded, 0) is not none { return }
+    var ended = [u8('\n'); line_margin]
+    ended[..rest.size].copy_from(rest)
+    if @push_packed(ended, 0) is not none { return }
   }
 
   offset = u64(@others.size)
-  edit row = @new_row()
-  row.fill(0)
-  row.store_le64(0, offset << 4)
+  spec (before, others_before) = (@rows, @others)
   @others.extend(line)
   @others.push('\n')
+  proof more_others(@rows, @width, @prefix, others_before, @others, @given)
+  edit row = spare_row(edit @rows, @size * @width)
+  row.fill(0)
+  row.store_le64(0, offset << 4)
+  prove holds_line(row, @prefix, @others, line)
+  proof one_more_line(before, @rows, @width, @prefix, @others, @given, line)
+  @size += 1
+  @given = proof_only(@given + [line])
 }
 
 // The result runs on past the row's end, into room that's spare.
-inline fn Vertices.new_row(edit self) -> edit [u8] {
-  start = @size * @width
-  if start + row_margin > @rows.size { @rows.grow_to(start + row_margin + min(start, 4096), 0) }
-  @size += 1
-  @rows[start..start + row_margin]
+inline fn spare_row(edit rows: List<u8>, start: Size) -> edit [u8] {
+  if start + row_margin > rows.size { rows.grow_to(start + row_margin + min(start, 4096), 0) }
+  rows[start..start + row_margin]
 }
 
 fn Vertices.widen(edit self, width: Width) {
   require width >= @width
+  claim @width == width and @given == old @given
+  claim @prefix == old @prefix and @others == old @others
 
   @rows.grow_to(@size * width + row_margin, 0)
+  proof earlier_rows_stay(old @rows, @rows, @size, @width)
   for at in reverse 0..@size {
+    invariant @rows.size >= @size * width
+    invariant every i in 0..at { padded(@rows, i, @width) == padded(old @rows, i, @width) }
+    invariant every i in at..@size { padded(@rows, i, width) == padded(old @rows, i, @width) }
+
+    spec before = @rows
     @rows.copy_items(at * @width, at * width, @width)
     @rows[at * width + @width..(at + 1) * width].fill(0)
+    proof one_row_widened(before, @rows, at, @width, width)
   }
 
   @width = width
@@ -126,85 +183,150 @@ fn Vertices.widen(edit self, width: Width) {
 
 // Adds all of another table's lines.
 pub fn Vertices.extend(edit self, more: Vertices) {
+  require more.prefix == @prefix
+  claim @given == old @given + more.given and @prefix == old @prefix
+
   if more.width > @width { @widen(more.width) }
   if more.width == @width and more.others.is_empty() {
+    spec before = @rows
     @rows.truncate(@size * @width)
     @rows.extend(more.rows.first_items(more.size * @width))
     @rows.grow_by(row_margin, 0)
+    proof joined_rows(before, more.rows, @rows, @width, @prefix, @others, @given, more.given)
     @size += more.size
+    @given = proof_only(@given + more.given)
     return
   }
 
-  others_before = u64(@others.size)
+  others_before = @others.size
+  proof more_others(@rows, @width, @prefix, @others, @others + more.others, @given)
+  spec earlier = @others
+  @others.extend(more.others)
   for number in 0..more.size {
-    edit row = @new_row()
+    invariant @given == old @given + more.given[..number] and @given.size == @size
+    invariant holds_lines(@rows, @width, @prefix, @others, @given)
+
+    spec (before, line) = (@rows, more.given[number])
+    edit row = spare_row(edit @rows, @size * @width)
     row.fill(0)
     row[..more.width].copy_from(more.rows.chunk(number, more.width))
-    if row[0] & 15 == 0 { row.store_le64(0, row.load_le64(0) + (others_before << 4)) }
+    spec copied = padded(more.rows, number, more.width)
+    prove row == copied
+    first = row.load_le64(0)
+    if first & 15 == 0 { row.store_le64(0, first + (u64(others_before) << 4)) }
+    proof offset_moves(copied, row, @prefix, earlier, more.others, line)
+    proof one_more_line(before, @rows, @width, @prefix, @others, @given, line)
+    @size += 1
+    @given = proof_only(@given + [line])
   }
-
-  @others.extend(more.others)
 }
 
-// Gives `move` the rows and their width, to put them in another order.
-pub fn Vertices.edit_rows(edit self, move: fn(edit [u8], Size)) {
-  move(edit @rows[..@size * @width], @width)
+// Moves each line to its place, as `move_in_place` does.
+pub fn Vertices.move_to(edit self, edit places: [u32]) {
+  proved require are_places(places)
+  claim is_moved(old @given, @given, old places)
+
+  spec moved = placed(@given, places)
+  move_in_place(edit @rows[..@size * @width], @width, edit places)
+  prove places.size == @size
+  proof moved_lines(old @rows, @rows, @width, @prefix, @others, @given, old places)
+  @given = proof_only(moved)
 }
 
 // Adds up to `count` lines from `start` on to `out`, each ending in LF.
 pub simd fn Vertices.write(self, start: Size, count: Size, edit out: List<u8>) {
+  claim if start <= @size {
+    out == old out + with_line_ends(@given[start..min(start + count, @size)])
+  }
+
   end = min(start + count, @size)
   prefix = @prefix.bytes.load_le64_padded()
   room = 8 + line_margin
-  var masks_in = [u64(0); 4], at = out.size
-  for k in 0..@width { masks_in[k / 8] |= u64(0xFF) << (k % 8 * 8) }
+  masks_in = [low_bytes(@width - 8), low_bytes(@width - 16), low_bytes(@width - 24)]
+  var at = out.size
 
   for number in start..end {
+    invariant 0 <= at <= out.size
+    invariant if start <= @size { out[..at] == old out + with_line_ends(@given[start..number]) }
+
+    spec (line, done) = (@given[number], out[..at])
+    proof one_more_ended(@given, start, number)
     if at + room > out.size {
       out.grow_to(at + room + min(32 * (end - number), 1 << 14), 0)
     }
 
     row = @rows[number * @width..][..row_margin]
     first = row.load_le64(0)
+    proof masked_words(@rows, number, @width)
+    prove holds_line(padded(@rows, number, @width), @prefix, @others, line)
     if first & 15 == 0 {
       other = @others[Int(first >> 4)..]
       out.truncate(at)
       out.extend(other[..other.find_or_end('\n') + 1])
+      proof other_line(@others, line, Int(first >> 4))
+      prove out == done + line + ['\n']
       at = out.size
       continue
     }
 
+    spec rest = line[@prefix.size..]
     out.store_le64(at, prefix)
     at += @prefix.size
-    size = unpack(first, row.load_le64(8) & masks_in[1], edit out, at)
+    prove out[..at] == done + @prefix.bytes
+    size = unpack(first, row.load_le64(8) & masks_in[0], edit out, at, proof_only(head(rest)))
     at += size
     if size == 32 {
-      at += unpack(row.load_le64(16) & masks_in[2], row.load_le64(24) & masks_in[3], edit out, at)
+      (third, fourth) = (row.load_le64(16) & masks_in[1], row.load_le64(24) & masks_in[2])
+      at += unpack(third, fourth, edit out, at, proof_only(tail(rest)))
     }
 
+    prove out[..at] == done + line and out[at] == '\n'
     at += 1
+    prove out[..at] == done + line + ['\n']
   }
 
   out.truncate(at)
 }
 
+// A mask for that many of a word's bytes.
+inline fn low_bytes(count: Int) -> u64 {
+  if count >= 8 { u64.max_value() } else { (u64(1) << (8 * max(count, 0))) - 1 }
+}
+
 // Writes 32 characters, and returns how many come before the line's end.
-inline fn unpack(first: u64, second: u64, edit out: [u8], at: Size) -> Size {
+inline fn unpack(
+  first: u64,
+  second: u64,
+  edit out: [u8],
+  at: Size,
+  _text: ProofOnly<List<u8>>,
+) -> Size {
   require at + 32 <= out.size
+  proved require packs(first, second, _text)
+  claim result == _text.size and out[..at + result] == (old out)[..at] + _text
+  claim result == 32 or out[at + result] == '\n'
 
   var codes = [u8(0); 32]
   codes.store_le64(0, first & low_halves)
   codes.store_le64(8, first >> 4 & low_halves)
   codes.store_le64(16, second & low_halves)
   codes.store_le64(24, second >> 4 & low_halves)
+  proof halves_have_codes(codes, 0, first)
+  proof halves_have_codes(codes, 16, second)
+  prove every k in 0..32 { codes[k] == code_at(_text, k) }
+  prove every k, byte in _text { codes[k] != 0 and characters[Int(codes[k] & 15)] == byte } by {
+    code_reads_back(byte)
+  }
+
   for k in 0..32 { out[at + k] = characters[Int(codes[k] & 15)] }
-  masks.bitmask_x32(k => codes[k] == 0).trailing_zeros()
+  size = masks.bitmask_x32(k => codes[k] == 0).trailing_zeros()
+  prove size == _text.size
+  prove out[..at] == (old out)[..at] and out[at..at + size] == _text
+  size
 }
 
-// Every row, for claims. A line follows from its row alone, wherever the row is.
-pub spec fn Vertices.packed_rows(self) -> List<List<u8>> {
-  List.filled_by(@size, number => copy @rows.chunk(number, @width))
-}
+pub spec fn is_one_line(text: [u8]) -> Bool { not text.has('\n') and not text.has('\r') }
+spec fn with_line_ends(lines: [List<u8>]) -> [u8] { lines.flat_map(line => line + ['\n']) }
 
 // Every line, for tests.
 pub fn Vertices.lines(self) -> List<List<u8>> {
