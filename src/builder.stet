@@ -1,5 +1,5 @@
 // Sorts a file's triangles into parts as they arrive, and then numbers each part's corners.
-import ./corners { Faces }
+import ./corners { Faces, Limits }
 import ./jobs
 import ./model { Look, Name, Part, Run, Span }
 
@@ -17,8 +17,16 @@ pub fn Builder.new() -> Builder {
   Builder { drafts: [], runs: [], names: Map(), looks: Map(), part: 0 }
 }
 
+pub spec fn Builder.is_within(self, limits: Limits) -> Bool {
+  every draft in @drafts { draft.faces.are_within(limits) }
+}
+
 // Sets the part and the look of the triangles that follow. At least one has to.
 pub fn Builder.select(edit self, name: Name, look: Look) {
+  claim every limits: Limits {
+    if (old self).is_within(limits) { @is_within(limits) }
+  }
+
   @part = @names.get_or_insert(name, @drafts.size)
   if @part == @drafts.size { @drafts.push(Draft { part: Part { name } }) }
   number = @looks.get_or_insert(look, u32(@looks.size))
@@ -32,6 +40,10 @@ pub fn Builder.select(edit self, name: Name, look: Look) {
 
 // Adds the triangles of `faces` from `start` up to `end`.
 pub fn Builder.add(edit self, faces: Faces, start: Size, end: Size) {
+  claim every limits: Limits {
+    if (old self).is_within(limits) and faces.are_within(limits) { @is_within(limits) }
+  }
+
   edit draft = @drafts[@part]
   draft.faces.extend(faces, start, end)
   draft.part.spans[draft.part.spans.size - 1].size += u32(end - start)

@@ -1,6 +1,6 @@
 // Numbers a part's distinct corners. A viewer draws one material at a time, so triangles share a
 // corner only if they have the same material.
-import ./mesh { Triangle, lookahead }
+import ./mesh { Triangle, are_in_range, lookahead }
 import ./model { Corner, Look, Span }
 
 // Each triangle's numbers in the file's three tables. `textures` and `normals` may stop early, and
@@ -15,7 +15,40 @@ const missing = Triangle { corners: [0, 0, 0] }
 
 pub fn Faces.size(self) -> Size { @positions.size }
 
+// The highest number that may be used in each table.
+pub spec data Limits { positions: Int, textures: Int, normals: Int }
+
+pub spec fn Limits.of(counts: [Int; 3]) -> Limits {
+  Limits { positions: counts[0], textures: counts[1], normals: counts[2] }
+}
+
+pub spec fn Limits.allows(self, corner: Corner) -> Bool {
+  0 < corner.position <= @positions
+    and corner.texture <= max(@textures, 0)
+    and corner.normal <= max(@normals, 0)
+}
+
+// Whether each corner has a position, and no number is over its limit. No table can have 2^32
+// vertices, so that limit stands for a position of 0.
+pub spec fn Faces.are_within(self, limits: Limits) -> Bool {
+  (limits.positions > u32.max_value() or are_in_range(@positions, limits.positions + 1))
+    and are_at_most(@textures, limits.textures)
+    and are_at_most(@normals, limits.normals)
+}
+
+pub spec fn are_at_most(column: [Triangle], limit: Int) -> Bool {
+  every numbers in column {
+    every k in 0..3 { numbers.corners[k] <= max(limit, 0) }
+  }
+}
+
 pub fn Faces.push(edit self, corners: [Corner; 3]) {
+  claim every limits: Limits {
+    if (old self).are_within(limits) and corners.all(corner => limits.allows(corner)) {
+      @are_within(limits)
+    }
+  }
+
   textures = Triangle { corners: [corners[0].texture, corners[1].texture, corners[2].texture] }
   normals = Triangle { corners: [corners[0].normal, corners[1].normal, corners[2].normal] }
   push_if_used(edit @textures, @size(), textures)
@@ -37,6 +70,11 @@ pub fn Faces.pad_normals(edit self) { @normals.grow_to(@size(), missing) }
 
 // Adds the triangles of `more` from `start` up to `end`.
 pub fn Faces.extend(edit self, more: Faces, start: Size, end: Size) {
+  claim @size() == old @size() + end - start
+  claim every limits: Limits {
+    if (old self).are_within(limits) and more.are_within(limits) { @are_within(limits) }
+  }
+
   if start < more.textures.size {
     @pad_textures()
     @textures.extend(more.textures.first_items(end)[start..])

@@ -5,7 +5,7 @@
 // Lines are first checked, and the eight bytes before the end of each number are set aside. Those
 // are then converted several at a time.
 import masks
-import ./corners { Faces }
+import ./corners { Faces, Limits }
 import ./mesh { Triangle }
 
 // How far past its start a line may be read, and how far before.
@@ -19,6 +19,9 @@ pub data Progress { at: Size, highest: [Int; 3] = [0; 3] }
 // of line ends after it.
 pub simd fn read_faces(text: [u8], at: Size, end: Size, edit faces: Faces) -> Progress {
   require at < end, end + face_margin <= text.size
+
+  // It notes the highest numbers, so that no face can refer to a vertex that isn't there.
+  claim adds_within(faces, old faces, result.highest)
 
   if at < lead { return Progress { at } }
   first = stop_from(text, at + 2)
@@ -48,8 +51,12 @@ inline fn read_run(
   has_normals: Bool,
   edit faces: Faces,
 ) -> Progress {
+  claim adds_within(faces, old faces, result.highest)
+
   var at = start, highest = [0; 3], words = [[u64(0); 3 * group_size]; 3]
   loop {
+    invariant adds_within(faces, old faces, highest)
+
     // With a constant limit, the compiler would unroll this loop beyond what the processor caches.
     limit = min(group_size, end - at)
     var count = 0
@@ -124,6 +131,11 @@ inline fn number_ends(line: [u8], at: Int, wants_second: Bool, wants_third: Bool
 
 // Adds `count` triangles' numbers to the column, and returns the highest.
 inline fn convert(words: Words, count: Int, edit column: List<Triangle>) -> Int {
+  claim (old column).is_prefix_of(column)
+  claim every at in old column.size..column.size {
+    result > u32.max_value() or column[at].is_in_range(result + 1)
+  }
+
   var numbers = [u32(0); 3 * group_size], below_highest = u32(0)
   for at in 0..3 * count { numbers[at] = number_of(words[at]) }
   for number in numbers[..3 * count] { below_highest = max(below_highest, number -% 1) }
@@ -156,4 +168,13 @@ pub inline fn past_line_end(text: [u8], at: Int) -> Int? {
   end = if text[at] == ' ' { at + 1 } else { at }
   if text[end] == '\r' and text[end + 1] == '\n' { return end + 2 }
   if text[end] == '\r' or text[end] == '\n' { end + 1 } else { none }
+}
+
+spec fn adds_within(faces: Faces, before: Faces, highest: [Int; 3]) -> Bool {
+  every limits: Limits {
+    is_enough = limits.positions >= highest[0]
+      and limits.textures >= highest[1]
+      and limits.normals >= highest[2]
+    if before.are_within(limits) and is_enough { faces.are_within(limits) }
+  }
 }

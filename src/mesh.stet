@@ -15,3 +15,12 @@ pub inline fn prefetch_ahead<T: Any>(table: [T], triangles: [Triangle], at: Size
     for corner in later.corners { table.prefetch(corner) }
   }
 }
+
+// Whether all the corners count from 1, and are below `count`.
+pub spec fn are_in_range(triangles: [Triangle], count: Int) -> Bool {
+  every triangle in triangles { triangle.is_in_range(count) }
+}
+
+pub spec fn Triangle.is_in_range(self, count: Int) -> Bool {
+  0 < @corners[0] < count and 0 < @corners[1] < count and 0 < @corners[2] < count
+}

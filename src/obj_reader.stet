@@ -1,7 +1,7 @@
 // Reads a Wavefront OBJ file. Its pieces are read on all cores, and joined in order.
 import cores
 import ./builder { Builder }
-import ./corners { Faces }
+import ./corners { Faces, Limits }
 import ./model { Look, Model, Name }
 import ./paint
 import ./piece { Counts, Piece, Setting, Unreadable, margin }
@@ -20,6 +20,10 @@ type Reader {
   is_selected: Bool = false,  // Whether the builder knows of the latest name and look.
   counts: Counts = Counts {},
 }
+  claim @counts.vertices == [@model.positions.size, @model.textures.size, @model.normals.size]
+  claim every count in @counts.vertices { count <= u32.max_value() }
+  // No face refers to a vertex that hasn't been read.
+  claim @builder.is_within(Limits.of(@counts.vertices))
 
 pub fn read(file: [u8], step: Size = piece_size) -> Model {
   read_pieces(file.size, (at, edit into) => {
@@ -52,7 +56,7 @@ pub fn read_pieces<E: Copy>(
 }
 
 // Calls `use` with the lines that start in the `step` bytes from `start`, and a margin.
-fn with_lines<R: Owned, E>(
+inline fn with_lines<R: Owned, E>(
   start: Size,
   step: Size,
   read_at: fn(Int, edit [u8]) -> Int fails E,
@@ -92,24 +96,29 @@ fn line_start(text: [u8], from: Int) -> Int? {
 }
 
 fn Reader.add(edit self, next: Piece) {
+  proved require next.has_vertices_after(@counts)
+
   @model.notes.extend(next.notes)
   @model.colors.extend(next.colors)
   @model.positions.extend(next.tables[0])
   @model.textures.extend(next.tables[1])
   @model.normals.extend(next.tables[2])
+  lines_before = @counts.lines
+  @counts = @counts.plus(next.counts())
 
   var added = 0
   for setting in next.settings {
     @add_faces(next.faces, added, setting.face)
     added = setting.face
-    @apply(setting)
+    @apply(setting, lines_before)
   }
 
   @add_faces(next.faces, added, next.faces.size())
-  @counts = @counts.plus(next.counts())
 }
 
 fn Reader.add_faces(edit self, faces: Faces, start: Size, end: Size) {
+  proved require faces.are_within(Limits.of(@counts.vertices))
+
   if start == end { return }
   if not @is_selected {
     @builder.select(@name, @look)
@@ -119,14 +128,14 @@ fn Reader.add_faces(edit self, faces: Faces, start: Size, end: Size) {
   @builder.add(faces, start, end)
 }
 
-fn Reader.apply(edit self, setting: Setting) {
+fn Reader.apply(edit self, setting: Setting, lines_before: Int) {
   match setting.keyword {
     :o => @name = Name { ..@name, object: setting.value, object_is_last: true }
     :g => @name = Name { ..@name, group: setting.value, object_is_last: false }
     :s => @look.smoothing = setting.value
     :usemtl => {
       next = u32.of(@materials.size + 1) else fail Unreadable {
-        line_number: @counts.lines + setting.line_number,
+        line_number: lines_before + setting.line_number,
         problem: :too_large,
       }
 

@@ -1,6 +1,6 @@
 // Reads some whole lines of an OBJ file. Whatever couldn't be carried through a reordering is
 // refused, and not dropped.
-import ./corners { Faces }
+import ./corners { Faces, Limits }
 import ./face_lines { face_margin, past_line_end, read_faces }
 import ./mesh { max_triangles }
 import ./model { Corner }
@@ -48,23 +48,43 @@ pub type Keyword = o | g | s | usemtl
 // A line that applies to the faces from `face` on. Both numbers are within the piece.
 pub data Setting { keyword: Keyword, value: List<u8>, face: Size, line_number: Int }
 
-pub data Piece {
-  line_count: Int = 0,
-  notes: List<List<u8>> = [],
-  tables: [Vertices; 3] = [Vertices("v"), Vertices("vt"), Vertices("vn")],
-  colors: List<u8> = [],
-  faces: Faces = Faces {},
-  settings: List<Setting> = [],
-  needs: [Int; 3] = [0; 3],  // How many vertices have to come before it, for its faces' sake.
+pub type Piece {
+  pub readonly line_count: Int = 0,
+  pub readonly notes: List<List<u8>> = [],
+  pub readonly tables: [Vertices; 3] = [Vertices("v"), Vertices("vt"), Vertices("vn")],
+  pub readonly colors: List<u8> = [],
+  pub readonly faces: Faces = Faces {},
+  pub readonly settings: List<Setting> = [],
+  // How many vertices have to come before it, for its faces' sake.
+  pub readonly needs: [Int; 3] = [0; 3],
 }
+  claim every need in @needs { need >= 0 }
+  claim @faces.are_within(Limits {
+    positions: @needs[0] + @tables[0].size,
+    textures: @needs[1] + @tables[1].size,
+    normals: @needs[2] + @tables[2].size,
+  })
 
 pub fn Piece.counts(self) -> Counts {
   vertices: [Int; 3] = [@tables[0].size, @tables[1].size, @tables[2].size]
   Counts { lines: @line_count, vertices, triangles: @faces.size() }
 }
 
+// Whether its faces refer only to its own vertices and to those before it.
+pub spec fn Piece.has_vertices_after(self, before: Counts) -> Bool {
+  every kind in 0..3 {
+    @needs[kind] <= before.vertices[kind] <= u32.max_value() - @tables[kind].size
+  }
+}
+
+spec fn Piece.stays_after(self, before: Counts?) -> Bool {
+  if before is some(counts) { @has_vertices_after(counts) } else { true }
+}
+
 // Whether a piece that was read ahead is right, now that it's known what comes before it.
 pub fn Piece.can_follow(self, before: Counts) -> Bool {
+  claim if result { @has_vertices_after(before) }
+
   after = before.plus(@counts())
   after.triangles <= max_triangles
     and after.vertices.all(count => count <= u32.max_value())
@@ -73,8 +93,13 @@ pub fn Piece.can_follow(self, before: Counts) -> Bool {
 
 // Reads a piece, knowing what comes before it. The text ends with the margin.
 pub fn read_after(before: Counts, text: [u8]) -> Piece {
+  proved require every count in before.vertices { 0 <= count <= u32.max_value() }
+  claim if succeeds { result.has_vertices_after(before) }
+
   var piece = Piece {}, at = 0
   while at < text.size - margin {
+    invariant piece.has_vertices_after(before)
+
     at = piece.read_line_at(text, at, before) catch problem {
       fail Unreadable { line_number: before.lines + piece.line_count, problem }
     }
@@ -109,7 +134,7 @@ fn Piece.read_run(edit self, text: [u8], at: Size, end: Size) -> Size {
     ('v', _) => read_vertices(text, at, end, edit @tables[0])
     ('f', _) => {
       progress = read_faces(text, at, end, edit @faces)
-      @note_use(progress.highest)
+      note_use(edit @needs, @tables, progress.highest)
       progress.at
     }
     else => return at
@@ -121,6 +146,8 @@ fn Piece.read_run(edit self, text: [u8], at: Size, end: Size) -> Size {
 }
 
 simd fn read_vertices(text: [u8], start: Size, end: Size, edit vertices: Vertices) -> Size {
+  claim vertices.size >= old vertices.size
+
   prefix_size = vertices.prefix.size
   prefix = vertices.prefix.bytes.load_le64_padded()
   prefix_bits = (u64(1) << (8 * prefix_size)) - 1
@@ -133,14 +160,21 @@ simd fn read_vertices(text: [u8], start: Size, end: Size, edit vertices: Vertice
   at
 }
 
-fn Piece.note_use(edit self, numbers: [Int; 3]) {
+fn note_use(edit needs: [Int; 3], tables: [Vertices; 3], numbers: [Int; 3]) {
+  claim every kind in 0..3 {
+    needs[kind] == max((old needs)[kind], numbers[kind] - tables[kind].size)
+  }
+
   for kind in 0..3 {
-    @needs[kind] = max(@needs[kind], numbers[kind] - @tables[kind].size)
+    needs[kind] = max(needs[kind], numbers[kind] - tables[kind].size)
   }
 }
 
 // Returns where the next line starts.
 fn Piece.read_line_at(edit self, text: [u8], at: Size, before: Counts?) -> Size {
+  proved require @stays_after(before)
+  claim if succeeds { @stays_after(before) }
+
   end = at + text[at..].find_in_or_end(line_ends)
   @line_count += 1
   @read_line(text[at..end].trim(), before)
@@ -149,6 +183,8 @@ fn Piece.read_line_at(edit self, text: [u8], at: Size, before: Counts?) -> Size 
 
 fn Piece.read_line(edit self, line: [u8], before: Counts?) {
   proved require is_one_line(line)
+  proved require @stays_after(before)
+  claim if succeeds { @stays_after(before) }
 
   if line.is_empty() { return }
   if line[0] == '#' { return @read_comment(line) }
@@ -191,6 +227,9 @@ fn Piece.add_setting(edit self, keyword: Keyword, value: [u8]) {
 }
 
 fn Piece.read_face(edit self, text: [u8], before: Counts?) {
+  proved require @stays_after(before)
+  claim if succeeds { @stays_after(before) }
+
   if before is none and text.has('-') { fail Problem.no_such_vertex }  // It's read again later.
   counts = before?.plus(@counts()) else Counts { vertices: [Int(u32.max_value()); 3] }
   var at = 0
@@ -200,7 +239,9 @@ fn Piece.read_face(edit self, text: [u8], before: Counts?) {
   if not is_at_end(text, at) { fail Problem.too_many_corners }
   if counts.triangles == max_triangles { fail Problem.too_large }
 
-  for corner in [a, b, c] { @note_use([corner.position, corner.texture, corner.normal]) }
+  note_use(edit @needs, @tables, [a.position, a.texture, a.normal])
+  note_use(edit @needs, @tables, [b.position, b.texture, b.normal])
+  note_use(edit @needs, @tables, [c.position, c.texture, c.normal])
   @faces.push([a, b, c])
 }
 
@@ -208,6 +249,12 @@ fn is_at_end(text: [u8], at: Int) -> Bool { at == text.size or text[at] == '#' }
 
 // Reads `1`, `1/2`, `1//3` or `1/2/3`, and the blanks after it.
 inline fn read_corner(text: [u8], edit at: Int, counts: [Int; 3]) -> Corner {
+  claim if succeeds {
+    1 <= result.position <= counts[0]
+      and result.texture <= max(counts[1], 0)
+      and result.normal <= max(counts[2], 0)
+  }
+
   if is_at_end(text, at) { fail Problem.too_few_corners }
   var corner = Corner { position: read_index(text, edit at, counts[0]) }
   if accept(text, edit at, '/') {

@@ -44,6 +44,7 @@ pub type Vertices {
 
 pub fn Vertices.new(keyword: Str) -> Vertices {
   require keyword.size < 8
+  claim result.size == 0
 
   Vertices { prefix: "{keyword} " }
 }
