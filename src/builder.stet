@@ -52,15 +52,21 @@ pub fn Builder.add(edit self, faces: Faces, start: Size, end: Size) {
 
 pub fn Builder.finish(take self, position_count: Size) -> (List<Part>, List<Run>, List<Look>) {
   looks = @looks.keys()
-  parts = jobs.map(
-    take @drafts,
-    draft => draft.faces.size(),
-    (take draft) => {
-      (triangles, table) = corners.number(take draft.faces, draft.part.spans, looks, position_count)
-      corner_count = if table.is_empty() { position_count + 1 } else { table.size }
-      Part { ..take draft.part, triangles, corners: table, corner_count }
-    },
-  )
+  sizes = @drafts.map(draft => draft.faces.size())
+  var all = jobs.largest_first(take @drafts, sizes)
+  all.items.parallel_each((_, edit draft) => draft.number_corners(looks, position_count))
 
+  var parts = List<Part>()
+  for draft in take all.into_given_order() { parts.push(take draft.part) }
   (parts, take @runs, looks)
+}
+
+fn Draft.number_corners(edit self, looks: [Look], position_count: Size) {
+  faces = replace(edit @faces, Faces {})
+  (@part.triangles, @part.corners) = corners.number(faces, @part.spans, looks, position_count)
+  @part.corner_count = if @part.corners.is_empty() {
+    position_count + 1
+  } else {
+    @part.corners.size
+  }
 }

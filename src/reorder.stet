@@ -22,22 +22,21 @@ pub fn reorder(edit model: Model, size: CacheSize) -> List<Outcome> {
   outcomes
 }
 
+data Work { part: Part, outcome: Outcome = kept(:no_gain, 0) }
+
 // Parts don't affect each other, so they run on all cores.
 fn improve_parts(edit model: Model, size: CacheSize) -> List<Outcome> {
-  done = jobs.map(
-    model.parts.take(),
-    part => part.triangles.size,
-    (take given) => {
-      var part = given
-
-      // allow(slow-guard): it adds up each part's spans once.
-      outcome = improve(edit part, model.looks, size)
-      (part, outcome)
-    },
-  )
+  sizes = model.parts.map(part => part.triangles.size)
+  var work = List<Work>()
+  for part in model.parts.take() { work.push(Work { part }) }
+  var all = jobs.largest_first(work, sizes)
+  all.items.parallel_each((_, edit job) => {
+    // allow(slow-guard): it adds up each part's spans once.
+    job.outcome = improve(edit job.part, model.looks, size)
+  })
 
   var outcomes = List<Outcome>()
-  for (part, outcome) in take done {
+  for Work { part, outcome } in take all.into_given_order() {
     outcomes.push(outcome)
     model.parts.push(part)
   }
