@@ -1,7 +1,8 @@
 // Sorts a file's triangles into parts as they arrive, and then numbers each part's corners.
 import ./corners { Faces, Limits }
 import ./jobs
-import ./model { Look, Name, Part, Run, Span }
+import ./mesh
+import ./model { Look, Name, Part, Run, Span, drawn_by, draws_all }
 
 data Draft { part: Part, faces: Faces = Faces {} }
 
@@ -12,6 +13,13 @@ pub type Builder {
   looks: Map<Look, u32>,
   part: Size,  // Where the next triangle goes.
 }
+  // Each triangle is in one run and one span.
+  claim every number, draft in @drafts { drawn_by(@runs, number) == draft.faces.size() }
+  claim every draft in @drafts {
+    draft.part.spans.sum(span => Int(span.size)) == draft.faces.size()
+  }
+  claim every run in @runs { run.part < @drafts.size }
+  claim if @runs.last() is some(run) { run.part == @part }
 
 pub fn Builder.new() -> Builder {
   Builder { drafts: [], runs: [], names: Map(), looks: Map(), part: 0 }
@@ -51,10 +59,26 @@ pub fn Builder.add(edit self, faces: Faces, start: Size, end: Size) {
 }
 
 pub fn Builder.finish(take self, position_count: Size) -> (List<Part>, List<Run>, List<Look>) {
+  proved require every draft in @drafts {
+    mesh.are_in_range(draft.faces.positions, position_count + 1)
+  }
+
+  claim draws_all(result.1, result.0) and every part in result.0 { part.is_well_formed(result.2) }
+
   looks = @looks.keys()
   sizes = @drafts.map(draft => draft.faces.size())
   var all = jobs.largest_first(take @drafts, sizes)
-  all.items.parallel_each((_, edit draft) => draft.number_corners(looks, position_count))
+  spec given = all.items
+  all.items.parallel_each((done, edit draft) => {
+    invariant all.items.size == given.size
+      and every at in done..given.size { all.items[at] == given[at] }
+    invariant every at in 0..done {
+      all.items[at].part.is_well_formed(looks)
+        and all.items[at].part.triangles.size == given[at].faces.size()
+    }
+
+    draft.number_corners(looks, position_count)
+  })
 
   var parts = List<Part>()
   for draft in take all.into_given_order() { parts.push(take draft.part) }
@@ -62,11 +86,11 @@ pub fn Builder.finish(take self, position_count: Size) -> (List<Part>, List<Run>
 }
 
 fn Draft.number_corners(edit self, looks: [Look], position_count: Size) {
+  proved require mesh.are_in_range(@faces.positions, position_count + 1)
+  proved require @part.spans.sum(span => Int(span.size)) == @faces.size()
+  claim @part.is_well_formed(looks) and @part.triangles.size == old @faces.size()
+
   faces = replace(edit @faces, Faces {})
   (@part.triangles, @part.corners) = corners.number(faces, @part.spans, looks, position_count)
-  @part.corner_count = if @part.corners.is_empty() {
-    position_count + 1
-  } else {
-    @part.corners.size
-  }
+  @part.corner_count = corners.count_of(@part.corners, position_count)
 }

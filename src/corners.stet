@@ -1,7 +1,9 @@
 // Numbers a part's distinct corners. A viewer draws one material at a time, so triangles share a
 // corner only if they have the same material.
+part proofs/corners
+
 import ./mesh { Triangle, are_in_range, lookahead }
-import ./model { Corner, Look, Span }
+import ./model { Corner, Look, Span, keeps_materials_apart, materials_in, span_start }
 
 // Each triangle's numbers in the file's three tables. `textures` and `normals` may stop early, and
 // the triangles after that have none.
@@ -14,6 +16,18 @@ pub data Faces {
 const missing = Triangle { corners: [0, 0, 0] }
 
 pub fn Faces.size(self) -> Size { @positions.size }
+
+pub spec fn Faces.corner(self, at: Int, k: Int) -> Corner {
+  Corner {
+    position: number_at(@positions, at, k),
+    texture: number_at(@textures, at, k),
+    normal: number_at(@normals, at, k),
+  }
+}
+
+pub spec fn number_at(column: [Triangle], at: Int, k: Int) -> u32 {
+  if 0 <= at < column.size and 0 <= k < 3 { column[at].corners[k] } else { 0 }
+}
 
 // The highest number that may be used in each table.
 pub spec data Limits { positions: Int, textures: Int, normals: Int }
@@ -135,8 +149,15 @@ inline fn Bucket.put(edit self, k: Int, corner: Corner, number: u32) {
 
 // Returns the corner's number, giving it the next if it has none.
 inline fn Numbers.of(edit self, corner: Corner, material: u32, home: u32) -> u32 {
+  proved require @is_sound()
+  claim @is_sound() and @materials.is_empty() == (old @materials).is_empty()
+  claim (old @corners).is_prefix_of(@corners) and (old @materials).is_prefix_of(@materials)
+  claim @has(result, corner, material)
+
   var at = Int(home)
   loop {
+    invariant self == old self
+
     edit bucket = @buckets[at]
     var candidates = bucket.candidates(corner)
     while candidates != 0 {
@@ -160,11 +181,16 @@ inline fn Numbers.of(edit self, corner: Corner, material: u32, home: u32) -> u32
 
 // Makes sure that the table won't be over five eighths full with `more` corners added.
 fn Numbers.make_room(edit self, more: Size) {
+  proved require @is_sound()
+  claim @is_sound() and @corners == old @corners and @materials == old @materials
+
   if 2 * (@corners.size + more) <= 5 * @buckets.size { return }
   count = u32(@corners.size + more)
   @buckets = []
   @buckets = List.filled(count, Bucket {})
   for number in 1..@corners.size {
+    invariant @is_sound()
+
     if @corners.get(number + lookahead) is some(later) {
       @buckets.prefetch(home_of(later, @materials.get(number + lookahead) else 0, count))
     }
@@ -182,12 +208,63 @@ const zeros: Group = [0; 3 * group_size]
 
 // A column's numbers for the group of triangles from `start` on.
 inline fn load(edit group: Group, column: [Triangle], start: Size) {
+  claim is_loaded(group, column, start)
+
   triangles = column[min(start, column.size)..].first_items(group_size)
   if triangles.size < group_size { group.fill(0) }
   for at, triangle in triangles {
+    invariant every slot in 0..3 * group_size {
+      if slot < 3 * at or slot >= 3 * triangles.size {
+        group[slot] == number_at(column, start + slot / 3, slot % 3)
+      }
+    }
+
     column.prefetch(start + group_size + at)
     for k in 0..3 { group[3 * at + k] = triangle.corners[k] }
   }
+}
+
+// Goes through a part's spans. `material` is that of the last one begun, which lasts until `end`.
+data SpanCursor { begun: Size = 0, end: Size = 0, material: u32 = 0 }
+
+// The materials of `count` triangles from `start` on.
+inline fn SpanCursor.load(
+  edit self,
+  edit group: Group,
+  spans: [Span],
+  looks: [Look],
+  start: Size,
+  count: Size,
+) {
+  proved require @is_at(start, spans, looks)
+  claim @is_at(start + count, spans, looks)
+  claim every slot in 0..3 * count {
+    group.get(slot) == materials_in(spans, looks).get(start + slot / 3)
+  }
+
+  for at in 0..count {
+    invariant @is_at(start + at, spans, looks)
+    invariant every slot in 0..3 * at {
+      group.get(slot) == materials_in(spans, looks).get(start + slot / 3)
+    }
+
+    while start + at == @end {
+      invariant @is_at(start + at, spans, looks)
+
+      span = spans[@begun]
+      proof model.span_has_its_look(spans, @begun)
+      @material = looks[span.look].material
+      @end += span.size
+      @begun += 1
+    }
+
+    group[3 * at..3 * at + 3].fill(@material)
+  }
+}
+
+// A part's `corner_count`, given the corners that `number` returned.
+pub fn count_of(table: [Corner], position_count: Size) -> Size {
+  if table.is_empty() { position_count + 1 } else { table.size }
 }
 
 // Returns the triangles, with a number for each corner, and the corners, as in a Part.
@@ -197,8 +274,24 @@ pub simd fn number(
   looks: [Look],
   position_count: Size,
 ) -> (List<Triangle>, List<Corner>) {
+  proved require are_in_range(faces.positions, position_count + 1)
+  proved require spans.sum(span => Int(span.size)) == faces.size()
+
+  // Each triangle has the corners that its face had.
+  claim result.0.size == faces.size() and are_in_range(result.0, count_of(result.1, position_count))
+  claim every at, triangle in result.0 {
+    every k in 0..3 {
+      model.corner_in(result.1, triangle.corners[k]) == faces.corner(at, k)
+    }
+  }
+
+  claim keeps_materials_apart(result.0, materials_in(spans, looks))
+
+  spec given = faces
   var triangles = take faces.positions
   is_mixed = spans.any(span => looks[span.look].material != looks[spans[0].look].material)
+  spec wanted = materials_in(spans, looks)
+  proof if not is_mixed { one_material(spans, looks) }
 
   // Tables with a row for each position are affordable only for a part that has most of them.
   has_only_positions = faces.textures.is_empty() and faces.normals.is_empty() and not is_mixed
@@ -213,22 +306,23 @@ pub simd fn number(
 
   numbers.corners.reserve_exact(triangles.size * 9 / 16)
   var positions = zeros, textures = zeros, normals = zeros, materials = zeros, homes = zeros
-  var next_span = 0, span_end = 0, material = u32(0)
-  for start in 0..triangles.size by group_size {
+  var cursor = SpanCursor {}
+  for group in 0..triangles.size.ceil_div(group_size) {
+    spec done = min(group * group_size, triangles.size)
+
+    invariant numbers.is_sound() and numbers.materials.is_empty() == not is_mixed
+    invariant triangles.size == given.size()
+      and every at in done..triangles.size { triangles[at] == given.positions[at] }
+    invariant numbers.has_all(triangles, done, given, wanted)
+    invariant if is_mixed { cursor.is_at(done, spans, looks) }
+
+    start = group * group_size
     count = min(group_size, triangles.size - start)
     numbers.make_room(3 * count)
     load(edit positions, triangles, start)
     load(edit textures, faces.textures, start)
     load(edit normals, faces.normals, start)
-    for at in 0..if is_mixed { count } else { 0 } {
-      if start + at == span_end {
-        material = looks[spans[next_span].look].material
-        span_end += spans[next_span].size
-        next_span += 1
-      }
-
-      materials[3 * at..3 * at + 3].fill(material)
-    }
+    if is_mixed { cursor.load(edit materials, spans, looks, start, count) }
 
     bucket_count = u32(numbers.buckets.size)
     for at in 0..3 * count {
@@ -237,13 +331,26 @@ pub simd fn number(
     }
 
     for home in homes[..24] { numbers.buckets.prefetch(home) }
+    spec (loaded, numbers_before) = (positions, numbers)
     for at in 0..3 * count {
+      invariant numbers.is_sound() and numbers.materials.is_empty() == not is_mixed
+      invariant numbers_before.corners.is_prefix_of(numbers.corners)
+      invariant numbers_before.materials.is_prefix_of(numbers.materials)
+      invariant every slot in at..3 * count { positions[slot] == loaded[slot] }
+      invariant every slot in 0..at {
+        numbers.has(positions[slot], given.corner(start + slot / 3, slot % 3), materials[slot])
+      }
+
       if at + 24 < homes.size { numbers.buckets.prefetch(homes[at + 24]) }
       corner = Corner { position: positions[at], texture: textures[at], normal: normals[at] }
       positions[at] = numbers.of(corner, materials[at], homes[at])
     }
 
     for at in 0..count {
+      invariant triangles.size == given.size()
+        and every later in start + at..triangles.size { triangles[later] == given.positions[later] }
+      invariant numbers.has_all(triangles, start + at, given, wanted)
+
       triangles[start + at].corners = [
         positions[3 * at],
         positions[3 * at + 1],
@@ -252,5 +359,6 @@ pub simd fn number(
     }
   }
 
+  proof numbers_keep_apart(numbers, triangles, given, wanted)
   (triangles, take numbers.corners)
 }

@@ -36,6 +36,8 @@ type OutputIsInput {}
 // A large file is read in pieces, and is never in memory whole. If it changes meanwhile, what was
 // read counts for nothing.
 fn read_model(path: Path) -> Model {
+  claim if succeeds { result.is_well_formed() }
+
   if io.stat(path) is some(stat) and stat.kind is :file and stat.size > obj_reader.piece_size {
     file = io.open(path)
     model = obj_reader.read_pieces(

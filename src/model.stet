@@ -1,5 +1,5 @@
 // A model in memory: named parts, whose triangles refer to shared tables of vertices.
-import ./mesh { Triangle }
+import ./mesh { Triangle, are_in_range }
 import ./vertex_table { Vertices }
 
 // What a viewer processes and caches. Each number counts from 1 in its table, and 0 means none.
@@ -33,8 +33,10 @@ pub data Part {
   spans: List<Span> = [],
 }
 
-pub inline fn Part.corner(self, number: u32) -> Corner {
-  if @corners.is_empty() { Corner { position: number } } else { @corners[number] }
+pub inline fn Part.corner(self, number: u32) -> Corner { corner_in(@corners, number) }
+
+pub inline fn corner_in(table: [Corner], number: u32) -> Corner {
+  if table.is_empty() { Corner { position: number } } else { table[number] }
 }
 
 // Counts the different corners in the part's triangles.
@@ -93,3 +95,75 @@ pub fn Model.stretches(self, max_size: Size) -> List<Stretch> {
 }
 
 data Cursor { drawn: Size = 0, spans_begun: Size = 0, span_end: Size = 0 }
+
+// What the reader is proved to make, and what the later steps rely on.
+pub spec fn Model.is_well_formed(self) -> Bool {
+  draws_all(@runs, @parts) and every part in @parts { part.is_well_formed(@looks) }
+}
+
+pub spec fn Part.is_well_formed(self, looks: [Look]) -> Bool {
+  are_in_range(@triangles, @corner_count)
+    and keeps_materials_apart(@triangles, materials_in(@spans, looks))
+}
+
+// Whether each triangle has a material, and shares corners only with those that have the same.
+pub spec fn keeps_materials_apart(triangles: [Triangle], materials: [u32]) -> Bool {
+  opaque
+
+  claim if result { materials.size == triangles.size }
+
+  materials.size == triangles.size and every i, one in triangles {
+    every j, other in triangles {
+      materials[i] == materials[j] or every corner in one.corners { not other.corners.has(corner) }
+    }
+  }
+}
+
+// The look of each triangle.
+pub spec fn looks_in(spans: [Span]) -> List<u32> {
+  claim result.size == spans.sum(span => Int(span.size))
+
+  last = spans.last() else return []
+  looks_in(spans[..spans.size - 1]) + repeated(last.look, last.size)
+}
+
+pub spec fn repeated(look: u32, count: Int) -> List<u32> {
+  claim result.size == max(count, 0) and every one in result { one == look }
+
+  if count <= 0 { [] } else { repeated(look, count - 1) + [look] }
+}
+
+// The material of each triangle.
+pub spec fn materials_in(spans: [Span], looks: [Look]) -> List<u32> {
+  looks_in(spans).map(look => material_of(look, looks))
+}
+
+pub spec fn material_of(look: u32, looks: [Look]) -> u32 { looks.get(look)?.material else 0 }
+
+pub spec fn span_start(spans: [Span], number: Int) -> Int {
+  require 0 <= number <= spans.size
+
+  looks_in(spans[..number]).size
+}
+
+pub proof fn span_has_its_look(spans: [Span], number: Int) {
+  require 0 <= number < spans.size
+  decreases spans.size
+  claim span_start(spans, number + 1) == span_start(spans, number) + spans[number].size
+  claim span_start(spans, number + 1) <= looks_in(spans).size
+  claim every at in span_start(spans, number)..span_start(spans, number + 1) {
+    looks_in(spans)[at] == spans[number].look
+  }
+
+  if number + 1 < spans.size { span_has_its_look(spans[..spans.size - 1], number) }
+}
+
+// Whether the runs draw just as many of each part's triangles as it has.
+pub spec fn draws_all(runs: [Run], parts: [Part]) -> Bool {
+  (every run in runs { run.part < parts.size })
+    and every number, part in parts { drawn_by(runs, number) == part.triangles.size }
+}
+
+pub spec fn drawn_by(runs: [Run], part: Int) -> Int {
+  runs.sum(run => if run.part == part { run.size } else { 0 })
+}

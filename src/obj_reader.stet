@@ -26,6 +26,8 @@ type Reader {
   claim @builder.is_within(Limits.of(@counts.vertices))
 
 pub fn read(file: [u8], step: Size = piece_size) -> Model {
+  claim if succeeds { result.is_well_formed() }
+
   read_pieces(file.size, (at, edit into) => {
     bytes = file[at..].first_items(into.size)
     into[..bytes.size].copy_from(bytes)
@@ -40,6 +42,7 @@ pub fn read_pieces<E: Copy>(
   step: Size = piece_size,
 ) -> Model {
   require step > 0
+  claim if succeeds { result.is_well_formed() }
 
   reader = cores.fold(
     List.filled_by(file_size.ceil_div(step), number => number * step),
@@ -147,6 +150,8 @@ fn Reader.apply(edit self, setting: Setting, lines_before: Int) {
 }
 
 fn Reader.finish(take self) -> Model {
+  claim if succeeds { result.is_well_formed() }
+
   color_count = @model.colors.size / paint.color_size
   if color_count != 0 and color_count != @model.positions.size {
     fail Unreadable { line_number: @counts.lines, problem: :uneven_paint }
