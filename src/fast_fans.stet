@@ -32,6 +32,7 @@ pub fn Plan.new(
   shares: Size = 1,
 ) -> Plan {
   require can_order(triangles.size, corner_count), corner_count > 0, shares > 0
+  proved require mesh.are_in_range(triangles, corner_count)
 
   var all = Stars(triangles, corner_count, shares), fans = Fans {}
   fans.centers.reserve_exact(corner_count + all.extras.size)

@@ -1,6 +1,6 @@
 // Finds the parts that are order-sensitive. A model names them in comments such as
 // `# order-sensitive: skin`, and the command line can name more.
-import ./model { Model, Name }
+import ./model { Model, Name, Part }
 
 const keyword = "order-sensitive"
 
@@ -26,6 +26,9 @@ fn aliases(name: Name) -> List<List<u8>> {
 // Marks the parts that the model's comments or `more` name. Each of `more` is added to the
 // comments, so that a later run on the output respects it too.
 pub fn apply(edit model: Model, more: [List<u8>]) {
+  claim model.runs == old model.runs and model.looks == old model.looks
+  claim differ_only_in_marks(model.parts, old model.parts)
+
   var marked = Set<List<u8>>()
   for note in model.notes {
     if marked_name(note) is some(name) { marked.add(name) }
@@ -39,6 +42,8 @@ pub fn apply(edit model: Model, more: [List<u8>]) {
 
   var found = Set<List<u8>>()
   for edit part in model.parts {
+    invariant differ_only_in_marks(model.parts, old model.parts)
+
     own = aliases(part.name).into_filtered(alias => marked.has(alias))
     part.is_order_sensitive = not own.is_empty()
     found.extend(own)
@@ -46,5 +51,11 @@ pub fn apply(edit model: Model, more: [List<u8>]) {
 
   for name in marked {
     if not found.has(name) { fail UnknownPart { name } }
+  }
+}
+
+spec fn differ_only_in_marks(parts: [Part], given: [Part]) -> Bool {
+  parts.size == given.size and every at, part in parts {
+    part == Part { ..given[at], is_order_sensitive: part.is_order_sensitive }
   }
 }

@@ -17,6 +17,8 @@ pub data Outcome { verdict: Verdict, misses_before: Size, misses_after: Size }
 
 // Returns what happened to each part.
 pub fn reorder(edit model: Model, size: CacheSize) -> List<Outcome> {
+  proved require model.is_well_formed()
+
   outcomes = improve_parts(edit model, size)
   model.runs = gathered(model.runs, model.parts)
   outcomes
@@ -26,12 +28,22 @@ data Work { part: Part, outcome: Outcome = kept(:no_gain, 0) }
 
 // Parts don't affect each other, so they run on all cores.
 fn improve_parts(edit model: Model, size: CacheSize) -> List<Outcome> {
+  proved require model.is_well_formed()
+
   sizes = model.parts.map(part => part.triangles.size)
   var work = List<Work>()
-  for part in model.parts.take() { work.push(Work { part }) }
+  for at, part in take model.parts.take() {
+    invariant work.size == at and every i, job in work { job.part == (old model.parts)[i] }
+
+    work.push(Work { part })
+  }
+
   var all = jobs.largest_first(work, sizes)
-  all.items.parallel_each((_, edit job) => {
-    // allow(slow-guard): it adds up each part's spans once.
+  spec given = all.items
+  all.items.parallel_each((done, edit job) => {
+    invariant all.items.size == given.size
+      and every at in done..given.size { all.items[at] == given[at] }
+
     job.outcome = improve(edit job.part, model.looks, size)
   })
 
@@ -68,7 +80,7 @@ const max_shares = 4
 
 // Puts a part's triangles in fans, if that's allowed and causes fewer misses.
 fn improve(edit part: Part, looks: [Look], size: CacheSize) -> Outcome {
-  require part.spans.sum(span => Int(span.size)) == part.triangles.size
+  proved require part.is_well_formed(looks)
 
   // Only the triangles' order may change, and never that of an order-sensitive part.
   claim part == Part { ..old part, triangles: part.triangles, spans: part.spans }
