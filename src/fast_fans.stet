@@ -3,10 +3,16 @@
 // There's no flag for each triangle. One has been emitted just if one of its corners has none left,
 // because a fan is always finished. And the walk only notes its fans, whose triangles are written
 // out afterward on all cores.
+part proofs/fast_fans
+
 import parallel
 import ./cache { CacheSize }
 import ./mesh { Triangle, lookahead, prefetch_ahead }
-import ./stars { Extra, Star, Stars, max_corners, star_size }
+import ./orders
+import ./stars {
+  Extra, Spoke, Star, Stars, Use, lists_only, max_corners, star_size, times_among, times_extra,
+  times_listed,
+}
 
 // Whether a part is small enough for the stars' numbers.
 pub fn can_order(triangle_count: Size, corner_count: Size) -> Bool {
@@ -15,9 +21,21 @@ pub fn can_order(triangle_count: Size, corner_count: Size) -> Bool {
 
 // The fans in order. Each is a center, and a bit for each of its spokes that was emitted. If it has
 // no bits, it's one extra spoke, and has that one's index in place of a center.
-data Fans { centers: List<u32> = [], spoke_sets: List<u8> = [], triangle_count: Size = 0 }
+data Fans {
+  given: ProofOnly<Given>,
+  centers: List<u32> = [],
+  spoke_sets: List<u8> = [],
+  triangle_count: Size = 0,
+}
 
-pub type Plan { stars: Stars, fans: Fans, pub readonly misses: Size }
+pub type Plan {
+  stars: Stars,
+  fans: Fans,
+  pub readonly misses: Size,
+  pub readonly order: ProofOnly<List<Triangle>>,  // What `write` is proved to write.
+}
+  claim @order == @fans.triangles(@stars) and @order.size == @fans.triangle_count
+  claim @fans.centers.size == @fans.spoke_sets.size
 
 // The triangles from `start` up to `end` may each begin a connected piece. Once `total` triangles
 // have been emitted, there's no need to look further among them.
@@ -34,12 +52,21 @@ pub fn Plan.new(
   require can_order(triangles.size, corner_count), corner_count > 0, shares > 0
   proved require mesh.are_in_range(triangles, corner_count)
 
-  var all = Stars(triangles, corner_count, shares), fans = Fans {}
+  // No triangle is doubled or invented. So none is lost, given the check of their count below.
+  claim is_permutation(result.order, triangles)
+
+  var all = Stars(triangles, corner_count, shares)
+  spec given = Given { triangles, all }
+  var fans = Fans { given: proof_only(given) }
   fans.centers.reserve_exact(corner_count + all.extras.size)
   fans.spoke_sets.reserve_exact(corner_count + all.extras.size)
   var touched = List<u32>(), misses = u32(0)
   for range in seeds {
+    invariant given.is_walked(all.stars, fans)
+
     for seed in range.start..range.end {
+      invariant given.is_walked(all.stars, fans)
+
       if fans.triangle_count == range.total { break }
       prefetch_ahead(all.stars, triangles, seed)
       if is_emitted(triangles[seed], all.stars) { continue }
@@ -48,7 +75,11 @@ pub fn Plan.new(
     }
   }
 
-  Plan { stars: all, fans, misses }
+  if fans.triangle_count != triangles.size { panic("the seeds lead to every triangle") }
+  spec order = fans.triangles(given.all)
+  proof orders.nothing_is_left_out(order, triangles)
+  proof same_fans(fans.centers, fans.spoke_sets, all, given.all)
+  Plan { stars: all, fans, misses, order: proof_only(order) }
 }
 
 inline fn is_emitted(triangle: Triangle, stars: [Star]) -> Bool {
@@ -69,39 +100,56 @@ simd fn walk(
   edit fans: Fans,
   edit touched: List<u32>,
 ) -> u32 {
+  spec given = old fans.given
+  proved require given.is_sound(), extras == given.all.extras, given.is_walked(stars, fans)
+  claim given.is_walked(stars, fans)
+
   var center = first_center, misses = misses_before, top: Size = 0, swept: Size = 0
   var fresh = [u32(0); 2 * star_size]
   loop {
+    invariant given.is_walked(stars, fans)
+
+    spec (before, earlier) = (stars, fans.triangles(given.all))
     if top + 2 * star_size > touched.size { touched.grow_by(256, 0) }
     fan_start = top
     var spoke_set = spokes_left(stars[center], stars), fresh_count: Size = 0
+    spec spokes = stars[center].spokes()
+    spec own = picked(spokes, center, spoke_set)
+    spec var fan: List<Triangle> = []
+    proof picked_are_listed(spokes, center, spoke_set)
     if spoke_set != 0 { fans.push(center, u8(spoke_set)) }
+    prove fans.triangles(given.all) == earlier + own
     while spoke_set != 0 {
+      invariant spoke_set < 256 and fan + picked(spokes, center, spoke_set) == own
+      invariant has_drawn(stars, before, fan)
+
       spoke = stars[center].spoke(spoke_set.trailing_zeros())
+      proof lowest_spoke(spoke_set)
+      prove spoke == spokes[spoke_set.trailing_zeros()]
       spoke_set &= spoke_set - 1
-      first = if spoke.position() == 1 { spoke.previous() } else { spoke.next() }
-      others = [first, first ^ spoke.previous() ^ spoke.next()]
-      for corner in others {
+      for corner in others_of(spoke) {
         touched[top] = corner
         top += 1
         fresh[fresh_count] = corner
         fresh_count += Int(stars[corner].leaves_at() <= misses)
       }
 
-      // If the center is sure to hit, it doesn't matter where in the triangle it comes.
-      if stars[center].leaves_at() > misses + 2 {
-        stars[center].set_left(stars[center].left() - 1)
-        for corner in others { draw(edit stars[corner], edit misses, size) }
-      } else {
-        for corner in spoke.triangle(center).corners { draw(edit stars[corner], edit misses, size) }
-      }
+      draw_spoke(spoke, center, edit stars, edit misses, size)
+      spec fan = fan + [spoke.triangle(center)]
     }
 
+    prove fan == own
     if stars[center].left() > 0 {
       touched.truncate(top)
       misses = emit_extras(center, misses, size, edit stars, extras, edit fans, edit touched)
       top = touched.size
     }
+
+    spec beyond = fans.triangles(given.all)[earlier.size + own.size..]
+    prove fans.triangles(given.all) == earlier + own + beyond
+    prove has_drawn(stars, before, own + beyond)
+    proof fan_is_new(given, before, stars, center, earlier, own, beyond)
+    prove given.is_walked(stars, fans)
 
     // A corner that has just entered the cache may soon be a center.
     for corner in fresh[..fresh_count] {
@@ -135,6 +183,8 @@ simd fn walk(
 
 // Returns a bit for each of the star's spokes that hasn't been emitted.
 inline fn spokes_left(star: Star, stars: [Star]) -> u32 {
+  claim result < 256
+
   var bits = u32(0)
   for k in 0..star_size {
     spoke = star.spoke(k)
@@ -145,6 +195,12 @@ inline fn spokes_left(star: Star, stars: [Star]) -> u32 {
 }
 
 inline fn Fans.push(edit self, center: u32, spoke_set: u8) {
+  spec given = old @given
+  proved require @are_counted(given.all)
+  claim @are_counted(given.all)
+  claim @triangles(given.all)
+    == (old self).triangles(given.all) + fan_of(center, spoke_set, given.all)
+
   @centers.push(center)
   @spoke_sets.push(spoke_set)
   @triangle_count += triangles_in(spoke_set)
@@ -152,8 +208,42 @@ inline fn Fans.push(edit self, center: u32, spoke_set: u8) {
 
 inline fn triangles_in(spoke_set: u8) -> Int { max(spoke_set.count_ones(), 1) }
 
+inline fn draw_triangle(triangle: Triangle, edit stars: [Star], edit misses: u32, size: u32) {
+  claim has_drawn(stars, old stars, [triangle])
+
+  for corner in triangle.corners { draw(edit stars[corner], edit misses, size) }
+}
+
+// The spoke's other corners, in the triangle's order.
+inline fn others_of(spoke: Spoke) -> [u32; 2] {
+  claim result
+    == if spoke.position() == 1 {
+      [spoke.previous(), spoke.next()]
+    } else {
+      [spoke.next(), spoke.previous()]
+    }
+
+  first = if spoke.position() == 1 { spoke.previous() } else { spoke.next() }
+  proof xor_cancels(spoke.previous(), spoke.next())
+  [first, first ^ spoke.previous() ^ spoke.next()]
+}
+
+inline fn draw_spoke(spoke: Spoke, center: u32, edit stars: [Star], edit misses: u32, size: u32) {
+  claim has_drawn(stars, old stars, [spoke.triangle(center)])
+
+  // If the center is sure to hit, it doesn't matter where in the triangle it comes.
+  if stars[center].leaves_at() > misses + 2 {
+    stars[center].set_left(stars[center].left() - 1)
+    for corner in others_of(spoke) { draw(edit stars[corner], edit misses, size) }
+  } else {
+    draw_triangle(spoke.triangle(center), edit stars, edit misses, size)
+  }
+}
+
 // Passes one corner of an emitted triangle through the cache.
 inline fn draw(edit star: Star, edit misses: u32, size: u32) {
+  claim star.spokes() == (old star).spokes() and star.left() == (old star).left() - 1
+
   star.set_left(star.left() - 1)
   leaves_at = star.leaves_at()
   is_miss = leaves_at <= misses
@@ -192,29 +282,55 @@ fn emit_extras(
   edit fans: Fans,
   edit touched: List<u32>,
 ) -> u32 {
+  spec given = old fans.given
+  spec earlier = (old fans).triangles(given.all)
+  proved require extras == given.all.extras, fans.are_counted(given.all)
+  claim fans.are_counted(given.all) and earlier.is_prefix_of(fans.triangles(given.all))
+  claim has_drawn(stars, old stars, fans.triangles(given.all)[earlier.size..])
+  claim are_among_extras(fans.triangles(given.all)[earlier.size..], extras, center)
+  claim center < stars.size and stars[center].left() == 0
+
   var misses = misses_before
+  spec var fan: List<Triangle> = []
   for at in extras.partition_point(extra => extra.corner < center)..extras.size {
+    invariant fans.are_counted(given.all) and fans.triangles(given.all) == earlier + fan
+    invariant has_drawn(stars, old stars, fan) and are_among_extras(fan, extras[..at], center)
+
     if extras[at].corner != center { break }
     triangle = extras[at].spoke.triangle(center)
     if is_emitted(triangle, stars) { continue }
-    for corner in triangle.corners { draw(edit stars[corner], edit misses, size) }
+    draw_triangle(triangle, edit stars, edit misses, size)
     touched.extend(triangle.corners)
     fans.push(u32(at), 0)
+    spec fan = fan + [triangle]
   }
 
+  if stars[center].left() != 0 { panic("a fan leaves its center no triangles") }
+  prove fans.triangles(given.all)[earlier.size..] == fan
   misses
 }
 
 // Writes the triangles in their new order, `job_size` fans at a time.
 pub fn Plan.write(self, edit triangles: [Triangle], job_size: Size = 1 << 14) {
   require triangles.size == @fans.triangle_count, job_size > 0
+  claim triangles == @order
 
   var bounds: List<Int> = [0]
-  for spoke_sets in @fans.spoke_sets.chunks(job_size) {
+  for job in 0..@fans.spoke_sets.size.ceil_div(job_size) {
+    invariant bounds.size == job + 1
+    invariant every at, bound in bounds {
+      bound == @fans.first_triangles(at * job_size, @stars).size
+    }
+
+    spoke_sets = @fans.spoke_sets.chunk_up_to(job, job_size)
+    proof one_more_job(@fans, job * job_size, (job + 1) * job_size, @stars)
     bounds.push(bounds[bounds.size - 1] + count_triangles(spoke_sets))
   }
 
   parallel.parts(edit triangles, bounds, (job, edit own) => {
+    invariant triangles[..bounds[job]] == @fans.first_triangles(job * job_size, @stars)
+
+    proof one_more_job(@fans, job * job_size, (job + 1) * job_size, @stars)
     centers = @fans.centers.chunk_up_to(job, job_size)
     write_fans(@stars, centers, @fans.spoke_sets.chunk_up_to(job, job_size), edit own)
   })
@@ -223,8 +339,16 @@ pub fn Plan.write(self, edit triangles: [Triangle], job_size: Size = 1 << 14) {
 simd fn count_triangles(spoke_sets: [u8]) -> Int { spoke_sets.sum(triangles_in) }
 
 simd fn write_fans(all: Stars, centers: [u32], spoke_sets: [u8], edit triangles: [Triangle]) {
+  proved require centers.size == spoke_sets.size
+  claim triangles_of(centers, spoke_sets, all).is_prefix_of(triangles)
+
   var count = 0
   for at, center in centers {
+    invariant 0 <= count <= triangles.size
+    invariant triangles[..count] == triangles_of(centers[..at], spoke_sets[..at], all)
+
+    spec wanted = triangles[..count] + fan_of(center, spoke_sets[at], all)
+    prove wanted == triangles_of(centers[..at + 1], spoke_sets[..at + 1], all)
     if centers.get(at + lookahead) is some(later) { all.stars.prefetch(later) }
     var spoke_set = spoke_sets[at]
     if spoke_set == 0 {
@@ -233,6 +357,10 @@ simd fn write_fans(all: Stars, centers: [u32], spoke_sets: [u8], edit triangles:
     }
 
     while spoke_set != 0 {
+      invariant 0 <= count <= triangles.size
+      invariant triangles[..count] + picked(spokes_at(center, all), center, spoke_set) == wanted
+
+      proof lowest_spoke(spoke_set)
       triangles[count] = all.stars[center].spoke(spoke_set.trailing_zeros()).triangle(center)
       count += 1
       spoke_set &= spoke_set - 1

@@ -67,3 +67,19 @@ pub proof fn picks_each_once<T: Exact>(picked: [T], items: [T], order: [Int]) {
   prove identical(picked, order.map(at => items.get(at) else items[0]))
   prove identical(items, range_list(0, items.size).map(at => items.get(at) else items[0]))
 }
+
+// A list that has nothing too often, and is long enough, has everything.
+pub proof fn nothing_is_left_out<T: Exact>(some_items: [T], items: [T]) {
+  require some_items.size == items.size
+  require every item in some_items { some_items.count_of(item) <= items.count_of(item) }
+  decreases items.size
+  claim is_permutation(some_items, items)
+
+  if items.size == 0 { return }
+  last = some_items[items.size - 1]
+  count_of_identical(items, last)
+  prove some_items.count_of(last) > 0
+  if items.find_where(item => identical(item, last)) is some(at) {
+    nothing_is_left_out(some_items[..items.size - 1], items.without(at))
+  }
+}

@@ -120,10 +120,11 @@ const section_size = 1 << 13
 const queued_per_star = 7
 const group_size = 256
 
-inline fn Star.owner(self, k: SpokeNumber) -> u16 { @bytes.load_le16(50 + 2 * k) }
+type QueuedNumber = Int where 0 <= it < queued_per_star
 
-inline fn Star.set_queued(edit self, k: SpokeNumber, spoke: Spoke, owner: u16) {
-  proved require k < queued_per_star
+inline fn Star.owner(self, k: QueuedNumber) -> u16 { @bytes.load_le16(50 + 2 * k) }
+
+inline fn Star.set_queued(edit self, k: QueuedNumber, spoke: Spoke, owner: u16) {
   claim @queued(k) == (spoke, owner) by { cases k }
   claim every j in 0..k { @queued(j) == (old self).queued(j) } by { cases k, j }
 
@@ -371,7 +372,7 @@ pub spec fn Spoke.stands_for(self, use: Use) -> Bool {
 pub spec fn Star.spokes(self) -> List<Spoke> {
   opaque
 
-  claim result.size == star_size
+  claim result.size == star_size and every k in 0..star_size { result[k] == @spoke(k) }
 
   [@spoke(0), @spoke(1), @spoke(2), @spoke(3), @spoke(4), @spoke(5), @spoke(6), @spoke(7)]
 }
