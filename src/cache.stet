@@ -9,7 +9,7 @@ pub type CacheSize = Int where 1 <= it <= 1_000_000_000
 
 // Counts the misses in drawing the triangles in order, starting with an empty cache.
 pub fn count_misses(triangles: [Triangle], corner_count: Size, size: CacheSize) -> Size {
-  claim result == missed_corners(triangles, size).size
+  claim result == misses_in(triangles, size)
 
   var leaves_at = List.filled(corner_count, u32(0)), misses: Size = 0
   spec var missed: [u32] = []
@@ -38,24 +38,28 @@ pub fn count_misses(triangles: [Triangle], corner_count: Size, size: CacheSize) 
   misses
 }
 
+pub spec fn misses_in(triangles: [Triangle], size: Int) -> Int {
+  missed_corners(triangles, size).size
+}
+
 // The corners that miss, in order. The cache always holds the last `size` of them.
-spec fn missed_corners(triangles: [Triangle], size: Int) -> [u32] {
+pub spec fn missed_corners(triangles: [Triangle], size: Int) -> [u32] {
   last = triangles.last() else return []
   after_corners(missed_corners(triangles[..triangles.size - 1], size), last.corners, size)
 }
 
-spec fn after_corners(missed: [u32], corners: [u32], size: Int) -> [u32] {
+pub spec fn after_corners(missed: [u32], corners: [u32], size: Int) -> [u32] {
   last = corners.last() else return missed
   before = after_corners(missed, corners[..corners.size - 1], size)
   if is_cached(last, before, size) { before } else { before + [last] }
 }
 
-spec fn is_cached(corner: u32, missed: [u32], size: Int) -> Bool {
+pub spec fn is_cached(corner: u32, missed: [u32], size: Int) -> Bool {
   any i in max(missed.size - size, 0)..missed.size { missed[i] == corner }
 }
 
 // Whether each corner's entry is `size` past its latest miss, or 0 if it has had none.
-spec fn stands_for(leaves_at: [u32], missed: [u32], size: Int) -> Bool {
+pub spec fn stands_for(leaves_at: [u32], missed: [u32], size: Int) -> Bool {
   (every i, corner in missed { corner < leaves_at.size and leaves_at[corner] > i + size })
     and every corner, moment in leaves_at {
       moment == 0

@@ -6,7 +6,7 @@
 part proofs/fast_fans
 
 import parallel
-import ./cache { CacheSize }
+import ./cache { CacheSize, after_corners, is_cached, missed_corners, misses_in, stands_for }
 import ./mesh { Triangle, lookahead, prefetch_ahead }
 import ./orders
 import ./stars {
@@ -54,18 +54,19 @@ pub fn Plan.new(
 
   // No triangle is doubled or invented. So none is lost, given the check of their count below.
   claim is_permutation(result.order, triangles)
+  claim result.misses == misses_in(result.order, size)
 
   var all = Stars(triangles, corner_count, shares)
-  spec given = Given { triangles, all }
+  spec given = Given { triangles, all, size }
   var fans = Fans { given: proof_only(given) }
   fans.centers.reserve_exact(corner_count + all.extras.size)
   fans.spoke_sets.reserve_exact(corner_count + all.extras.size)
   var touched = List<u32>(), misses = u32(0)
   for range in seeds {
-    invariant given.is_walked(all.stars, fans)
+    invariant given.is_walked(all.stars, fans, misses)
 
     for seed in range.start..range.end {
-      invariant given.is_walked(all.stars, fans)
+      invariant given.is_walked(all.stars, fans, misses)
 
       if fans.triangle_count == range.total { break }
       prefetch_ahead(all.stars, triangles, seed)
@@ -101,13 +102,14 @@ simd fn walk(
   edit touched: List<u32>,
 ) -> u32 {
   spec given = old fans.given
-  proved require given.is_sound(), extras == given.all.extras, given.is_walked(stars, fans)
-  claim given.is_walked(stars, fans)
+  proved require given.is_sound(), extras == given.all.extras, size == given.size
+  proved require given.is_walked(stars, fans, misses_before)
+  claim given.is_walked(stars, fans, result)
 
   var center = first_center, misses = misses_before, top: Size = 0, swept: Size = 0
   var fresh = [u32(0); 2 * star_size]
   loop {
-    invariant given.is_walked(stars, fans)
+    invariant given.is_walked(stars, fans, misses)
 
     spec (before, earlier) = (stars, fans.triangles(given.all))
     if top + 2 * star_size > touched.size { touched.grow_by(256, 0) }
@@ -122,6 +124,7 @@ simd fn walk(
     while spoke_set != 0 {
       invariant spoke_set < 256 and fan + picked(spokes, center, spoke_set) == own
       invariant has_drawn(stars, before, fan)
+      invariant is_cache_after(earlier + fan, stars, misses, size)
 
       spoke = stars[center].spoke(spoke_set.trailing_zeros())
       proof lowest_spoke(spoke_set)
@@ -149,7 +152,7 @@ simd fn walk(
     prove fans.triangles(given.all) == earlier + own + beyond
     prove has_drawn(stars, before, own + beyond)
     proof fan_is_new(given, before, stars, center, earlier, own, beyond)
-    prove given.is_walked(stars, fans)
+    prove given.is_walked(stars, fans, misses)
 
     // A corner that has just entered the cache may soon be a center.
     for corner in fresh[..fresh_count] {
@@ -210,8 +213,15 @@ inline fn triangles_in(spoke_set: u8) -> Int { max(spoke_set.count_ones(), 1) }
 
 inline fn draw_triangle(triangle: Triangle, edit stars: [Star], edit misses: u32, size: u32) {
   claim has_drawn(stars, old stars, [triangle])
+  claim has_cached(stars, misses, old stars, old misses, triangle.corners, size)
 
-  for corner in triangle.corners { draw(edit stars[corner], edit misses, size) }
+  for k, corner in triangle.corners {
+    invariant has_drawn(stars, old stars, [])
+      and every done in triangle.corners[..k] { has_some_left(done, old stars) }
+    invariant has_cached(stars, misses, old stars, old misses, triangle.corners[..k], size)
+
+    draw(corner, edit stars, edit misses, size)
+  }
 }
 
 // The spoke's other corners, in the triangle's order.
@@ -230,26 +240,44 @@ inline fn others_of(spoke: Spoke) -> [u32; 2] {
 
 inline fn draw_spoke(spoke: Spoke, center: u32, edit stars: [Star], edit misses: u32, size: u32) {
   claim has_drawn(stars, old stars, [spoke.triangle(center)])
+  claim has_cached(stars, misses, old stars, old misses, spoke.triangle(center).corners, size)
 
   // If the center is sure to hit, it doesn't matter where in the triangle it comes.
   if stars[center].leaves_at() > misses + 2 {
     stars[center].set_left(stars[center].left() - 1)
-    for corner in others_of(spoke) { draw(edit stars[corner], edit misses, size) }
+    prove moments(stars) == moments(old stars)
+    others = others_of(spoke)
+    for corner in others { draw(corner, edit stars, edit misses, size) }
+    prove has_cached(stars, misses, old stars, old misses, others, size)
+    proof center_hits(
+      moments(old stars),
+      old misses,
+      center,
+      others[0],
+      others[1],
+      spoke.triangle(center).corners,
+      size,
+    )
   } else {
     draw_triangle(spoke.triangle(center), edit stars, edit misses, size)
   }
 }
 
 // Passes one corner of an emitted triangle through the cache.
-inline fn draw(edit star: Star, edit misses: u32, size: u32) {
-  claim star.spokes() == (old star).spokes() and star.left() == (old star).left() - 1
+inline fn draw(corner: u32, edit stars: [Star], edit misses: u32, size: u32) {
+  claim has_drawn(stars, old stars, [])
+    and has_some_left(corner, old stars)
+    and misses <= old misses + 1
+  claim has_cached(stars, misses, old stars, old misses, [corner], size)
 
+  edit star = stars[corner]
   star.set_left(star.left() - 1)
   leaves_at = star.leaves_at()
   is_miss = leaves_at <= misses
   misses += u32(is_miss)
   entered_leaves_at = misses + size
   star.set_leaves_at(if is_miss { entered_leaves_at } else { leaves_at })
+  proof one_corner_cached(moments(old stars), old misses, moments(stars), misses, corner, size)
 }
 
 // Two more than the priority in fans.stet if that's positive, 1 if it isn't, and 0 for a corner
@@ -285,9 +313,11 @@ fn emit_extras(
   spec given = old fans.given
   spec earlier = (old fans).triangles(given.all)
   proved require extras == given.all.extras, fans.are_counted(given.all)
+  proved require is_cache_after(earlier, stars, misses_before, size)
   claim fans.are_counted(given.all) and earlier.is_prefix_of(fans.triangles(given.all))
   claim has_drawn(stars, old stars, fans.triangles(given.all)[earlier.size..])
   claim are_among_extras(fans.triangles(given.all)[earlier.size..], extras, center)
+  claim is_cache_after(fans.triangles(given.all), stars, result, size)
   claim center < stars.size and stars[center].left() == 0
 
   var misses = misses_before
@@ -295,6 +325,7 @@ fn emit_extras(
   for at in extras.partition_point(extra => extra.corner < center)..extras.size {
     invariant fans.are_counted(given.all) and fans.triangles(given.all) == earlier + fan
     invariant has_drawn(stars, old stars, fan) and are_among_extras(fan, extras[..at], center)
+    invariant is_cache_after(earlier + fan, stars, misses, size)
 
     if extras[at].corner != center { break }
     triangle = extras[at].spoke.triangle(center)

@@ -1,6 +1,6 @@
 // Decides the order in which each part's triangles are drawn.
 import parallel
-import ./cache { CacheSize, count_misses }
+import ./cache { CacheSize, count_misses, misses_in }
 import ./fans
 import ./fast_fans { Plan, Seeds }
 import ./jobs
@@ -91,8 +91,8 @@ fn improve(edit part: Part, looks: [Look], size: CacheSize) -> Outcome {
   claim if part.is_order_sensitive { part == old part }
 
   // The outcome has the real counts.
-  claim result.misses_before == count_misses(old part.triangles, part.corner_count, size)
-  tested claim result.misses_after == count_misses(part.triangles, part.corner_count, size)
+  claim result.misses_before == misses_in(old part.triangles, size)
+  claim result.misses_after == misses_in(part.triangles, size)
 
   // A new order is used only if it causes fewer misses, so no part is ever made worse.
   claim if result.verdict is :reordered {

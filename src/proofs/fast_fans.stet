@@ -4,18 +4,19 @@ part of fast_fans
 // none. So no later fan can have it again, and within one fan each spoke comes once.
 
 // What the walk starts from.
-spec data Given { triangles: List<Triangle>, all: Stars }
+spec data Given { triangles: List<Triangle>, all: Stars, size: Int }
 
 spec fn Given.is_sound(self) -> Bool {
   lists_only(@all.stars, 0, @all.extras, @triangles) and not has_some_left(0, @all.stars)
 }
 
 // What holds between fans.
-spec fn Given.is_walked(self, stars: [Star], fans: Fans) -> Bool {
+spec fn Given.is_walked(self, stars: [Star], fans: Fans, misses: Int) -> Bool {
   fans.given == self
     and fans.are_counted(@all)
     and has_drawn(stars, @all.stars, [])
     and @has_emitted(stars, fans.triangles(@all))
+    and is_cache_after(fans.triangles(@all), stars, misses, @size)
 }
 
 spec fn Given.has_emitted(self, stars: [Star], emitted: [Triangle]) -> Bool {
@@ -206,3 +207,92 @@ proof fn one_more_job(fans: Fans, start: Int, stop: Int, all: Stars) {
 }
 
 proof fn xor_cancels(a: u32, b: u32) { claim a ^ a ^ b == b and b ^ a ^ b == a by bits }
+
+// The stars simulate the cache just as cache.stet does.
+
+spec fn moments(stars: [Star]) -> List<u32> { stars.map(star => star.leaves_at()) }
+
+spec fn is_cache(leaves_at: [u32], misses: Int, missed: [u32], size: Int) -> Bool {
+  opaque
+
+  claim if result { misses == missed.size }
+
+  size > 0 and misses == missed.size and stands_for(leaves_at, missed, size)
+}
+
+spec fn is_cache_after(drawn: [Triangle], stars: [Star], misses: Int, size: Int) -> Bool {
+  is_cache(moments(stars), misses, missed_corners(drawn, size), size)
+}
+
+// Whether just these corners have gone through the cache since `before`.
+spec fn has_cached(
+  stars: [Star],
+  misses: Int,
+  before: [Star],
+  misses_before: Int,
+  corners: [u32],
+  size: Int,
+) -> Bool {
+  every missed: List<u32> {
+    if is_cache(moments(before), misses_before, missed, size) {
+      is_cache(moments(stars), misses, after_corners(missed, corners, size), size)
+    }
+  }
+}
+
+proof fn one_corner_cached(
+  before: [u32],
+  misses_before: Int,
+  leaves_at: [u32],
+  misses: Int,
+  corner: u32,
+  size: Int,
+) {
+  require corner < before.size, leaves_at.size == before.size
+  require every at, moment in leaves_at { at == corner or moment == before[at] }
+  require if before[corner] <= misses_before {
+    misses == misses_before + 1 and leaves_at[corner] == misses + size
+  } else {
+    misses == misses_before and leaves_at[corner] == before[corner]
+  }
+
+  claim every missed: List<u32> {
+    if is_cache(before, misses_before, missed, size) {
+      is_cache(leaves_at, misses, after_corners(missed, [corner], size), size)
+    }
+  } by {
+    prove (before[corner] > misses_before) == is_cached(corner, missed, size)
+    prove after_corners(missed, [corner], size)
+      == if misses == misses_before { missed } else { missed + [corner] }
+  }
+}
+
+// A corner that outlasts two more misses hits wherever it comes among two others.
+proof fn center_hits(
+  leaves_at: [u32],
+  misses: Int,
+  center: u32,
+  a: u32,
+  b: u32,
+  corners: [u32],
+  size: Int,
+) {
+  require center < leaves_at.size, leaves_at[center] > misses + 2
+  require corners == [center, a, b] or corners == [a, center, b] or corners == [a, b, center]
+  claim every missed: List<u32> {
+    if is_cache(leaves_at, misses, missed, size) {
+      after_corners(missed, corners, size) == after_corners(missed, [a, b], size)
+    }
+  } by {
+    entered = Int(leaves_at[center]) - size - 1
+    one = after_corners(missed, [a], size)
+    two = after_corners(missed, [a, b], size)
+    prove missed[entered] == center and one[entered] == center and two[entered] == center
+    prove is_cached(center, missed, size)
+      and is_cached(center, one, size)
+      and is_cached(center, two, size)
+    prove after_corners(missed, [center], size) == missed
+    prove after_corners(missed, [center, a], size) == one
+      and after_corners(missed, [a, center], size) == one
+  }
+}
