@@ -109,6 +109,7 @@ fn Walk.prefetch_fans(
 pub fn in_fans(triangles: [Triangle], corner_count: Size, cache_size: CacheSize) -> List<u32> {
   // No triangle is lost, doubled or invented.
   claim every index: u32 { result.count_of(index) == Int(index < triangles.size) }
+  claim triangles.size <= 1 << 32
 
   var walk = Walk(triangles, corner_count, cache_size)
   var is_emitted = List.filled(triangles.size, false), ordered = List<u32>()

@@ -8,6 +8,7 @@ part proofs/fast_fans
 import parallel
 import ./cache { CacheSize, after_corners, is_cached, missed_corners, misses_in, stands_for }
 import ./mesh { Triangle, lookahead, prefetch_ahead }
+import ./model { keeps_materials_apart }
 import ./orders
 import ./stars {
   Extra, Spoke, Star, Stars, Use, lists_only, max_corners, star_size, times_among, times_extra,
@@ -39,39 +40,51 @@ pub type Plan {
 
 // The triangles from `start` up to `end` may each begin a connected piece. Once `total` triangles
 // have been emitted, there's no need to look further among them.
-pub data Seeds { start: u32, end: u32, total: u32 }
+pub data Seeds { start: u32, end: u32, total: u32, material: ProofOnly<u32> = proof_only(0) }
 
-// The stars are filled in `shares` jobs.
+// The stars are filled in `shares` jobs. `materials` has that of each triangle.
 pub fn Plan.new(
   triangles: [Triangle],
   corner_count: Size,
   seeds: [Seeds],
+  materials: ProofOnly<List<u32>>,
   size: CacheSize,
   shares: Size = 1,
 ) -> Plan {
   require can_order(triangles.size, corner_count), corner_count > 0, shares > 0
   proved require mesh.are_in_range(triangles, corner_count)
+  proved require keeps_materials_apart(triangles, materials), are_by_material(seeds, materials)
 
   // No triangle is doubled or invented. So none is lost, given the check of their count below.
   claim is_permutation(result.order, triangles)
   claim result.misses == misses_in(result.order, size)
 
+  // The materials come one after another, as the seeds do.
+  claim is_by_material(result.order, triangles, materials)
+
   var all = Stars(triangles, corner_count, shares)
-  spec given = Given { triangles, all, size }
+  spec given = Given { triangles, all, size, materials }
+  proof spokes_keep_to_materials(given)
   var fans = Fans { given: proof_only(given) }
   fans.centers.reserve_exact(corner_count + all.extras.size)
   fans.spoke_sets.reserve_exact(corner_count + all.extras.size)
   var touched = List<u32>(), misses = u32(0)
-  for range in seeds {
+  for at, range in seeds {
     invariant given.is_walked(all.stars, fans, misses)
+    invariant given.rises_to(
+      fans.triangles(given.all),
+      if at == 0 { 0 } else { seeds[at - 1].material },
+    )
 
     for seed in range.start..range.end {
       invariant given.is_walked(all.stars, fans, misses)
+      invariant given.rises_to(fans.triangles(given.all), range.material)
 
       if fans.triangle_count == range.total { break }
       prefetch_ahead(all.stars, triangles, seed)
       if is_emitted(triangles[seed], all.stars) { continue }
       center = triangles[seed].corners[0]
+      proof corners_have_its_material(triangles, materials, seed)
       misses = walk(center, misses, u32(size), edit all.stars, all.extras, edit fans, edit touched)
     }
   }
@@ -102,14 +115,20 @@ simd fn walk(
   edit touched: List<u32>,
 ) -> u32 {
   spec given = old fans.given
+  spec material = given.material_at(first_center)
   proved require given.is_sound(), extras == given.all.extras, size == given.size
   proved require given.is_walked(stars, fans, misses_before)
+  proved require given.keeps_to_materials(), given.rises_to(fans.triangles(given.all), material)
   claim given.is_walked(stars, fans, result)
+  claim given.rises_to(fans.triangles(given.all), material)
 
   var center = first_center, misses = misses_before, top: Size = 0, swept: Size = 0
   var fresh = [u32(0); 2 * star_size]
   loop {
     invariant given.is_walked(stars, fans, misses)
+    invariant given.rises_to(fans.triangles(given.all), material)
+    invariant given.material_at(center) == material and given.all_have(touched, top, material)
+    invariant swept <= top
 
     spec (before, earlier) = (stars, fans.triangles(given.all))
     if top + 2 * star_size > touched.size { touched.grow_by(256, 0) }
@@ -125,6 +144,7 @@ simd fn walk(
       invariant spoke_set < 256 and fan + picked(spokes, center, spoke_set) == own
       invariant has_drawn(stars, before, fan)
       invariant is_cache_after(earlier + fan, stars, misses, size)
+      invariant fan_start <= top and given.all_have(touched, top, material)
 
       spoke = stars[center].spoke(spoke_set.trailing_zeros())
       proof lowest_spoke(spoke_set)
@@ -139,6 +159,7 @@ simd fn walk(
 
       draw_spoke(spoke, center, edit stars, edit misses, size)
       spec fan = fan + [spoke.triangle(center)]
+      prove spoke.next() != 0 and given.has_material(spoke, material)
     }
 
     prove fan == own
@@ -153,6 +174,7 @@ simd fn walk(
     prove has_drawn(stars, before, own + beyond)
     proof fan_is_new(given, before, stars, center, earlier, own, beyond)
     prove given.is_walked(stars, fans, misses)
+    proof fan_has_one_material(given, stars, center, earlier, own + beyond)
 
     // A corner that has just entered the cache may soon be a center.
     for corner in fresh[..fresh_count] {
@@ -161,6 +183,9 @@ simd fn walk(
 
     var best_score = 0, kept = fan_start
     for at in fan_start..top {
+      invariant kept <= max(at, fan_start) and given.all_have(touched, top, material)
+      invariant given.material_at(center) == material
+
       corner = touched[at]
       own_score = score(stars[corner], misses, size)
       center = if own_score > best_score { corner } else { center }
@@ -290,8 +315,12 @@ inline fn score(star: Star, misses: u32, size: u32) -> Int {
 
 // Moves the unfinished corners to the front, and counts them.
 inline fn sweep(edit corners: [u32], stars: [Star]) -> Size {
+  claim result <= corners.size and every corner in corners { (old corners).has(corner) }
+
   var kept: Size = 0
   for at in 0..corners.size {
+    invariant kept <= at and every corner in corners { (old corners).has(corner) }
+
     corner = corners[at]
     corners[kept] = corner
     kept += Int(stars[corner].left() > 0)
@@ -313,11 +342,15 @@ fn emit_extras(
   spec given = old fans.given
   spec earlier = (old fans).triangles(given.all)
   proved require extras == given.all.extras, fans.are_counted(given.all)
+  proved require given.keeps_to_materials(), not has_some_left(0, stars)
+  proved require given.all_have(touched, touched.size, given.material_at(center))
   proved require is_cache_after(earlier, stars, misses_before, size)
   claim fans.are_counted(given.all) and earlier.is_prefix_of(fans.triangles(given.all))
   claim has_drawn(stars, old stars, fans.triangles(given.all)[earlier.size..])
   claim are_among_extras(fans.triangles(given.all)[earlier.size..], extras, center)
   claim is_cache_after(fans.triangles(given.all), stars, result, size)
+  claim touched.size >= old touched.size
+    and given.all_have(touched, touched.size, given.material_at(center))
   claim center < stars.size and stars[center].left() == 0
 
   var misses = misses_before
@@ -325,6 +358,8 @@ fn emit_extras(
   for at in extras.partition_point(extra => extra.corner < center)..extras.size {
     invariant fans.are_counted(given.all) and fans.triangles(given.all) == earlier + fan
     invariant has_drawn(stars, old stars, fan) and are_among_extras(fan, extras[..at], center)
+    invariant touched.size >= old touched.size
+      and given.all_have(touched, touched.size, given.material_at(center))
     invariant is_cache_after(earlier + fan, stars, misses, size)
 
     if extras[at].corner != center { break }
@@ -397,4 +432,32 @@ simd fn write_fans(all: Stars, centers: [u32], spoke_sets: [u8], edit triangles:
       spoke_set &= spoke_set - 1
     }
   }
+}
+
+pub spec fn are_by_material(seeds: [Seeds], materials: [u32]) -> Bool {
+  every at, range in seeds {
+    (at == 0 or seeds[at - 1].material <= range.material)
+      and every seed in Int(range.start)..Int(range.end) {
+        seed < materials.size and materials[seed] == range.material
+      }
+  }
+}
+
+pub spec fn is_by_material(order: [Triangle], triangles: [Triangle], materials: [u32]) -> Bool {
+  every j, later in order {
+    every i in 0..j {
+      label_at(order[i].corners[0], triangles, materials)
+        <= label_at(later.corners[0], triangles, materials)
+    }
+  }
+}
+
+// The label, such as the material, of the first triangle that has the corner.
+pub spec fn label_at(corner: u32, triangles: [Triangle], labels: [u32]) -> u32 {
+  labels.get(first_with(corner, triangles)) else 0
+}
+
+pub spec fn first_with(corner: u32, triangles: [Triangle]) -> Int {
+  opaque
+  triangles.find_where(triangle => triangle.corners.has(corner)) else 0
 }

@@ -10,7 +10,7 @@ fn expect_plain_order(given: [Triangle], spread: Int, size: CacheSize, jobs: Few
   count = Int(plain.corners_of(triangles).max() else 0) + 1
   expected = fans.in_fans(triangles, count, size).map(at => triangles[at])
   all = Seeds { start: 0, end: u32(triangles.size), total: u32(triangles.size) }
-  plan = Plan(triangles, count, [all], size, shares: jobs)
+  plan = Plan(triangles, count, [all], proof_only(triangles.map(_ => u32(0))), size, shares: jobs)
   plan.write(edit triangles, job_size: jobs)
   expect triangles == expected
   expect plan.misses == count_misses(expected, count, size)

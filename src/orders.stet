@@ -43,7 +43,7 @@ pub proof fn moving_loses_nothing<T: Exact>(before: [T], after: [T], places: [u3
   picks_each_once(before, after, order)
 }
 
-proof fn counts_of_range(size: Int) {
+pub proof fn counts_of_range(size: Int) {
   claim every at in 0..size { range_list(0, size).count_of(at) == 1 } by {
     counts_of_distinct(range_list(0, size))
     prove range_list(0, size)[at] == at

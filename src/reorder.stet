@@ -1,11 +1,17 @@
 // Decides the order in which each part's triangles are drawn.
+part proofs/reorder
+
 import parallel
 import ./cache { CacheSize, count_misses, misses_in }
 import ./fans
-import ./fast_fans { Plan, Seeds }
+import ./fast_fans { Plan, Seeds, are_by_material, is_by_material, label_at }
 import ./jobs
 import ./mesh { Triangle }
-import ./model { Look, Model, Part, Run, Span }
+import ./model {
+  Look, Model, Part, Run, Span, keeps_materials_apart, looks_in, material_of, materials_in,
+  span_start,
+}
+import ./orders
 
 pub table Verdict | text: Str {
   reordered       | "reordered"
@@ -84,10 +90,7 @@ fn improve(edit part: Part, looks: [Look], size: CacheSize) -> Outcome {
 
   // Only the triangles' order may change, and never that of an order-sensitive part.
   claim part == Part { ..old part, triangles: part.triangles, spans: part.spans }
-  tested claim if not materials_share_a_corner(old part, looks) {
-    is_permutation(with_looks(part), with_looks(old part))
-  }
-
+  claim has_same_triangles(part.triangles, part.spans, old part)
   claim if part.is_order_sensitive { part == old part }
 
   // The outcome has the real counts.
@@ -114,12 +117,14 @@ fn improve(edit part: Part, looks: [Look], size: CacheSize) -> Outcome {
       and part.corner_count <= 3 * part.triangles.size / 2 + 4
       and by_material is some((spans, seeds)) {
     shares = (part.triangles.size / min_share).clamp(1, max_shares)
+    materials: ProofOnly<List<u32>> = proof_only(materials_in(part.spans, looks))
     (plan, before) = parallel.both_complete(
-      () => Plan(part.triangles, part.corner_count, seeds, size, shares),
+      () => Plan(part.triangles, part.corner_count, seeds, materials, size, shares),
       () => count_misses(part.triangles, part.corner_count, size),
     )
 
     if plan.misses >= before { return kept(:no_gain, before) }
+    proof looks_follow(plan.order, looks_in(spans), part.triangles, looks_in(part.spans), looks)
     plan.write(edit part.triangles)
     part.spans = spans
     return Outcome { verdict: :reordered, misses_before: before, misses_after: plan.misses }
@@ -141,62 +146,150 @@ fn kept(verdict: Verdict, misses: Size) -> Outcome {
 // Returns a span for each material, in order, and where to find their triangles. Returns none if a
 // material has more than one look.
 fn spans_by_material(spans: [Span], looks: [Look]) -> (List<Span>, List<Seeds>)? {
-  var starts = List<u32>(), total = u32(0)
-  for span in spans {
-    starts.push(total)
-    total += span.size
+  claim if result is some((joined, seeds)) {
+    is_permutation(looks_in(joined), looks_in(spans))
+      and rise_by_material(looks_in(joined), looks)
+      and are_by_material(seeds, materials_in(spans, looks))
   }
 
-  var order = List.filled_by(spans.size, at => u32(at))
+  var order = List.filled_by(spans.size, at => at)
+  prove order == range_list(0, spans.size)
+  proof orders.counts_of_range(spans.size)
   order.sort_by_int(at => looks[spans[at].look].material)
-  var joined = List<Span>(), seeds = List<Seeds>(), done = u32(0)
-  for group in order.chunks_by(at => looks[spans[at].look].material) {
-    look = spans[group[0]].look
-    if group.any(at => spans[at].look != look) { return none }
-    size = u32(group.sum(at => Int(spans[at].size)))
-    done += size
-    joined.push(Span { look, size })
-    for at in group {
-      seeds.push(Seeds { start: starts[at], end: starts[at] + spans[at].size, total: done })
-    }
+  sorted = order.map(at => spans[at])
+  proof orders.picks_each_once(sorted, spans, order)
+  proof looks_move_with_spans(sorted, spans)
+  joined = try joined_spans(sorted, looks)
+  (joined, seeds_for(joined, spans, order, looks))
+}
+
+// Joins the spans that have one material, or returns none if their looks differ.
+fn joined_spans(sorted: [Span], looks: [Look]) -> List<Span>? {
+  proved require every at in 1..sorted.size {
+    material_of(sorted[at - 1].look, looks) <= material_of(sorted[at].look, looks)
   }
 
-  (joined, seeds)
+  claim if result is some(joined) {
+    looks_in(joined) == looks_in(sorted) and rise_by_material(looks_in(joined), looks)
+  }
+
+  var joined = List<Span>()
+  for at, span in sorted {
+    invariant looks_in(joined) == looks_in(sorted[..at])
+      and joined.last()?.look == sorted[..at].last()?.look
+    invariant rise_by_material(looks_in(joined), looks)
+    invariant every look in looks_in(joined) {
+      at > 0 and may_precede(look, sorted[at - 1].look, looks)
+    }
+
+    if joined.last() is some(last)
+        and last.look != span.look
+        and looks[last.look].material == looks[span.look].material {
+      return none
+    }
+
+    add_span(edit joined, span)
+  }
+
+  joined
+}
+
+inline fn add_span(edit spans: List<Span>, span: Span) {
+  claim looks_in(spans) == looks_in(old spans) + model.repeated(span.look, span.size)
+  claim spans.last()?.look == span.look
+
+  if spans.last()?.look != span.look { spans.push(Span { look: span.look, size: 0 }) }
+  spans[spans.size - 1].size += span.size
+}
+
+// A range for each span, in `order`. Its total counts up to the end of its joined span.
+fn seeds_for(joined: [Span], spans: [Span], order: [Int], looks: [Look]) -> List<Seeds> {
+  proved require every i in 1..order.size {
+    material_in(spans, order[i - 1], looks) <= material_in(spans, order[i], looks)
+  }
+
+  claim are_by_material(result, materials_in(spans, looks))
+
+  var starts: List<u32> = [0]
+  for at, span in spans {
+    invariant starts.size == at + 1 and every i, start in starts { start == span_start(spans, i) }
+
+    starts.push(starts[at] + span.size)
+  }
+
+  var seeds = List<Seeds>(), begun = 0, total = u32(0)
+  for i, at in order {
+    invariant seeds.size == i and are_by_material(seeds, materials_in(spans, looks))
+    invariant i == 0 or seeds[i - 1].material == material_in(spans, order[i - 1], looks)
+
+    if joined[..begun].last()?.look != spans[at].look {
+      total += joined[begun].size
+      begun += 1
+    }
+
+    proof model.span_has_its_look(spans, at)
+    seeds.push(Seeds {
+      start: starts[at],
+      end: starts[at + 1],
+      total,
+      material: proof_only(material_of(spans[at].look, looks)),
+    })
+  }
+
+  seeds
 }
 
 fn in_plain_fans(part: Part, looks: [Look], size: CacheSize) -> (List<Triangle>, List<Span>) {
+  proved require looks_in(part.spans).size == part.triangles.size
+  claim has_same_triangles(result.0, result.1, part)
+
   // A viewer draws one material at a time. Materials share no corners, so this splits no fan.
   look_of = each_look(part.spans)
   var order = fans.in_fans(part.triangles, part.corner_count, size)
   if part.spans.size > 1 { order.sort_by_int(at => looks[look_of[at]].material) }
+  prove every index: u32 { order.count_of(index) == Int(index < part.triangles.size) }
 
   var spans = List<Span>()
-  for at in order {
-    if spans.last()?.look != look_of[at] { spans.push(Span { look: look_of[at], size: 0 }) }
-    spans[spans.size - 1].size += 1
+  for done, at in order {
+    invariant looks_in(spans).size == done
+      and every i, look in looks_in(spans) { look_of.get(order[i]) == look }
+
+    add_span(edit spans, Span { look: look_of[at], size: 1 })
   }
 
-  (order.map(at => part.triangles[at]), spans)
+  triangles = order.map(at => part.triangles[at])
+  proof picked_by_index(
+    with_looks(triangles, looks_in(spans)),
+    with_looks(part.triangles, look_of),
+    order,
+  )
+  (triangles, spans)
 }
 
 // The look of each triangle.
 fn each_look(spans: [Span]) -> List<u32> {
+  claim result == looks_in(spans)
+
   var looks = List<u32>()
-  for span in spans { looks.grow_by(span.size, span.look) }
+  for at, span in spans {
+    invariant looks == looks_in(spans[..at])
+
+    looks.grow_by(span.size, span.look)
+  }
+
   looks
 }
 
-spec fn with_looks(part: Part) -> List<(Triangle, u32)> {
-  looks = each_look(part.spans)
-  List.filled_by(part.triangles.size, at => (part.triangles[at], looks[at]))
+// Whether these are the part's triangles in some order, each with the look that it had.
+spec fn has_same_triangles(triangles: [Triangle], spans: [Span], part: Part) -> Bool {
+  triangles.size == part.triangles.size
+    and looks_in(spans).size == triangles.size
+    and is_permutation(
+      with_looks(triangles, looks_in(spans)),
+      with_looks(part.triangles, looks_in(part.spans)),
+    )
 }
 
-// corners.stet never numbers a part like this. The fast walk relies on that, as it gives a whole
-// connected piece the look of its first triangle.
-spec fn materials_share_a_corner(part: Part, looks: [Look]) -> Bool {
-  uses = with_looks(part).flat_map(((triangle, look)) => {
-    triangle.corners.map(corner => (corner, looks.get(look)?.material))
-  })
-
-  Set.of(uses).size > Set.of(uses.map(use => use.0)).size
+spec fn with_looks(triangles: [Triangle], looks: [u32]) -> List<(Triangle, u32?)> {
+  range_list(0, triangles.size).map(at => (triangles[at], looks.get(at)))
 }

@@ -4,7 +4,7 @@ part of fast_fans
 // none. So no later fan can have it again, and within one fan each spoke comes once.
 
 // What the walk starts from.
-spec data Given { triangles: List<Triangle>, all: Stars, size: Int }
+spec data Given { triangles: List<Triangle>, all: Stars, size: Int, materials: List<u32> }
 
 spec fn Given.is_sound(self) -> Bool {
   lists_only(@all.stars, 0, @all.extras, @triangles) and not has_some_left(0, @all.stars)
@@ -294,5 +294,101 @@ proof fn center_hits(
     prove after_corners(missed, [center], size) == missed
     prove after_corners(missed, [center, a], size) == one
       and after_corners(missed, [a, center], size) == one
+  }
+}
+
+// Materials share no corners, so a walk never leaves the material of its seed.
+
+spec fn Given.material_at(self, corner: u32) -> u32 { label_at(corner, @triangles, @materials) }
+
+spec fn Given.all_have(self, corners: [u32], count: Int, material: u32) -> Bool {
+  count <= corners.size and every at in 0..count { @material_at(corners[at]) == material }
+}
+
+spec fn Given.has_material(self, spoke: Spoke, material: u32) -> Bool {
+  spoke.next() == 0
+    or (@material_at(spoke.next()) == material and @material_at(spoke.previous()) == material)
+}
+
+spec fn Given.keeps_to_materials(self) -> Bool {
+  @all.stars.size <= max_corners
+    and keeps_materials_apart(@triangles, @materials)
+    and (every extra in @all.extras { @has_material(extra.spoke, @material_at(extra.corner)) })
+    and every corner, star in @all.stars {
+      every spoke in star.spokes() { @has_material(spoke, @material_at(u32(corner))) }
+    }
+}
+
+spec fn Given.rises_to(self, emitted: [Triangle], material: u32) -> Bool {
+  opaque
+  is_by_material(emitted, @triangles, @materials)
+    and every triangle in emitted { @material_at(triangle.corners[0]) <= material }
+}
+
+pub proof fn corners_have_its_material(triangles: [Triangle], materials: [u32], at: Int) {
+  require keeps_materials_apart(triangles, materials), 0 <= at < triangles.size
+  claim every corner in triangles[at].corners {
+    first = first_with(corner, triangles)
+    0 <= first < triangles.size and materials[first] == materials[at]
+  }
+}
+
+proof fn listed_spoke_has_material(given: Given, center: u32, spoke: Spoke) {
+  spec use = Use { corner: center, triangle: spoke.triangle(center) }
+
+  require given.is_sound(), keeps_materials_apart(given.triangles, given.materials)
+  require spokes_at(center, given.all).has(spoke)
+    or given.all.extras.has(Extra { corner: center, spoke })
+
+  claim given.has_material(spoke, given.material_at(center))
+
+  if spoke.next() == 0 { return }
+  prove spoke.stands_for(use)
+  prove times_listed(given.all.stars, 0, given.all.extras, use) > 0
+  prove given.triangles.has(use.triangle)
+  if given.triangles.find(use.triangle) is some(at) {
+    corners_have_its_material(given.triangles, given.materials, at)
+  }
+}
+
+proof fn spokes_keep_to_materials(given: Given) {
+  require given.is_sound(),
+    keeps_materials_apart(given.triangles, given.materials),
+    given.all.stars.size <= max_corners
+  claim given.keeps_to_materials()
+
+  prove every extra in given.all.extras {
+    given.has_material(extra.spoke, given.material_at(extra.corner))
+  } by {
+    listed_spoke_has_material(given, extra.corner, extra.spoke)
+  }
+
+  prove every corner, star in given.all.stars {
+    every spoke in star.spokes() { given.has_material(spoke, given.material_at(u32(corner))) }
+  } by {
+    listed_spoke_has_material(given, u32(corner), spoke)
+  }
+}
+
+proof fn fan_has_one_material(
+  given: Given,
+  stars: [Star],
+  center: u32,
+  earlier: [Triangle],
+  fan: [Triangle],
+) {
+  spec material = given.material_at(center)
+
+  require keeps_materials_apart(given.triangles, given.materials),
+    given.has_emitted(stars, earlier + fan)
+  require given.rises_to(earlier, material), every triangle in fan { triangle.corners.has(center) }
+
+  claim given.rises_to(earlier + fan, material)
+
+  prove every i, triangle in fan { given.material_at(triangle.corners[0]) == material } by {
+    prove (earlier + fan)[earlier.size + i] == triangle and given.triangles.count_of(triangle) > 0
+    if given.triangles.find(triangle) is some(at) {
+      corners_have_its_material(given.triangles, given.materials, at)
+    }
   }
 }
