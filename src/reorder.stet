@@ -8,8 +8,8 @@ import ./fast_fans { Plan, Seeds, are_by_material, is_by_material, label_at }
 import ./jobs
 import ./mesh { Triangle }
 import ./model {
-  Look, Model, Part, Run, Span, keeps_materials_apart, looks_in, material_of, materials_in,
-  span_start,
+  Look, Model, Part, Run, Span, drawn_by, draws_all, keeps_materials_apart, looks_in, material_of,
+  materials_in, span_start,
 }
 import ./orders
 
@@ -25,9 +25,47 @@ pub data Outcome { verdict: Verdict, misses_before: Size, misses_after: Size }
 pub fn reorder(edit model: Model, size: CacheSize) -> List<Outcome> {
   proved require model.is_well_formed()
 
+  // Each part stays in its own place and keeps the rules, and nothing else changes but the runs.
+  claim are_improved(model.parts, old model.parts, result, size)
+  claim identical(model, Model { ..old model, parts: model.parts, runs: model.runs })
+
+  // Every triangle is still drawn, and order-sensitive parts take their turns as they did.
+  claim draws_all(model.runs, model.parts)
+  claim sensitive_runs(model.runs, model.parts) == sensitive_runs(old model.runs, model.parts)
+
   outcomes = improve_parts(edit model, size)
   model.runs = gathered(model.runs, model.parts)
   outcomes
+}
+
+spec fn are_improved(parts: [Part], given: [Part], outcomes: [Outcome], size: Int) -> Bool {
+  parts.size == given.size
+    and outcomes.size == given.size
+    and every at, part in parts { is_improved(part, given[at], outcomes[at], size) }
+}
+
+spec fn is_improved(part: Part, given: Part, outcome: Outcome, size: Int) -> Bool {
+  // Only the triangles' order may change, and never that of an order-sensitive part.
+  is_same_part = part == Part { ..given, triangles: part.triangles, spans: part.spans }
+    and has_same_triangles(part.triangles, part.spans, given)
+    and (outcome.verdict is :order_sensitive) == given.is_order_sensitive
+
+  // The outcome has the real counts.
+  is_counted = outcome.misses_before == misses_in(given.triangles, size)
+    and outcome.misses_after == misses_in(part.triangles, size)
+
+  // A new order is used only if it causes fewer misses, so no part is ever made worse.
+  is_no_worse = if outcome.verdict is :reordered {
+    outcome.misses_after < outcome.misses_before
+  } else {
+    part == given
+  }
+
+  is_same_part and is_counted and is_no_worse
+}
+
+spec fn sensitive_runs(runs: [Run], parts: [Part]) -> List<Run> {
+  runs.filter(run => run.part < parts.size and parts[run.part].is_order_sensitive)
 }
 
 data Work { part: Part, outcome: Outcome = kept(:no_gain, 0) }
@@ -35,6 +73,8 @@ data Work { part: Part, outcome: Outcome = kept(:no_gain, 0) }
 // Parts don't affect each other, so they run on all cores.
 fn improve_parts(edit model: Model, size: CacheSize) -> List<Outcome> {
   proved require model.is_well_formed()
+  claim are_improved(model.parts, old model.parts, result, size)
+  claim identical(model, Model { ..old model, parts: model.parts })
 
   sizes = model.parts.map(part => part.triangles.size)
   var work = List<Work>()
@@ -49,12 +89,22 @@ fn improve_parts(edit model: Model, size: CacheSize) -> List<Outcome> {
   all.items.parallel_each((done, edit job) => {
     invariant all.items.size == given.size
       and every at in done..given.size { all.items[at] == given[at] }
+    invariant every at in 0..done {
+      is_improved(all.items[at].part, given[at].part, all.items[at].outcome, size)
+    }
 
     job.outcome = improve(edit job.part, model.looks, size)
   })
 
   var outcomes = List<Outcome>()
-  for Work { part, outcome } in take all.into_given_order() {
+  finished = all.into_given_order()
+  prove finished.size == old model.parts.size and every at, job in finished {
+    is_improved(job.part, (old model.parts)[at], job.outcome, size)
+  }
+
+  for at, Work { part, outcome } in take finished {
+    invariant are_improved(model.parts, (old model.parts)[..at], outcomes, size)
+
     outcomes.push(outcome)
     model.parts.push(part)
   }
@@ -66,8 +116,16 @@ fn improve_parts(edit model: Model, size: CacheSize) -> List<Outcome> {
 // - Order-sensitive runs aren't joined, because one mark can cover several parts that alternate.
 // - Runs with a material aren't joined to those without, because OBJ can't unset a material.
 fn gathered(runs: [Run], parts: [Part]) -> List<Run> {
+  claim if draws_all(runs, parts) { draws_all(result, parts) }
+  claim sensitive_runs(result, parts) == sensitive_runs(runs, parts)
+
   var joined = List<Run>(), places = Map<(Size, Bool), Size>()
-  for run in runs {
+  for at, run in runs {
+    invariant every key, place in places { place < joined.size and joined[place].part == key.0 }
+    invariant every one in joined { one.part < parts.size }
+    invariant every part in 0..parts.size { drawn_by(joined, part) == drawn_by(runs[..at], part) }
+    invariant sensitive_runs(joined, parts) == sensitive_runs(runs[..at], parts)
+
     place = if parts[run.part].is_order_sensitive {
       joined.size
     } else {
@@ -87,24 +145,7 @@ const max_shares = 4
 // Puts a part's triangles in fans, if that's allowed and causes fewer misses.
 fn improve(edit part: Part, looks: [Look], size: CacheSize) -> Outcome {
   proved require part.is_well_formed(looks)
-
-  // Only the triangles' order may change, and never that of an order-sensitive part.
-  claim part == Part { ..old part, triangles: part.triangles, spans: part.spans }
-  claim has_same_triangles(part.triangles, part.spans, old part)
-  claim if part.is_order_sensitive { part == old part }
-
-  // The outcome has the real counts.
-  claim result.misses_before == misses_in(old part.triangles, size)
-  claim result.misses_after == misses_in(part.triangles, size)
-
-  // A new order is used only if it causes fewer misses, so no part is ever made worse.
-  claim if result.verdict is :reordered {
-    result.misses_after < result.misses_before
-  } else {
-    part == old part
-  }
-
-  claim result.misses_after <= result.misses_before
+  claim is_improved(part, old part, result, size)
 
   if part.is_order_sensitive {
     return kept(:order_sensitive, count_misses(part.triangles, part.corner_count, size))
