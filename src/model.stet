@@ -72,13 +72,24 @@ pub fn Stretch.size(self) -> Size { @end - @start }
 // Returns all the triangles in drawing order, with at most `max_size` in a stretch.
 pub fn Model.stretches(self, max_size: Size) -> List<Stretch> {
   require max_size > 0
+  claim turns_in(result) == turns_of(@runs) and have_their_looks(result, @parts)
 
   var stretches = List<Stretch>(), cursors = List.filled(@parts.size, Cursor {})
-  for run in @runs {
+  for done, run in @runs {
+    invariant turns_in(stretches) == turns_of(@runs[..done]) and have_their_looks(stretches, @parts)
+    invariant cursors.size == @parts.size and every part, one in cursors {
+      one.drawn == drawn_by(@runs[..done], part) and one.is_in(@parts[part].spans)
+    }
+
     edit cursor = cursors[run.part]
     spans = @parts[run.part].spans
     run_end = cursor.drawn + run.size
+    spec (earlier, first) = (turns_of(@runs[..done]), cursor.drawn)
     while cursor.drawn < run_end {
+      invariant first <= cursor.drawn <= run_end and cursor.is_in(spans)
+      invariant turns_in(stretches) == earlier + turns(run.part, first, cursor.drawn)
+      invariant have_their_looks(stretches, @parts)
+
       if cursor.drawn == cursor.span_end {
         cursor.span_end += spans[cursor.spans_begun].size
         cursor.spans_begun += 1
@@ -86,6 +97,9 @@ pub fn Model.stretches(self, max_size: Size) -> List<Stretch> {
 
       end = min(min(run_end, cursor.span_end), cursor.drawn + max_size)
       look = spans[cursor.spans_begun - 1].look
+      proof span_has_its_look(spans, cursor.spans_begun - 1)
+      prove turns(run.part, first, end)
+        == turns(run.part, first, cursor.drawn) + turns(run.part, cursor.drawn, end)
       stretches.push(Stretch { part: u32(run.part), start: u32(cursor.drawn), end: u32(end), look })
       cursor.drawn = end
     }
@@ -95,6 +109,58 @@ pub fn Model.stretches(self, max_size: Size) -> List<Stretch> {
 }
 
 data Cursor { drawn: Size = 0, spans_begun: Size = 0, span_end: Size = 0 }
+
+spec fn Cursor.is_in(self, spans: [Span]) -> Bool {
+  @spans_begun <= spans.size
+    and @span_end == span_start(spans, @spans_begun)
+    and span_start(spans, max(@spans_begun - 1, 0)) <= @drawn <= @span_end
+}
+
+// The drawing of one triangle, by its part and its index there.
+pub spec data Turn { part: Int, at: Int }
+
+pub spec fn turns(part: Int, start: Int, end: Int) -> List<Turn> {
+  opaque
+
+  claim result.size == max(end - start, 0)
+  claim every i, turn in result { turn == Turn { part, at: start + i } }
+
+  range_list(start, end).map(at => Turn { part, at })
+}
+
+// Each run goes on from where its part's last one stopped.
+pub spec fn turns_of(runs: [Run]) -> List<Turn> {
+  last = runs.last() else return []
+  start = drawn_by(runs[..runs.size - 1], last.part)
+  turns_of(runs[..runs.size - 1]) + turns(last.part, start, start + last.size)
+}
+
+pub spec fn turns_in(stretches: [Stretch]) -> List<Turn> {
+  stretches.flat_map(stretch => turns(stretch.part, stretch.start, stretch.end))
+}
+
+pub spec fn have_their_looks(stretches: [Stretch], parts: [Part]) -> Bool {
+  every stretch in stretches { stretch.has_its_look(parts) }
+}
+
+pub spec fn Stretch.has_its_look(self, parts: [Part]) -> Bool {
+  opaque
+  @part < parts.size
+    and every at in Int(@start)..Int(@end) { looks_in(parts[@part].spans).get(at) == @look }
+}
+
+// Runs that draw all of a part draw each of its triangles once, and in the part's own sequence.
+pub proof fn each_is_drawn_once(runs: [Run], part: Int) {
+  claim turns_of(runs).filter(turn => turn.part == part) == turns(part, 0, drawn_by(runs, part))
+
+  if runs.last() is some(last) {
+    each_is_drawn_once(runs[..runs.size - 1], part)
+    start = drawn_by(runs[..runs.size - 1], last.part)
+    added = turns(last.part, start, start + last.size)
+    prove added.filter(turn => turn.part == part) == if last.part == part { added } else { [] }
+    prove turns(last.part, 0, start + last.size) == turns(last.part, 0, start) + added
+  }
+}
 
 // What the reader is proved to make, and what the later steps rely on.
 pub spec fn Model.is_well_formed(self) -> Bool {
