@@ -6,7 +6,7 @@ import ./cache { CacheSize, count_misses, misses_in }
 import ./fans
 import ./fast_fans { Plan, Seeds, are_by_material, is_by_material, label_at }
 import ./jobs
-import ./mesh { Triangle }
+import ./mesh { Triangle, are_in_range }
 import ./model {
   Look, Model, Part, Run, Span, drawn_by, draws_all, keeps_materials_apart, looks_in, material_of,
   materials_in, span_start,
@@ -48,6 +48,7 @@ spec fn is_improved(part: Part, given: Part, outcome: Outcome, size: Int) -> Boo
   // Only the triangles' order may change, and never that of an order-sensitive part.
   is_same_part = part == Part { ..given, triangles: part.triangles, spans: part.spans }
     and has_same_triangles(part.triangles, part.spans, given)
+    and are_in_range(part.triangles, part.corner_count)
     and (outcome.verdict is :order_sensitive) == given.is_order_sensitive
 
   // The outcome has the real counts.
@@ -283,6 +284,7 @@ fn seeds_for(joined: [Span], spans: [Span], order: [Int], looks: [Look]) -> List
 fn in_plain_fans(part: Part, looks: [Look], size: CacheSize) -> (List<Triangle>, List<Span>) {
   proved require looks_in(part.spans).size == part.triangles.size
   claim has_same_triangles(result.0, result.1, part)
+  claim every triangle in result.0 { part.triangles.has(triangle) }
 
   // A viewer draws one material at a time. Materials share no corners, so this splits no fan.
   look_of = each_look(part.spans)
