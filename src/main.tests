@@ -1,4 +1,5 @@
 // These tests run the real main on a simulated machine.
+import sim
 import server/scenarios { CommandResult, check_all_or_nothing, read_file, run_command, write_file }
 
 const vertices = "v 1 0 0\nv 2 0 0\nv 3 0 0\nv 4 0 0\nv 5 0 0\nv 6 0 0\nv 7 0 0\n"
@@ -152,4 +153,44 @@ test "so it is for a model that's read in pieces" with scenarios {
   set_time_limit(120s)
   model = "# {"long ".repeat(obj_reader.piece_size / 5)}\n{head}"
   with_model(model, () => check_all_or_nothing("in.obj out.obj"))
+}
+
+// Its vertices are in the first of its pieces, and its faces are in the last.
+fn long_model(first_lines: Str, last_lines: Str) -> Text {
+  blank_line = "\n".pad_start(128)
+  "{first_lines}{blank_line.repeat(obj_reader.piece_size / 100)}{last_lines}"
+}
+
+test "a model that changes while it's being read is read again" with scenarios {
+  set_time_limit(120s)
+  (old_vertices, old_faces) = ("v 1000\nv 2000\n", "f 1 2 2\n")
+
+  // Each new model's faces would be wrong with the old vertices.
+  (new_vertices, new_faces) = each(
+    ("v 3000\nv 4000\n", "f 1 1 2\n"),           // Only its time changes.
+    ("v 300\nv 4\nv 5\n", "f 1 2 3\n"),          // A mix of the two would be refused.
+    ("v 3000\nv 4000\n", "f 1 1 2\nf 2 2 1\n"),  // It grows.
+    ("v 3\n", "f 1 1 1\n"),                      // It shrinks.
+  )
+
+  with_model("", () => {
+    var outputs = List<Text?>()
+    loop {
+      write_file("in.obj", long_model(old_vertices, old_faces))
+      (ended, change) = sim.pause_at_file_operation(
+        outputs.size + 1,
+        1m,
+        () => run_command("in.obj out.obj"),
+        _ => write_file("in.obj", long_model(new_vertices, new_faces)),
+      )
+
+      expect ended.exit_code == 0
+      if change is none { break }
+      outputs.push(read_file("out.obj"))
+    }
+
+    // She gets the new model, until the change comes after the reading is over.
+    outputs.dedup()
+    expect outputs == ["{new_vertices}{new_faces}", "{old_vertices}{old_faces}"]
+  })
 }
