@@ -35,14 +35,15 @@ type OutputIsInput {}
 
 // A large file is read in pieces, and is never in memory whole. If it changes meanwhile, what was
 // read counts for nothing.
-fn read_model(path: Path) -> Model {
+fn read_model(path: Path, piece_size: Size = obj_reader.piece_size) -> Model {
   claim if succeeds { result.is_well_formed() }
 
-  if io.stat(path) is some(stat) and stat.kind is :file and stat.size > obj_reader.piece_size {
+  if io.stat(path) is some(stat) and stat.kind is :file and stat.size > piece_size {
     file = io.open(path)
     model = obj_reader.read_pieces(
       stat.size,
       (at, edit into) => file.read_at(at, edit into),
+      piece_size,
     ) catch Unreadable(mistake) {
       if file.stat() == stat { fail mistake }
       Model {}

@@ -155,14 +155,15 @@ test "so it is for a model that's read in pieces" with scenarios {
   with_model(model, () => check_all_or_nothing("in.obj out.obj"))
 }
 
-// Its vertices are in the first of its pieces, and its faces are in the last.
-fn long_model(first_lines: Str, last_lines: Str) -> Text {
-  blank_line = "\n".pad_start(128)
-  "{first_lines}{blank_line.repeat(obj_reader.piece_size / 100)}{last_lines}"
+// With so many pieces, the last are read well after the first.
+fn copy_in_small_pieces() -> u8 {
+  var drawing = Drawing(read_model("in.obj", piece_size: 1) catch _ { return 1 })
+  first_use.arrange(edit drawing)
+  save_drawing(drawing, "out.obj") catch _ { return 2 }
+  0
 }
 
 test "a model that changes while it's being read is read again" with scenarios {
-  set_time_limit(120s)
   (old_vertices, old_faces) = ("v 1000\nv 2000\n", "f 1 2 2\n")
 
   // Each new model's faces would be wrong with the old vertices.
@@ -173,15 +174,15 @@ test "a model that changes while it's being read is read again" with scenarios {
     ("v 3\n", "f 1 1 1\n"),                      // It shrinks.
   )
 
-  with_model("", () => {
+  scenarios.run(copy_in_small_pieces, autostart: false, () => {
     var outputs = List<Text?>()
     loop {
-      write_file("in.obj", long_model(old_vertices, old_faces))
+      write_file("in.obj", old_vertices + old_faces)
       (ended, change) = sim.pause_at_file_operation(
         outputs.size + 1,
         1m,
         () => run_command("in.obj out.obj"),
-        _ => write_file("in.obj", long_model(new_vertices, new_faces)),
+        _ => write_file("in.obj", new_vertices + new_faces),
       )
 
       expect ended.exit_code == 0
