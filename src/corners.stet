@@ -25,6 +25,24 @@ pub spec fn Faces.corner(self, at: Int, k: Int) -> Corner {
   }
 }
 
+pub spec data Face { a: Corner, b: Corner, c: Corner }
+
+pub spec fn Faces.all(self) -> List<Face> {
+  opaque
+
+  claim result.size == @positions.size
+  claim every at, face in result {
+    face == Face { a: @corner(at, 0), b: @corner(at, 1), c: @corner(at, 2) }
+  }
+
+  range_list(0, @positions.size)
+    .map(at => Face { a: @corner(at, 0), b: @corner(at, 1), c: @corner(at, 2) })
+}
+
+pub spec fn Faces.are_aligned(self) -> Bool {
+  max(@textures.size, @normals.size) <= @positions.size
+}
+
 pub spec fn number_at(column: [Triangle], at: Int, k: Int) -> u32 {
   if 0 <= at < column.size and 0 <= k < 3 { column[at].corners[k] } else { 0 }
 }
@@ -57,6 +75,7 @@ pub spec fn are_at_most(column: [Triangle], limit: Int) -> Bool {
 }
 
 pub fn Faces.push(edit self, corners: [Corner; 3]) {
+  claim if (old self).are_aligned() { @are_aligned() }
   claim every limits: Limits {
     if (old self).are_within(limits) and corners.all(corner => limits.allows(corner)) {
       @are_within(limits)

@@ -59,6 +59,7 @@ pub type Piece {
   pub readonly needs: [Int; 3] = [0; 3],
 }
   claim every need in @needs { need >= 0 }
+  claim @faces.are_aligned()
   claim @faces.are_within(Limits {
     positions: @needs[0] + @tables[0].size,
     textures: @needs[1] + @tables[1].size,
