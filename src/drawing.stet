@@ -191,7 +191,7 @@ simd fn list_corners(stretches: [Stretch], parts: [Part]) -> Listed {
     }
   }
 
-  uses.truncate(used)
+  proof turns_add_up(stretches)
   batch = Batch { stretches, uses }
   if stretches.all(stretch => parts[stretch.part].corners.is_empty()) {
     return Listed { batch, positions: keys[..count].map(key => u32.wrap(key)) }

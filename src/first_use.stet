@@ -42,12 +42,13 @@ spec fn has_same_vertices(table: Table, before: Table) -> Bool {
 spec fn has_same_corners(table: Table, before: Table) -> Bool {
   table.numbers.size == before.numbers.size and every batch, numbers in table.numbers {
     given = before.numbers[batch]
-    numbers.size == given.size
-      and every at, number in numbers { table.vertex(number) == before.vertex(given[at]) }
+    numbers.size == given.size and every at, number in numbers {
+      table.vertex(number) == before.vertex(given[at]) and (number == 0) == (given[at] == 0)
+    }
   }
 }
 
-spec fn is_in_first_use_order(table: Table, batches: [Batch]) -> Bool {
+pub spec fn is_in_first_use_order(table: Table, batches: [Batch]) -> Bool {
   every batch, one in batches {
     every at, use in one.uses {
       number = table.number_for(batch, use)

@@ -77,6 +77,17 @@ fn save_drawing(drawing: Drawing, path: Path) {
 
 // Returns the report.
 fn run(options: Options) -> Text {
+  // No step is left out, and nothing is saved over the model.
+  claim before reorder(_, _) { marks.apply returned _ }
+  claim before save_drawing(drawing, _) {
+    reorder returned _
+      and io.is_same_file returned false
+      and every table in drawing.tables { first_use.is_in_first_use_order(table, drawing.batches) }
+  }
+
+  claim if succeeds { save_drawing returned _ }
+  claim never uses files except [files.read, save_drawing]
+
   if io.is_same_file(options.model.path(), options.out.path()) { fail OutputIsInput {} }
   var model = read_model(options.model.path())
   marks.apply(edit model, options.order_sensitive.map(name => copy name.bytes))

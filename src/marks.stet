@@ -29,19 +29,34 @@ pub fn apply(edit model: Model, more: [List<u8>]) {
   claim model.runs == old model.runs and model.looks == old model.looks
   claim differ_only_in_marks(model.parts, old model.parts)
 
+  // No part is missed that answers to a name from a comment or from the command line.
+  claim every name in more { marks_all(name, model.parts) }
+  claim every note in old model.notes {
+    if marked_name(note) is some(name) { marks_all(name, model.parts) }
+  }
+
   var marked = Set<List<u8>>()
-  for note in model.notes {
+  for at, note in model.notes {
+    invariant every done in model.notes[..at] {
+      if marked_name(done) is some(name) { marked.has(name) }
+    }
+
     if marked_name(note) is some(name) { marked.add(name) }
   }
 
-  for name in more {
+  spec in_comments = marked
+  for at, name in more {
+    invariant every done in more[..at] { marked.has(done) }
+    invariant every done in in_comments { marked.has(done) }
+
     if marked.has(name) { continue }
     marked.add(name)
     model.notes.push(concat(["# {keyword}: ", name]))
   }
 
   var found = Set<List<u8>>()
-  for edit part in model.parts {
+  for at, edit part in model.parts {
+    invariant every name in marked { marks_all(name, model.parts[..at]) }
     invariant differ_only_in_marks(model.parts, old model.parts)
 
     own = aliases(part.name).into_filtered(alias => marked.has(alias))
@@ -57,5 +72,11 @@ pub fn apply(edit model: Model, more: [List<u8>]) {
 spec fn differ_only_in_marks(parts: [Part], given: [Part]) -> Bool {
   parts.size == given.size and every at, part in parts {
     part == Part { ..given[at], is_order_sensitive: part.is_order_sensitive }
+  }
+}
+
+spec fn marks_all(name: [u8], parts: [Part]) -> Bool {
+  every part in parts {
+    if aliases(part.name) returns own { part.is_order_sensitive or not own.has(name) }
   }
 }

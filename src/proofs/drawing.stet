@@ -62,3 +62,8 @@ proof fn one_more_in_order(uses: [u16], count: Int, number: u16) {
   prove (uses + [number])[uses.size] == number
   prove every at, use in uses { (uses + [number])[at] == use }
 }
+
+proof fn turns_add_up(stretches: [Stretch]) {
+  require every stretch in stretches { stretch.start <= stretch.end }
+  claim turns_in(stretches).size == stretches.sum(stretch => stretch.size())
+}
