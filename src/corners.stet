@@ -75,7 +75,11 @@ pub spec fn are_at_most(column: [Triangle], limit: Int) -> Bool {
 }
 
 pub fn Faces.push(edit self, corners: [Corner; 3]) {
-  claim if (old self).are_aligned() { @are_aligned() }
+  claim if (old self).are_aligned() {
+    @are_aligned()
+      and @all() == (old self).all() + [Face { a: corners[0], b: corners[1], c: corners[2] }]
+  }
+
   claim every limits: Limits {
     if (old self).are_within(limits) and corners.all(corner => limits.allows(corner)) {
       @are_within(limits)
@@ -104,6 +108,10 @@ pub fn Faces.pad_normals(edit self) { @normals.grow_to(@size(), missing) }
 // Adds the triangles of `more` from `start` up to `end`.
 pub fn Faces.extend(edit self, more: Faces, start: Size, end: Size) {
   claim @size() == old @size() + end - start
+  claim if (old self).are_aligned() {
+    @are_aligned() and @all() == (old self).all() + more.all()[start..end]
+  }
+
   claim every limits: Limits {
     if (old self).are_within(limits) and more.are_within(limits) { @are_within(limits) }
   }
@@ -119,6 +127,16 @@ pub fn Faces.extend(edit self, more: Faces, start: Size, end: Size) {
   }
 
   @positions.extend(more.positions[start..end])
+  spec size = old @size()
+  prove if (old self).are_aligned() {
+    is_joined(@textures, old @textures, size, more.textures, start, end)
+  }
+
+  prove if (old self).are_aligned() {
+    is_joined(@normals, old @normals, size, more.normals, start, end)
+  }
+
+  prove is_joined(@positions, old @positions, size, more.positions, start, end)
 }
 
 // A hash table. A bucket is one line of the processor's cache, and its slots are compared all at

@@ -272,11 +272,21 @@ inline fn read_corner(text: [u8], edit at: Int, counts: [Int; 3]) -> Corner {
 // Reads the number of one of `count` vertices. A negative number counts back from the latest.
 inline fn read_index(text: [u8], edit at: Int, count: Size) -> u32 {
   claim if succeeds { 1 <= result <= count }
+  claim if succeeds {
+    if text[old at] == '-' {
+      result == count + 1 - value_of_digits(text[old at + 1..at], 10)
+    } else {
+      result == value_of_digits(text[old at..at], 10)
+    }
+  }
 
   is_relative = accept(text, edit at, '-')
   start = at
   var number: Size = 0
   while at < text.size and text[at].is_digit() {
+    invariant start <= at and (at == start or (0 <= start and at <= text.size))
+    invariant number == if at == start { 0 } else { value_of_digits(text[start..at], 10) }
+
     longer = number * 10 + (text[at] - '0')
     if longer > count { fail Problem.no_such_vertex }
     number = longer
