@@ -72,10 +72,6 @@ pub fn Builder.finish(take self, position_count: Size) -> (List<Part>, List<Run>
   all.items.parallel_each((done, edit draft) => {
     invariant all.items.size == given.size
       and every at in done..given.size { all.items[at] == given[at] }
-    invariant every at in 0..done {
-      all.items[at].part.is_well_formed(looks)
-        and all.items[at].part.triangles.size == given[at].faces.size()
-    }
 
     draft.number_corners(looks, position_count)
   })

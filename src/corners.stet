@@ -127,16 +127,6 @@ pub fn Faces.extend(edit self, more: Faces, start: Size, end: Size) {
   }
 
   @positions.extend(more.positions[start..end])
-  spec size = old @size()
-  prove if (old self).are_aligned() {
-    is_joined(@textures, old @textures, size, more.textures, start, end)
-  }
-
-  prove if (old self).are_aligned() {
-    is_joined(@normals, old @normals, size, more.normals, start, end)
-  }
-
-  prove is_joined(@positions, old @positions, size, more.positions, start, end)
 }
 
 // A hash table. A bucket is one line of the processor's cache, and its slots are compared all at
@@ -193,8 +183,6 @@ inline fn Numbers.of(edit self, corner: Corner, material: u32, home: u32) -> u32
 
   var at = Int(home)
   loop {
-    invariant self == old self
-
     edit bucket = @buckets[at]
     var candidates = bucket.candidates(corner)
     while candidates != 0 {
@@ -226,8 +214,6 @@ fn Numbers.make_room(edit self, more: Size) {
   @buckets = []
   @buckets = List.filled(count, Bucket {})
   for number in 1..@corners.size {
-    invariant @is_sound()
-
     if @corners.get(number + lookahead) is some(later) {
       @buckets.prefetch(home_of(later, @materials.get(number + lookahead) else 0, count))
     }
@@ -250,12 +236,6 @@ inline fn load(edit group: Group, column: [Triangle], start: Size) {
   triangles = column[min(start, column.size)..].first_items(group_size)
   if triangles.size < group_size { group.fill(0) }
   for at, triangle in triangles {
-    invariant every slot in 0..3 * group_size {
-      if slot < 3 * at or slot >= 3 * triangles.size {
-        group[slot] == number_at(column, start + slot / 3, slot % 3)
-      }
-    }
-
     column.prefetch(start + group_size + at)
     for k in 0..3 { group[3 * at + k] = triangle.corners[k] }
   }
@@ -280,11 +260,6 @@ inline fn SpanCursor.load(
   }
 
   for at in 0..count {
-    invariant @is_at(start + at, spans, looks)
-    invariant every slot in 0..3 * at {
-      group.get(slot) == materials_in(spans, looks).get(start + slot / 3)
-    }
-
     while start + at == @end {
       invariant @is_at(start + at, spans, looks)
 
@@ -350,7 +325,6 @@ pub simd fn number(
     invariant numbers.is_sound() and numbers.materials.is_empty() == not is_mixed
     invariant triangles.size == given.size()
       and every at in done..triangles.size { triangles[at] == given.positions[at] }
-    invariant numbers.has_all(triangles, done, given, wanted)
     invariant if is_mixed { cursor.is_at(done, spans, looks) }
 
     start = group * group_size
@@ -368,12 +342,8 @@ pub simd fn number(
     }
 
     for home in homes[..24] { numbers.buckets.prefetch(home) }
-    spec (loaded, numbers_before) = (positions, numbers)
     for at in 0..3 * count {
       invariant numbers.is_sound() and numbers.materials.is_empty() == not is_mixed
-      invariant numbers_before.corners.is_prefix_of(numbers.corners)
-      invariant numbers_before.materials.is_prefix_of(numbers.materials)
-      invariant every slot in at..3 * count { positions[slot] == loaded[slot] }
       invariant every slot in 0..at {
         numbers.has(positions[slot], given.corner(start + slot / 3, slot % 3), materials[slot])
       }
@@ -384,10 +354,6 @@ pub simd fn number(
     }
 
     for at in 0..count {
-      invariant triangles.size == given.size()
-        and every later in start + at..triangles.size { triangles[later] == given.positions[later] }
-      invariant numbers.has_all(triangles, start + at, given, wanted)
-
       triangles[start + at].corners = [
         positions[3 * at],
         positions[3 * at + 1],

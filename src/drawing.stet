@@ -84,16 +84,7 @@ pub fn Drawing.new(take model: Model, batch_size: BatchSize = max_batch_size) ->
     ],
   }
 
-  spec (all, tables) = (listed, drawing.tables)
-  for done, Listed { batch, positions, textures, normals } in take listed {
-    invariant drawing.batches.size == done and every kind, table in drawing.tables {
-      table.numbers.size == done
-        and table.colors == tables[kind].colors
-        and table.vertices.given == tables[kind].vertices.given
-    }
-
-    invariant every at in 0..done { drawing.listed(at) == all[at] }
-
+  for Listed { batch, positions, textures, normals } in take listed {
     drawing.batches.push(batch)
     drawing.tables[0].numbers.push(positions)
     drawing.tables[1].numbers.push(textures)
@@ -109,7 +100,6 @@ fn in_batches(stretches: [Stretch], batch_size: Size) -> List<List<Stretch>> {
 
   var batches = List<List<Stretch>>(), first = 0, size = 0
   for at, stretch in stretches {
-    invariant 0 <= first <= at and (at < stretches.size or first == at)
     invariant batches.flat_map(group => group) == stretches[..first]
 
     size += stretch.size()

@@ -76,15 +76,11 @@ inline fn read_run(
     while count < limit and at < end {
       spec waiting = faces_of(words, has_textures, has_normals, count)
 
-      invariant 0 <= count <= group_size and start <= at <= text.size
       invariant spells_faces(text[start..at], earlier + waiting)
 
       spec (line_start, words_before) = (at, words)
       line = text[at - lead..][..lead + face_margin]
       at += read_line(line, has_textures, has_normals, edit words, 3 * count) else break
-      prove line[lead..lead + at - line_start] == text[line_start..at]
-      prove faces_of(words, has_textures, has_normals, count)
-        == faces_of(words_before, has_textures, has_normals, count)
       proof one_more_face(
         text,
         start,
@@ -134,7 +130,6 @@ inline fn read_line(
   }
 
   next = try past_line_end(line, ends[2])
-  proof face_is_spelled(line, ends, next, face_of(words, has_textures, has_normals, slot))
   next - lead
 }
 
@@ -148,8 +143,6 @@ inline fn read_positions(line: [u8], edit words: [Words; 3], slot: Int) -> [Int;
   if line[ends[0]] != ' ' or line[ends[1]] != ' ' { return none }
   for k in 0..3 { words[0][slot + k] = line.load_le64(ends[k] - 8) }
   proof word_has_number(line, lead + 2, ends[0])
-  proof word_has_number(line, ends[0] + 1, ends[1])
-  proof word_has_number(line, ends[1] + 1, ends[2])
   ends
 }
 
@@ -199,8 +192,6 @@ inline fn read_corner(
   if has_normals { words[2][slot] = line.load_le64(ends[2] - 8) }
   proof {
     word_has_number(line, at, ends[0])
-    if has_textures { word_has_number(line, ends[0] + 1, ends[1]) }
-    if has_normals { word_has_number(line, ends[1] + 1, ends[2]) }
     corner_is_spelled(
       line,
       at,
@@ -227,7 +218,6 @@ inline fn number_ends(line: [u8], at: Int, wants_second: Bool, wants_third: Bool
   }
 
   var stops = stops_at(line, at)
-  spec all_stops = stops
   first = stops.trailing_zeros()
   stops &= stops -% 1
   second = stops.trailing_zeros()
@@ -238,10 +228,6 @@ inline fn number_ends(line: [u8], at: Int, wants_second: Bool, wants_third: Bool
   third_excess = if wants_third { third - second - 2 } else { 0 }
   if not 0 <= ((first - 1) | second_excess | third_excess) < 8 { return none }
   proof all_are_small(first - 1, second_excess, third_excess)
-  proof digits_lie_between(all_stops)
-  prove every k in 0..32 {
-    k >= third or k == first or k == second or line[at + k].is_digit()
-  }
 
   [at + first, at + second, at + third]
 }

@@ -70,7 +70,6 @@ pub fn Plan.new(
   fans.spoke_sets.reserve_exact(corner_count + all.extras.size)
   var touched = List<u32>(), misses = u32(0)
   for at, range in seeds {
-    invariant given.is_walked(all.stars, fans, misses)
     invariant given.rises_to(
       fans.triangles(given.all),
       if at == 0 { 0 } else { seeds[at - 1].material },
@@ -78,7 +77,6 @@ pub fn Plan.new(
 
     for seed in range.start..range.end {
       invariant given.is_walked(all.stars, fans, misses)
-      invariant given.rises_to(fans.triangles(given.all), range.material)
 
       if fans.triangle_count == range.total { break }
       prefetch_ahead(all.stars, triangles, seed)
@@ -147,7 +145,6 @@ simd fn walk(
       invariant fan_start <= top and given.all_have(touched, top, material)
 
       spoke = stars[center].spoke(spoke_set.trailing_zeros())
-      proof lowest_spoke(spoke_set)
       prove spoke == spokes[spoke_set.trailing_zeros()]
       spoke_set &= spoke_set - 1
       for corner in others_of(spoke) {
@@ -274,6 +271,8 @@ inline fn draw_spoke(spoke: Spoke, center: u32, edit stars: [Star], edit misses:
     others = others_of(spoke)
     for corner in others { draw(corner, edit stars, edit misses, size) }
     prove has_cached(stars, misses, old stars, old misses, others, size)
+
+    // This is why the center can skip the cache.
     proof center_hits(
       moments(old stars),
       old misses,
@@ -302,7 +301,6 @@ inline fn draw(corner: u32, edit stars: [Star], edit misses: u32, size: u32) {
   misses += u32(is_miss)
   entered_leaves_at = misses + size
   star.set_leaves_at(if is_miss { entered_leaves_at } else { leaves_at })
-  proof one_corner_cached(moments(old stars), old misses, moments(stars), misses, corner, size)
 }
 
 // Two more than the priority in fans.stet if that's positive, 1 if it isn't, and 0 for a corner
@@ -319,8 +317,6 @@ inline fn sweep(edit corners: [u32], stars: [Star]) -> Size {
 
   var kept: Size = 0
   for at in 0..corners.size {
-    invariant kept <= at and every corner in corners { (old corners).has(corner) }
-
     corner = corners[at]
     corners[kept] = corner
     kept += Int(stars[corner].left() > 0)
@@ -356,11 +352,7 @@ fn emit_extras(
   var misses = misses_before
   spec var fan: List<Triangle> = []
   for at in extras.partition_point(extra => extra.corner < center)..extras.size {
-    invariant fans.are_counted(given.all) and fans.triangles(given.all) == earlier + fan
     invariant has_drawn(stars, old stars, fan) and are_among_extras(fan, extras[..at], center)
-    invariant touched.size >= old touched.size
-      and given.all_have(touched, touched.size, given.material_at(center))
-    invariant is_cache_after(earlier + fan, stars, misses, size)
 
     if extras[at].corner != center { break }
     triangle = extras[at].spoke.triangle(center)

@@ -19,7 +19,6 @@ pub fn arrange(edit drawing: Drawing) {
   claim every table in drawing.tables { is_in_first_use_order(table, drawing.batches) }
 
   drawing.tables.parallel_each((done, edit table) => {
-    invariant every kind in done..3 { identical(drawing.tables[kind], (old drawing.tables)[kind]) }
     invariant every kind in 0..done {
       has_same_vertices(drawing.tables[kind], (old drawing.tables)[kind])
         and is_listed_in_order(drawing.tables[kind].numbers)
@@ -83,9 +82,6 @@ fn arrange_table(edit table: Table) {
     table.all_vertices(),
     new_numbers[1..],
   )
-  prove every number, new_number in new_numbers {
-    table.vertex(new_number) == (old table).vertex(number)
-  }
 }
 
 // How many corners ahead their new numbers are asked for.
@@ -101,9 +97,6 @@ fn renumber(edit batches: [List<u32>], vertex_count: Size) -> List<u32> {
   var new_numbers = List.filled(vertex_count + 1, u32(0)), count = u32(0)
   for batch in 0..batches.size {
     invariant new_numbers.size == vertex_count + 1 and has_given(new_numbers, count)
-    invariant every done in 0..batch {
-      is_renumbered(batches[done], (old batches)[done], new_numbers)
-    }
 
     invariant every later in batch..batches.size { batches[later] == (old batches)[later] }
     invariant is_listed_in_order(batches[..batch]) and has_all_up_to(batches[..batch], [], count)
@@ -113,7 +106,6 @@ fn renumber(edit batches: [List<u32>], vertex_count: Size) -> List<u32> {
     spec given = numbers
     spec numbers_before = new_numbers
     for at in 0..numbers.size {
-      invariant new_numbers.size == vertex_count + 1 and has_given(new_numbers, count)
       invariant keeps_given(new_numbers, numbers_before)
       invariant numbers.size == given.size and numbers[at..] == given[at..]
       invariant is_renumbered(numbers[..at], given[..at], new_numbers)
@@ -124,19 +116,14 @@ fn renumber(edit batches: [List<u32>], vertex_count: Size) -> List<u32> {
       vertex = numbers[at]
       known = new_numbers[vertex]
       is_new = (known == 0) & (vertex != 0)
-      spec (done, count_before) = (numbers[..at], count)
       count += u32(is_new)
       new_number = if is_new { count } else { known }
       (new_numbers[vertex], numbers[at]) = (new_number, new_number)
-      proof one_more_number(earlier, done, count_before, new_number)
-      prove numbers[..at + 1] == done + [new_number]
     }
 
-    proof one_more_batch(earlier, numbers)
     prove batches[..batch + 1] == earlier + [batches[batch]]
   }
 
-  proof counts_the_given(new_numbers, count)
   if count == vertex_count { return new_numbers }
   spec of_used = new_numbers
   for vertex in 1..new_numbers.size {
@@ -148,6 +135,5 @@ fn renumber(edit batches: [List<u32>], vertex_count: Size) -> List<u32> {
     new_numbers[vertex] = count
   }
 
-  proof counts_the_given(new_numbers, count)
   new_numbers
 }

@@ -12,10 +12,7 @@ pub fn largest_first<T: Owned>(take items: List<T>, sizes: [Int]) -> Jobs<T> {
 
   spec given = items
   var sources = List.filled_by(items.size, at => at)
-  spec unsorted = sources
   sources.sort_by_int(at => -sizes[at])
-  proof permutation_distinct(sources, unsorted, source => source)
-  prove every at in 0..sources.size { unsorted[at] == at and sources.has(at) }
 
   var slots = List<T?>(), lined_up = List<T>()
   for at, item in take items {

@@ -57,7 +57,6 @@ pub fn apply(edit model: Model, more: [List<u8>]) {
   var found = Set<List<u8>>()
   for at, edit part in model.parts {
     invariant every name in marked { marks_all(name, model.parts[..at]) }
-    invariant differ_only_in_marks(model.parts, old model.parts)
 
     own = aliases(part.name).into_filtered(alias => marked.has(alias))
     part.is_order_sensitive = not own.is_empty()

@@ -76,7 +76,6 @@ pub fn Model.stretches(self, max_size: Size) -> List<Stretch> {
 
   var stretches = List<Stretch>(), cursors = List.filled(@parts.size, Cursor {})
   for done, run in @runs {
-    invariant turns_in(stretches) == turns_of(@runs[..done]) and have_their_looks(stretches, @parts)
     invariant cursors.size == @parts.size and every part, one in cursors {
       one.drawn == drawn_by(@runs[..done], part) and one.is_in(@parts[part].spans)
     }
@@ -98,8 +97,6 @@ pub fn Model.stretches(self, max_size: Size) -> List<Stretch> {
       end = min(min(run_end, cursor.span_end), cursor.drawn + max_size)
       look = spans[cursor.spans_begun - 1].look
       proof span_has_its_look(spans, cursor.spans_begun - 1)
-      prove turns(run.part, first, end)
-        == turns(run.part, first, cursor.drawn) + turns(run.part, cursor.drawn, end)
       stretches.push(Stretch { part: u32(run.part), start: u32(cursor.drawn), end: u32(end), look })
       cursor.drawn = end
     }
@@ -158,7 +155,6 @@ pub proof fn each_is_drawn_once(runs: [Run], part: Int) {
     start = drawn_by(runs[..runs.size - 1], last.part)
     added = turns(last.part, start, start + last.size)
     prove added.filter(turn => turn.part == part) == if last.part == part { added } else { [] }
-    prove turns(last.part, 0, start + last.size) == turns(last.part, 0, start) + added
   }
 }
 

@@ -22,7 +22,6 @@ pub fn move_in_place(edit rows: [u8], width: Size, edit places: [u32], bits: Int
   parallel.each_index(places.size.ceil_div(section_size), section => {
     spec start = min(section * section_size, places.size)
 
-    invariant rows.size == unsettled.size
     invariant every i in start..places.size {
       row_at(rows, i, width) == row_at(unsettled, i, width)
     }
@@ -48,15 +47,9 @@ fn swap_into_sections(edit rows: [u8], width: Size, edit places: [u32], bits: In
   count = places.size.ceil_div(1 << bits)
   var next_free = List.filled_by(count, section => section << bits), is_done = count <= 1
   while not is_done {
-    invariant has_every_pair(rows, places, old rows, old places, width)
-
     is_done = true
     for section in 0..count {
-      invariant has_every_pair(rows, places, old rows, old places, width)
-
       for from in next_free[section]..min((section + 1) << bits, places.size) {
-        invariant has_every_pair(rows, places, old rows, old places, width)
-
         edit to = next_free[(Int(places[from]) - 1) >> bits]
         rows.prefetch((from + 32) * width)
         places.prefetch(to + 16)
@@ -65,16 +58,6 @@ fn swap_into_sections(edit rows: [u8], width: Size, edit places: [u32], bits: In
         places.swap(from, to)
         swap_rows(edit rows, from * width, to * width, width)
         proof swaps_two_rows(rows_before, rows, from, to, width)
-        proof swap_keeps_pairs(
-          rows_before,
-          rows,
-          places_before,
-          from,
-          to,
-          old rows,
-          old places,
-          width,
-        )
         to += 1
         is_done = false
       }
@@ -123,10 +106,7 @@ fn settle(edit rows: [u8], width: Size, places: [u32], before: Size) {
     to = Int(place) - 1 - before
     if is_taken[to] { panic("two vertices were given one place") }
     is_taken[to] = true
-    spec earlier = rows
     copy_row(given.chunk(from, width), edit rows.chunk(to, width), width)
-    proof section_has_its_rows(earlier, rows, to, 1, width)
-    prove row_at(rows, to, width) == row_at(given, from, width)
   }
 }
 

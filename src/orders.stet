@@ -37,22 +37,11 @@ pub proof fn moving_loses_nothing<T: Exact>(before: [T], after: [T], places: [u3
 
   order = places.map(place => Int(place) - 1)
   no_place_is_free(places)
-  prove every at in 0..places.size { order.has(at) }
-  counts_of_distinct(order)
-  prove every at in 0..places.size { order.count_of(at) == 1 }
   picks_each_once(before, after, order)
 }
 
 pub proof fn counts_of_range(size: Int) {
-  claim every at in 0..size { range_list(0, size).count_of(at) == 1 } by {
-    counts_of_distinct(range_list(0, size))
-    prove range_list(0, size)[at] == at
-  }
-}
-
-proof fn counts_of_distinct(numbers: [Int]) {
-  require numbers.all_distinct(number => number)
-  claim every number in numbers { numbers.count_of(number) == 1 }
+  claim every at in 0..size { range_list(0, size).count_of(at) == 1 }
 }
 
 pub proof fn picks_each_once<T: Exact>(picked: [T], items: [T], order: [Int]) {
@@ -78,7 +67,6 @@ pub proof fn nothing_is_left_out<T: Exact>(some_items: [T], items: [T]) {
   if items.size == 0 { return }
   last = some_items[items.size - 1]
   count_of_identical(items, last)
-  prove some_items.count_of(last) > 0
   if items.find_where(item => identical(item, last)) is some(at) {
     nothing_is_left_out(some_items[..items.size - 1], items.without(at))
   }

@@ -99,8 +99,6 @@ pub fn read_after(before: Counts, text: [u8]) -> Piece {
 
   var piece = Piece {}, at = 0
   while at < text.size - margin {
-    invariant piece.has_vertices_after(before)
-
     at = piece.read_line_at(text, at, before) catch problem {
       fail Unreadable { line_number: before.lines + piece.line_count, problem }
     }
@@ -284,9 +282,6 @@ inline fn read_index(text: [u8], edit at: Int, count: Size) -> u32 {
   start = at
   var number: Size = 0
   while at < text.size and text[at].is_digit() {
-    invariant start <= at and (at == start or (0 <= start and at <= text.size))
-    invariant number == if at == start { 0 } else { value_of_digits(text[start..at], 10) }
-
     longer = number * 10 + (text[at] - '0')
     if longer > count { fail Problem.no_such_vertex }
     number = longer

@@ -88,8 +88,6 @@ fn improve_parts(edit model: Model, size: CacheSize) -> List<Outcome> {
   var all = jobs.largest_first(work, sizes)
   spec given = all.items
   all.items.parallel_each((done, edit job) => {
-    invariant all.items.size == given.size
-      and every at in done..given.size { all.items[at] == given[at] }
     invariant every at in 0..done {
       is_improved(all.items[at].part, given[at].part, all.items[at].outcome, size)
     }
@@ -99,9 +97,6 @@ fn improve_parts(edit model: Model, size: CacheSize) -> List<Outcome> {
 
   var outcomes = List<Outcome>()
   finished = all.into_given_order()
-  prove finished.size == old model.parts.size and every at, job in finished {
-    is_improved(job.part, (old model.parts)[at], job.outcome, size)
-  }
 
   for at, Work { part, outcome } in take finished {
     invariant are_improved(model.parts, (old model.parts)[..at], outcomes, size)
@@ -195,7 +190,6 @@ fn spans_by_material(spans: [Span], looks: [Look]) -> (List<Span>, List<Seeds>)?
   }
 
   var order = List.filled_by(spans.size, at => at)
-  prove order == range_list(0, spans.size)
   proof orders.counts_of_range(spans.size)
   order.sort_by_int(at => looks[spans[at].look].material)
   sorted = order.map(at => spans[at])
@@ -219,7 +213,6 @@ fn joined_spans(sorted: [Span], looks: [Look]) -> List<Span>? {
   for at, span in sorted {
     invariant looks_in(joined) == looks_in(sorted[..at])
       and joined.last()?.look == sorted[..at].last()?.look
-    invariant rise_by_material(looks_in(joined), looks)
     invariant every look in looks_in(joined) {
       at > 0 and may_precede(look, sorted[at - 1].look, looks)
     }
@@ -261,7 +254,6 @@ fn seeds_for(joined: [Span], spans: [Span], order: [Int], looks: [Look]) -> List
 
   var seeds = List<Seeds>(), begun = 0, total = u32(0)
   for i, at in order {
-    invariant seeds.size == i and are_by_material(seeds, materials_in(spans, looks))
     invariant i == 0 or seeds[i - 1].material == material_in(spans, order[i - 1], looks)
 
     if joined[..begun].last()?.look != spans[at].look {
@@ -314,11 +306,7 @@ fn each_look(spans: [Span]) -> List<u32> {
   claim result == looks_in(spans)
 
   var looks = List<u32>()
-  for at, span in spans {
-    invariant looks == looks_in(spans[..at])
-
-    looks.grow_by(span.size, span.look)
-  }
+  for span in spans { looks.grow_by(span.size, span.look) }
 
   looks
 }

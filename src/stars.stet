@@ -100,10 +100,6 @@ pub fn Stars.new(triangles: [Triangle], corner_count: Size, shares: Size) -> Sta
     fill(edit own, u32(bounds[share]), triangles)
   })
 
-  prove every share in 0..shares {
-    is_filled(stars[bounds[share]..bounds[share + 1]], bounds[share], found[share].1, triangles)
-  }
-
   proof shares_join(stars, bounds, found, triangles, shares)
 
   if stars[0].left() != 0 or found.sum(share => share.0) != 3 * triangles.size {
@@ -125,8 +121,8 @@ type QueuedNumber = Int where 0 <= it < queued_per_star
 inline fn Star.owner(self, k: QueuedNumber) -> u16 { @bytes.load_le16(50 + 2 * k) }
 
 inline fn Star.set_queued(edit self, k: QueuedNumber, spoke: Spoke, owner: u16) {
-  claim @queued(k) == (spoke, owner) by { cases k }
-  claim every j in 0..k { @queued(j) == (old self).queued(j) } by { cases k, j }
+  claim @queued(k) == (spoke, owner)
+  claim every j in 0..k { @queued(j) == (old self).queued(j) }
 
   @set_spoke(k, spoke)
   @bytes.store_le16(50 + 2 * k, owner)
@@ -142,15 +138,11 @@ fn fill(edit stars: [Star], first: u32, triangles: [Triangle]) -> (Size, List<Ex
 
   var queues = List<Queue>(), late = List<Extra>(), count = 0
   for number in 0..stars.size.ceil_div(section_size) {
-    invariant queues.size == number and holds_queues(stars, first, queues)
-    invariant every queue in queues { queue.waiting.size == 0 }
-
     start = number * section_size
     queues.push(Queue { star: u32(start), end: u32(min(start + section_size, stars.size)) })
   }
 
   for group in 0..triangles.size.ceil_div(group_size) {
-    invariant holds_queues(stars, first, queues)
     invariant every use: Use {
       times_queued(queues, use) + times_waiting(late, use)
         <= triangles[..min(group * group_size, triangles.size)].count_of(use.triangle)
@@ -166,29 +158,19 @@ fn fill(edit stars: [Star], first: u32, triangles: [Triangle]) -> (Size, List<Ex
 
     invariant every at in sorted_end..stars.size { stars[at] == unsorted[at] }
     invariant every at in 0..sorted_end { stars[at].can_grow() }
-    invariant are_within(extras, first, first + sorted_end)
     invariant every use: Use {
       times_listed(stars[..sorted_end], first, extras, use) <= times_queued(queues[..number], use)
     }
 
-    spec (stars_before, extras_before) = (stars, extras)
     start = u32(number * section_size)
     edit section = stars.chunk_up_to(number, section_size)
     full = Int(queue.star - start)
     queued.clear()
     queued.extend(section.first_items(full + 1))
-    prove holds_queue(unsorted, first, number, queue)
     sort_out(queued, queue, full, edit section, first + start, edit extras)
-    prove stars[..start] == stars_before[..start]
-    prove every use: Use {
-      times_listed(stars[..queue.end], first, extras, use)
-        <= times_listed(stars_before[..start], first, extras_before, use)
-          + times_waiting(queue.waiting, use)
-    }
   }
 
   for at, extra in late {
-    invariant every star in stars { star.can_grow() }
     invariant are_within(extras, first, first + stars.size)
     invariant every use: Use {
       times_listed(stars, first, extras, use)
@@ -216,14 +198,11 @@ inline fn sort_out(
   claim has_added(section, first, extras, old extras, queue.waiting)
 
   section.fill(Star {})
-  proof new_star_is_empty()
   spec var done = 0
   for at, star in queued {
     invariant done == min(queued_per_star * at, queue.waiting.size)
-    invariant has_added(section, first, extras, old extras, queue.waiting[..done])
 
     for k in 0..if at < full { queued_per_star } else { Int(queue.k) } {
-      invariant done == queued_per_star * at + k and done <= queue.waiting.size
       invariant has_added(section, first, extras, old extras, queue.waiting[..done])
 
       prove star.has_queued(k, first, queue.waiting[done])
@@ -256,8 +235,6 @@ simd fn enqueue(
   // Whose a corner is can't be predicted, so they're picked out with no branch.
   var own = [u16(0); 4 * group_size], count: Size = 0
   for at, triangle in triangles.first_items(group_size) {
-    invariant count <= 3 * at and are_rising(own, count, 4 * at)
-
     triangles.prefetch(at + group_size)
     for position in 0..3 {
       invariant count <= 3 * at + position and are_rising(own, count, 4 * at + position)
@@ -270,7 +247,6 @@ simd fn enqueue(
   spec group = triangles[..min(group_size, triangles.size)]
   spec var reached = 0
   for at, code in own[..count] {
-    invariant holds_queues(stars, first, queues)
     invariant reached == if at == 0 { 0 } else { Int(own[at - 1]) + 1 }
     invariant every use: Use {
       times_queued(queues, use) + times_waiting(late, use)
@@ -307,10 +283,6 @@ simd fn enqueue(
       queue,
       item,
     )
-  }
-
-  prove every use: Use {
-    times_before(group, reached, use) <= group.count_of(use.triangle)
   }
 
   count

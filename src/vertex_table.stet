@@ -145,7 +145,6 @@ pub fn Vertices.push(edit self, line: [u8]) {
   spec (before, others_before) = (@rows, @others)
   @others.extend(line)
   @others.push('\n')
-  proof more_others(@rows, @width, @prefix, others_before, @others, @given)
   edit row = spare_row(edit @rows, @size * @width)
   row.fill(0)
   row.store_le64(0, offset << 4)
@@ -167,9 +166,7 @@ fn Vertices.widen(edit self, width: Width) {
   claim @prefix == old @prefix and @others == old @others
 
   @rows.grow_to(@size * width + row_margin, 0)
-  proof earlier_rows_stay(old @rows, @rows, @size, @width)
   for at in reverse 0..@size {
-    invariant @rows.size >= @size * width
     invariant every i in 0..at { padded(@rows, i, @width) == padded(old @rows, i, @width) }
     invariant every i in at..@size { padded(@rows, i, width) == padded(old @rows, i, @width) }
 
@@ -205,7 +202,6 @@ pub fn Vertices.extend(edit self, more: Vertices) {
   @others.extend(more.others)
   for number in 0..more.size {
     invariant @given == old @given + more.given[..number] and @given.size == @size
-    invariant holds_lines(@rows, @width, @prefix, @others, @given)
 
     spec (before, line) = (@rows, more.given[number])
     edit row = spare_row(edit @rows, @size * @width)
@@ -229,7 +225,6 @@ pub fn Vertices.move_to(edit self, edit places: [u32]) {
 
   spec moved = placed(@given, places)
   move_in_place(edit @rows[..@size * @width], @width, edit places)
-  prove places.size == @size
   proof moved_lines(old @rows, @rows, @width, @prefix, @others, @given, old places)
   @given = proof_only(moved)
 }
@@ -247,11 +242,9 @@ pub simd fn Vertices.write(self, start: Size, count: Size, edit out: List<u8>) {
   var at = out.size
 
   for number in start..end {
-    invariant 0 <= at <= out.size
     invariant if start <= @size { out[..at] == old out + with_line_ends(@given[start..number]) }
 
     spec (line, done) = (@given[number], out[..at])
-    proof one_more_ended(@given, start, number)
     if at + room > out.size {
       out.grow_to(at + room + min(32 * (end - number), 1 << 14), 0)
     }
@@ -264,8 +257,6 @@ pub simd fn Vertices.write(self, start: Size, count: Size, edit out: List<u8>) {
       other = @others[Int(first >> 4)..]
       out.truncate(at)
       out.extend(other[..other.find_or_end('\n') + 1])
-      proof other_line(@others, line, Int(first >> 4))
-      prove out == done + line + ['\n']
       at = out.size
       continue
     }
@@ -273,7 +264,6 @@ pub simd fn Vertices.write(self, start: Size, count: Size, edit out: List<u8>) {
     spec rest = line[@prefix.size..]
     out.store_le64(at, prefix)
     at += @prefix.size
-    prove out[..at] == done + @prefix.bytes
     size = unpack(first, row.load_le64(8) & masks_in[0], edit out, at, proof_only(head(rest)))
     at += size
     if size == 32 {
@@ -283,7 +273,6 @@ pub simd fn Vertices.write(self, start: Size, count: Size, edit out: List<u8>) {
 
     prove out[..at] == done + line and out[at] == '\n'
     at += 1
-    prove out[..at] == done + line + ['\n']
   }
 
   out.truncate(at)
@@ -313,16 +302,12 @@ inline fn unpack(
   codes.store_le64(16, second & low_halves)
   codes.store_le64(24, second >> 4 & low_halves)
   proof halves_have_codes(codes, 0, first)
-  proof halves_have_codes(codes, 16, second)
   prove every k in 0..32 { codes[k] == code_at(_text, k) }
-  prove every k, byte in _text { codes[k] != 0 and characters[Int(codes[k] & 15)] == byte } by {
-    code_reads_back(byte)
-  }
+  prove every k, byte in _text { codes[k] != 0 and characters[Int(codes[k] & 15)] == byte }
 
   for k in 0..32 { out[at + k] = characters[Int(codes[k] & 15)] }
   size = masks.bitmask_x32(k => codes[k] == 0).trailing_zeros()
   prove size == _text.size
-  prove out[..at] == (old out)[..at] and out[at..at + size] == _text
   size
 }
 

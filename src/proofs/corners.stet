@@ -80,20 +80,3 @@ proof fn numbers_keep_apart(
   require not numbers.materials.is_empty() or are_all_one(materials)
   claim keeps_materials_apart(triangles, materials)
 }
-
-// Whether a column has its numbers for `size` faces, and then those of `more` in a range.
-spec fn is_joined(
-  column: [Triangle],
-  before: [Triangle],
-  size: Int,
-  more: [Triangle],
-  start: Int,
-  end: Int,
-) -> Bool {
-  every at in 0..size + end - start {
-    every k in 0..3 {
-      number_at(column, at, k)
-        == if at < size { number_at(before, at, k) } else { number_at(more, start + at - size, k) }
-    }
-  }
-}

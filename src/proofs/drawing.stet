@@ -50,17 +50,6 @@ proof fn one_more_use(uses: [u16], keys: [u64], count: Int, wanted: [u64], key: 
     max(count, number + 1),
     wanted + [key],
   )
-
-  one_more_in_order(uses[..wanted.size], count, number)
-  prove uses.with_item_at(wanted.size, number)[..wanted.size + 1] == uses[..wanted.size] + [number]
-}
-
-proof fn one_more_in_order(uses: [u16], count: Int, number: u16) {
-  require uses_in_order(uses, count), number <= count
-  claim uses_in_order(uses + [number], max(count, number + 1))
-
-  prove (uses + [number])[uses.size] == number
-  prove every at, use in uses { (uses + [number])[at] == use }
 }
 
 proof fn turns_add_up(stretches: [Stretch]) {

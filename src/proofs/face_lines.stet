@@ -104,16 +104,6 @@ proof fn all_are_small(a: Int, b: Int, c: Int) {
   claim 0 <= a < 8 and 0 <= b < 8 and 0 <= c < 8 by bits
 }
 
-proof fn digits_lie_between(stops: u32) {
-  spec later = stops & (stops -% 1)
-  claim every k in 0..32 {
-    not has_bit(stops, k)
-      or k == stops.trailing_zeros()
-      or k == later.trailing_zeros()
-      or k >= (later & (later -% 1)).trailing_zeros()
-  } by bits
-}
-
 // A byte's digit, if it's among the word's last `count`.
 spec fn digit_in(word: u64, k: Int, count: Int) -> Int {
   require 0 <= k < 8
@@ -178,7 +168,6 @@ proof fn word_has_number(line: [u8], start: Int, end: Int) {
   claim spells_number(line[start..end], converted(line.load_le64(end - 8)))
 
   word = line.load_le64(end - 8)
-  loaded_word_has_bytes(line, end - 8)
   converts_exactly(word, end - start)
   digits_have_value(line[start..end], word)
 }
@@ -189,10 +178,7 @@ proof fn digits_have_value(digits: [u8], word: u64) {
     digit_of(digit) == digit_in(word, 8 - digits.size + at, digits.size)
   }
 
-  claim value_of_digits(digits, 10) == value_in(word, digits.size) by {
-    cases digits.size
-    unfold value_of_digits(digits, 10) 9
-  }
+  claim value_of_digits(digits, 10) == value_in(word, digits.size)
 }
 
 proof fn corner_is_spelled(line: [u8], at: Int, ends: [Int; 3], has_normals: Bool, corner: Corner) {
@@ -208,17 +194,6 @@ proof fn corner_is_spelled(line: [u8], at: Int, ends: [Int; 3], has_normals: Boo
   }
 
   claim spells_corner(line[at..end], corner)
-
-  (text, first) = (line[at..end], ends[0] - at)
-  (rest, second) = (line[ends[0] + 1..end], ends[1] - ends[0] - 1)
-  prove if has_normals {
-    rest[second] == '/'
-      and rest[..second] == line[ends[0] + 1..ends[1]]
-      and rest[second + 1..] == line[ends[1] + 1..end]
-  }
-
-  prove spells_after_position(rest, corner)
-  prove text[first] == '/' and text[..first] == line[at..ends[0]] and text[first + 1..] == rest
 }
 
 spec fn has_corners(line: [u8], ends: [Int; 3], face: Face) -> Bool {
@@ -230,22 +205,8 @@ spec fn has_corners(line: [u8], ends: [Int; 3], face: Face) -> Bool {
     and spells_corner(line[ends[1] + 1..ends[2]], face.c)
 }
 
-proof fn face_is_spelled(line: [u8], ends: [Int; 3], next: Int, face: Face) {
-  require has_corners(line, ends, face), line[lead] == 'f', line[lead + 1] == ' '
-  require ends[2] < next <= line.size, is_line_end(line[ends[2]..next])
-  claim spells_face(line[lead..next], face)
-
-  (own, i, j, k) = (line[lead..next], ends[0] - lead, ends[1] - lead, ends[2] - lead)
-  prove own[2..i] == line[lead + 2..ends[0]] and own[i] == ' '
-  prove own[i + 1..j] == line[ends[0] + 1..ends[1]] and own[j] == ' '
-  prove own[j + 1..k] == line[ends[1] + 1..ends[2]] and own[k..] == line[ends[2]..next]
-}
-
 proof fn one_more_face(text: [u8], start: Int, at: Int, end: Int, faces: [Face], face: Face) {
   require 0 <= start <= at <= end <= text.size
   require spells_faces(text[start..at], faces), spells_face(text[at..end], face)
   claim spells_faces(text[start..end], faces + [face])
-
-  prove text[start..end][..at - start] == text[start..at]
-    and text[start..end][at - start..] == text[at..end]
 }

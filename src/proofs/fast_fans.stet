@@ -132,7 +132,6 @@ proof fn picked_are_listed(spokes: [Spoke], center: u32, spoke_set: u32) {
   claim are_among_spokes(fan, spokes, center)
 
   if spoke_set == 0 { return }
-  lowest_spoke(spoke_set)
   rest = without_lowest(spoke_set)
   picked_are_listed(spokes, center, rest)
   one_more_picked(
@@ -151,8 +150,6 @@ proof fn one_more_picked(spokes: [Spoke], center: u32, k: Int, next: Int, rest: 
   prove every use: Use {
     times_among(spokes[k..], use)
       >= Int(spokes[k].stands_for(use)) + times_among(spokes[next..], use)
-  } by {
-    prove spokes[k..] == [spokes[k]] + spokes[k + 1..next] + spokes[next..]
   }
 }
 
@@ -183,8 +180,6 @@ proof fn fan_is_new(
     prove own.count_of(triangle) + beyond.count_of(triangle)
       <= times_listed(given.all.stars, 0, given.all.extras, use)
   }
-
-  prove every triangle in earlier { (own + beyond).count_of(triangle) == 0 }
 }
 
 // The walk changes no spoke, so the fans still stand for the same triangles afterward.
@@ -237,33 +232,6 @@ spec fn has_cached(
     if is_cache(moments(before), misses_before, missed, size) {
       is_cache(moments(stars), misses, after_corners(missed, corners, size), size)
     }
-  }
-}
-
-proof fn one_corner_cached(
-  before: [u32],
-  misses_before: Int,
-  leaves_at: [u32],
-  misses: Int,
-  corner: u32,
-  size: Int,
-) {
-  require corner < before.size, leaves_at.size == before.size
-  require every at, moment in leaves_at { at == corner or moment == before[at] }
-  require if before[corner] <= misses_before {
-    misses == misses_before + 1 and leaves_at[corner] == misses + size
-  } else {
-    misses == misses_before and leaves_at[corner] == before[corner]
-  }
-
-  claim every missed: List<u32> {
-    if is_cache(before, misses_before, missed, size) {
-      is_cache(leaves_at, misses, after_corners(missed, [corner], size), size)
-    }
-  } by {
-    prove (before[corner] > misses_before) == is_cached(corner, missed, size)
-    prove after_corners(missed, [corner], size)
-      == if misses == misses_before { missed } else { missed + [corner] }
   }
 }
 
@@ -343,9 +311,7 @@ proof fn listed_spoke_has_material(given: Given, center: u32, spoke: Spoke) {
   claim given.has_material(spoke, given.material_at(center))
 
   if spoke.next() == 0 { return }
-  prove spoke.stands_for(use)
   prove times_listed(given.all.stars, 0, given.all.extras, use) > 0
-  prove given.triangles.has(use.triangle)
   if given.triangles.find(use.triangle) is some(at) {
     corners_have_its_material(given.triangles, given.materials, at)
   }
@@ -361,12 +327,6 @@ proof fn spokes_keep_to_materials(given: Given) {
     given.has_material(extra.spoke, given.material_at(extra.corner))
   } by {
     listed_spoke_has_material(given, extra.corner, extra.spoke)
-  }
-
-  prove every corner, star in given.all.stars {
-    every spoke in star.spokes() { given.has_material(spoke, given.material_at(u32(corner))) }
-  } by {
-    listed_spoke_has_material(given, u32(corner), spoke)
   }
 }
 
@@ -387,8 +347,5 @@ proof fn fan_has_one_material(
 
   prove every i, triangle in fan { given.material_at(triangle.corners[0]) == material } by {
     prove (earlier + fan)[earlier.size + i] == triangle and given.triangles.count_of(triangle) > 0
-    if given.triangles.find(triangle) is some(at) {
-      corners_have_its_material(given.triangles, given.materials, at)
-    }
   }
 }

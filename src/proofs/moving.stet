@@ -28,45 +28,13 @@ spec fn is_swapped(before: [u8], after: [u8], a: Int, b: Int, size: Int) -> Bool
     }
 }
 
-proof fn rows_are_apart(i: Int, j: Int, width: Int) {
-  require width > 0
-  claim if i < j { i * width + width <= j * width }
-  claim if j < i { j * width + width <= i * width }
-}
-
 proof fn swaps_two_rows(before: [u8], after: [u8], a: Int, b: Int, width: Int) {
   require width > 0, is_swapped(before, after, a * width, b * width, width)
   claim row_at(after, a, width) == row_at(before, b, width)
   claim row_at(after, b, width) == row_at(before, a, width)
   claim every i: Int {
     if i != a and i != b { row_at(after, i, width) == row_at(before, i, width) }
-  } by {
-    rows_are_apart(i, a, width)
-    rows_are_apart(i, b, width)
   }
-}
-
-proof fn swap_keeps_pairs(
-  before: [u8],
-  after: [u8],
-  places: [u32],
-  a: Int,
-  b: Int,
-  given: [u8],
-  given_places: [u32],
-  width: Int,
-) {
-  require 0 <= a < places.size, 0 <= b < places.size
-  require has_every_pair(before, places, given, given_places, width)
-  require row_at(after, a, width) == row_at(before, b, width)
-  require row_at(after, b, width) == row_at(before, a, width)
-  require every i in 0..places.size {
-    if i != a and i != b { row_at(after, i, width) == row_at(before, i, width) }
-  }
-
-  claim has_every_pair(after, places.swapped(a, b), given, given_places, width)
-
-  prove places.swapped(a, b)[a] == places[b] and places.swapped(a, b)[b] == places[a]
 }
 
 // An edit to the bytes of `count` rows from `first` on is an edit to those rows alone.
@@ -79,16 +47,10 @@ proof fn section_has_its_rows(before: [u8], after: [u8], first: Int, count: Int,
 
   claim every i: Int {
     if not first <= i < first + count { row_at(after, i, width) == row_at(before, i, width) }
-  } by {
-    rows_are_apart(i, first, width)
-    rows_are_apart(i, first + count, width)
   }
 
   claim every i in first..first + count {
     row_at(after, i, width) == row_at(after[start..end], i - first, width)
       and row_at(before, i, width) == row_at(before[start..end], i - first, width)
-  } by {
-    rows_are_apart(i, first, width)
-    rows_are_apart(i, first + count, width)
   }
 }

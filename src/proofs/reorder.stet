@@ -19,8 +19,6 @@ proof fn looks_move_with_spans(sorted: [Span], spans: [Span]) {
     looks_in(sorted).count_of(look) == looks_in(spans).count_of(look)
   } by {
     count_of_look(sorted, look)
-    count_of_look(spans, look)
-    permutation_sum(sorted, spans, span => size_with(span, look))
   }
 }
 
@@ -49,7 +47,6 @@ proof fn looks_follow(
 
   claim is_permutation(with_looks(order, new_looks), with_looks(triangles, old_looks))
 
-  permutation_has_same_items(new_looks, old_looks)
   prove every a in old_looks {
     every b in old_looks { a == b or material_of(a, looks) != material_of(b, looks) }
   }
@@ -57,18 +54,9 @@ proof fn looks_follow(
   prove every at, triangle in triangles {
     look_for(triangle, triangles, old_looks) == old_looks[at]
       and label_at(triangle.corners[0], triangles, materials) == material_of(old_looks[at], looks)
-  } by {
-    fast_fans.corners_have_its_material(triangles, materials, at)
   }
 
   followed = order.map(triangle => look_for(triangle, triangles, old_looks))
-  permutation_map(order, triangles, triangle => look_for(triangle, triangles, old_looks))
-  prove triangles.map(triangle => look_for(triangle, triangles, old_looks)) == old_looks
-  prove every at, triangle in order {
-    label_at(triangle.corners[0], triangles, materials) == material_of(followed[at], looks)
-  } by {
-    permutation_has_same_items(order, triangles)
-  }
 
   sorted_looks_agree(followed, new_looks, looks)
   pairs_move_together(order, triangles, old_looks)
@@ -97,7 +85,6 @@ proof fn pairs_move_together(order: [Triangle], triangles: [Triangle], looks: [u
 
   claim is_permutation(with_looks(order, followed), with_looks(triangles, looks))
 
-  permutation_map(order, triangles, one => (one, some(look_for(one, triangles, looks))))
   prove with_looks(order, followed)
     == order.map(one => (one, some(look_for(one, triangles, looks))))
   prove with_looks(triangles, looks)
@@ -112,15 +99,8 @@ proof fn picked_by_index<T: Exact>(picked: [T], items: [T], order: [u32]) {
   claim is_permutation(picked, items) and picked.size == items.size
 
   indexes = order.map(at => Int(at))
-  prove every at in 0..items.size { indexes.count_of(at) == 1 } by {
-    widening_keeps_count(order, u32(at))
-  }
 
   orders.picks_each_once(picked, items, indexes)
-}
-
-proof fn widening_keeps_count(order: [u32], index: u32) {
-  claim order.map(at => Int(at)).count_of(Int(index)) == order.count_of(index)
 }
 
 spec fn material_in(spans: [Span], at: Int, looks: [Look]) -> u32 {

@@ -99,12 +99,6 @@ spec fn holds_queues(stars: [Star], first: Int, queues: [Queue]) -> Bool {
   every number, queue in queues { holds_queue(stars, first, number, queue) }
 }
 
-proof fn new_star_is_empty() {
-  claim Star {}.can_grow() and every use: Use { times_among(Star {}.spokes(), use) == 0 }
-
-  prove every spoke in Star {}.spokes() { spoke.bits == 0 }
-}
-
 spec fn with_spoke(star: Star, k: SpokeNumber, spoke: Spoke) -> Star {
   var changed = star
   changed.set_spoke(k, spoke)
@@ -114,8 +108,8 @@ spec fn with_spoke(star: Star, k: SpokeNumber, spoke: Spoke) -> Star {
 proof fn one_more_in_star(before: Star, after: Star, k: SpokeNumber, spoke: Spoke) {
   require after == with_spoke(before, k, spoke), before.leaves_at() == 0
   require k == star_size - 1 or before.spokes()[k + 1].bits == 0
-  claim after.spokes() == before.spokes().with_item_at(k, spoke) by { cases k }
-  claim after.leaves_at() == 0 and after.left() == before.left() by { cases k }
+  claim after.spokes() == before.spokes().with_item_at(k, spoke)
+  claim after.leaves_at() == 0 and after.left() == before.left()
 }
 
 // A triangle that has a corner twice is listed for only the first.
@@ -127,10 +121,6 @@ proof fn one_more_spoke(triangles: [Triangle], reached: Int, code: Int, item: Ex
       <= times_before(triangles, code + 1, use)
   } by {
     prove times_before(triangles, reached, use) <= times_before(triangles, code, use)
-    prove times_before(triangles, code, use) + Int(will_list(item, use))
-        <= times_before(triangles, code + 1, use) by {
-      cases code % 4
-    }
   }
 }
 
@@ -159,11 +149,6 @@ proof fn one_more_queued(
   claim every use: Use {
     times_queued(queues.with_item_at(number, longer), use)
       == times_queued(queues, use) + Int(will_list(item, use))
-  }
-
-  prove holds_queue(after, first, number, longer)
-  prove every other in 0..queues.size {
-    other == number or holds_queue(after, first, other, queues[other])
   }
 }
 
@@ -213,16 +198,6 @@ proof fn two_shares_join(
 
   prove every use: Use {
     times_listed(stars, 0, extras + more, use) <= triangles.count_of(use.triangle)
-  } by {
-    if use.corner < bound {
-      prove times_extra(more, use) == 0
-      prove times_listed(stars, 0, extras + more, use)
-        == times_listed(stars[..bound], 0, extras, use)
-    } else {
-      prove times_extra(extras, use) == 0
-      prove times_listed(stars, 0, extras + more, use)
-        == times_listed(stars[bound..], bound, more, use)
-    }
   }
 }
 

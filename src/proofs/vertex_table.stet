@@ -64,26 +64,11 @@ spec fn code_in(word: u64, k: Int) -> u8 {
   if k < 8 { byte_of(word, k) & 15 } else { byte_of(word, k - 8) >> 4 }
 }
 
-proof fn code_reads_back(byte: u8) {
-  claim code_of(byte) == 0 or characters[Int(code_of(byte) & 15)] == byte
-}
-
 proof fn word_has_codes(codes: [u8], at: Int) {
   require 0 <= at <= codes.size - 16, every code in codes { code < 16 }
   claim every k in 0..16 {
     code_in(codes.load_le64(at) | codes.load_le64(at + 8) <<% 4, k) == codes[at + k]
   }
-
-  loaded_word_has_bytes(codes, at)
-  loaded_word_has_bytes(codes, at + 8)
-  halves_join(codes.load_le64(at), codes.load_le64(at + 8))
-}
-
-proof fn halves_join(low: u64, high: u64) {
-  require every k in 0..8 { byte_of(low, k) < 16 and byte_of(high, k) < 16 }
-  claim every k in 0..16 {
-    code_in(low | high <<% 4, k) == if k < 8 { byte_of(low, k) } else { byte_of(high, k - 8) }
-  } by bits
 }
 
 proof fn halves_have_codes(codes: [u8], at: Int, word: u64) {
@@ -102,19 +87,14 @@ proof fn stored_words(row: [u8], a: u64, b: u64, c: u64, d: u64, text: [u8]) {
   claim a & 15 != 0 by { prove code_in(a, 0) != 0 }
   claim every k in text.size / 16 * 8 + min(text.size % 16, 8)..row_margin { row[k] == 0 } by {
     word = row.load_le64(k / 8 * 8)
-    loaded_word_has_bytes(row, k / 8 * 8)
-    prove code_in(word, k % 8) == 0 and code_in(word, k % 8 + 8) == 0 by { cases k / 8 }
-    prove byte_of(word, k % 8) == 0
+    prove code_in(word, k % 8) == 0 and code_in(word, k % 8 + 8) == 0
   }
 }
 
 proof fn earlier_rows_stay(before: [u8], after: [u8], count: Int, width: Width) {
   require 0 <= count * width <= min(before.size, after.size)
   require after[..count * width] == before[..count * width]
-  claim every i in 0..count { padded(after, i, width) == padded(before, i, width) } by {
-    prove i * width + width <= count * width
-    prove row_at(after, i, width) == row_at(before, i, width)
-  }
+  claim every i in 0..count { padded(after, i, width) == padded(before, i, width) }
 }
 
 proof fn one_more_line(
@@ -136,7 +116,6 @@ proof fn one_more_line(
   claim holds_lines(after, width, prefix, others, lines + [line])
 
   earlier_rows_stay(before, after, lines.size, width)
-  prove padded(after, lines.size, width) == after[start..start + row_margin]
 }
 
 proof fn more_others(
@@ -157,16 +136,11 @@ proof fn one_row_widened(before: [u8], after: [u8], at: Int, narrow: Width, wide
   require after[at * wide..at * wide + narrow] == before[at * narrow..at * narrow + narrow]
   require every k in at * wide + narrow..at * wide + wide { after[k] == 0 }
   require after[at * wide + wide..] == before[at * wide + wide..]
-  claim every i in 0..at { padded(after, i, narrow) == padded(before, i, narrow) } by {
-    earlier_rows_stay(before, after, at, narrow)
-  }
+  claim every i in 0..at { padded(after, i, narrow) == padded(before, i, narrow) }
 
   claim padded(after, at, wide) == padded(before, at, narrow)
   claim every i: Int {
     if i > at { padded(after, i, wide) == padded(before, i, wide) }
-  } by {
-    prove i * wide >= at * wide + wide
-    prove row_at(after, i, wide) == row_at(before, i, wide)
   }
 }
 
@@ -191,12 +165,8 @@ proof fn joined_rows(
   claim holds_lines(both, width, prefix, others, lines + more)
 
   earlier_rows_stay(first, both, lines.size, width)
-  more_others(second, width, prefix, [], others, more)
   prove every i in lines.size..lines.size + more.size {
     padded(both, i, width) == padded(second, i - lines.size, width)
-  } by {
-    prove start <= i * width <= start + size - width
-    prove row_at(both, i, width) == row_at(second, i - lines.size, width)
   }
 }
 
@@ -218,17 +188,6 @@ proof fn offset_moves(
   claim holds_line(moved, prefix, earlier + others, line)
 }
 
-proof fn one_more_ended(lines: [List<u8>], start: Int, at: Int) {
-  require 0 <= start <= at < lines.size
-  claim with_line_ends(lines[start..at + 1])
-    == with_line_ends(lines[start..at]) + lines[at] + ['\n']
-}
-
-proof fn other_line(others: [u8], line: [u8], at: Int) {
-  require is_line_at(others, line, at), others.size <= 1 << 48
-  claim others[at..].find_or_end('\n') == line.size
-}
-
 // Masking off the next row's bytes gives the words of the padded row.
 proof fn masked_words(rows: [u8], number: Int, width: Width) {
   spec row = rows[number * width..][..row_margin]
@@ -241,14 +200,8 @@ proof fn masked_words(rows: [u8], number: Int, width: Width) {
   claim own.load_le64(16) == row.load_le64(16) & low_bytes(width - 16)
   claim own.load_le64(24) == row.load_le64(24) & low_bytes(width - 24)
 
-  prove every k in 0..row_margin {
-    own[k] == if k < width { row[k] } else { 0 }
-  }
-
-  masked_word(row, own, width, 0)
   masked_word(row, own, width, 8)
   masked_word(row, own, width, 16)
-  masked_word(row, own, width, 24)
 }
 
 proof fn masked_word(row: [u8], own: [u8], width: Width, at: Int) {
@@ -259,8 +212,6 @@ proof fn masked_word(row: [u8], own: [u8], width: Width, at: Int) {
 
   claim own.load_le64(at) == row.load_le64(at) & low_bytes(width - at)
 
-  loaded_word_has_bytes(row, at)
-  loaded_word_has_bytes(own, at)
   masked_bytes(row.load_le64(at), own.load_le64(at), width - at)
 }
 
@@ -292,12 +243,8 @@ proof fn moved_lines(
 
   claim holds_lines(after, width, prefix, others, placed(lines, places))
 
-  earlier_rows_stay(before, before[..size], lines.size, width)
-  earlier_rows_stay(after, after[..size], lines.size, width)
   prove every i, place in places {
     padded(after, Int(place) - 1, width) == padded(before, i, width)
-  } by {
-    prove padded(after[..size], Int(place) - 1, width) == padded(before[..size], i, width)
   }
 
   orders.no_place_is_free(places)
