@@ -23,7 +23,7 @@ pub fn can_order(triangle_count: Size, corner_count: Size) -> Bool {
 // The fans in order. Each is a center, and a bit for each of its spokes that was emitted. If it has
 // no bits, it's one extra spoke, and has that one's index in place of a center.
 data Fans {
-  given: ProofOnly<Given>,
+  given: ProofOnly<Given>,  // What the walk started from.
   centers: List<u32> = [],
   spoke_sets: List<u8> = [],
   triangle_count: Size = 0,

@@ -97,7 +97,6 @@ fn renumber(edit batches: [List<u32>], vertex_count: Size) -> List<u32> {
   var new_numbers = List.filled(vertex_count + 1, u32(0)), count = u32(0)
   for batch in 0..batches.size {
     invariant new_numbers.size == vertex_count + 1 and has_given(new_numbers, count)
-
     invariant every later in batch..batches.size { batches[later] == (old batches)[later] }
     invariant is_listed_in_order(batches[..batch]) and has_all_up_to(batches[..batch], [], count)
 

@@ -77,7 +77,7 @@ fn save_drawing(drawing: Drawing, path: Path) {
 
 // Returns the report.
 fn run(options: Options) -> Text {
-  // No step is left out, and nothing is saved over the model.
+  // No step is left out.
   claim before reorder(_, _) { marks.apply returned _ }
   claim before save_drawing(drawing, _) {
     reorder returned _

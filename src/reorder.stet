@@ -97,7 +97,6 @@ fn improve_parts(edit model: Model, size: CacheSize) -> List<Outcome> {
 
   var outcomes = List<Outcome>()
   finished = all.into_given_order()
-
   for at, Work { part, outcome } in take finished {
     invariant are_improved(model.parts, (old model.parts)[..at], outcomes, size)
 

@@ -129,6 +129,7 @@ inline fn Star.set_queued(edit self, k: QueuedNumber, spoke: Spoke, owner: u16) 
 }
 
 // The next spoke goes in place `k` of `star`. The queue is full when that reaches `end`.
+// `waiting` is what has been queued, for proofs.
 data Queue { star: u32, k: u32 = 0, end: u32, waiting: ProofOnly<List<Extra>> = proof_only([]) }
 
 // Fills the stars of the corners from `first` on. Returns their count of spokes, and their extras.
