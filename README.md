@@ -43,19 +43,39 @@ Some models get the same answer more slowly:
 - A model that comes through a pipe is held in memory whole.
 
 ## What's proved
-These are about the model in memory, for each step that finishes.
-- Reordering a part that's flagged as order-sensitive leaves it as it was.
-- Reordering a part changes only its list of triangles and their materials and smoothing groups, and not its name or its table of corners.
-- The count of misses before is exactly that of a first-in, first-out cache.
-- A part changes only if the count for its new order is lower. That this second count is right is only tested.
-- The plain walk lists each triangle exactly once. Most parts get the fast walk, which is only tested.
+These hold for every model, for each step that finishes. They're about the model in memory, from the end of reading to the start of writing, unless they say otherwise.
+
+**Reordering,** by the fast walk or the plain one (`reorder`):
+- No triangle is lost, doubled or invented. Each keeps its corners in their order, its material, its smoothing group and its part. For the fast walk, this rests on the run-time checks below.
+- A part that's flagged as order-sensitive is left as it was, and such parts take their turns as they did.
+- The counts of misses, before and after, are exactly those of a first-in, first-out cache of the part's numbered corners. A part changes only if its count falls.
+- After scattered parts are gathered, each triangle is still drawn once, in its part's sequence (`model.each_is_drawn_once`). The writer is handed just those triangles, each with its own part, material, smoothing group and corners (`Drawing.new`).
+
+**Moving the vertices** (`first_use.arrange`):
+- Every corner keeps its position, texture coordinates, normal and paint, and no vertex is lost or altered.
+- Each of the three tables ends in first-use order.
+
+**Pieces of the reading and writing:**
+- A vertex line that's put in a table is written out byte for byte, however it's packed and moved meanwhile (`Vertices`).
+- The fast reader of faces adds just the numbers that are written in the lines it takes (`read_faces`). Of the slow one, that's proved for each number by itself (`read_index`).
+- No face that's accepted refers to a vertex that the model lacks (`Reader`).
+- Numbering a part's corners leaves each triangle the corners of its face, and gives two materials no number in common (`corners.number`). The fast walk relies on the second, and the command is proved to give it only such parts.
+- A part is flagged if one of its names is marked, by a comment or on the command line (`marks.apply`). What its names are, and which comments are marks, is only tested.
+
+## What's checked at run time
+It isn't proved that a run finishes. A bug that broke one of these would stop it, with no output saved.
+- The fast walk checks that it emitted as many triangles as the part has, and that each fan left its center none. Given those, it's proved that they're the same triangles.
+- Indexes and sums are checked.
 
 ## What's only tested
-- That reordering loses, doubles and invents no triangle, and that each keeps its corners in their order, its material and its part. The fast walk is compared with the plain one, and that with a slow version of the method.
-- That moving the vertices loses none, leaves every corner with the same position, texture coordinates, normal and paint, and ends in first-use order.
-- Reading and writing OBJ, packing vertex lines, telling which corners are the same, finding the parts that a mark names, running the steps over all the parts, and gathering scattered parts. Generated files are compared before and after by a separate, slow reader.
+- The rest of reading OBJ: cutting the file into lines and pieces, joining those, putting each face in its part with its material, and refusing a face that comes before its vertices.
+- The rest of writing it: the text of faces, names, materials and paint, and the order of the pieces. Generated files are compared before and after by a separate, slow reader.
+- That equal corners get one number. If they didn't, the counts of misses could be wrong.
+- That the new order is Tipsify's, and that a better order is taken. The fast walk is compared with the plain one, and that with a slow version of the method.
+- That a scattered part is gathered where it began, that triangles with no material stay first, and that unused vertices keep their order.
 - That the output, the counts and each refusal of a line are those of a slow, plain version of the whole command, in src/plain_run.tests, however the file is cut into pieces.
+- That a model which changes while it's being read in pieces is read again.
 - That the report prints the right numbers, and that the time is near-linear, on a million triangles and on awkward shapes.
 - That a failed run or a power cut leaves the old output or the new one, and never touches the model.
 
-Indexes and sums are checked at run time. NOTES.md has the decisions that the spec left open.
+The lemmas are in src/proofs/ and src/orders.stet. NOTES.md has the decisions that the spec left open.
