@@ -1,5 +1,6 @@
 // These tests run the real main on a simulated machine.
 import sim
+import tasks
 import server/scenarios { CommandResult, check_all_or_nothing, read_file, run_command, write_file }
 
 const vertices = "v 1 0 0\nv 2 0 0\nv 3 0 0\nv 4 0 0\nv 5 0 0\nv 6 0 0\nv 7 0 0\n"
@@ -193,5 +194,30 @@ test "a model that changes while it's being read is read again" with scenarios {
     // She gets the new model, until the change comes after the reading is over.
     outputs.dedup()
     expect outputs == ["{new_vertices}{new_faces}", "{old_vertices}{old_faces}"]
+  })
+}
+
+// An exporter has written `start`. Just before one of the program's file operations, it goes on
+// with `rest`, and pauses after each piece. Returns none if the run has fewer operations.
+fn run_during_export(operation: Int, start: Str, rest: [Text], pause: Duration) -> (Int, Text?)? {
+  write_file("in.obj", start)
+  write_file("out.obj", "earlier")
+  (ended, exported) = sim.pause_at_file_operation(
+    operation,
+    1ms,
+    () => run_command("in.obj out.obj"),
+    _ => for count in 1..=rest.size {
+      write_file("in.obj", "{start}{rest[..count].join("")}")
+      _ = tasks.sleep(pause)
+    },
+  )
+
+  if exported is none { none } else { (ended.exit_code, read_file("out.obj")) }
+}
+
+test "a model that's still being exported isn't saved in part" with scenarios {
+  scenarios.run(copy_in_small_pieces, autostart: false, () => {
+    outcome = run_during_export(5, "v 1\nv 2\n", ["f 1 2 2\n", "f 2 1 1\n"], 100ms)
+    expect outcome == (0, "v 1\nv 2\nf 1 2 2\nf 2 1 1\n")
   })
 }
