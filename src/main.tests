@@ -158,7 +158,11 @@ test "so it is for a model that's read in pieces" with scenarios {
 
 // With so many pieces, the last are read well after the first.
 fn copy_in_small_pieces() -> u8 {
-  var drawing = Drawing(read_model("in.obj", piece_size: 1) catch _ { return 1 })
+  model = read_model("in.obj", piece_size: 1) catch failure {
+    return if failure is Unreadable(_) { 1 } else { 2 }
+  }
+
+  var drawing = Drawing(model)
   first_use.arrange(edit drawing)
   save_drawing(drawing, "out.obj") catch _ { return 2 }
   0
@@ -219,5 +223,25 @@ test "a model that's still being exported isn't saved in part" with scenarios {
   scenarios.run(copy_in_small_pieces, autostart: false, () => {
     outcome = run_during_export(5, "v 1\nv 2\n", ["f 1 2 2\n", "f 2 1 1\n"], 100ms)
     expect outcome == (0, "v 1\nv 2\nf 1 2 2\nf 2 1 1\n")
+  })
+}
+
+type Start = Int where 10 <= it <= 40
+type BufferSize = Int where 1 <= it <= 30
+type Milliseconds = Int where 1 <= it <= 900
+
+test "once an export is seen under way, she gets all of the model or her earlier output" (
+  written: Start,
+  buffer_size: BufferSize,
+  pause_ms: Milliseconds,
+) with scenarios {
+  model = "v 1\nv 2\nv 3\n{"f 1 2 3\n".repeat(8)}"
+  rest = model.bytes[written..].chunks(buffer_size).map(piece => piece.utf8_lossy())
+  pause = Duration.from_ms(pause_ms)
+  scenarios.run(copy_in_small_pieces, autostart: false, () => {
+    // These come after the program's first look at the file, and before it has read it all.
+    outcome = run_during_export(each(2, 3, 9), model[..written], rest, pause)
+    is_slow = pause * rest.size > 800ms
+    expect outcome == (0, model) or (is_slow and outcome == (2, "earlier"))
   })
 }
