@@ -29,5 +29,5 @@
 - These are refused, with their line's number: faces that aren't triangles, lines, points, curves and other statements, lines continued by a backslash, and a face that comes before its vertices.
 - A model with no triangles is accepted. One with over a billion is refused, since numbers are 32 bits.
 - If 100 or more triangles average 1.5 distinct corners each or more, the report ends with advice on exporting.
-- If the model's size or time changes while it's being read, it's read again.
+- If the model's size or time changes while it's being read, it's read again, and has to have stayed the same for a second. After three tries it's refused.
 - The output can't be the model itself, by any name.

@@ -74,7 +74,7 @@ It isn't proved that a run finishes. A bug that broke one of these would stop it
 - That the new order is Tipsify's, and that a better order is taken. The fast walk is compared with the plain one, and that with a slow version of the method.
 - That a scattered part is gathered where it began, that triangles with no material stay first, and that unused vertices keep their order.
 - That the output, the counts and each refusal of a line are those of a slow, plain version of the whole command, in src/plain_run.tests, however the file is cut into pieces.
-- That a model which changes while it's being read in pieces is read again.
+- That a model which changes while it's being read is read again, or refused if it keeps changing.
 - That the report prints the right numbers, and that the time is near-linear, on a million triangles and on awkward shapes.
 - That a failed run or a power cut leaves the old output or the new one, and never touches the model.
 

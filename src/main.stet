@@ -4,6 +4,7 @@
 import cli
 import file_changes
 import io
+import tasks
 import ./cache { CacheSize }
 import ./drawing { Drawing }
 import ./first_use
@@ -33,12 +34,21 @@ Options is cli.Cli {
 
 type OutputIsInput {}
 
-// A large file is read in pieces, and is never in memory whole. If it changes meanwhile, what was
-// read counts for nothing.
+const max_reads = 3
+
+// An exporter pauses between its writes, so a file that has changed has to stay still this long.
+const settling_time = 1s
+
+// A file is read in pieces, and is never in memory whole. If it changes meanwhile, what was read
+// counts for nothing.
 fn read_model(path: Path, piece_size: Size = obj_reader.piece_size) -> Model {
   claim if succeeds { result.is_well_formed() }
 
-  if io.stat(path) is some(stat) and stat.kind is :file and stat.size > piece_size {
+  for attempt in 0..max_reads {
+    stat = io.stat(path) else fail io.error(path, :missing)
+    if stat.kind is not :file { return obj_reader.read(io.read(path)) }
+    if attempt > 0 and tasks.sleep(settling_time) is not :woke { break }
+
     file = io.open(path)
     model = obj_reader.read_pieces(
       stat.size,
@@ -46,13 +56,13 @@ fn read_model(path: Path, piece_size: Size = obj_reader.piece_size) -> Model {
       piece_size,
     ) catch Unreadable(mistake) {
       if file.stat() == stat { fail mistake }
-      Model {}
+      continue
     }
 
     if file.stat() == stat { return model }
   }
 
-  obj_reader.read(io.read(path))
+  fail io.error(path, :changed)
 }
 
 // This core writes one round while the others make the next. It isn't `cores.fold`, because under

@@ -1,6 +1,5 @@
 // These tests run the real main on a simulated machine.
 import sim
-import tasks
 import server/scenarios { CommandResult, check_all_or_nothing, read_file, run_command, write_file }
 
 const vertices = "v 1 0 0\nv 2 0 0\nv 3 0 0\nv 4 0 0\nv 5 0 0\nv 6 0 0\nv 7 0 0\n"
@@ -223,6 +222,12 @@ test "a model that's still being exported isn't saved in part" with scenarios {
   scenarios.run(copy_in_small_pieces, autostart: false, () => {
     outcome = run_during_export(5, "v 1\nv 2\n", ["f 1 2 2\n", "f 2 1 1\n"], 100ms)
     expect outcome == (0, "v 1\nv 2\nf 1 2 2\nf 2 1 1\n")
+  })
+}
+
+test "an export that goes on and on is refused" with scenarios {
+  scenarios.run(copy_in_small_pieces, autostart: false, () => {
+    expect run_during_export(5, "v 1\nv 2\n", List.filled(20, "f 1 2 2\n"), 500ms) == (2, "earlier")
   })
 }
 
