@@ -49,6 +49,12 @@ test "a misspelled order-sensitive part is refused" with scenarios {
   expect_refusal(head, "in.obj out.obj -s jaws", 1, "no part has the order-sensitive name jaws")
 }
 
+test "a mark at the end of a line isn't passed over" with scenarios {
+  model = "{vertices}g skin # order-sensitive: skin\n{scattered}"
+  message = "line 8: an order-sensitive mark needs a line of its own"
+  expect_refusal(model, "in.obj out.obj -c 3", 1, message)
+}
+
 test "she's told when flat shading leaves nothing to share" with scenarios {
   is_flat = each(false, true)
   var model: Text = vertices
