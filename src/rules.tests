@@ -2,6 +2,7 @@
 import ./joined { arranged }
 import ./marks
 import ./obj_reader
+import ./piece { Unreadable }
 import ./plain { SmallCache }
 import ./plain_obj { Drawn, Stretch, file_of, lines_of, view }
 import ./reorder { Outcome, reorder }
@@ -49,6 +50,26 @@ test "order-sensitive triangles keep their sequence" (stretches: List<Stretch>, 
   (written, _) = reordered(file, size)
   expect view(written).filter(one => one.group.has('x'))
     == view(file).filter(one => one.group.has('x'))
+}
+
+test "wherever a mark is written, it's respected or its line is refused" (
+  stretches: List<Stretch>,
+  place: u16,
+) {
+  mark = each("# order-sensitive: x", "##Order-Sensitive x", "#\torder-sensitive:x")
+  gap = each("\n", " ", "")
+  text = file_of(stretches) + "g x\nf 1 2 3\nf 4 5 6\nf 3 2 1\n"
+  var lines = text.lines().map(line => "{line}")
+  at = Int(place) % lines.size
+  lines[at] += "{gap}{mark}"
+  file = lines.join("\n")
+  (written, _) = reordered(file, 3) catch Unreadable(e) {
+    expect gap != "\n" and e.line_number == at + 1
+    return
+  }
+
+  expect view(written).filter(one => one.group.has('x'))
+    == view(text).filter(one => one.group.has('x'))
 }
 
 test "a scattered part is gathered where it began" {
