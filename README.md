@@ -20,7 +20,7 @@ That saves tmp/fast.obj, and prints:
               4   3.000   2.500  in all
 
 - `--cache N` is how many corners the viewer's cache holds, 16 by default. If in doubt, guess low.
-- `--order-sensitive PART` keeps a part's triangle sequence, and can be repeated. So does a line `# order-sensitive: PART` anywhere in the model. PART is the name on a `g` or an `o` line, or the name in the report.
+- `--order-sensitive PART` keeps a part's triangle sequence, and can be repeated. So does `# order-sensitive: PART` on a line of its own, anywhere in the model. PART is the name on a `g` or an `o` line, or the name in the report.
 - For just the numbers, save to /dev/null.
 - Export the model as triangles, with smooth shading or no normals. Flat-shaded triangles share no corners, so no order helps them.
 - Keep the original if you have morph targets or other files that go by vertex number.

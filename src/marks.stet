@@ -10,9 +10,19 @@ pub data UnknownPart { name: List<u8> }
 // Returns the name that a comment marks. It's lenient, since a mark that's missed does harm.
 fn marked_name(note: [u8]) -> [u8]? {
   text = (try note.strip_prefix("#")).trim_start_chars("#").trim()
-  if not text.first_items(keyword.size).equals_no_case_ascii(keyword) { return none }
+  if not starts_with_keyword(text) { return none }
   rest = text[keyword.size..].trim()
   (rest.strip_prefix(":") else rest).trim()
+}
+
+// Whether a mark follows something else on the line, where `marked_name` wouldn't see it.
+pub fn has_misplaced_mark(line: [u8]) -> Bool {
+  comments = line.trim_start_chars("#").cut('#').1 else return false
+  comments.split('#').any(comment => starts_with_keyword(comment.trim_start()))
+}
+
+fn starts_with_keyword(text: [u8]) -> Bool {
+  text.first_items(keyword.size).equals_no_case_ascii(keyword)
 }
 
 // All that a part answers to. In OBJ, `g skin arm` puts it in two groups, but some programs mean

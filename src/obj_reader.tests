@@ -49,6 +49,10 @@ test problem_in {
   "#MRGB ff000001ff000002ff0000"   => :bad_paint
   "#MRGB ff000001ff000002ff00000g" => :bad_paint
   "#MRGB ff000001ff000002"         => :uneven_paint
+  "f 1 2 3 # order-sensitive: a"   => :misplaced_mark
+  "o Sphere #2 #Order-sensitive"   => :misplaced_mark
+  "o Sphere #2"                    => none
+  "g order-sensitive # skin"       => none
   "l 1 2"                          => :unsupported
   "solid skull"                    => :unsupported
 }

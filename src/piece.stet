@@ -2,6 +2,7 @@
 // refused, and not dropped.
 import ./corners { Faces, Limits }
 import ./face_lines { face_margin, past_line_end, read_faces }
+import ./marks
 import ./mesh { max_triangles }
 import ./model { Corner }
 import ./paint
@@ -22,6 +23,7 @@ pub table Problem  | message: LogLine {
   no_such_vertex   | "this face refers to a vertex that isn't defined above it"
   bad_paint        | "expected eight hexadecimal digits for each color"
   uneven_paint     | "the #MRGB comments don't have exactly one color for each vertex"
+  misplaced_mark   | "an order-sensitive mark needs a line of its own"
   too_large        | "the model has too many triangles or vertices to number in 32 bits"
 }
 
@@ -186,6 +188,7 @@ fn Piece.read_line(edit self, line: [u8], before: Counts?) {
   claim if succeeds { @stays_after(before) }
 
   if line.is_empty() { return }
+  if marks.has_misplaced_mark(line) { fail Problem.misplaced_mark }
   if line[0] == '#' { return @read_comment(line) }
   if line.ends_with("\\") { fail Problem.continued }
 

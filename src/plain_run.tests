@@ -86,6 +86,13 @@ fn read(file: [u8]) -> Scene {
 
 fn read_line(line: [u8], edit scene: Scene, edit next: Face) {
   if line.is_empty() { return }
+  for at in 0..line.size {
+    is_late = line[at] == '#' and line[..at].any(byte => byte != '#')
+    if is_late and line[at + 1..].trim().lower_ascii().starts_with("order-sensitive") {
+      fail Problem.misplaced_mark
+    }
+  }
+
   if line.strip_prefix("#MRGB ") is some(rest) {
     for color in rest.trim_start().chunks(8) {
       if color.size < 8 or color.any(digit => digit.to_digit(16) is none) { fail Problem.bad_paint }
