@@ -33,6 +33,10 @@ test "a file in the usual layout is written as it was read" {
   expect rewritten("") == ""
 }
 
+test "a comment that ends in a backslash doesn't swallow the first vertex" {
+  expect rewritten("v 1\nf 1 1 1\n# from C:\\\n") == "# from C:\\\n\nv 1\nf 1 1 1\n"
+}
+
 test "a viewer draws the same from what's written" (stretches: List<plain_obj.Stretch>) {
   file = file_of(stretches)
   written = rewritten(file)
