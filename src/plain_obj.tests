@@ -20,7 +20,8 @@ pub fn lines_of(file: Str, keyword: Str) -> List<Text> {
 
 pub fn view(file: Str) -> List<Drawn> {
   var drawn = List<Drawn>(), state = Drawn {}, tables = [List<Text>(), List<Text>(), List<Text>()]
-  for line in file.lines() {
+  joined = file.replace("\\\n", "")  // A backslash continues any line, even a comment.
+  for line in joined.lines() {
     (keyword, rest) = line.cut(' ')
     value = "{rest else ""}"
     match keyword {
@@ -65,6 +66,7 @@ pub table Setting | line: Str {
   smooth          | "s 1"
   flat            | "s off"
   comment         | "# a note"
+  folder          | "# from C:\\\n"
 }
 
 pub table Form | suffix: Str {
