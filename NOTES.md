@@ -26,6 +26,7 @@
 - Vertex lines are copied as they're written, without checking their numbers. Positions, texture coordinates and normals each get their own first-use order, with unused ones last.
 - ZBrush's `#MRGB` paint moves with its vertices. It's an error if it doesn't have one color for each.
 - Comments and `mtllib` lines move to the top. Blank lines, comments after a face, and names or materials with no triangles are dropped. Lines end in LF, and vertex numbers are positive.
+- A comment may end in a backslash, which doesn't continue it. It's written with a blank line after it, for viewers that would join it to the next line.
 - These are refused, with their line's number: faces that aren't triangles, lines, points, curves and other statements, lines continued by a backslash, a face that comes before its vertices, and an order-sensitive mark that follows something else on its line.
 - A model with no triangles is accepted. One with over a billion is refused, since numbers are 32 bits.
 - If 100 or more triangles average 1.5 distinct corners each or more, the report ends with advice on exporting.

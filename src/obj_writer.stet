@@ -57,15 +57,18 @@ pub fn Pieces.write<E>(self, add: fn([u8]) fails E) {
 fn Pieces.run(self, job: Job, edit out: List<u8>) {
   tables = @drawing.tables[..]
   match job {
-    :notes => for note in @drawing.notes {
-      out.extend(note)
-      out.push('\n')
-    }
+    :notes => for note in @drawing.notes { put_note(edit out, note) }
     :vertices(kind, start) => tables[kind].vertices.write(start, @step, edit out)
     :colors(kind, start) =>
       paint.write(tables[kind].colors[start..].first_items(color_bytes(@step)), edit out)
     :faces(number) => put_faces(edit out, @drawing, number)
   }
+}
+
+// Some viewers continue even a comment after a backslash, so a blank line follows one.
+fn put_note(edit out: List<u8>, note: [u8]) {
+  out.extend(note)
+  out.extend(if note.ends_with("\\") { "\n\n" } else { "\n" })
 }
 
 fn put_faces(edit out: List<u8>, drawing: Drawing, number: Size) {

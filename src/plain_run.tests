@@ -175,7 +175,7 @@ fn write(scene: Scene) -> List<u8> {
     last = face
   }
 
-  lines.flat_map(line => concat([line, "\n"]))
+  lines.flat_map(line => concat([line, "\n"])).replace("\\\n", "\\\n\n")
 }
 
 fn setting(keyword: Str, value: [u8]) -> Line {
