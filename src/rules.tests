@@ -93,6 +93,11 @@ test "a sculpt's paint stays on its vertices" (face: plain_obj.Face) {
   expect paint.join("") == lines_of(written, "v").join("").replace("v ", "")
 }
 
+test "so does paint that follows a tab" {
+  (written, _) = reordered("v 1\nv 2\n#MRGB\tff000001ff000002\nf 2 1 1\n", 14)
+  expect written == "v 2\nv 1\n#MRGB ff000002ff000001\nf 1 2 2\n"
+}
+
 test "vertices are in first-use order, and none is lost" (
   stretches: List<Stretch>,
   size: SmallCache,
