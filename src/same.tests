@@ -99,6 +99,12 @@ test "a sculpt gets the plain version's answer" (seed: u64, size: SmallCache, cu
   expect answer(file, size, cut) == plain_answer(file, size)
 }
 
+test "a tab will do wherever a space does" (seed: u64, size: SmallCache, cut: Cut) {
+  file = any_sculpt(seed).replace("\t", " ")
+  :saved(bytes, counts) = answer(file.replace(" ", "\t"), size, cut) else panic("it was refused")
+  expect answer(file, size, cut) == :saved(bytes.replace("\t", " "), counts)
+}
+
 test "a damaged sculpt gets the plain version's answer" (seed: u64, size: SmallCache, cut: Cut) {
   var file = any_sculpt(seed).into_bytes(), rng = random.new(seed)
   for _ in 0..1 + rng.below(2) {
