@@ -5,7 +5,9 @@ pub const color_size = 8
 pub const line_size = 64 * color_size
 const prefix = "#MRGB "
 
-pub fn is_paint(comment: [u8]) -> Bool { comment.starts_with(prefix) }
+pub fn is_paint(comment: [u8]) -> Bool {
+  comment.starts_with(prefix) or comment.starts_with("#MRGB\t")
+}
 
 // Returns false if the line isn't all whole colors.
 pub fn read_line(comment: [u8], edit colors: List<u8>) -> Bool {

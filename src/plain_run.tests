@@ -93,7 +93,7 @@ fn read_line(line: [u8], edit scene: Scene, edit next: Face) {
     }
   }
 
-  if line.strip_prefix("#MRGB ") is some(rest) {
+  if line.strip_prefix("#MRGB") is some(rest) and rest.first() is some(' ' | '\t') {
     for color in rest.trim_start().chunks(8) {
       if color.size < 8 or color.any(digit => digit.to_digit(16) is none) { fail Problem.bad_paint }
       scene.colors.push(color)
