@@ -36,7 +36,8 @@ fn aliases(name: Name) -> List<List<u8>> {
 // Marks the parts that the model's comments or `more` name. Each of `more` is added to the
 // comments, so that a later run on the output respects it too.
 pub fn apply(edit model: Model, more: [List<u8>]) {
-  claim model.runs == old model.runs and model.looks == old model.looks
+  claim identical(model, Model { ..old model, parts: model.parts, notes: model.notes })
+  claim (old model.notes).is_prefix_of(model.notes)
   claim differ_only_in_marks(model.parts, old model.parts)
 
   // No part is missed that answers to a name from a comment or from the command line.
