@@ -4,6 +4,12 @@
 - **Which file format?** The spec names none. The command reads and writes Wavefront OBJ, which sculpting programs export and which has named parts.
 - **How is a part marked as order-sensitive?** OBJ has no such mark, so it's a comment in the model, `# order-sensitive: NAME`, or the option `--order-sensitive NAME`.
 - **Does the cache carry over from one part to the next?** Here it doesn't. Each part is simulated by itself from an empty cache, as when a viewer draws one part at a time. So one part's gain never costs another part anything.
+- **Should scattered parts be gathered even if that adds misses?** They are, since each part is counted by itself. A viewer that draws the whole file in one go can lose by it, and the report won't show that. A well-ordered surface whose triangles alternated between two groups went from 0.61 to 1.20 that way, with both parts reported as "kept, no gain".
+- **Should a model that looks cut short be refused?** OBJ has no end mark, so it isn't. An empty file or pipe, a file cut inside its last number, and an export that pauses while it's read are all saved over the earlier output. The command could refuse a model with no triangles, no final line end, or (on Linux) a writer that still has it open, but each of those can be a whole model too.
+- **How loosely is a mark read?** `# order sensitive: skin`, without the hyphen, is a plain comment, so the part is reordered. `leg/skin` marks just the part with that name in the report, and not `leg/skin left`. A `#` after a name is part of it, as in `o Sphere #2`, so `skin` doesn't mark `o skin # outer`. Looser rules would mark more parts, and refuse more ordinary comments.
+- **Should quads be accepted?** They're refused, though sculpting programs often export them. Splitting one would choose a diagonal for her, and so change the surface.
+- **What if two `mtllib` files define one material name?** It's taken as one material, and both lines move to the top. A viewer that goes by the latest `mtllib` above a face would then draw some triangles with the other's material. The command could refuse an `mtllib` that follows a `usemtl`.
+- **Should Ctrl-C clean up?** During the save, it leaves the earlier output whole, and a hidden `.OUT.….saving~` file beside it, which can be as large as the model.
 - **Does "in place" mean the file?** It's taken to mean the vertex table in memory. The model goes to a new file, since the old vertex order can't be recovered and morph targets depend on it.
 
 ## Rules that must always hold
@@ -13,7 +19,7 @@
 4. A part that's marked as order-sensitive keeps its triangle sequence.
 5. A part's order changes only if that causes fewer misses, and the misses that are reported are the real count.
 6. Vertices come out in the order that they're first used, and none is lost or altered.
-7. A run that fails leaves the model and any earlier output as they were.
+7. A run that fails never touches the model, and leaves any earlier output as it was, unless the whole new one was already saved.
 
 ## Other rules
 - Two corners are the same to the cache if they have the same position, texture and normal numbers, and the same material. Vertices with equal coordinates aren't merged.

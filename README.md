@@ -23,6 +23,7 @@ That saves tmp/fast.obj, and prints:
 - `--order-sensitive PART` keeps a part's triangle sequence, and can be repeated. So does `# order-sensitive: PART` on a line of its own, anywhere in the model. PART is the name on a `g` or an `o` line, or the name in the report.
 - For just the numbers, save to /dev/null.
 - Export the model as triangles, with smooth shading or no normals. Flat-shaded triangles share no corners, so no order helps them.
+- Let the export finish first. A model that's seen to be changing is read again or refused, but one that's been cut short can look whole.
 - Keep the original if you have morph targets or other files that go by vertex number.
 
 It exits with 1 for a mistake in the model or a part's name, with 2 for a wrong option or a file that can't be read or saved, and with 3 if the model was saved but the report couldn't be printed.
@@ -48,7 +49,7 @@ These hold for every model, for each step that finishes. They're about the model
 **Reordering,** by the fast walk or the plain one (`reorder`):
 - No triangle is lost, doubled or invented. Each keeps its corners in their order, its material, its smoothing group and its part. For the fast walk, this rests on the run-time checks below.
 - A part that's flagged as order-sensitive is left as it was, and such parts take their turns as they did.
-- The counts of misses, before and after, are exactly those of a first-in, first-out cache of the part's numbered corners. A part changes only if its count falls.
+- The counts of misses, before and after, are exactly those of a first-in, first-out cache of the part's numbered corners. A part's sequence changes only if its count falls. Each part is counted by itself, so this says nothing of a viewer that draws several parts in one go, for which gathering scattered parts can add misses.
 - After scattered parts are gathered, each triangle is still drawn once, in its part's sequence (`model.each_is_drawn_once`). The writer is handed just those triangles, each with its own part, material, smoothing group and corners (`Drawing.new`).
 
 **Moving the vertices** (`first_use.arrange`):
@@ -60,7 +61,7 @@ These hold for every model, for each step that finishes. They're about the model
 - The fast reader of faces adds just the numbers that are written in the lines it takes (`read_faces`). Of the slow one, that's proved for each number by itself (`read_index`).
 - No face that's accepted refers to a vertex that the model lacks (`Reader`).
 - Numbering a part's corners leaves each triangle the corners of its face, and gives two materials no number in common (`corners.number`). The fast walk relies on the second, and the command is proved to give it only such parts.
-- A part is flagged if one of its names is marked, by a comment or on the command line (`marks.apply`). What its names are, and which comments are marks, is only tested.
+- A part is flagged if one of its names is marked, by a comment or on the command line (`marks.apply`). What its names are, which comments are marks, and that no other part is flagged, is only tested.
 
 ## What's checked at run time
 It isn't proved that a run finishes. A bug that broke one of these would stop it, with no output saved.
