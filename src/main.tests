@@ -49,10 +49,49 @@ test "a misspelled order-sensitive part is refused" with scenarios {
   expect_refusal(head, "in.obj out.obj -s jaws", 1, "no part has the order-sensitive name jaws")
 }
 
+test "so is one in a mark without its hyphen" with scenarios {
+  model = "# order sensitive: skni\n{vertices}g skin\n{scattered}"
+  expect_refusal(model, "in.obj out.obj -c 3", 1, "no part has the order-sensitive name skni")
+}
+
 test "a mark at the end of a line isn't passed over" with scenarios {
-  model = "{vertices}g skin # order-sensitive: skin\n{scattered}"
+  keyword = each("order-sensitive", "order sensitive")
+  model = "{vertices}g skin # {keyword}: skin\n{scattered}"
   message = "line 8: an order-sensitive mark needs a line of its own"
   expect_refusal(model, "in.obj out.obj -c 3", 1, message)
+}
+
+test "a mark without its hyphen keeps its part, and is copied as written" with scenarios {
+  with_model("# order sensitive: skin\n{vertices}g skin\n{scattered}", () => {
+    stdout = """
+      Cache misses per triangle, with a cache of 3 corners:
+        triangles  before   after  order                  part
+                3   3.000   3.000  kept, order-sensitive  skin
+                3   3.000   3.000  in all
+
+      """
+    expect run_command("in.obj out.obj --cache 3") == CommandResult { stdout }
+    expect read_file("out.obj")
+      == "# order sensitive: skin\nv 1 0 0\nv 2 0 0\nv 3 0 0\nv 5 0 0\nv 6 0 0\nv 4 0 0\nv 7 0 0\n"
+        + "g skin\nf 1 2 3\nf 4 5 6\nf 3 2 7\n"
+  })
+}
+
+test "other spellings are marks too, if they have their colon" with scenarios {
+  model = "#Order_Sensitive : skin\n# Order sensitive parts come last\n{vertices}"
+    + "g jaw\n{scattered}g skin\n{scattered}g cornea\n{scattered}# OrderSensitive:cornea\n"
+  with_model(model, () => {
+    stdout = """
+      Cache misses per triangle, with a cache of 3 corners:
+        triangles  before   after  order                  part
+                3   3.000   2.333  reordered              jaw
+                3   3.000   3.000  kept, order-sensitive  skin
+                3   3.000   3.000  kept, order-sensitive  cornea
+                9   3.000   2.778  in all
+
+      """
+    expect run_command("in.obj out.obj --cache 3") == CommandResult { stdout }
+  })
 }
 
 test "she's told when flat shading leaves nothing to share" with scenarios {
