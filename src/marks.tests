@@ -1,4 +1,5 @@
 import ./obj_reader
+import ./plain_run
 
 const body = """
   v 0 0 0
@@ -27,12 +28,26 @@ test marked_by {
   "# the skin is order-sensitive"                   => []
   "# order-sensitive: bone"                         => ["arm/bone"]
   "##Order-Sensitive  bone"                         => ["arm/bone"]
+  "# ORDER - sensitive\t:bone"                      => ["arm/bone"]
+  "# order sensitive bone"                          => []
   "# order-sensitive: arm"                          => ["arm/skin left", "arm/bone"]
   "# order-sensitive: skin"                         => ["arm/skin left", "leg/skin"]
   "# order-sensitive: skin left"                    => ["arm/skin left"]
   "# order-sensitive: leg/skin"                     => ["leg/skin"]
   "# order-sensitive: default"                      => ["default"]
   "# order-sensitive: left\n# order-sensitive: leg" => ["arm/skin left", "leg/skin"]
+}
+
+test "marks are told from near misses as the plain version tells them" {
+  comment = concat([
+    each("order", "\tORDER", " reorder", " orders", ""),
+    each("-", "", " ", "_", "--", " -\t_", ".", " is "),
+    each("sensitive", "Sensitive", "insensitive", ""),
+    each(":", " \t: a", "", " a", "-: a", "_: a", " parts: a"),
+  ])
+
+  expect (marked_name(concat(["#", comment])) is not none) == plain_run.is_mark(comment)
+  expect has_misplaced_mark(concat(["g a #", comment])) == plain_run.is_mark(comment)
 }
 
 test "a mark that matches no triangles is refused" {

@@ -95,3 +95,34 @@ pub fn file_of(stretches: [Stretch]) -> Text {
 
   file
 }
+
+pub table Blank | text: Str {
+  space         | " "
+  tab           | "\t"
+}
+
+pub table Joiner | text: Str {
+  space          | " "
+  tab            | "\t"
+  hyphen         | "-"
+  underscore     | "_"
+}
+
+// A way to begin a mark.
+pub data Spelling {
+  after_hash: List<Blank>,
+  joiners: List<Joiner>,
+  after_words: List<Blank>,
+  is_capital: [Bool; 14],
+}
+
+pub fn Spelling.before_colon(self) -> Text {
+  var letters = ""
+  for at, is_capital in @is_capital {
+    letters += (if is_capital { "ORDERSENSITIVE" } else { "ordersensitive" })[at..at + 1]
+  }
+
+  "#{@after_hash.map(one => one.text).join("")}{letters[..5]}"
+    + "{@joiners.map(one => one.text).join("")}{letters[5..]}"
+    + @after_words.map(one => one.text).join("")
+}

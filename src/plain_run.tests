@@ -88,9 +88,7 @@ fn read_line(line: [u8], edit scene: Scene, edit next: Face) {
   if line.is_empty() { return }
   for at in 0..line.size {
     is_late = line[at] == '#' and line[..at].any(byte => byte != '#')
-    if is_late and line[at + 1..].trim().lower_ascii().starts_with("order-sensitive") {
-      fail Problem.misplaced_mark
-    }
+    if is_late and is_mark(line[at + 1..]) { fail Problem.misplaced_mark }
   }
 
   if line.strip_prefix("#MRGB") is some(rest) and rest.first() is some(' ' | '\t') {
@@ -121,6 +119,16 @@ fn read_line(line: [u8], edit scene: Scene, edit next: Face) {
     "f" => scene.faces.push(Face { ..next, corners: corners_of(value, scene) })
     else => fail Problem.unsupported
   }
+}
+
+// Takes what follows a `#`.
+pub fn is_mark(comment: [u8]) -> Bool {
+  text = comment.trim().lower_ascii()
+  if text.starts_with("order-sensitive") { return true }
+  (words, some(_)) = text.cut(':') else return false
+  after_order = words.trim_end_chars(ascii_set(" \t")).strip_prefix("order") else return false
+  between = after_order.strip_suffix("sensitive") else return false
+  between.all(byte => byte is ' ' | '\t' | '-' | '_')
 }
 
 fn corners_of(text: [u8], scene: Scene) -> List<[Int; 3]> {

@@ -4,7 +4,7 @@ import ./marks
 import ./obj_reader
 import ./piece { Unreadable }
 import ./plain { SmallCache }
-import ./plain_obj { Drawn, Stretch, file_of, lines_of, view }
+import ./plain_obj { Drawn, Spelling, Stretch, file_of, lines_of, view }
 import ./reorder { Outcome, reorder }
 
 fn reordered(file: Str, size: SmallCache) -> (Text, List<Outcome>) {
@@ -52,11 +52,8 @@ test "order-sensitive triangles keep their sequence" (stretches: List<Stretch>, 
     == view(file).filter(one => one.group.has('x'))
 }
 
-test "wherever a mark is written, it's respected or its line is refused" (
-  stretches: List<Stretch>,
-  place: u16,
-) {
-  mark = each("# order-sensitive: x", "##Order-Sensitive x", "#\torder-sensitive:x")
+// Adds a mark for x after one of the model's lines, or at the end of that line.
+fn expect_respected_or_refused(mark: Str, stretches: [Stretch], place: u16) {
   gap = each("\n", " ", "")
   text = file_of(stretches) + "g x\nf 1 2 3\nf 4 5 6\nf 3 2 1\n"
   var lines = text.lines().map(line => "{line}")
@@ -70,6 +67,18 @@ test "wherever a mark is written, it's respected or its line is refused" (
 
   expect view(written).filter(one => one.group.has('x'))
     == view(text).filter(one => one.group.has('x'))
+}
+
+test "wherever a mark is written, it's respected or its line is refused" (
+  stretches: List<Stretch>,
+  place: u16,
+) {
+  mark = each("# order-sensitive: x", "##Order-Sensitive x", "#\torder-sensitive:x")
+  expect_respected_or_refused(mark, stretches, place)
+}
+
+test "so it is however it's spelled" (spelling: Spelling, stretches: List<Stretch>, place: u16) {
+  expect_respected_or_refused("{spelling.before_colon()}: x", stretches, place)
 }
 
 test "a scattered part is gathered where it began" {
