@@ -6,7 +6,6 @@
 - **Does the cache carry over from one part to the next?** Here it doesn't. Each part is simulated by itself from an empty cache, as when a viewer draws one part at a time. So one part's gain never costs another part anything.
 - **Should scattered parts be gathered even if that adds misses?** They are, since each part is counted by itself. A viewer that draws the whole file in one go can lose by it, and the report won't show that. A well-ordered surface whose triangles alternated between two groups went from 0.61 to 1.20 that way, with both parts reported as "kept, no gain".
 - **Should a model that looks cut short be refused?** OBJ has no end mark, so it isn't. An empty file or pipe, a file cut inside its last number, and an export that pauses while it's read are all saved over the earlier output. The command could refuse a model with no triangles, no final line end, or (on Linux) a writer that still has it open, but each of those can be a whole model too.
-- **How loosely is a mark read?** `# order sensitive: skin`, without the hyphen, is a plain comment, so the part is reordered. `leg/skin` marks just the part with that name in the report, and not `leg/skin left`. A `#` after a name is part of it, as in `o Sphere #2`, so `skin` doesn't mark `o skin # outer`. Looser rules would mark more parts, and refuse more ordinary comments.
 - **Should quads be accepted?** They're refused, though sculpting programs often export them. Splitting one would choose a diagonal for her, and so change the surface.
 - **What if two `mtllib` files define one material name?** It's taken as one material, and both lines move to the top. A viewer that goes by the latest `mtllib` above a face would then draw some triangles with the other's material. The command could refuse an `mtllib` that follows a `usemtl`.
 - **Should Ctrl-C clean up?** During the save, it leaves the earlier output whole, and a hidden `.OUT.….saving~` file beside it, which can be as large as the model.
@@ -16,7 +15,7 @@
 1. No triangle is lost, doubled or invented.
 2. Every triangle keeps its corners and faces the way it did.
 3. Every triangle stays in its named part, and keeps its material.
-4. A part that's marked as order-sensitive keeps its triangle sequence.
+4. An order-sensitive mark, in any of its spellings, either keeps its part's triangle sequence or stops the run.
 5. A part's order changes only if that causes fewer misses, and the misses that are reported are the real count.
 6. Vertices come out in the order that they're first used, and none is lost or altered.
 7. A run that fails never touches the model, and leaves any earlier output as it was, unless the whole new one was already saved.
@@ -28,6 +27,7 @@
 - Order-sensitive parts aren't gathered, so they also keep their sequence relative to each other.
 - Triangles before the first `usemtl` stay before it, since OBJ can't unset a material. A new order keeps each of a part's materials together.
 - A mark covers every part with that object or group, including each name in `g skin arm`. Case matters in the name. A mark that matches no triangles is an error.
+- `leg/skin` marks just the part with that name in the report, and not `leg/skin left`. A `#` may be part of a name, as in `o Sphere #2`, so `skin` doesn't mark `o skin # outer`.
 - A mark from the command line is saved in the output as a comment, so later runs respect it.
 - Vertex lines are copied as they're written, without checking their numbers. Positions, texture coordinates and normals each get their own first-use order, with unused ones last.
 - ZBrush's `#MRGB` paint moves with its vertices. It's an error if it doesn't have one color for each.

@@ -21,6 +21,7 @@ That saves tmp/fast.obj, and prints:
 
 - `--cache N` is how many corners the viewer's cache holds, 16 by default. If in doubt, guess low.
 - `--order-sensitive PART` keeps a part's triangle sequence, and can be repeated. So does `# order-sensitive: PART` on a line of its own, anywhere in the model. PART is the name on a `g` or an `o` line, or the name in the report.
+- A mark can be in upper or lower case. If it has its colon, any spaces, tabs, hyphens and underscores, or nothing, may join the two words, as in `# order sensitive: skin` or `#OrderSensitive : skin`. Only `order-sensitive` is a mark without a colon.
 - For just the numbers, save to /dev/null.
 - Export the model as triangles, with smooth shading or no normals. Flat-shaded triangles share no corners, so no order helps them.
 - Let the export finish first. A model that's seen to be changing is read again or refused, but one that's been cut short can look whole.

@@ -3,6 +3,8 @@
 import ./model { Model, Name, Part }
 
 const keyword = "order-sensitive"
+const joiners = ascii_set(" \t-_")
+const blanks = ascii_set(" \t")
 
 // A misspelled name would let its part be reordered, so it stops the run.
 pub data UnknownPart { name: List<u8> }
@@ -10,19 +12,26 @@ pub data UnknownPart { name: List<u8> }
 // Returns the name that a comment marks. It's lenient, since a mark that's missed does harm.
 fn marked_name(note: [u8]) -> [u8]? {
   text = (try note.strip_prefix("#")).trim_start_chars("#").trim()
-  if not starts_with_keyword(text) { return none }
-  rest = text[keyword.size..].trim()
+  rest = (try after_keyword(text)).trim()
   (rest.strip_prefix(":") else rest).trim()
 }
 
 // Whether a mark follows something else on the line, where `marked_name` wouldn't see it.
 pub fn has_misplaced_mark(line: [u8]) -> Bool {
   comments = line.trim_start_chars("#").cut('#').1 else return false
-  comments.split('#').any(comment => starts_with_keyword(comment.trim_start()))
+  comments.split('#').any(comment => after_keyword(comment.trim_start()) is not none)
 }
 
-fn starts_with_keyword(text: [u8]) -> Bool {
-  text.first_items(keyword.size).equals_no_case_ascii(keyword)
+// Other spellings of the keyword need a colon, which tells them from the start of a sentence.
+fn after_keyword(text: [u8]) -> [u8]? {
+  if after_word(text, keyword) is some(rest) { return rest }
+  second = (try after_word(text, "order")).trim_start_chars(joiners)
+  rest = (try after_word(second, "sensitive")).trim_start_chars(blanks)
+  if rest.starts_with(":") { rest } else { none }
+}
+
+fn after_word(text: [u8], word: Str) -> [u8]? {
+  if text.starts_with_no_case_ascii(word) { text[word.size..] } else { none }
 }
 
 // All that a part answers to. In OBJ, `g skin arm` puts it in two groups, but some programs mean
