@@ -152,11 +152,18 @@ test "a model with every kind of line" with scenarios {
   })
 }
 
-test "a model with no triangles has no ratio" with scenarios {
-  with_model(vertices, () => {
-    expect run_command("in.obj out.obj").stdout.ends_with("  0       -       -  in all\n")
-    expect read_file("out.obj") == vertices
-  })
+test "a model with no triangles is refused, ahead of a mark that matches no part" with scenarios {
+  model = each("", vertices, "# order-sensitive: skin\n{vertices}g skin\n")
+  expect_refusal(model, "in.obj out.obj --cache 3", 1, "the model has no triangles")
+}
+
+test "a mistake in a line or in the paint is reported ahead of that" with scenarios {
+  (last_line, message) = each(
+    ("f 1 2", "this face has fewer than three corners"),
+    ("#MRGB ff000001", "the #MRGB comments don't have exactly one color for each vertex"),
+  )
+
+  expect_refusal(vertices + last_line, "in.obj out.obj", 1, "line 8: {message}")
 }
 
 test "an odd name is kept in the model, and made safe in the report" with scenarios {

@@ -15,6 +15,15 @@ grep -q '3.000  kept, no gain  *jaw' report
 test "$(cat in.obj | exit_code_of /dev/stdin /dev/null)" = 0
 grep -q '3.000  in all' report
 
+# An empty pipe neither changes the output nor makes one.
+for name in out.obj new.obj; do
+  test "$(true | exit_code_of /dev/stdin $name)" = 1
+  test "$(cat errors)" = 'triorder: the model has no triangles'
+  test ! -s report
+done
+cmp in.obj out.obj
+test ! -e new.obj
+
 # A file that's read in pieces gives what it does through a pipe, and its mistakes have their lines.
 awk 'BEGIN { for (i = 1; i <= 50000; i++) print "v", i, 0, 0 "\nf", i, -1, int(i / 2) + 1 }' > long.obj
 test "$(exit_code_of long.obj out.obj)" = 0
