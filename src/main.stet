@@ -9,7 +9,7 @@ import ./cache { CacheSize }
 import ./drawing { Drawing }
 import ./first_use
 import ./marks
-import ./model { Model }
+import ./model { Model, turns_in }
 import ./obj_reader
 import ./obj_writer { Pieces, Round }
 import ./piece { Unreadable }
@@ -69,6 +69,9 @@ fn read_model(path: Path, piece_size: Size = obj_reader.piece_size) -> Model {
 // that the runtime doesn't send the pieces to the disk as it goes, and the final sync takes as long
 // as all the rest. A Writer refuses /dev/null, so an invalid path is left to `io.save_with`.
 fn save_drawing(drawing: Drawing, path: Path) {
+  // A model with no triangles never replaces an earlier output.
+  proved require turns_in(drawing.stretches()).size > 0
+
   pieces = Pieces(drawing)
   var rounds = [Round {}, Round {}].list()
   file_changes.save_by_writer(path, (edit out) => {
