@@ -5,7 +5,6 @@
 - **How is a part marked as order-sensitive?** OBJ has no such mark, so it's a comment in the model, `# order-sensitive: NAME`, or the option `--order-sensitive NAME`.
 - **Does the cache carry over from one part to the next?** Here it doesn't. Each part is simulated by itself from an empty cache, as when a viewer draws one part at a time. So one part's gain never costs another part anything.
 - **Should scattered parts be gathered even if that adds misses?** They are, since each part is counted by itself. A viewer that draws the whole file in one go can lose by it, and the report won't show that. A well-ordered surface whose triangles alternated between two groups went from 0.61 to 1.20 that way, with both parts reported as "kept, no gain".
-- **Should a model that looks cut short be refused?** OBJ has no end mark, so it isn't. An empty file or pipe, a file cut inside its last number, and an export that pauses while it's read are all saved over the earlier output. The command could refuse a model with no triangles, no final line end, or (on Linux) a writer that still has it open, but each of those can be a whole model too.
 - **Should quads be accepted?** They're refused, though sculpting programs often export them. Splitting one would choose a diagonal for her, and so change the surface.
 - **What if two `mtllib` files define one material name?** It's taken as one material, and both lines move to the top. A viewer that goes by the latest `mtllib` above a face would then draw some triangles with the other's material. The command could refuse an `mtllib` that follows a `usemtl`.
 - **Should Ctrl-C clean up?** During the save, it leaves the earlier output whole, and a hidden `.OUT.….saving~` file beside it, which can be as large as the model.
@@ -19,6 +18,7 @@
 5. A part's order changes only if that causes fewer misses, and the misses that are reported are the real count.
 6. Vertices come out in the order that they're first used, and none is lost or altered.
 7. A run that fails never touches the model, and leaves any earlier output as it was, unless the whole new one was already saved.
+8. A model with no triangles never replaces an earlier output.
 
 ## Other rules
 - Two corners are the same to the cache if they have the same position, texture and normal numbers, and the same material. Vertices with equal coordinates aren't merged.
@@ -34,7 +34,8 @@
 - Comments and `mtllib` lines move to the top. Blank lines, comments after a face, and names or materials with no triangles are dropped. Lines end in LF, and vertex numbers are positive.
 - A comment may end in a backslash, which doesn't continue it. It's written with a blank line after it, for viewers that would join it to the next line.
 - These are refused, with their line's number: faces that aren't triangles, lines, points, curves and other statements, lines continued by a backslash, a face that comes before its vertices, and an order-sensitive mark that follows something else on its line.
-- A model with no triangles is accepted. One with over a billion is refused, since numbers are 32 bits.
+- A model with no triangles is refused. A mistake in a line or in the paint is reported ahead of that, and that ahead of a mark that matches no part.
+- A model with over a billion triangles is refused, since numbers are 32 bits.
 - If 100 or more triangles average 1.5 distinct corners each or more, the report ends with advice on exporting.
 - If the model's size or time changes while it's being read, it's read again, and has to have stayed the same for a second. After three tries it's refused.
 - The output can't be the model itself, by any name.

@@ -24,10 +24,10 @@ That saves tmp/fast.obj, and prints:
 - A mark can be in upper or lower case. If it has its colon, any spaces, tabs, hyphens and underscores, or nothing, may join the two words, as in `# order sensitive: skin` or `#OrderSensitive : skin`. Only `order-sensitive` is a mark without a colon.
 - For just the numbers, save to /dev/null.
 - Export the model as triangles, with smooth shading or no normals. Flat-shaded triangles share no corners, so no order helps them.
-- Let the export finish first. A model that's seen to be changing is read again or refused, but one that's been cut short can look whole.
+- Let the export finish first. A model that's seen to be changing is read again or refused, and one with no triangles is refused. But a file that's cut short after some triangles can pass for whole, since it needs no final line end.
 - Keep the original if you have morph targets or other files that go by vertex number.
 
-It exits with 1 for a mistake in the model or a part's name, with 2 for a wrong option or a file that can't be read or saved, and with 3 if the model was saved but the report couldn't be printed.
+It exits with 1 for a mistake in the model or a part's name, or a model with no triangles, with 2 for a wrong option or a file that can't be read or saved, and with 3 if the model was saved but the report couldn't be printed.
 
 ## Speed
 These are shuffled closed surfaces, read from a file and saved to a file, on a shared four-core machine. Its times vary: each of the two middle rows took from 0.9 s to over 2 s as its load changed. For the body, saving takes over a third of the time, and is limited by the disk.
@@ -62,6 +62,7 @@ These hold for every model, for each step that finishes. They're about the model
 - The fast reader of faces adds just the numbers that are written in the lines it takes (`read_faces`). Of the slow one, that's proved for each number by itself (`read_index`).
 - No face that's accepted refers to a vertex that the model lacks (`Reader`).
 - Numbering a part's corners leaves each triangle the corners of its face, and gives two materials no number in common (`corners.number`). The fast walk relies on the second, and the command is proved to give it only such parts.
+- Nothing is saved unless the writer is handed at least one triangle (`save_drawing`).
 - A part is flagged if one of its names is marked, by a comment or on the command line (`marks.apply`). What its names are, which comments are marks, and that no other part is flagged, is only tested.
 
 ## What's checked at run time

@@ -9,7 +9,7 @@ import ./cache { CacheSize }
 import ./drawing { Drawing }
 import ./first_use
 import ./marks
-import ./model { Model, turns_in }
+import ./model { Model, draws_at_least_each_part, turns_in }
 import ./obj_reader
 import ./obj_writer { Pieces, Round }
 import ./piece { Unreadable }
@@ -33,6 +33,7 @@ Options is cli.Cli {
 }
 
 type OutputIsInput {}
+type NoTriangles {}
 
 const max_reads = 3
 
@@ -103,9 +104,11 @@ fn run(options: Options) -> Text {
 
   if io.is_same_file(options.model.path(), options.out.path()) { fail OutputIsInput {} }
   var model = read_model(options.model.path())
+  if model.parts.all(part => part.triangles.is_empty()) { fail NoTriangles {} }
   marks.apply(edit model, options.order_sensitive.map(name => copy name.bytes))
   outcomes = reorder(edit model, options.cache)
   text = report(model.parts, outcomes, options.cache)
+  proof draws_at_least_each_part(model.runs)
   var drawing = Drawing(model)
   first_use.arrange(edit drawing)
   save_drawing(drawing, options.out.path())
@@ -117,6 +120,7 @@ fn main() -> u8 {
   text = run(options) catch failure {
     return match failure {
       Unreadable(e) => io.report(1, "triorder: line {e.line_number}: {e.problem.message}")
+      NoTriangles(_) => io.report(1, "triorder: the model has no triangles")
       marks.UnknownPart(e) =>
         io.report(1, "triorder: no part has the order-sensitive name {e.name.utf8_lossy()}")
       OutputIsInput(_) => io.report(2, "triorder: OUT is the model itself, so choose another name")

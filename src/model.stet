@@ -158,6 +158,12 @@ pub proof fn each_is_drawn_once(runs: [Run], part: Int) {
   }
 }
 
+pub proof fn draws_at_least_each_part(runs: [Run]) {
+  claim every part: Int { turns_of(runs).size >= drawn_by(runs, part) }
+
+  if runs.size > 0 { draws_at_least_each_part(runs[..runs.size - 1]) }
+}
+
 // What the reader is proved to make, and what the later steps rely on.
 pub spec fn Model.is_well_formed(self) -> Bool {
   draws_all(@runs, @parts) and every part in @parts { part.is_well_formed(@looks) }

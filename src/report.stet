@@ -46,6 +46,4 @@ fn row(triangles: Str, before: Str, after: Str, remark: Str) -> Text {
   "{triangles.pad_start(11)}  {before.pad_start(6)}  {after.pad_start(6)}  {remark}\n"
 }
 
-fn ratio(misses: Int, triangles: Int) -> Text {
-  if triangles == 0 { "-" } else { (F64(misses) / F64(triangles)).to_fixed(3) }
-}
+fn ratio(misses: Int, triangles: Int) -> Text { (F64(misses) / F64(triangles)).to_fixed(3) }
