@@ -36,6 +36,43 @@ test "she gets the reordered model and its misses per triangle" with scenarios {
   })
 }
 
+test "kept parts that alternate stay as they were" with scenarios {
+  model = "{vertices}g a\nf 1 2 3\ng b\nf 3 2 4\ng a\nf 3 4 5\ng b\nf 5 4 6\n"
+  with_model(model, () => {
+    stdout = """
+      Cache misses per triangle, with a cache of 3 corners:
+        triangles  before   after  order                  part
+                2   2.500   2.500  kept, no gain          a
+                2   2.500   2.500  kept, no gain          b
+                4   2.500   2.500  in all
+
+      """
+    expect run_command("in.obj out.obj --cache 3") == CommandResult { stdout }
+    expect read_file("out.obj") == model
+  })
+}
+
+test "only a reordered part is gathered" with scenarios {
+  model = "{vertices}g a\nf 1 2 3\ng jaw\nf 1 2 3\ng a\nf 3 2 4\ng jaw\nf 5 6 4\n"
+    + "g b\nf 5 6 7\ng jaw\nf 3 2 7\ng a\nf 3 4 5\n"
+  with_model(model, () => {
+    stdout = """
+      Cache misses per triangle, with a cache of 3 corners:
+        triangles  before   after  order                  part
+                3   1.667   1.667  kept, no gain          a
+                3   3.000   2.333  reordered              jaw
+                1   3.000   3.000  kept, no gain          b
+                7   2.429   2.143  in all
+
+      """
+    expect run_command("in.obj out.obj --cache 3") == CommandResult { stdout }
+    expect read_file("out.obj")
+      == "v 1 0 0\nv 2 0 0\nv 3 0 0\nv 7 0 0\nv 5 0 0\nv 6 0 0\nv 4 0 0\n"
+        + "g a\nf 1 2 3\ng jaw\nf 1 2 3\nf 3 2 4\nf 5 6 7\n"
+        + "g a\nf 3 2 7\ng b\nf 5 6 4\ng a\nf 3 7 5\n"
+  })
+}
+
 test "a part that's marked once stays order-sensitive in later runs" with scenarios {
   with_model(head, () => {
     row = "3   3.000   3.000  kept, order-sensitive  head/jaw\n"
