@@ -26,6 +26,7 @@ pub type Counts = (Int, Int, Int, Int)
 // A part is order-sensitive if its group has an x in it. The file has to mark those itself.
 pub fn run(file: [u8], size: Int) -> (List<u8>, List<Counts>) {
   var scene = read(file), counts = List<Counts>(), parts = scene.faces.group_by(face => face.name)
+  var reordered = Set<(Line, Line, Bool)>()
   for name in parts.keys() {
     given = parts[name]
     order = plain.fan_order(given.map(cached), size)
@@ -33,13 +34,16 @@ pub fn run(file: [u8], size: Int) -> (List<u8>, List<Counts>) {
     before = plain.misses(given.flat_map(cached), size)
     after = if name.1.has('x') { before } else { plain.misses(proposed.flat_map(cached), size) }
     counts.push((given.size, Set.of(given.flat_map(cached)).size, before, min(before, after)))
-    if after < before { parts[name] = proposed }
+    if after < before {
+      parts[name] = proposed
+      reordered.add(name)
+    }
   }
 
   // Gathering decides only which part's turn it is. Each part's triangles come in their own order.
   var turns = Map<((Line, Line, Bool), Bool, Int), Int>(), faces = List<Face>()
   for at, face in scene.faces {
-    turns.increment((face.name, face.material != 0, if face.name.1.has('x') { at } else { 0 }))
+    turns.increment((face.name, face.material != 0, if reordered.has(face.name) { 0 } else { at }))
   }
 
   for turn, count in turns {

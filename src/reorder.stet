@@ -8,8 +8,8 @@ import ./fast_fans { Plan, Seeds, are_by_material, is_by_material, label_at }
 import ./jobs
 import ./mesh { Triangle, are_in_range }
 import ./model {
-  Look, Model, Part, Run, Span, drawn_by, draws_all, keeps_materials_apart, looks_in, material_of,
-  materials_in, span_start,
+  Look, Model, Part, Run, Span, Turn, drawn_by, draws_all, keeps_materials_apart, looks_in,
+  material_of, materials_in, span_start, turns_of,
 }
 import ./orders
 
@@ -32,6 +32,10 @@ pub fn reorder(edit model: Model, size: CacheSize) -> List<Outcome> {
   // Every triangle is still drawn, and order-sensitive parts take their turns as they did.
   claim draws_all(model.runs, model.parts)
   claim sensitive_runs(model.runs, model.parts) == sensitive_runs(old model.runs, model.parts)
+
+  // The triangles of kept parts never change places with one another.
+  claim kept_turns(model.runs, result) == kept_turns(old model.runs, result)
+  claim if result.all(outcome => outcome.verdict is not :reordered) { identical(model, old model) }
 
   outcomes = improve_parts(edit model, size)
   model.runs = gathered(model.runs, model.parts)
@@ -67,6 +71,14 @@ spec fn is_improved(part: Part, given: Part, outcome: Outcome, size: Int) -> Boo
 
 spec fn sensitive_runs(runs: [Run], parts: [Part]) -> List<Run> {
   runs.filter(run => run.part < parts.size and parts[run.part].is_order_sensitive)
+}
+
+spec fn kept_turns(runs: [Run], outcomes: [Outcome]) -> List<Turn> {
+  turns_of(runs).filter(turn => is_kept(turn.part, outcomes))
+}
+
+spec fn is_kept(part: Int, outcomes: [Outcome]) -> Bool {
+  outcomes.get(part)?.verdict is some(:no_gain | :order_sensitive)
 }
 
 data Work { part: Part, outcome: Outcome = kept(:no_gain, 0) }

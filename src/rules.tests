@@ -52,6 +52,21 @@ test "order-sensitive triangles keep their sequence" (stretches: List<Stretch>, 
     == view(file).filter(one => one.group.has('x'))
 }
 
+test "the triangles of parts that are called kept never change places with one another" (
+  stretches: List<Stretch>,
+  size: SmallCache,
+) {
+  file = file_of(stretches + stretches)  // Twice, so that parts come back.
+  (written, outcomes) = reordered(file, size)
+  var kept = Set<Text>()
+  for at, name in Set.of(view(file).map(one => one.part())).keys() {
+    if outcomes[at].verdict.text.starts_with("kept") { kept.add(name) }
+  }
+
+  expect view(written).filter(one => kept.has(one.part()))
+    == view(file).filter(one => kept.has(one.part()))
+}
+
 // Adds a mark for x after one of the model's lines, or at the end of that line.
 fn expect_respected_or_refused(mark: Str, stretches: [Stretch], place: u16) {
   gap = each("\n", " ", "")
