@@ -4,7 +4,6 @@
 - **Which file format?** The spec names none. The command reads and writes Wavefront OBJ, which sculpting programs export and which has named parts.
 - **How is a part marked as order-sensitive?** OBJ has no such mark, so it's a comment in the model, `# order-sensitive: NAME`, or the option `--order-sensitive NAME`.
 - **Does the cache carry over from one part to the next?** Here it doesn't. Each part is simulated by itself from an empty cache, as when a viewer draws one part at a time. So one part's gain never costs another part anything.
-- **Should scattered parts be gathered even if that adds misses?** They are, since each part is counted by itself. A viewer that draws the whole file in one go can lose by it, and the report won't show that. A well-ordered surface whose triangles alternated between two groups went from 0.61 to 1.20 that way, with both parts reported as "kept, no gain".
 - **Should quads be accepted?** They're refused, though sculpting programs often export them. Splitting one would choose a diagonal for her, and so change the surface.
 - **What if two `mtllib` files define one material name?** It's taken as one material, and both lines move to the top. A viewer that goes by the latest `mtllib` above a face would then draw some triangles with the other's material. The command could refuse an `mtllib` that follows a `usemtl`.
 - **Should Ctrl-C clean up?** During the save, it leaves the earlier output whole, and a hidden `.OUT.….saving~` file beside it, which can be as large as the model.
@@ -19,12 +18,12 @@
 6. Vertices come out in the order that they're first used, and none is lost or altered.
 7. A run that fails never touches the model, and leaves any earlier output as it was, unless the whole new one was already saved.
 8. A model with no triangles never replaces an earlier output.
+9. Triangles of parts that the report calls kept never change places with one another. So if no part is reordered, the whole model is drawn in the sequence that it came in.
 
 ## Other rules
 - Two corners are the same to the cache if they have the same position, texture and normal numbers, and the same material. Vertices with equal coordinates aren't merged.
 - A part is an object and a group together, shown as `object/group`, or `default` with neither. As OBJ says, a group lasts past an `o` line, but what follows that line is another part.
-- A part that's scattered through the file is gathered where it began, even if its own order is kept. Its misses, before and after, are those of its own triangles alone.
-- Order-sensitive parts aren't gathered, so they also keep their sequence relative to each other.
+- A part that's scattered through the file is gathered where it began, but only if it's reordered. Its misses, before and after, are those of its own triangles alone.
 - Triangles before the first `usemtl` stay before it, since OBJ can't unset a material. A new order keeps each of a part's materials together.
 - A mark covers every part with that object or group, including each name in `g skin arm`. Case matters in the name. A mark that matches no triangles is an error.
 - `leg/skin` marks just the part with that name in the report, and not `leg/skin left`. A `#` may be part of a name, as in `o Sphere #2`, so `skin` doesn't mark `o skin # outer`.

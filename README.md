@@ -2,7 +2,7 @@
 
 Reorders a model's triangles and vertices, so that a viewer can reuse the corners that it has just processed. It reads and writes Wavefront OBJ, and prints each part's cache misses per triangle. That's 3 at worst, and about 0.5 at best for a smooth surface.
 
-Triangles are emitted in fans around one vertex at a time, by the "Tipsify" method of Sander, Nehab and Barczak. A part's new order is used only if it causes fewer misses in a simulated first-in, first-out cache. The vertices are then moved into the order in which they're first used.
+Triangles are emitted in fans around one vertex at a time, by the "Tipsify" method of Sander, Nehab and Barczak. A part's new order is used only if it causes fewer misses in a simulated first-in, first-out cache. A reordered part is gathered where it began, and all other triangles keep their sequence. The vertices are then moved into the order in which they're first used.
 
 ## Running it
 
@@ -49,8 +49,9 @@ These hold for every model, for each step that finishes. They're about the model
 
 **Reordering,** by the fast walk or the plain one (`reorder`):
 - No triangle is lost, doubled or invented. Each keeps its corners in their order, its material, its smoothing group and its part. For the fast walk, this rests on the run-time checks below.
-- A part that's flagged as order-sensitive is left as it was, and such parts take their turns as they did.
-- The counts of misses, before and after, are exactly those of a first-in, first-out cache of the part's numbered corners. A part's sequence changes only if its count falls. Each part is counted by itself, so this says nothing of a viewer that draws several parts in one go, for which gathering scattered parts can add misses.
+- A part that's flagged as order-sensitive is left as it was.
+- The triangles of kept parts, order-sensitive or not, never change places with one another. If no part is reordered, the whole model keeps its sequence.
+- The counts of misses, before and after, are exactly those of a first-in, first-out cache of the part's numbered corners. A part's sequence changes only if its count falls. Each part is counted by itself, so this says nothing of a viewer that draws several parts in one go.
 - After scattered parts are gathered, each triangle is still drawn once, in its part's sequence (`model.each_is_drawn_once`). The writer is handed just those triangles, each with its own part, material, smoothing group and corners (`Drawing.new`).
 
 **Moving the vertices** (`first_use.arrange`):
@@ -75,7 +76,7 @@ It isn't proved that a run finishes. A bug that broke one of these would stop it
 - The rest of writing it: the text of faces, names, materials and paint, and the order of the pieces. Generated files are compared before and after by a separate, slow reader.
 - That equal corners get one number. If they didn't, the counts of misses could be wrong.
 - That the new order is Tipsify's, and that a better order is taken. The fast walk is compared with the plain one, and that with a slow version of the method.
-- That a scattered part is gathered where it began, that triangles with no material stay first, and that unused vertices keep their order.
+- That a reordered part is gathered where it began, that triangles with no material stay first, and that unused vertices keep their order.
 - That the output, the counts and each refusal of a line are those of a slow, plain version of the whole command, in src/plain_run.tests, however the file is cut into pieces.
 - That a model which changes while it's being read is read again, or refused if it keeps changing.
 - That the report prints the right numbers, and that the time is near-linear, on a million triangles and on awkward shapes.

@@ -29,16 +29,15 @@ pub fn reorder(edit model: Model, size: CacheSize) -> List<Outcome> {
   claim are_improved(model.parts, old model.parts, result, size)
   claim identical(model, Model { ..old model, parts: model.parts, runs: model.runs })
 
-  // Every triangle is still drawn, and order-sensitive parts take their turns as they did.
+  // Every triangle is still drawn.
   claim draws_all(model.runs, model.parts)
-  claim sensitive_runs(model.runs, model.parts) == sensitive_runs(old model.runs, model.parts)
 
   // The triangles of kept parts never change places with one another.
   claim kept_turns(model.runs, result) == kept_turns(old model.runs, result)
-  claim if result.all(outcome => outcome.verdict is not :reordered) { identical(model, old model) }
+  claim if are_all_kept(result) { identical(model, old model) }
 
   outcomes = improve_parts(edit model, size)
-  model.runs = gathered(model.runs, model.parts)
+  model.runs = gathered(model.runs, outcomes)
   outcomes
 }
 
@@ -69,16 +68,16 @@ spec fn is_improved(part: Part, given: Part, outcome: Outcome, size: Int) -> Boo
   is_same_part and is_counted and is_no_worse
 }
 
-spec fn sensitive_runs(runs: [Run], parts: [Part]) -> List<Run> {
-  runs.filter(run => run.part < parts.size and parts[run.part].is_order_sensitive)
-}
-
 spec fn kept_turns(runs: [Run], outcomes: [Outcome]) -> List<Turn> {
   turns_of(runs).filter(turn => is_kept(turn.part, outcomes))
 }
 
 spec fn is_kept(part: Int, outcomes: [Outcome]) -> Bool {
   outcomes.get(part)?.verdict is some(:no_gain | :order_sensitive)
+}
+
+spec fn are_all_kept(outcomes: [Outcome]) -> Bool {
+  every outcome in outcomes { outcome.verdict is not :reordered }
 }
 
 data Work { part: Part, outcome: Outcome = kept(:no_gain, 0) }
@@ -119,29 +118,36 @@ fn improve_parts(edit model: Model, size: CacheSize) -> List<Outcome> {
   outcomes
 }
 
-// Joins a scattered part's runs where the first one was, so that a viewer draws it in one go.
-// - Order-sensitive runs aren't joined, because one mark can cover several parts that alternate.
-// - Runs with a material aren't joined to those without, because OBJ can't unset a material.
-fn gathered(runs: [Run], parts: [Part]) -> List<Run> {
-  claim if draws_all(runs, parts) { draws_all(result, parts) }
-  claim sensitive_runs(result, parts) == sensitive_runs(runs, parts)
+// Joins a reordered part's runs where the first one was, so that a viewer draws it in one go. Runs
+// with a material aren't joined to those without, because OBJ can't unset a material.
+fn gathered(runs: [Run], outcomes: [Outcome]) -> List<Run> {
+  claim every run in result { run.part < outcomes.size }
+  claim every part in 0..outcomes.size { drawn_by(result, part) == drawn_by(runs, part) }
+  claim kept_turns(result, outcomes) == kept_turns(runs, outcomes)
+  claim if are_all_kept(outcomes) { result == runs }
 
   var joined = List<Run>(), places = Map<(Size, Bool), Size>()
   for at, run in runs {
     invariant every key, place in places { place < joined.size and joined[place].part == key.0 }
-    invariant every one in joined { one.part < parts.size }
-    invariant every part in 0..parts.size { drawn_by(joined, part) == drawn_by(runs[..at], part) }
-    invariant sensitive_runs(joined, parts) == sensitive_runs(runs[..at], parts)
+    invariant every one in joined { one.part < outcomes.size }
+    invariant every part in 0..outcomes.size {
+      drawn_by(joined, part) == drawn_by(runs[..at], part)
+    }
 
-    place = if parts[run.part].is_order_sensitive {
-      joined.size
-    } else {
+    invariant kept_runs(joined, outcomes) == kept_runs(runs[..at], outcomes)
+    invariant if are_all_kept(outcomes) { joined == runs[..at] }
+
+    place = if outcomes[run.part].verdict is :reordered {
       places.get_or_insert((run.part, run.has_material), joined.size)
+    } else {
+      joined.size
     }
 
     if place == joined.size { joined.push(run) } else { joined[place].size += run.size }
   }
 
+  proof kept_turns_follow_runs(runs, outcomes)
+  proof kept_turns_follow_runs(joined, outcomes)
   joined
 }
 

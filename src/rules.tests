@@ -96,16 +96,20 @@ test "so it is however it's spelled" (spelling: Spelling, stretches: List<Stretc
   expect_respected_or_refused("{spelling.before_colon()}: x", stretches, place)
 }
 
-test "a scattered part is gathered where it began" {
-  vertices = "v 1\nv 2\nv 3\n"
-  (written, _) = reordered(vertices + "g a\nf 1 2 3\ng b\nf 2 3 1\ng a\nf 3 1 2\n", 14)
-  expect written == vertices + "g a\nf 1 2 3\nf 3 1 2\ng b\nf 2 3 1\n"
+const seven_vertices = "v 1\nv 2\nv 3\nv 4\nv 5\nv 6\nv 7\n"
+
+test "a scattered part is gathered where it began, but only if it's reordered" {
+  file = seven_vertices + "g a\nf 1 2 3\ng b\nf 2 3 1\ng a\nf 5 6 7\nf 3 2 4\n"
+  expect reordered(file, 3).0 == seven_vertices + "g a\nf 1 2 3\nf 3 2 4\nf 5 6 7\ng b\nf 2 3 1\n"
+  expect reordered(file, 14).0
+    == "v 1\nv 2\nv 3\nv 5\nv 6\nv 7\nv 4\ng a\nf 1 2 3\ng b\nf 2 3 1\ng a\nf 4 5 6\nf 3 2 7\n"
 }
 
 test "gathering gives no triangle a material or a smoothing group that it didn't have" {
-  start = "v 1\nv 2\nv 3\ng a\nf 1 2 3\n"
-  (written, _) = reordered(start + "g b\nf 2 3 1\ng a\ns 1\nf 3 1 2\nusemtl red\nf 3 2 1\n", 14)
-  expect written == start + "s 1\nf 3 1 2\ng b\ns off\nf 2 3 1\ng a\nusemtl red\ns 1\nf 3 2 1\n"
+  start = seven_vertices + "g a\nf 1 2 3\n"
+  file = start + "g b\nf 2 3 1\ng a\ns 1\nf 5 6 7\nf 3 2 4\nusemtl red\nf 3 2 1\n"
+  expect reordered(file, 3).0
+    == start + "s 1\nf 3 2 4\nf 5 6 7\ng b\ns off\nf 2 3 1\ng a\nusemtl red\ns 1\nf 3 2 1\n"
 }
 
 test "a sculpt's paint stays on its vertices" (face: plain_obj.Face) {

@@ -69,6 +69,16 @@ awk 'BEGIN {
 function corner(i) { i = (i * 7919) % n + 1; return i "/" (i + seam) "/" (n + 1 - i) }' > body.obj
 reorder body "485549122 29347002"
 
+# A strip whose million triangles alternate between two parts, neither of which can gain.
+awk 'BEGIN {
+  n = 1000000
+  for (i = 1; i <= n + 2; i++) print "v", i, 0, 0
+  for (i = 1; i <= n; i++) { print "g", (i % 2 ? "a" : "b"); print "f", i, i + 1, i + 2 }
+}' > strip.obj
+timeout 60 "$PROGRAM" strip.obj out.obj > report
+test "$(grep -c 'kept, no gain' report)" = 2
+cmp strip.obj out.obj
+
 # One vertex is in every triangle. In the second model, it has another normal each time.
 for has_normals in 0 1; do
   awk -v has_normals=$has_normals 'BEGIN {
