@@ -1,13 +1,7 @@
 # Notes
 
 ## Open questions about the spec
-- **Which file format?** The spec names none. The command reads and writes Wavefront OBJ, which sculpting programs export and which has named parts.
-- **How is a part marked as order-sensitive?** OBJ has no such mark, so it's a comment in the model, `# order-sensitive: NAME`, or the option `--order-sensitive NAME`.
-- **Does the cache carry over from one part to the next?** Here it doesn't. Each part is simulated by itself from an empty cache, as when a viewer draws one part at a time. So one part's gain never costs another part anything.
-- **Should quads be accepted?** They're refused, though sculpting programs often export them. Splitting one would choose a diagonal for her, and so change the surface.
-- **What if two `mtllib` files define one material name?** It's taken as one material, and both lines move to the top. A viewer that goes by the latest `mtllib` above a face would then draw some triangles with the other's material. The command could refuse an `mtllib` that follows a `usemtl`.
-- **Should Ctrl-C clean up?** During the save, it leaves the earlier output whole, and a hidden `.OUT.….saving~` file beside it, which can be as large as the model.
-- **Does "in place" mean the file?** It's taken to mean the vertex table in memory. The model goes to a new file, since the old vertex order can't be recovered and morph targets depend on it.
+None.
 
 ## Rules that must always hold
 1. No triangle is lost, doubled or invented.
@@ -21,6 +15,10 @@
 9. Triangles of parts that the report calls kept never change places with one another. So if no part is reordered, the whole model is drawn in the sequence that it came in.
 
 ## Other rules
+- The format is Wavefront OBJ. A part is marked as order-sensitive by a comment in the model, or by the option `--order-sensitive`. README.md gives the comment's spellings.
+- "In place" means in memory. The model goes to a new file, since the old vertex order can't be recovered and morph targets depend on it.
+- Each part is counted by itself, from an empty cache, as when a viewer draws one part at a time.
+- Quads are refused for now. Splitting one would choose a diagonal for her, and so change the surface.
 - Two corners are the same to the cache if they have the same position, texture and normal numbers, and the same material. Vertices with equal coordinates aren't merged.
 - A part is an object and a group together, shown as `object/group`, or `default` with neither. As OBJ says, a group lasts past an `o` line, but what follows that line is another part.
 - A part that's scattered through the file is gathered where it began, but only if it's reordered. Its misses, before and after, are those of its own triangles alone.

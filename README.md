@@ -2,7 +2,7 @@
 
 Reorders a model's triangles and vertices, so that a viewer can reuse the corners that it has just processed. It reads and writes Wavefront OBJ, and prints each part's cache misses per triangle. That's 3 at worst, and about 0.5 at best for a smooth surface.
 
-Triangles are emitted in fans around one vertex at a time, by the "Tipsify" method of Sander, Nehab and Barczak. A part's new order is used only if it causes fewer misses in a simulated first-in, first-out cache. A reordered part is gathered where it began, and all other triangles keep their sequence. The vertices are then moved into the order in which they're first used.
+Triangles are emitted in fans around one vertex at a time, by the "Tipsify" method of Sander, Nehab and Barczak. A part's new order is used only if it causes fewer misses in a simulated first-in, first-out cache. A reordered part is gathered where it began, and all other triangles keep their sequence among themselves. The vertices are then moved into the order in which they're first used.
 
 ## Running it
 
@@ -24,10 +24,16 @@ That saves tmp/fast.obj, and prints:
 - A mark can be in upper or lower case. If it has its colon, any spaces, tabs, hyphens and underscores, or nothing, may join the two words, as in `# order sensitive: skin` or `#OrderSensitive : skin`. Only `order-sensitive` is a mark without a colon.
 - For just the numbers, save to /dev/null.
 - Export the model as triangles, with smooth shading or no normals. Flat-shaded triangles share no corners, so no order helps them.
-- Let the export finish first. A model that's seen to be changing is read again or refused, and one with no triangles is refused. But a file that's cut short after some triangles can pass for whole, since it needs no final line end.
+- Let the export finish first. A model that's seen to be changing is read again or refused. One with no triangles is refused, and OUT is neither made nor changed.
 - Keep the original if you have morph targets or other files that go by vertex number.
 
 It exits with 1 for a mistake in the model or a part's name, or a model with no triangles, with 2 for a wrong option or a file that can't be read or saved, and with 3 if the model was saved but the report couldn't be printed.
+
+## Limits
+- Gathering a reordered part can add misses in a viewer that draws several parts in one go. The report won't show that, since it counts each part by itself.
+- A file that's cut short after some triangles can pass for whole. It needs no final line end.
+- One material name is one material, whichever `mtllib` defines it.
+- Ctrl-C during the save can leave a hidden `.OUT.….saving~` file beside OUT, which may be deleted.
 
 ## Speed
 These are shuffled closed surfaces, read from a file and saved to a file, on a shared four-core machine. Its times vary: each of the two middle rows took from 0.9 s to over 2 s as its load changed. For the body, saving takes over a third of the time, and is limited by the disk.
@@ -78,8 +84,9 @@ It isn't proved that a run finishes. A bug that broke one of these would stop it
 - That the new order is Tipsify's, and that a better order is taken. The fast walk is compared with the plain one, and that with a slow version of the method.
 - That a reordered part is gathered where it began, that triangles with no material stay first, and that unused vertices keep their order.
 - That the output, the counts and each refusal of a line are those of a slow, plain version of the whole command, in src/plain_run.tests, however the file is cut into pieces.
+- That a model with no triangles gets its message and exit code, and that no other model does.
 - That a model which changes while it's being read is read again, or refused if it keeps changing.
-- That the report prints the right numbers, and that the time is near-linear, on a million triangles and on awkward shapes.
+- That the report prints the right numbers and verdicts, and that the time is near-linear, on a million triangles and on awkward shapes.
 - That a failed run or a power cut leaves the old output or the new one, and never touches the model.
 
 The lemmas are in src/proofs/ and src/orders.stet. NOTES.md has the decisions that the spec left open.
