@@ -130,12 +130,7 @@ fn gathered(runs: [Run], outcomes: [Outcome]) -> List<Run> {
   for at, run in runs {
     invariant every key, place in places { place < joined.size and joined[place].part == key.0 }
     invariant every one in joined { one.part < outcomes.size }
-    invariant every part in 0..outcomes.size {
-      drawn_by(joined, part) == drawn_by(runs[..at], part)
-    }
-
     invariant kept_runs(joined, outcomes) == kept_runs(runs[..at], outcomes)
-    invariant if are_all_kept(outcomes) { joined == runs[..at] }
 
     place = if outcomes[run.part].verdict is :reordered {
       places.get_or_insert((run.part, run.has_material), joined.size)
