@@ -4,6 +4,7 @@ part proofs/corners
 
 import ./mesh { Triangle, are_in_range, lookahead }
 import ./model { Corner, Look, Span, keeps_materials_apart, materials_in, span_start }
+import ./tiles { Tile }
 
 // Each triangle's numbers in the file's three tables. `textures` and `normals` may stop early, and
 // the triangles after that have none.
@@ -17,7 +18,7 @@ const missing = Triangle { corners: [0, 0, 0] }
 
 pub fn Faces.size(self) -> Size { @positions.size }
 
-pub spec fn Faces.corner(self, at: Int, k: Int) -> Corner {
+pub fn Faces.corner(self, at: Int, k: Int) -> Corner {
   Corner {
     position: number_at(@positions, at, k),
     texture: number_at(@textures, at, k),
@@ -43,7 +44,7 @@ pub spec fn Faces.are_aligned(self) -> Bool {
   max(@textures.size, @normals.size) <= @positions.size
 }
 
-pub spec fn number_at(column: [Triangle], at: Int, k: Int) -> u32 {
+pub fn number_at(column: [Triangle], at: Int, k: Int) -> u32 {
   if 0 <= at < column.size and 0 <= k < 3 { column[at].corners[k] } else { 0 }
 }
 
@@ -93,6 +94,16 @@ pub fn Faces.push(edit self, corners: [Corner; 3]) {
   @positions.push(Triangle {
     corners: [corners[0].position, corners[1].position, corners[2].position],
   })
+}
+
+// Adds the triangles of a face with more than three corners.
+pub fn Faces.push_tiles(edit self, outline: [Corner], tiles: [Tile]) {
+  for tile in tiles { @push([outline[tile.a], outline[tile.b], outline[tile.c]]) }
+}
+
+// The corners of the face whose fan is the triangles from `start` up to `end`.
+pub fn Faces.outline_of_fan(self, start: Size, end: Size) -> List<Corner> {
+  List.filled_by(end - start + 2, at => @corner(start + max(at - 2, 0), min(at, 2)))
 }
 
 inline fn push_if_used(edit column: List<Triangle>, at: Size, numbers: Triangle) {

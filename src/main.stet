@@ -23,13 +23,15 @@ data Options {
   out: cli.File,
   cache: CacheSize = 16,        // how many corners the viewer's cache holds
   order_sensitive: List<Text>,  // keep this part's triangle sequence
+  triangulate: Bool,            // split quads and larger faces into triangles
 }
 
 Options is cli.Cli {
   model as "MODEL",
   out as "OUT",
   cache as "-c --cache N",
-  order_sensitive as "-s --order-sensitive PART"
+  order_sensitive as "-s --order-sensitive PART",
+  triangulate as "-t --triangulate"
 }
 
 type OutputIsInput {}
@@ -42,12 +44,15 @@ const settling_time = 1s
 
 // A file is read in pieces, and is never in memory whole. If it changes meanwhile, what was read
 // counts for nothing.
-fn read_model(path: Path, piece_size: Size = obj_reader.piece_size) -> Model {
+fn read_model(path: Path, triangulate: Bool, piece_size: Size = obj_reader.piece_size) -> Model {
   claim if succeeds { result.is_well_formed() }
 
   for attempt in 0..max_reads {
     stat = io.stat(path) else fail io.error(path, :missing)
-    if stat.kind is not :file { return obj_reader.read(io.read(path)) }
+    if stat.kind is not :file {
+      return obj_reader.read(io.read(path), triangulate: triangulate)
+    }
+
     if attempt > 0 and tasks.sleep(settling_time) is not :woke { break }
 
     file = io.open(path)
@@ -55,6 +60,7 @@ fn read_model(path: Path, piece_size: Size = obj_reader.piece_size) -> Model {
       stat.size,
       (at, edit into) => file.read_at(at, edit into),
       piece_size,
+      triangulate,
     ) catch Unreadable(mistake) {
       if file.stat() == stat { fail mistake }
       continue
@@ -103,7 +109,7 @@ fn run(options: Options) -> Text {
   claim never uses files except [files.read, save_drawing]
 
   if io.is_same_file(options.model.path(), options.out.path()) { fail OutputIsInput {} }
-  var model = read_model(options.model.path())
+  var model = read_model(options.model.path(), options.triangulate)
   if model.parts.all(part => part.triangles.is_empty()) { fail NoTriangles {} }
   marks.apply(edit model, options.order_sensitive.map(name => copy name.bytes))
   outcomes = reorder(edit model, options.cache)

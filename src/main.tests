@@ -214,8 +214,19 @@ test "an odd name is kept in the model, and made safe in the report" with scenar
 }
 
 test "a face that isn't a triangle is refused" with scenarios {
-  message = "line 8: this face has more than three corners, so export the model as triangles"
+  message = "line 8: this face has more than three corners, so use --triangulate"
   expect_refusal("{vertices}f 1 2 3 4\n", "in.obj out.obj", 1, message)
+}
+
+test "a face to be split needs its vertices' numbers" with scenarios {
+  model = "v 0 0 0\nv 1 0 0\nv 1 1,5 0\nv 0 1 0\nf 1 2 3\nf 1 2 3 4\n"
+  message = "line 6: this face has a vertex without three numbers"
+  expect_refusal(model, "in.obj out.obj -t", 1, message)
+}
+
+test "a face of 10,001 corners is refused" with scenarios {
+  model = "v 0 0 0\nv 1 0 0\nv 1 1 0\nf{" 1 2 3".repeat(3333)} 1 2\n"
+  expect_refusal(model, "in.obj out.obj -t", 1, "line 4: this face has more than 10,000 corners")
 }
 
 test "a missing model is refused" with scenarios {
@@ -246,7 +257,7 @@ test "so it is for a model that's read in pieces" with scenarios {
 
 // With so many pieces, the last are read well after the first.
 fn copy_in_small_pieces() -> u8 {
-  model = read_model("in.obj", piece_size: 1) catch failure {
+  model = read_model("in.obj", triangulate: false, piece_size: 1) catch failure {
     return if failure is Unreadable(_) { 1 } else { 2 }
   }
 

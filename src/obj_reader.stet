@@ -2,9 +2,12 @@
 import cores
 import ./builder { Builder }
 import ./corners { Faces, Limits }
-import ./model { Look, Model, Name }
+import ./model { Corner, Look, Model, Name }
 import ./paint
 import ./piece { Counts, Piece, Setting, Unreadable, margin }
+import ./points { Points }
+import ./split
+import ./tiles { Tile }
 
 // A piece and what's made from it stay in the processor's cache.
 pub const piece_size = 1 << 18
@@ -19,20 +22,25 @@ type Reader {
   look: Look = Look {},
   is_selected: Bool = false,  // Whether the builder knows of the latest name and look.
   counts: Counts = Counts {},
+  points: Points = Points(),
+
+  // The line of the first face with a vertex that lacks numbers. It's refused at the end, so that
+  // the mistake that's reported doesn't depend on how the file is cut.
+  bad_position_line: Int? = none,
 }
   claim @counts.vertices == [@model.positions.size, @model.textures.size, @model.normals.size]
   claim every count in @counts.vertices { count <= u32.max_value() }
   // No face refers to a vertex that hasn't been read.
   claim @builder.is_within(Limits.of(@counts.vertices))
 
-pub fn read(file: [u8], step: Size = piece_size) -> Model {
+pub fn read(file: [u8], step: Size = piece_size, triangulate: Bool = false) -> Model {
   claim if succeeds { result.is_well_formed() }
 
   read_pieces(file.size, (at, edit into) => {
     bytes = file[at..].first_items(into.size)
     into[..bytes.size].copy_from(bytes)
     bytes.size
-  }, step)
+  }, step, triangulate)
 }
 
 // `read_at` fills a buffer from an offset, as far as the file goes, and returns the count of bytes.
@@ -40,6 +48,7 @@ pub fn read_pieces<E: Copy>(
   file_size: Size,
   read_at: concurrent fn(Int, edit [u8]) -> Int fails E,
   step: Size = piece_size,
+  triangulate: Bool = false,
 ) -> Model {
   require step > 0
   claim if succeeds { result.is_well_formed() }
@@ -48,10 +57,17 @@ pub fn read_pieces<E: Copy>(
     List.filled_by(file_size.ceil_div(step), number => number * step),
     :in_order,
     Reader {},
-    start => (start, with_lines(start, step, read_at, text => piece.read_ahead(text))),
+    start => (start, with_lines(start, step, read_at, text => piece.read_ahead(text, triangulate))),
     (edit reader, take ahead) => {
       if ahead.1 is some(next) and next.can_follow(reader.counts) { return reader.add(next) }
-      reader.add(with_lines(ahead.0, step, read_at, text => piece.read_after(reader.counts, text)))
+      reader.add(
+        with_lines(
+          ahead.0,
+          step,
+          read_at,
+          text => piece.read_after(reader.counts, text, triangulate),
+        )
+      )
     },
   )
 
@@ -106,21 +122,22 @@ fn Reader.add(edit self, next: Piece) {
   @model.positions.extend(next.tables[0])
   @model.textures.extend(next.tables[1])
   @model.normals.extend(next.tables[2])
+  if not next.polygons.is_empty() { @points.catch_up(@model.positions) }
   lines_before = @counts.lines
   @counts = @counts.plus(next.counts())
 
   var added = 0
   for setting in next.settings {
-    @add_faces(next.faces, added, setting.face)
+    @add_faces(next, added, setting.face, lines_before)
     added = setting.face
     @apply(setting, lines_before)
   }
 
-  @add_faces(next.faces, added, next.faces.size())
+  @add_faces(next, added, next.faces.size(), lines_before)
 }
 
-fn Reader.add_faces(edit self, faces: Faces, start: Size, end: Size) {
-  proved require faces.are_within(Limits.of(@counts.vertices))
+fn Reader.add_faces(edit self, next: Piece, start: Size, end: Size, lines_before: Int) {
+  proved require next.faces.are_within(Limits.of(@counts.vertices))
 
   if start == end { return }
   if not @is_selected {
@@ -128,7 +145,30 @@ fn Reader.add_faces(edit self, faces: Faces, start: Size, end: Size) {
     @is_selected = true
   }
 
-  @builder.add(faces, start, end)
+  var added = start
+  for polygon in next.polygons[next.polygons.partition_point(one => one.start < start)..] {
+    if polygon.start >= end { break }
+    outline = next.faces.outline_of_fan(polygon.start, polygon.end)
+    tiles = @instead_of_fan(outline, lines_before + polygon.line_number) else continue
+    var other = Faces {}
+    other.push_tiles(outline, tiles)
+    @builder.add(next.faces, added, polygon.start)
+    @builder.add(other, 0, other.size())
+    added = polygon.end
+  }
+
+  @builder.add(next.faces, added, end)
+}
+
+// Returns none if the face keeps its fan.
+fn Reader.instead_of_fan(edit self, outline: [Corner], line_number: Int) -> List<Tile>? {
+  points = @points.of(outline) else {
+    @bad_position_line = @bad_position_line else line_number
+    return none
+  }
+
+  chosen = split.choose(points)
+  if take chosen is :other(tiles) { tiles } else { none }
 }
 
 fn Reader.apply(edit self, setting: Setting, lines_before: Int) {
@@ -157,6 +197,11 @@ fn Reader.finish(take self) -> Model {
     fail Unreadable { line_number: @counts.lines, problem: :uneven_paint }
   }
 
+  if @bad_position_line is some(line_number) {
+    fail Unreadable { line_number, problem: :bad_position }
+  }
+
+  @points = Points()  // Numbering the corners needs the memory.
   (parts, runs, looks) = (take @builder).finish(@model.positions.size)
   Model { ..take @model, materials: @materials.keys(), parts, runs, looks }
 }

@@ -31,7 +31,7 @@ test problem_in {
   "f 1 2 3"                        => none
   "f"                              => :too_few_corners
   "f 1 2 # 3"                      => :too_few_corners
-  "f 1 2 3 1"                      => :too_many_corners
+  "f 1 2 3 1"                      => :not_a_triangle
   "f 1 2 4"                        => :no_such_vertex
   "f 0 1 2"                        => :no_such_vertex
   "f 1 2 -4"                       => :no_such_vertex
@@ -108,4 +108,53 @@ test "a model has a limit of triangles and of vertices, in whichever piece it's 
   expect piece.read_ahead(one)?.can_follow(before) == true
   expect piece.read_ahead(two)?.can_follow(before) == false
   expect piece.read_after(before, two) fails Unreadable { line_number: 2, problem: :too_large }
+}
+
+test "a split face's triangles count toward that limit" {
+  text = concat(["f 1 1 1 1 1\n", "\n".repeat(margin)])
+  before = Counts { vertices: [1, 0, 0], triangles: 999_999_997 }
+  expect piece.read_after(before, text, triangulate: true).can_follow(before)
+
+  fuller = Counts { ..before, triangles: 999_999_998 }
+  expect piece.read_ahead(text, triangulate: true)?.can_follow(fuller) == false
+  expect piece.read_after(fuller, text, triangulate: true) fails Unreadable {
+    line_number: 1,
+    problem: :too_large,
+  }
+}
+
+test "a face's triangles stand where it stood, with its own corners" {
+  text = "v 0 0 0\nv 2 1 0\nv 4 0 0\nv 2 4 0\nvt 0\nvn 0\n"
+    + "f 1 1 1\nf 1/1 2 -2//1 4/1/1 # notched\nf 2 3 4 1\nf 2 2 2\n"
+  part = read(text, each(1, 20, 1000), triangulate: true).parts[0]
+  corners = part.triangles.flat_map(one => one.corners.map(number => part.corner(number)))
+  expect corners.map(one => 100 * one.position + 10 * one.texture + one.normal)
+    == [100, 100, 100, 200, 301, 411, 200, 411, 110, 200, 300, 400, 200, 400, 100, 200, 200, 200]
+}
+
+fn mistake_in_split(lines: Str) -> (Int, Problem)? {
+  _ = read(vertices + lines, each(3, 1000), triangulate: true).parts.size catch e {
+    return (e.line_number, e.problem)
+  }
+
+  none
+}
+
+test mistake_in_split {
+  "f 1 2"                                => (7, :too_few_corners)
+  "f 1 2 3 x"                            => (7, :bad_corner)
+  "f 1 2 3 4\nv 1 1 1"                   => (7, :no_such_vertex)
+  "f 1 2 3 1/3"                          => (7, :no_such_vertex)
+  "f 1 2 3 1 2//2"                       => (7, :no_such_vertex)
+  "l 1 2 3 1"                            => (7, :unsupported)
+  "p 1"                                  => (7, :unsupported)
+  "curv 0 1 1 2"                         => (7, :unsupported)
+  "v x\nf 1 2 4\nf 1 2 3 1"              => none
+  "f 1 2 3 1\nv x\nf 1 2 3 4\nf 4 3 2 1" => (9, :bad_position)
+  "v x\nf 1 2 3 4\nf 1"                  => (9, :too_few_corners)
+}
+
+test "a face can have 10,000 corners" {
+  text = "{vertices}f 1{" 1 2 3".repeat(3333)} # and no more"
+  expect read(text, triangulate: true).parts[0].triangles.size == 9_998
 }

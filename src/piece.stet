@@ -6,6 +6,7 @@ import ./marks
 import ./mesh { max_triangles }
 import ./model { Corner }
 import ./paint
+import ./tiles { fan }
 import ./vertex_table { Vertices, is_one_line, line_margin }
 
 const blanks = ascii_set(" \t")
@@ -14,11 +15,15 @@ const line_ends = ascii_set("\r\n")
 // How many LFs have to follow a piece's text, so that it can be read many bytes at a time.
 pub const margin = max(face_margin, line_margin + 3)
 
+const max_corners = 10_000
+
 pub table Problem  | message: LogLine {
   unsupported      | "expected v, vt, vn, f, o, g, s, usemtl, mtllib or a comment, as in an OBJ mesh"
   continued        | "a line that's continued with a backslash isn't supported"
   too_few_corners  | "this face has fewer than three corners"
-  too_many_corners | "this face has more than three corners, so export the model as triangles"
+  not_a_triangle   | "this face has more than three corners, so use --triangulate"
+  too_many_corners | "this face has more than 10,000 corners"
+  bad_position     | "this face has a vertex without three numbers"
   bad_corner       | "expected a corner such as 1, 1/2, 1//3 or 1/2/3"
   no_such_vertex   | "this face refers to a vertex that isn't defined above it"
   bad_paint        | "expected eight hexadecimal digits for each color"
@@ -50,12 +55,18 @@ pub type Keyword = o | g | s | usemtl
 // A line that applies to the faces from `face` on. Both numbers are within the piece.
 pub data Setting { keyword: Keyword, value: List<u8>, face: Size, line_number: Int }
 
+// A face with more than three corners. The piece's faces from `start` up to `end` are its fan,
+// which stands for it until its vertices are known. All three numbers are within the piece.
+pub data Polygon { start: Size, end: Size, line_number: Int }
+
 pub type Piece {
+  triangulate: Bool,
   pub readonly line_count: Int = 0,
   pub readonly notes: List<List<u8>> = [],
   pub readonly tables: [Vertices; 3] = [Vertices("v"), Vertices("vt"), Vertices("vn")],
   pub readonly colors: List<u8> = [],
   pub readonly faces: Faces = Faces {},
+  pub readonly polygons: List<Polygon> = [],
   pub readonly settings: List<Setting> = [],
   // How many vertices have to come before it, for its faces' sake.
   pub readonly needs: [Int; 3] = [0; 3],
@@ -95,11 +106,11 @@ pub fn Piece.can_follow(self, before: Counts) -> Bool {
 }
 
 // Reads a piece, knowing what comes before it. The text ends with the margin.
-pub fn read_after(before: Counts, text: [u8]) -> Piece {
+pub fn read_after(before: Counts, text: [u8], triangulate: Bool = false) -> Piece {
   proved require every count in before.vertices { 0 <= count <= u32.max_value() }
   claim if succeeds { result.has_vertices_after(before) }
 
-  var piece = Piece {}, at = 0
+  var piece = Piece { triangulate }, at = 0
   while at < text.size - margin {
     at = piece.read_line_at(text, at, before) catch problem {
       fail Unreadable { line_number: before.lines + piece.line_count, problem }
@@ -111,9 +122,9 @@ pub fn read_after(before: Counts, text: [u8]) -> Piece {
 
 // Reads a piece quickly, and without knowing what comes before it. Returns none if it has a
 // mistake, or a number that counts back.
-pub fn read_ahead(text: [u8]) -> Piece? {
+pub fn read_ahead(text: [u8], triangulate: Bool = false) -> Piece? {
   end = text.size - margin
-  var piece = Piece {}, at = 0
+  var piece = Piece { triangulate }, at = 0
   while at < end {
     next = piece.read_run(text, at, end)
     at = if next > at {
@@ -238,13 +249,33 @@ fn Piece.read_face(edit self, text: [u8], before: Counts?) {
   a = read_corner(text, edit at, counts.vertices)
   b = read_corner(text, edit at, counts.vertices)
   c = read_corner(text, edit at, counts.vertices)
-  if not is_at_end(text, at) { fail Problem.too_many_corners }
+  if not is_at_end(text, at) { return @read_polygon([a, b, c], text[at..], counts) }
   if counts.triangles == max_triangles { fail Problem.too_large }
 
   note_use(edit @needs, @tables, [a.position, a.texture, a.normal])
   note_use(edit @needs, @tables, [b.position, b.texture, b.normal])
   note_use(edit @needs, @tables, [c.position, c.texture, c.normal])
   @faces.push([a, b, c])
+}
+
+// `text` has the corners after the first three.
+fn Piece.read_polygon(edit self, take outline: List<Corner>, text: [u8], counts: Counts) {
+  if not @triangulate { fail Problem.not_a_triangle }
+  var at = 0
+  while not is_at_end(text, at) {
+    if outline.size == max_corners { fail Problem.too_many_corners }
+    outline.push(read_corner(text, edit at, counts.vertices))
+  }
+
+  tiles = fan(outline.size)
+  if counts.triangles + tiles.size > max_triangles { fail Problem.too_large }
+  for corner in outline {
+    note_use(edit @needs, @tables, [corner.position, corner.texture, corner.normal])
+  }
+
+  start = @faces.size()
+  @faces.push_tiles(outline, tiles)
+  @polygons.push(Polygon { start, end: @faces.size(), line_number: @line_count })
 }
 
 fn is_at_end(text: [u8], at: Int) -> Bool { at == text.size or text[at] == '#' }

@@ -42,3 +42,30 @@ pub fn leaves_no_gap(triangles: [Places], size: Int) -> Bool {
     and edges.has_all(outline)
     and edges.all(((a, b)) => 0 <= a < size and outline.has((a, b)) != edges.has((b, a)))
 }
+
+// Whether the outline, seen along the face's direction, neither crosses nor touches itself.
+pub fn is_simple(points: [Point]) -> Bool {
+  (x, y, z) = face_direction(points)
+  seen = points.map(p => if z != 0 {
+    (p.0 * z - p.2 * x, p.1 * z - p.2 * y)
+  } else {
+    (p.0 * y - p.1 * x, p.2)  // With no direction, this puts them all in a line.
+  })
+
+  for i, a in seen {
+    b = seen[(i + 1) % seen.size]
+    for step in 2..seen.size {
+      c = seen[(i + step) % seen.size]
+      d = seen[(i + step + 1) % seen.size]
+      is_between = (a.0 - c.0) * (b.0 - c.0) + (a.1 - c.1) * (b.1 - c.1) <= 0
+      if side(a, b, c) == 0 and is_between { return false }
+      if side(a, b, c) * side(a, b, d) < 0 and side(c, d, a) * side(c, d, b) < 0 { return false }
+    }
+  }
+
+  true
+}
+
+fn side(a: (Int, Int), b: (Int, Int), c: (Int, Int)) -> Int {
+  ((b.0 - a.0) * (c.1 - a.1) - (b.1 - a.1) * (c.0 - a.0)).sign()
+}

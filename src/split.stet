@@ -1,5 +1,6 @@
 // Chooses the triangles for a face of four or more corners.
-import vectors { Vec3 }
+import vectors { Vec2, Vec3 }
+import ./ears
 import ./tiles { Tile, fan, other_diagonal }
 
 pub type Point = Vec3<F64>
@@ -14,14 +15,14 @@ pub fn choose(take points: List<Point>) -> Split {
   face = Face(points)
   if face.direction == Vec3.zero() { return :doubtful }
   if not face.has_backward(fan(face.points.size)) { return :fan }
-  if face.points.size > 4 { return :doubtful }
-  other = other_diagonal()
+  proposed = if face.points.size == 4 { other_diagonal() } else { ears.cut_all(face.outline()) }
+  other = proposed else return :doubtful
   if face.has_backward(other) { :doubtful } else { :other(other) }
 }
 
 type Face { points: List<Point>, direction: Point }
 
-// The face is moved and scaled, so that neither its place nor its units change the answer.
+// The face is moved and scaled, so that no product overflows or vanishes, whatever its units.
 fn Face.new(take points: List<Point>) -> Face {
   var low = points[0], high = points[0]
   for point in points { (low, high) = (low.min(point), high.max(point)) }
@@ -48,4 +49,11 @@ fn Face.has_backward(self, triangles: [Tile]) -> Bool {
   triangles.any(tile => {
     direction_of(@points[tile.a], @points[tile.b], @points[tile.c]).dot(@direction) < 0.0
   })
+}
+
+// The corners, as seen along the face's direction.
+fn Face.outline(self) -> List<Vec2<F64>> {
+  across = @direction.unit_perpendicular() else panic("the face has a direction")
+  up = @direction.cross(across)
+  @points.map(point => Vec2 { x: point.dot(across), y: point.dot(up) })
 }
