@@ -113,7 +113,7 @@ fn run(options: Options) -> Text {
   if model.parts.all(part => part.triangles.is_empty()) { fail NoTriangles {} }
   marks.apply(edit model, options.order_sensitive.map(name => copy name.bytes))
   outcomes = reorder(edit model, options.cache)
-  text = report(model.parts, outcomes, options.cache)
+  text = report(model.parts, outcomes, model.splits, options.cache)
   proof draws_at_least_each_part(model.runs)
   var drawing = Drawing(model)
   first_use.arrange(edit drawing)

@@ -52,6 +52,29 @@ pub fn Part.used_corner_count(self) -> Size {
 // The next `size` triangles of a part, drawn one after another.
 pub data Run { part: Size, size: Size, has_material: Bool = false }
 
+// The faces that were split into triangles as the model was read.
+pub data Splits { faces: Int = 0, triangles: Int = 0, doubtful: Doubtful? = none }
+
+// The line and the part are those of the first.
+pub data Doubtful { faces: Int, line_number: Int, name: Name }
+
+pub fn Splits.count(
+  edit self,
+  corner_count: Size,
+  is_doubtful: Bool,
+  line_number: Int,
+  name: Name,
+) {
+  @faces += 1
+  @triangles += corner_count - 2
+  if not is_doubtful { return }
+  if edit @doubtful is some(doubtful) {
+    doubtful.faces += 1
+  } else {
+    @doubtful = Doubtful { faces: 1, line_number, name }
+  }
+}
+
 pub data Model {
   notes: List<List<u8>> = [],  // Comments and `mtllib` lines.
   positions: Vertices = Vertices("v"),
@@ -62,6 +85,7 @@ pub data Model {
   looks: List<Look> = [],
   parts: List<Part> = [],
   runs: List<Run> = [],  // The order in which the parts' triangles are drawn.
+  splits: Splits = Splits {},
 }
 
 // A part's triangles from `start` up to `end`, which all have the same look.

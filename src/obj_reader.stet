@@ -168,6 +168,7 @@ fn Reader.instead_of_fan(edit self, outline: [Corner], line_number: Int) -> List
   }
 
   chosen = split.choose(points)
+  @model.splits.count(outline.size, chosen is :doubtful, line_number, @name)
   if take chosen is :other(tiles) { tiles } else { none }
 }
 

@@ -1,18 +1,17 @@
 // The table of cache misses that the user is shown.
 import printf
 import ./cache { CacheSize }
-import ./model { Part }
+import ./model { Name, Part, Splits }
 import ./reorder { Outcome }
 
-pub fn report(parts: [Part], outcomes: [Outcome], size: CacheSize) -> Text {
+pub fn report(parts: [Part], outcomes: [Outcome], splits: Splits, size: CacheSize) -> Text {
   require parts.size == outcomes.size
 
   var text = "Cache misses per triangle, with a cache of {size.with_noun("corner", "corners")}:\n"
   text += row("triangles", "before", "after", "{"order".pad_end(21)}  part")
   for at, part in parts {
     outcome = outcomes[at]
-    title = printf.replace_control_chars(part.name.title().utf8_lossy())
-    remark = "{outcome.verdict.text.pad_end(21)}  {title}"
+    remark = "{outcome.verdict.text.pad_end(21)}  {title(part.name)}"
     text += counts_row(part.triangles.size, outcome.misses_before, outcome.misses_after, remark)
   }
 
@@ -20,6 +19,7 @@ pub fn report(parts: [Part], outcomes: [Outcome], size: CacheSize) -> Text {
   before = outcomes.sum(outcome => outcome.misses_before)
   after = outcomes.sum(outcome => outcome.misses_after)
   text += counts_row(triangles, before, after, "in all")
+  text += split_lines(splits)
 
   // Counting the corners takes a while, and isn't needed if there can't be that many.
   if not shares_few_corners(parts.sum(part => part.corner_count), triangles) { return text }
@@ -30,6 +30,17 @@ pub fn report(parts: [Part], outcomes: [Outcome], size: CacheSize) -> Text {
   }
 
   text
+}
+
+fn title(name: Name) -> Text { printf.replace_control_chars(name.title().utf8_lossy()) }
+
+fn split_lines(splits: Splits) -> Text {
+  if splits.faces == 0 { return "" }
+  text = "Faces split: {splits.faces.with_commas()}, "
+    + "into {splits.triangles.with_commas()} triangles.\n"
+  doubtful = splits.doubtful else return text
+  "{text}Doubtful faces: {doubtful.faces.with_commas()}, "
+    + "the first on line {doubtful.line_number}, in {title(doubtful.name)}.\n"
 }
 
 // A smooth surface has about half a corner for each triangle, and a flat-shaded one up to three. So
