@@ -1,7 +1,10 @@
 // The whole command in its slow and obvious form, which the tuned one has to match byte for byte.
-// It shares only the list of problems with the program.
+// It shares only the list of problems with the program, and its choice of a face's triangles where
+// the rules allow several.
 import ./piece { Problem, Unreadable }
 import ./plain
+import ./plain_split { Places, Point }
+import ./split
 
 type Line = List<u8>
 
@@ -13,19 +16,28 @@ data Face {
 }
 
 data Scene {
+  triangulate: Bool,
   notes: List<Line> = [],
   tables: [List<Line>; 3] = [[], [], []],
   colors: List<Line> = [],
   materials: List<Line> = [],
   faces: List<Face> = [],
+  split_sizes: List<Int> = [],
+  doubtful: List<(Int, Line, Line)> = [],
+  bad_position_lines: List<Int> = [],
 }
 
 // A part's triangles, distinct corners, misses before and misses after.
 pub type Counts = (Int, Int, Int, Int)
 
+// The faces split, their triangles, the doubtful ones, and the first one's line, object and group.
+pub type Tally = (Int, Int, Int, (Int, Line, Line)?)
+
 // A part is order-sensitive if its group has an x in it. The file has to mark those itself.
-pub fn run(file: [u8], size: Int) -> (List<u8>, List<Counts>) {
-  var scene = read(file), counts = List<Counts>(), parts = scene.faces.group_by(face => face.name)
+pub fn run(file: [u8], size: Int, triangulate: Bool) -> (List<u8>, List<Counts>, Tally) {
+  var scene = read(file, triangulate)
+  var counts = List<Counts>()
+  var parts = scene.faces.group_by(face => face.name)
   var reordered = Set<(Line, Line, Bool)>()
   for name in parts.keys() {
     given = parts[name]
@@ -52,7 +64,8 @@ pub fn run(file: [u8], size: Int) -> (List<u8>, List<Counts>) {
 
   scene.faces = faces
   for kind in 0..3 { arrange(edit scene, kind) }
-  (write(scene), counts)
+  sizes = scene.split_sizes
+  (write(scene), counts, (sizes.size, sizes.sum(), scene.doubtful.size, scene.doubtful.first()))
 }
 
 fn cached(face: Face) -> List<(Int, [Int; 3])> { face.corners.map(one => (face.material, one)) }
@@ -71,12 +84,12 @@ fn arrange(edit scene: Scene, kind: Int) {
   }
 }
 
-fn read(file: [u8]) -> Scene {
+fn read(file: [u8], triangulate: Bool) -> Scene {
   text = (file.strip_prefix([0xEF, 0xBB, 0xBF]) else file).replace("\r\n", "\n").replace("\r", "\n")
   lines = (text.strip_suffix("\n") else text).split('\n').list()
-  var scene = Scene {}, next = Face {}
+  var scene = Scene { triangulate }, next = Face {}
   for at, line in lines {
-    read_line(line.trim(), edit scene, edit next) catch problem {
+    read_line(line.trim(), at + 1, edit scene, edit next) catch problem {
       fail Unreadable { line_number: at + 1, problem }
     }
   }
@@ -85,10 +98,14 @@ fn read(file: [u8]) -> Scene {
     fail Unreadable { line_number: lines.size, problem: :uneven_paint }
   }
 
+  if scene.bad_position_lines.first() is some(line_number) {
+    fail Unreadable { line_number, problem: :bad_position }
+  }
+
   scene
 }
 
-fn read_line(line: [u8], edit scene: Scene, edit next: Face) {
+fn read_line(line: [u8], line_number: Int, edit scene: Scene, edit next: Face) {
   if line.is_empty() { return }
   for at in 0..line.size {
     is_late = line[at] == '#' and line[..at].any(byte => byte != '#')
@@ -120,8 +137,35 @@ fn read_line(line: [u8], edit scene: Scene, edit next: Face) {
       scene.materials.push_unique(copy value)
       next.material = (scene.materials.find(copy value) else panic("it was just added")) + 1
     }
-    "f" => scene.faces.push(Face { ..next, corners: corners_of(value, scene) })
+    "f" => add_face(Face { ..next, corners: corners_of(value, scene) }, line_number, edit scene)
     else => fail Problem.unsupported
+  }
+}
+
+fn add_face(face: Face, line_number: Int, edit scene: Scene) {
+  if face.corners.size == 3 { return scene.faces.push(face) }
+  points = face.corners.filter_map(corner => point_of(scene.tables[0][corner[0] - 1]))
+  if points.size < face.corners.size { return scene.bad_position_lines.push(line_number) }
+
+  (triangles, is_doubtful) = plain_split.required(points) else programs_choice(points)
+  scene.split_sizes.push(triangles.size)
+  if is_doubtful { scene.doubtful.push((line_number, face.name.0, face.name.1)) }
+  for (a, b, c) in triangles {
+    scene.faces.push(Face { ..face, corners: [a, b, c].map(at => face.corners[at]) })
+  }
+}
+
+// The files that it's given to split have only whole numbers.
+fn point_of(line: [u8]) -> Point? {
+  numbers = line.cut('#').0.words().map(word => word.to_int())
+  if numbers.size < 4 { none } else { (try numbers[1], try numbers[2], try numbers[3]) }
+}
+
+// split.tests checks that this choice is a fair one.
+fn programs_choice(points: [Point]) -> (List<Places>, Bool) {
+  match split.choose(points.map(((x, y, z)) => split.Point { x: F64(x), y: F64(y), z: F64(z) })) {
+    :other(tiles) => (tiles.map(tile => (Int(tile.a), Int(tile.b), Int(tile.c))), false)
+    else => (plain_split.fan(points.size), true)
   }
 }
 
@@ -139,7 +183,8 @@ fn corners_of(text: [u8], scene: Scene) -> List<[Int; 3]> {
   var corners = List<[Int; 3]>()
   for word in text.cut('#').0.split_in(ascii_set(" \t")) {
     if word.is_empty() { continue }
-    if corners.size == 3 { fail Problem.too_many_corners }
+    if corners.size == 3 and not scene.triangulate { fail Problem.not_a_triangle }
+    if corners.size == 10_000 { fail Problem.too_many_corners }
     var corner = [0; 3]
     fields = word.split('/').list()
     for kind, field in fields {

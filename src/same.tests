@@ -6,17 +6,17 @@ import ./obj_reader
 import ./piece { Unreadable }
 import ./plain { SmallCache }
 import ./plain_obj { Setting, Stretch, file_of }
-import ./plain_run { Counts }
+import ./plain_run { Counts, Tally }
 import ./reorder { reorder }
 
-type Answer = saved(List<u8>, List<Counts>) | refused(Unreadable)
+type Answer = saved(List<u8>, List<Counts>, Tally) | refused(Unreadable)
 
 type Cut = Int where 5 <= it <= 3000  // The size of the pieces that a file is read in.
 
 const mark = "g x\nf 1 1 1\n# order-sensitive: x"
 
-fn answer(file: [u8], size: SmallCache, cut: Cut) -> Answer {
-  var model = obj_reader.read(file, cut) catch e { return :refused(e) }
+fn answer(file: [u8], size: SmallCache, cut: Cut, triangulate: Bool = false) -> Answer {
+  var model = obj_reader.read(file, cut, triangulate) catch e { return :refused(e) }
   marks.apply(edit model, []) catch _ { panic("the marked part is there") }
   outcomes = reorder(edit model, size)
   var counts = List<Counts>()
@@ -27,12 +27,15 @@ fn answer(file: [u8], size: SmallCache, cut: Cut) -> Answer {
     )
   }
 
-  :saved(arranged(model, 1 + cut % 20), counts)
+  splits = model.splits
+  first = splits.doubtful.map(one => (one.line_number, one.name.object, one.name.group))
+  tally: Tally = (splits.faces, splits.triangles, splits.doubtful?.faces else 0, first)
+  :saved(arranged(model, 1 + cut % 20), counts, tally)
 }
 
-fn plain_answer(file: [u8], size: SmallCache) -> Answer {
-  (bytes, counts) = plain_run.run(file, size) catch e { return :refused(e) }
-  :saved(bytes, counts)
+fn plain_answer(file: [u8], size: SmallCache, triangulate: Bool = false) -> Answer {
+  (bytes, counts, tally) = plain_run.run(file, size, triangulate) catch e { return :refused(e) }
+  :saved(bytes, counts, tally)
 }
 
 fn pick(edit rng: random.Rng, choices: [Str]) -> Text { "{choices[rng.below(choices.size)]}" }
@@ -95,22 +98,64 @@ test "any sketch gets the plain version's answer" (
 
 test "a sculpt gets the plain version's answer" (seed: u64, size: SmallCache, cut: Cut) {
   file = any_sculpt(seed)
-  expect answer(file, size, cut) is :saved(_, _)
+  expect answer(file, size, cut) is :saved(_, _, _)
   expect answer(file, size, cut) == plain_answer(file, size)
 }
 
 test "a tab will do wherever a space does" (seed: u64, size: SmallCache, cut: Cut) {
   file = any_sculpt(seed).replace("\t", " ")
-  :saved(bytes, counts) = answer(file.replace(" ", "\t"), size, cut) else panic("it was refused")
-  expect answer(file, size, cut) == :saved(bytes.replace("\t", " "), counts)
+  :saved(bytes, counts, tally) =
+    answer(file.replace(" ", "\t"), size, cut) else panic("it was refused")
+  expect answer(file, size, cut) == :saved(bytes.replace("\t", " "), counts, tally)
 }
 
-test "a damaged sculpt gets the plain version's answer" (seed: u64, size: SmallCache, cut: Cut) {
-  var file = any_sculpt(seed).into_bytes(), rng = random.new(seed)
+fn damaged(take text: Text, seed: u64) -> List<u8> {
+  var file = text.into_bytes(), rng = random.new(seed)
   for _ in 0..1 + rng.below(2) {
     at = rng.below(file.size - mark.size - 2)
     file[at] = pick(edit rng, ["0", "9", "/", " ", "-", "\n", "\r", "\\", "#", "f", "v", ":"])[0]
   }
 
+  file
+}
+
+test "a damaged sculpt gets the plain version's answer" (seed: u64, size: SmallCache, cut: Cut) {
+  file = damaged(any_sculpt(seed), seed)
   expect answer(file, size, cut) == plain_answer(file, size)
+}
+
+// Faces of three to seven corners in any forms, among settings and more vertices.
+fn any_polygons(seed: u64) -> Text {
+  var rng = random.new(seed), file = "vt 1\nvt 2\nvn 1\nvn 2\n", count = 0
+  suffixes = ["", "/2", "//1", "/1/2", "/-1/-2"]
+  form_count = rng.between(1, suffixes.size)
+  for _ in 0..rng.between(4, 50) {
+    if count < 4 or rng.chance(0.2) {
+      count += 1
+      file += "v {rng.below(5)} {rng.between(-2, 2)} {rng.below(2)} # {count}\n"
+    } else if rng.chance(0.2) {
+      file += Setting.all[rng.below(Setting.all.size)].line + "\n"
+    } else {
+      sign = if rng.chance(0.05) { "-" } else { "" }
+      corners = List.filled_by(if rng.chance(0.5) { 4 } else { rng.between(3, 7) }, _ => {
+        "{sign}{rng.between(1, count)}{pick(edit rng, suffixes[..form_count])}"
+      })
+
+      file += "f {corners.join(" ")}\n"
+    }
+  }
+
+  file + mark
+}
+
+test "faces to be split get the plain version's answer" (seed: u64, size: SmallCache, cut: Cut) {
+  file = any_polygons(seed)
+  expected = plain_answer(file, size, triangulate: true)
+  expect expected is :saved(_, _, _) and answer(file, size, cut, triangulate: true) == expected
+}
+
+test "so do damaged ones, with the option or without" (seed: u64, size: SmallCache, cut: Cut) {
+  file = damaged(any_polygons(seed), seed)
+  triangulate = each(false, true)
+  expect answer(file, size, cut, triangulate) == plain_answer(file, size, triangulate)
 }
