@@ -148,6 +148,7 @@ fn Reader.add_faces(edit self, next: Piece, start: Size, end: Size, lines_before
   var added = start
   for polygon in next.polygons[next.polygons.partition_point(one => one.start < start)..] {
     if polygon.start >= end { break }
+    for at in polygon.start..polygon.end { @points.prefetch_ahead(next.faces.positions, at) }
     outline = next.faces.outline_of_fan(polygon.start, polygon.end)
     tiles = @instead_of_fan(outline, lines_before + polygon.line_number) else continue
     var other = Faces {}
