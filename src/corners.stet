@@ -4,7 +4,7 @@ part proofs/corners
 
 import ./mesh { Triangle, are_in_range, lookahead }
 import ./model { Corner, Look, Span, keeps_materials_apart, materials_in, span_start }
-import ./tiles { Tile }
+import ./tiles { Tile, leave_no_gap }
 
 // Each triangle's numbers in the file's three tables. `textures` and `normals` may stop early, and
 // the triangles after that have none.
@@ -18,7 +18,7 @@ const missing = Triangle { corners: [0, 0, 0] }
 
 pub fn Faces.size(self) -> Size { @positions.size }
 
-pub fn Faces.corner(self, at: Int, k: Int) -> Corner {
+pub spec fn Faces.corner(self, at: Int, k: Int) -> Corner {
   Corner {
     position: number_at(@positions, at, k),
     texture: number_at(@textures, at, k),
@@ -44,7 +44,7 @@ pub spec fn Faces.are_aligned(self) -> Bool {
   max(@textures.size, @normals.size) <= @positions.size
 }
 
-pub fn number_at(column: [Triangle], at: Int, k: Int) -> u32 {
+pub spec fn number_at(column: [Triangle], at: Int, k: Int) -> u32 {
   if 0 <= at < column.size and 0 <= k < 3 { column[at].corners[k] } else { 0 }
 }
 
@@ -98,12 +98,43 @@ pub fn Faces.push(edit self, corners: [Corner; 3]) {
 
 // Adds the triangles of a face with more than three corners.
 pub fn Faces.push_tiles(edit self, outline: [Corner], tiles: [Tile]) {
+  proved require leave_no_gap(tiles, outline.size)
+  claim if (old self).are_aligned() {
+    @are_aligned()
+      and @all()
+        == (old self).all()
+          + tiles.map(tile => Face { a: outline[tile.a], b: outline[tile.b], c: outline[tile.c] })
+  }
+
+  claim every limits: Limits {
+    if (old self).are_within(limits) and outline.all(corner => limits.allows(corner)) {
+      @are_within(limits)
+    }
+  }
+
   for tile in tiles { @push([outline[tile.a], outline[tile.b], outline[tile.c]]) }
 }
 
 // The corners of the face whose fan is the triangles from `start` up to `end`.
 pub fn Faces.outline_of_fan(self, start: Size, end: Size) -> List<Corner> {
-  List.filled_by(end - start + 2, at => @corner(start + max(at - 2, 0), min(at, 2)))
+  require start < end <= @size()
+  claim result.size == end - start + 2
+  claim result[0] == @corner(start, 0) and result[1] == @corner(start, 1)
+  claim every at in 2..result.size { result[at] == @corner(start + at - 2, 2) }
+  claim every limits: Limits {
+    if @are_within(limits) and limits.positions <= u32.max_value() {
+      result.all(corner => limits.allows(corner))
+    }
+  }
+
+  List.filled_by(end - start + 2, place => {
+    (at, k) = (start + max(place - 2, 0), min(place, 2))
+    Corner {
+      position: @positions[at].corners[k],
+      texture: (@textures.get(at) else missing).corners[k],
+      normal: (@normals.get(at) else missing).corners[k],
+    }
+  })
 }
 
 inline fn push_if_used(edit column: List<Triangle>, at: Size, numbers: Triangle) {

@@ -2,7 +2,7 @@
 // left, and whose triangle with its two neighbors holds no other corner. An outline that neither
 // crosses nor touches itself always has one, and what's left is such an outline too.
 import vectors { Vec2 }
-import ./tiles { Remainder, Tile }
+import ./tiles { Remainder, Tile, leave_no_gap }
 
 type Point = Vec2<F64>
 
@@ -15,6 +15,7 @@ const clearances = [1e-7, 1e-10, 1e-13, 0.0]
 // A pass tries each corner once, and again after a cut beside it, so the time is quadratic.
 pub fn cut_all(take outline: List<Point>) -> List<Tile>? {
   require outline.size >= 3
+  claim if result is some(tiles) { leave_no_gap(tiles, outline.size) }
 
   var remainder = Remainder(outline.size)
   for clearance in clearances {

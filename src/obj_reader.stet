@@ -7,7 +7,7 @@ import ./paint
 import ./piece { Counts, Piece, Setting, Unreadable, margin }
 import ./points { Points }
 import ./split
-import ./tiles { Tile }
+import ./tiles { Tile, leave_no_gap }
 
 // A piece and what's made from it stay in the processor's cache.
 pub const piece_size = 1 << 18
@@ -147,6 +147,8 @@ fn Reader.add_faces(edit self, next: Piece, start: Size, end: Size, lines_before
 
   var added = start
   for polygon in next.polygons[next.polygons.partition_point(one => one.start < start)..] {
+    invariant @builder.is_within(Limits.of(@counts.vertices))
+
     if polygon.start >= end { break }
     for at in polygon.start..polygon.end { @points.prefetch_ahead(next.faces.positions, at) }
     outline = next.faces.outline_of_fan(polygon.start, polygon.end)
@@ -163,6 +165,8 @@ fn Reader.add_faces(edit self, next: Piece, start: Size, end: Size, lines_before
 
 // Returns none if the face keeps its fan.
 fn Reader.instead_of_fan(edit self, outline: [Corner], line_number: Int) -> List<Tile>? {
+  claim if result is some(other) { leave_no_gap(other, outline.size) }
+
   points = @points.of(outline) else {
     @bad_position_line = @bad_position_line else line_number
     return none

@@ -260,16 +260,35 @@ fn Piece.read_face(edit self, text: [u8], before: Counts?) {
 
 // `text` has the corners after the first three.
 fn Piece.read_polygon(edit self, take outline: List<Corner>, text: [u8], counts: Counts) {
+  proved require outline.all(corner => Limits.of(counts.vertices).allows(corner))
+  claim every kind in 0..3 {
+    @needs[kind] <= max((old @needs)[kind], counts.vertices[kind] - @tables[kind].size)
+  }
+
   if not @triangulate { fail Problem.not_a_triangle }
   var at = 0
   while not is_at_end(text, at) {
+    invariant outline.all(corner => Limits.of(counts.vertices).allows(corner))
+
     if outline.size == max_corners { fail Problem.too_many_corners }
     outline.push(read_corner(text, edit at, counts.vertices))
   }
 
   tiles = fan(outline.size)
   if counts.triangles + tiles.size > max_triangles { fail Problem.too_large }
-  for corner in outline {
+  for done, corner in outline {
+    invariant every one in outline[..done] {
+      one.position <= @needs[0] + @tables[0].size
+        and one.texture <= @needs[1] + @tables[1].size
+        and one.normal <= @needs[2] + @tables[2].size
+    }
+
+    invariant every kind in 0..3 {
+      (old @needs)[kind]
+        <= @needs[kind]
+        <= max((old @needs)[kind], counts.vertices[kind] - @tables[kind].size)
+    }
+
     note_use(edit @needs, @tables, [corner.position, corner.texture, corner.normal])
   }
 

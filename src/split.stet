@@ -1,7 +1,7 @@
 // Chooses the triangles for a face of four or more corners.
 import vectors { Vec2, Vec3 }
 import ./ears
-import ./tiles { Tile, fan, other_diagonal }
+import ./tiles { Tile, fan, leave_no_gap, other_diagonal }
 
 pub type Point = Vec3<F64>
 
@@ -11,6 +11,19 @@ pub type Split = fan | other(List<Tile>) | doubtful
 // The points are the face's corners, and have to be finite.
 pub fn choose(take points: List<Point>) -> Split {
   require points.size >= 4
+  claim if result is :other(tiles) { leave_no_gap(tiles, points.size) }
+
+  // No triangle is backward, unless the face is doubtful.
+  claim match result {
+    :fan => not Face(points).has_backward(fan(points.size))
+    :other(tiles) => not Face(points).has_backward(tiles)
+    :doubtful => true
+  }
+
+  // A fan is given up only if it has a backward triangle, or its face has no direction.
+  claim result is :fan
+    or Face(points).has_backward(fan(points.size))
+    or Face(points).direction == Vec3.zero()
 
   face = Face(points)
   if face.direction == Vec3.zero() { return :doubtful }
