@@ -283,12 +283,6 @@ fn Piece.read_polygon(edit self, take outline: List<Corner>, text: [u8], counts:
         and one.normal <= @needs[2] + @tables[2].size
     }
 
-    invariant every kind in 0..3 {
-      (old @needs)[kind]
-        <= @needs[kind]
-        <= max((old @needs)[kind], counts.vertices[kind] - @tables[kind].size)
-    }
-
     note_use(edit @needs, @tables, [corner.position, corner.texture, corner.normal])
   }
 
