@@ -22,14 +22,33 @@ That saves tmp/fast.obj, and prints:
 - `--cache N` is how many corners the viewer's cache holds, 16 by default. If in doubt, guess low.
 - `--order-sensitive PART` keeps a part's triangle sequence, and can be repeated. So does `# order-sensitive: PART` on a line of its own, anywhere in the model. PART is the name on a `g` or an `o` line, or the name in the report.
 - A mark can be in upper or lower case. If it has its colon, any spaces, tabs, hyphens and underscores, or nothing, may join the two words, as in `# order sensitive: skin` or `#OrderSensitive : skin`. Only `order-sensitive` is a mark without a colon.
+- `--triangulate`, or `-t`, splits quads and larger faces, as below. Without it they're refused.
 - For just the numbers, save to /dev/null.
-- Export the model as triangles, with smooth shading or no normals. Flat-shaded triangles share no corners, so no order helps them.
+- Export the model with smooth shading or no normals. Flat-shaded triangles share no corners, so no order helps them.
 - Let the export finish first. A model that's seen to be changing is read again or refused. One with no triangles is refused, and OUT is neither made nor changed.
 - Keep the original if you have morph targets or other files that go by vertex number.
 
 It exits with 1 for a mistake in the model or a part's name, or a model with no triangles, with 2 for a wrong option or a file that can't be read or saved, and with 3 if the model was saved but the report couldn't be printed.
 
+## Splitting faces
+With `--triangulate`, a face of n corners, from 4 to 10,000, becomes n − 2 triangles of its own corners. No vertex is added or changed. OUT and the report are as if you had written those triangles where the face stood, even in an order-sensitive part.
+
+The fan of a face abcde is abc, acd, ade. A triangle pqr's direction is (q − p) × (r − p), and a face's is the sum of its fan's. A triangle is backward if the dot product of the two is negative. One with no area isn't backward, and stays.
+
+1. The fan is used if it has no backward triangle.
+2. Otherwise a quad becomes bcd, bda, if neither is backward. A larger face has its corners cut off one by one. That finds a split with none backward whenever the outline, seen along the face's direction, neither crosses nor touches itself.
+3. Failing that, the fan is used, and the face is doubtful. So is a face whose direction is zero.
+
+The report then gains the first of these lines, and the second if any face was doubtful. The exit code is still 0.
+
+    Faces split: 1,200, into 2,403 triangles.
+    Doubtful faces: 2, the first on line 1450, in skull/jaw.
+
 ## Limits
+- A warped quad's diagonal may differ from your sculpting program's, which changes the surface a little.
+- A face of over 10,000 corners is refused. So is a face to be split that uses a `v` line whose first three values aren't all finite decimal numbers. Lines, points and curves are always refused.
+- A doubtful face may have backward or overlapping triangles. One whose outline crosses or touches itself may be doubtful even though it has a good split.
+- Directions are worked out to about 16 digits. Where rounding decides, as for corners that are almost in a line, a face may get either answer, but the same one on every run.
 - Gathering a reordered part can add misses in a viewer that draws several parts in one go. The report won't show that, since it counts each part by itself.
 - A file that's cut short after some triangles can pass for whole. It needs no final line end.
 - One material name is one material, whichever `mtllib` defines it.
@@ -44,6 +63,8 @@ These are shuffled closed surfaces, read from a file and saved to a file, on a s
 | 10 million | 410 MB | 1.2 s | 540 MB | 6.3 s, 1,050 MB |
 | 10 million in a body of 200 parts, with textures and normals | 1.1 GB | 1.5 s | 740 MB | 7.1 s, 1,700 MB |
 | 10 million, flat-shaded | 990 MB | 4.9 s | 2,000 MB | 13 s, 2,800 MB |
+
+A shuffled sheet of 5 million quads takes about 3 s and 530 MB with `--triangulate`, and one of 50 million about 38 s and 5,200 MB without saving. The time to split a notched face grows with the square of its corners. At 10,000, the slowest shape that was tried took 0.3 s.
 
 Some models get the same answer more slowly:
 - A part is ordered by the plain walk in src/fans.stet, and not the fast one, if it shares few corners, has several smoothing groups in one material, or has over 134 million corners or 268 million triangles.
@@ -64,6 +85,9 @@ These hold for every model, for each step that finishes. They're about the model
 - Every corner keeps its position, texture coordinates, normal and paint, and no vertex is lost or altered.
 - Each of the three tables ends in first-use order.
 
+**Splitting a face** (`tiles.leave_no_gap`):
+- Every split, doubtful or not, has n − 2 triangles of the face's corners, and leaves no gap. Each edge of the outline is in just one of them, running the same way, and each other edge is in two, once each way. That's proved of the triangles as they're made (`Faces.push_tiles`). Putting them in the face's place is only tested.
+
 **Pieces of the reading and writing:**
 - A vertex line that's put in a table is written out byte for byte, however it's packed and moved meanwhile (`Vertices`).
 - The fast reader of faces adds just the numbers that are written in the lines it takes (`read_faces`). Of the slow one, that's proved for each number by itself (`read_index`).
@@ -77,16 +101,20 @@ It isn't proved that a run finishes. A bug that broke one of these would stop it
 - The fast walk checks that it emitted as many triangles as the part has, and that each fan left its center none. Given those, it's proved that they're the same triangles.
 - Indexes and sums are checked.
 
+Each split is also checked for backward triangles, which doesn't stop the run. It's proved that a face is doubtful unless its triangles pass that check, and that a face with a direction keeps its fan if that passes (`split.choose`). The check's arithmetic is only tested, against whole numbers.
+
 ## What's only tested
 - The rest of reading OBJ: cutting the file into lines and pieces, joining those, putting each face in its part with its material, and refusing a face that comes before its vertices.
 - The rest of writing it: the text of faces, names, materials and paint, and the order of the pieces. Generated files are compared before and after by a separate, slow reader.
+- That a split is found for every outline that neither crosses nor touches itself, and that a quad gets its other diagonal when it should.
+- Reading a vertex's numbers, counting the split and doubtful faces, and that `--triangulate` changes nothing for a model of triangles.
 - That equal corners get one number. If they didn't, the counts of misses could be wrong.
 - That the new order is Tipsify's, and that a better order is taken. The fast walk is compared with the plain one, and that with a slow version of the method.
 - That a reordered part is gathered where it began, that triangles with no material stay first, and that unused vertices keep their order.
 - That the output, the counts and each refusal of a line are those of a slow, plain version of the whole command, in src/plain_run.tests, however the file is cut into pieces.
 - That a model with no triangles gets its message and exit code, and that no other model does.
 - That a model which changes while it's being read is read again, or refused if it keeps changing.
-- That the report prints the right numbers and verdicts, and that the time is near-linear, on a million triangles and on awkward shapes.
+- That the report prints the right numbers and verdicts, and that the time is near-linear, on a million triangles or quads and on awkward shapes.
 - That a failed run or a power cut leaves the old output or the new one, and never touches the model.
 
 The lemmas are in src/proofs/ and src/orders.stet. NOTES.md has the decisions that the spec left open.

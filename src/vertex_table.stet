@@ -1,4 +1,4 @@
-// A table of vertex lines, kept as they're written. No coordinate is ever parsed or printed, so
+// A table of vertex lines, kept as they're written. No coordinate is ever printed from a number, so
 // none can be rounded.
 //
 // Numbers are written with few characters, so each takes four bits. A line is a row of 64-bit
