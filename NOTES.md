@@ -1,7 +1,7 @@
 # Notes
 
 ## Open questions about the spec
-None.
+- What should `--last` do if a named part has triangles with no material, and a part that isn't named has some with one? OBJ can't unset a material, so at the end they would take on another part's, against rule 3. For now the run exits with 1, saves nothing, and asks her to give the part a material. The other ways are to make one up, or to leave those triangles ahead of the first `usemtl`, where they would still hide the organs.
 
 ## Rules that must always hold
 1. No triangle is lost, doubled or invented. A split face of n corners counts as its n − 2 triangles, written where it stood.
@@ -12,10 +12,13 @@ None.
 6. Vertices come out in the order that they're first used, and none is lost or altered.
 7. A run that fails never touches the model, and leaves any earlier output as it was, unless the whole new one was already saved.
 8. A model with no triangles never replaces an earlier output.
-9. Triangles of parts that the report calls kept never change places with one another. So if no part is reordered, the whole model is drawn in the sequence that it came in.
+9. Triangles of parts that the report calls kept never change places with one another, unless `--last` names the part of just one of them. So without it, if no part is reordered, the whole model is drawn in the sequence that it came in.
 10. A split face leaves no gap. Each edge of its outline is in just one of its triangles, running the same way, and each other edge is in two, once each way.
 11. No triangle of a split face is backward, unless the report counts that face as doubtful.
 12. For a model that's all triangles, `--triangulate` changes neither OUT nor the report.
+13. In whatever is saved, the triangles of the parts that `--last` names come after all others.
+14. `--last` never changes a part's own sequence of triangles, or its counts of misses.
+15. Two triangles change places because of `--last` only if just one of them is in a named part.
 
 ## Other rules
 - The format is Wavefront OBJ. A part is marked as order-sensitive by a comment in the model, or by the option `--order-sensitive`. README.md gives the comment's spellings.
@@ -31,6 +34,8 @@ None.
 - A mark covers every part with that object or group, including each name in `g skin arm`. Case matters in the name. A mark that matches no triangles is an error.
 - `leg/skin` marks just the part with that name in the report, and not `leg/skin left`. A `#` may be part of a name, as in `o Sphere #2`, so `skin` doesn't mark `o skin # outer`.
 - A mark from the command line is saved in the output as a comment, so later runs respect it.
+- A name given to `--last` that matches no triangles is reported after any mistake in the model or its marks, and ahead of a part that can't move for lack of a material.
+- A part with no object, group or smoothing group that comes to follow one that has them is written with a bare `o`, a bare `g` or `s off`.
 - Vertex lines are copied as they're written. Positions, texture coordinates and normals each get their own first-use order, with unused ones last.
 - A vertex's numbers are checked only if a face to be split uses it. One too large for a 64-bit float, such as `1e999`, isn't finite. A comment may follow the third with no space.
 - The first face with a vertex that lacks three numbers is reported after any mistake in a line or in the paint, and ahead of a mark that matches no part.
