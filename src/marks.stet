@@ -36,7 +36,7 @@ fn after_word(text: [u8], word: Str) -> [u8]? {
 
 // All that a part answers to. In OBJ, `g skin arm` puts it in two groups, but some programs mean
 // one name with a space in it.
-fn aliases(name: Name) -> List<List<u8>> {
+pub fn aliases(name: Name) -> List<List<u8>> {
   var all = [name.title(), name.object, name.group].list()
   for word in name.group.words() { all.push(word) }
   all.into_filtered(alias => not alias.is_empty())

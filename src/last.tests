@@ -1,0 +1,27 @@
+import ./obj_reader
+
+const body = "v 0 0 0\nf 1 1 1\no arm\ng skin left\nf 1 1 1\ng bone\nf 1 1 1\n"
+  + "o leg\ng skin\nf 1 1 1\ng nothing\n"
+
+fn found_by(names: [Str]) -> List<Bool> {
+  find_parts(obj_reader.read(body).parts, names.map(name => copy name.bytes))
+}
+
+test found_by {
+  []                     => [false, false, false, false]
+  ["skin"]               => [false, true, false, true]
+  ["leg", "bone", "leg"] => [false, false, true, true]
+  ["skin", "left"]       => [false, true, false, true]
+}
+
+test "a name covers the parts that it would mark as order-sensitive" {
+  name = each("default", "arm", "bone", "skin", "left", "skin left", "leg/skin", "arm/skin left")
+  var model = obj_reader.read(body)
+  marks.apply(edit model, [copy name.bytes])
+  expect found_by([name]) == model.parts.map(part => part.is_order_sensitive)
+}
+
+test "the first name that matches no triangles is refused" {
+  name = each("Bone", "ski", "nothing", "arm/skin", "")
+  expect found_by(["skin", name, "another"]) fails UnknownPart(e) and e.name == name.bytes
+}
