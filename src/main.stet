@@ -8,6 +8,7 @@ import tasks
 import ./cache { CacheSize }
 import ./drawing { Drawing }
 import ./first_use
+import ./last
 import ./marks
 import ./model { Model, draws_at_least_each_part, turns_in }
 import ./obj_reader
@@ -23,6 +24,7 @@ data Options {
   out: cli.File,
   cache: CacheSize = 16,        // how many corners the viewer's cache holds
   order_sensitive: List<Text>,  // keep this part's triangle sequence
+  last: List<Text>,             // draw this part after the others
   triangulate: Bool,            // split quads and larger faces into triangles
 }
 
@@ -31,6 +33,7 @@ Options is cli.Cli {
   out as "OUT",
   cache as "-c --cache N",
   order_sensitive as "-s --order-sensitive PART",
+  last as "-l --last PART",
   triangulate as "-t --triangulate"
 }
 
@@ -112,7 +115,9 @@ fn run(options: Options) -> Text {
   var model = read_model(options.model.path(), options.triangulate)
   if model.parts.all(part => part.triangles.is_empty()) { fail NoTriangles {} }
   marks.apply(edit model, options.order_sensitive.map(name => copy name.bytes))
+  is_last = last.find_parts(model.parts, options.last.map(name => copy name.bytes))
   outcomes = reorder(edit model, options.cache)
+  last.move_parts(edit model, is_last)
   text = report(model.parts, outcomes, model.splits, options.cache)
   proof draws_at_least_each_part(model.runs)
   var drawing = Drawing(model)
@@ -129,6 +134,12 @@ fn main() -> u8 {
       NoTriangles(_) => io.report(1, "triorder: the model has no triangles")
       marks.UnknownPart(e) =>
         io.report(1, "triorder: no part has the order-sensitive name {e.name.utf8_lossy()}")
+      last.UnknownPart(e) =>
+        io.report(1, "triorder: no part has the name {e.name.utf8_lossy()}, given to --last")
+      last.NeedsMaterial(e) => {
+        part = e.name.title().utf8_lossy()
+        io.report(1, "triorder: give all of {part} a material, or --last would give it another's")
+      }
       OutputIsInput(_) => io.report(2, "triorder: OUT is the model itself, so choose another name")
       io.Error(e) => io.report(2, "triorder: {e}")
     }

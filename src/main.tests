@@ -1,7 +1,7 @@
 // These tests run the real main on a simulated machine.
 import sim
 import server/scenarios { CommandResult, check_all_or_nothing, read_file, run_command, write_file }
-import ./plain_obj { Stretch, file_of, view }
+import ./plain_obj { Drawn, Stretch, file_of, view }
 
 const vertices = "v 1 0 0\nv 2 0 0\nv 3 0 0\nv 4 0 0\nv 5 0 0\nv 6 0 0\nv 7 0 0\n"
 const scattered = "f 1 2 3\nf 5 6 4\nf 3 2 7\n"
@@ -344,6 +344,80 @@ test "a face to be split needs its vertices' numbers" with scenarios {
 test "a face of 10,001 corners is refused" with scenarios {
   model = "v 0 0 0\nv 1 0 0\nv 1 1 0\nf{" 1 2 3".repeat(3333)} 1 2\n"
   expect_refusal(model, "in.obj out.obj -t", 1, "line 4: this face has more than 10,000 corners")
+}
+
+const skin_first = "{vertices}g skin\n{scattered}g jaw\nf 7 6 5\n"
+
+fn saved_view() -> List<Drawn> { view(read_file("out.obj") else panic("it was saved")) }
+
+test "a part that's named last is drawn last, and the vertices follow" with scenarios {
+  with_model(skin_first, () => {
+    expect run_command("in.obj out.obj --cache 3 --last skin").exit_code == 0
+    expect read_file("out.obj")
+      == "v 7 0 0\nv 6 0 0\nv 5 0 0\nv 1 0 0\nv 2 0 0\nv 3 0 0\nv 4 0 0\n"
+        + "g jaw\nf 1 2 3\ng skin\nf 4 5 6\nf 6 5 1\nf 3 2 7\n"
+
+    again = """
+      Cache misses per triangle, with a cache of 3 corners:
+        triangles  before   after  order                  part
+                1   3.000   3.000  kept, no gain          jaw
+                3   2.333   2.333  kept, no gain          skin
+                4   2.500   2.500  in all
+
+      """
+    expect run_command("out.obj again.obj --cache 3") == CommandResult { stdout: again }
+  })
+}
+
+test "named parts keep their sequence, whatever the order of the options" with scenarios {
+  model = "{vertices}g skin\nf 1 2 3\ng jaw\nf 4 5 6\ng cornea\nf 5 6 7\n"
+    + "g skin\nf 3 2 4\ng jaw\nf 6 5 7\n"
+  with_model(model, () => {
+    expect run_command("in.obj out.obj --cache 3 --last cornea --last skin --last cornea").exit_code
+      == 0
+    expect saved_view() == [1, 4, 0, 2, 3].map(at => view(model)[at])
+  })
+}
+
+test "a part that's moved takes on no name or smoothing group from the others" with scenarios {
+  with_model("v 1\nv 2\nf 2 2 2\no head\ng jaw\ns 1\nf 1 1 1\n", () => {
+    expect run_command("in.obj out.obj -l default").exit_code == 0
+    expect read_file("out.obj") == "v 1\nv 2\no head\ng jaw\ns 1\nf 1 1 1\no\ng\ns off\nf 2 2 2\n"
+  })
+}
+
+const partly_bare = "{vertices}g skin\nf 1 2 3\ng fat\nf 2 3 4\ng jaw\nusemtl bone\nf 3 4 5\n"
+
+test "one that would take on a material is refused" with scenarios {
+  model = partly_bare + each("", "g skin\nusemtl film\nf 4 5 6\n")
+  message = "give all of skin a material, or --last would give it another's"
+  expect_refusal(model, "in.obj out.obj -l skin", 1, message)
+}
+
+test "a part needs no material to pass others that have none" with scenarios {
+  with_model(partly_bare, () => {
+    expect run_command("in.obj out.obj -l skin -l jaw").exit_code == 0
+    expect saved_view() == [1, 0, 2].map(at => view(partly_bare)[at])
+  })
+}
+
+test "the first misspelled name for --last is refused, ahead of a lack of material" with scenarios {
+  command = "in.obj out.obj --last skin --last skni --last Jaw"
+  message = "no part has the name skni, given to --last"
+  expect_refusal(each(skin_first, partly_bare), command, 1, message)
+}
+
+test "a mistake in the model or its marks is reported ahead of that name" with scenarios {
+  command = "in.obj out.obj --last skni"
+  unknown_mark = "no part has the order-sensitive name jwa"
+  (model, more, message) = each(
+    (skin_first, " -s jwa", unknown_mark),
+    ("{skin_first}# order-sensitive: jwa", "", unknown_mark),
+    ("{vertices}f 1 2", "", "line 8: this face has fewer than three corners"),
+    ("{vertices}g skin", "", "the model has no triangles"),
+  )
+
+  expect_refusal(model, command + more, 1, message)
 }
 
 test "a missing model is refused" with scenarios {
