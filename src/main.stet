@@ -118,7 +118,7 @@ fn run(options: Options) -> Text {
   is_last = last.find_parts(model.parts, options.last.map(name => copy name.bytes))
   outcomes = reorder(edit model, options.cache)
   last.move_parts(edit model, is_last)
-  text = report(model.parts, outcomes, model.splits, options.cache)
+  text = report(model.parts, outcomes, is_last, model.splits, options.cache)
   proof draws_at_least_each_part(model.runs)
   var drawing = Drawing(model)
   first_use.arrange(edit drawing)

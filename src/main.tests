@@ -352,7 +352,15 @@ fn saved_view() -> List<Drawn> { view(read_file("out.obj") else panic("it was sa
 
 test "a part that's named last is drawn last, and the vertices follow" with scenarios {
   with_model(skin_first, () => {
-    expect run_command("in.obj out.obj --cache 3 --last skin").exit_code == 0
+    stdout = """
+      Cache misses per triangle, with a cache of 3 corners:
+        triangles  before   after  order                  part
+                1   3.000   3.000  kept, no gain          jaw
+                3   3.000   2.333  reordered              skin
+                4   3.000   2.500  in all
+
+      """
+    expect run_command("in.obj out.obj --cache 3 --last skin") == CommandResult { stdout }
     expect read_file("out.obj")
       == "v 7 0 0\nv 6 0 0\nv 5 0 0\nv 1 0 0\nv 2 0 0\nv 3 0 0\nv 4 0 0\n"
         + "g jaw\nf 1 2 3\ng skin\nf 4 5 6\nf 6 5 1\nf 3 2 7\n"
@@ -373,9 +381,76 @@ test "named parts keep their sequence, whatever the order of the options" with s
   model = "{vertices}g skin\nf 1 2 3\ng jaw\nf 4 5 6\ng cornea\nf 5 6 7\n"
     + "g skin\nf 3 2 4\ng jaw\nf 6 5 7\n"
   with_model(model, () => {
-    expect run_command("in.obj out.obj --cache 3 --last cornea --last skin --last cornea").exit_code
-      == 0
+    stdout = """
+      Cache misses per triangle, with a cache of 3 corners:
+        triangles  before   after  order                  part
+                2   2.000   2.000  kept, no gain          jaw
+                2   2.000   2.000  kept, no gain          skin
+                1   3.000   3.000  kept, no gain          cornea
+                5   2.200   2.200  in all
+
+      """
+    expect run_command("in.obj out.obj --cache 3 --last cornea --last skin --last cornea")
+      == CommandResult { stdout }
     expect saved_view() == [1, 4, 0, 2, 3].map(at => view(model)[at])
+  })
+}
+
+test "an order-sensitive part moves too, and passes a kept one" with scenarios {
+  model = "# order-sensitive: skin\n{vertices}g skin\nusemtl film\n{scattered}"
+    + "g jaw\nusemtl bone\n{scattered}g tooth\nf 7 6 5\n"
+  with_model(model, () => {
+    stdout = """
+      Cache misses per triangle, with a cache of 3 corners:
+        triangles  before   after  order                  part
+                3   3.000   2.333  reordered              jaw
+                1   3.000   3.000  kept, no gain          tooth
+                3   3.000   3.000  kept, order-sensitive  skin
+                7   3.000   2.714  in all
+
+      """
+    expect run_command("in.obj out.obj --cache 3 -l skin") == CommandResult { stdout }
+    expect saved_view() == [3, 5, 4, 6, 0, 1, 2].map(at => view(model)[at])
+  })
+}
+
+test "one name may move several parts" with scenarios {
+  model = "{vertices}o leg\ng skin left\nf 1 2 3\ng bone\nf 2 3 4\n"
+    + "o eye\ng lens\nf 3 4 5\ng cornea\nf 4 5 6\no arm\ng skin\nf 5 6 7\ng bone\nf 6 7 1\n"
+  with_model(model, () => {
+    stdout = """
+      Cache misses per triangle, with a cache of 3 corners:
+        triangles  before   after  order                  part
+                1   3.000   3.000  kept, no gain          leg/bone
+                1   3.000   3.000  kept, no gain          arm/bone
+                1   3.000   3.000  kept, no gain          leg/skin left
+                1   3.000   3.000  kept, no gain          eye/lens
+                1   3.000   3.000  kept, no gain          eye/cornea
+                1   3.000   3.000  kept, no gain          arm/skin
+                6   3.000   3.000  in all
+
+      """
+    expect run_command("in.obj out.obj --cache 3 --last eye --last skin")
+      == CommandResult { stdout }
+    expect saved_view() == [1, 5, 0, 2, 3, 4].map(at => view(model)[at])
+  })
+}
+
+test "the first doubtful face is still the first in the model" with scenarios {
+  model = "v 0 0 0\nv 1 0 0\nv 1 1 0\nv 0 1 0\ng skin\nf 1 2 3 4\nf 1 2 4 3\ng jaw\nf 1 3 2 4\n"
+  with_model(model, () => {
+    stdout = """
+      Cache misses per triangle, with a cache of 3 corners:
+        triangles  before   after  order                  part
+                2   2.000   2.000  kept, no gain          jaw
+                4   1.750   1.750  kept, order-sensitive  skin
+                6   1.833   1.833  in all
+      Faces split: 3, into 6 triangles.
+      Doubtful faces: 2, the first on line 7, in skin.
+
+      """
+    expect run_command("in.obj out.obj --cache 3 -t -s skin --last skin")
+      == CommandResult { stdout }
   })
 }
 

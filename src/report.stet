@@ -4,16 +4,26 @@ import ./cache { CacheSize }
 import ./model { Name, Part, Splits }
 import ./reorder { Outcome }
 
-pub fn report(parts: [Part], outcomes: [Outcome], splits: Splits, size: CacheSize) -> Text {
-  require parts.size == outcomes.size
+pub fn report(
+  parts: [Part],
+  outcomes: [Outcome],
+  is_last: [Bool],
+  splits: Splits,
+  size: CacheSize,
+) -> Text {
+  require parts.size == outcomes.size, parts.size == is_last.size
 
   var text = "Cache misses per triangle, with a cache of {size.with_noun("corner", "corners")}:\n"
   text += row("triangles", "before", "after", "{"order".pad_end(21)}  part")
+  var last_rows = ""
   for at, part in parts {
     outcome = outcomes[at]
     remark = "{outcome.verdict.text.pad_end(21)}  {title(part.name)}"
-    text += counts_row(part.triangles.size, outcome.misses_before, outcome.misses_after, remark)
+    edit rows = if is_last[at] { last_rows } else { text }
+    rows += counts_row(part.triangles.size, outcome.misses_before, outcome.misses_after, remark)
   }
+
+  text += last_rows
 
   triangles = parts.sum(part => part.triangles.size)
   before = outcomes.sum(outcome => outcome.misses_before)
