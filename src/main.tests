@@ -476,6 +476,29 @@ test "a part needs no material to pass others that have none" with scenarios {
   })
 }
 
+test "the option only moves the named triangles and rows, unless a material would change" (
+  stretches: List<Stretch>,
+) with scenarios {
+  // The stretches come twice, so that parts come back.
+  model = each("", "usemtl red\n") + "v 0\ng x\nf 1 1 1\ng y\n" + file_of(stretches + stretches)
+  with_model(model, () => {
+    without = run_command("in.obj out.obj -c 3").stdout
+    (earlier, given) = (read_file("out.obj"), saved_view())
+    wanted = given.sorted_by(one => one.group.has('x'))
+    ended = run_command("in.obj out.obj -c 3 --last x")
+    if not wanted.map(one => one.material != "").is_sorted() {
+      expect ended.exit_code == 1 and ended.stdout == "" and read_file("out.obj") == earlier
+      return
+    }
+
+    expect ended.exit_code == 0 and saved_view() == wanted
+    var lines = without.lines()
+    total = lines.find_where(line => line.ends_with("in all")) else panic("there's a total")
+    lines[2..total].sort_by(row => row.has('x'))
+    expect ended.stdout.lines() == lines
+  })
+}
+
 test "the first misspelled name for --last is refused, ahead of a lack of material" with scenarios {
   command = "in.obj out.obj --last skin --last skni --last Jaw"
   message = "no part has the name skni, given to --last"

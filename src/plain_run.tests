@@ -33,8 +33,16 @@ pub type Counts = (Int, Int, Int, Int)
 // The faces split, their triangles, the doubtful ones, and the first one's line, object and group.
 pub type Tally = (Int, Int, Int, (Int, Line, Line)?)
 
+// Why the parts that are named can't be drawn last.
+pub type CantMove = unknown(Line) | needs_material
+
 // A part is order-sensitive if its group has an x in it. The file has to mark those itself.
-pub fn run(file: [u8], size: Int, triangulate: Bool) -> (List<u8>, List<Counts>, Tally) {
+pub fn run(
+  file: [u8],
+  size: Int,
+  triangulate: Bool,
+  last: [Text],
+) -> (List<u8>, List<Counts>, Tally) {
   var scene = read(file, triangulate)
   var counts = List<Counts>()
   var parts = scene.faces.group_by(face => face.name)
@@ -62,10 +70,30 @@ pub fn run(file: [u8], size: Int, triangulate: Bool) -> (List<u8>, List<Counts>,
     for _ in 0..count { faces.push(parts[turn.0].remove(0)) }
   }
 
-  scene.faces = faces
+  scene.faces = with_last(faces, last)
   for kind in 0..3 { arrange(edit scene, kind) }
   sizes = scene.split_sizes
   (write(scene), counts, (sizes.size, sizes.sum(), scene.doubtful.size, scene.doubtful.first()))
+}
+
+fn with_last(faces: [Face], names: [Text]) -> List<Face> {
+  for name in names {
+    if not faces.any(face => face.answers_to(name)) { fail CantMove.unknown(copy name.bytes) }
+  }
+
+  moved = faces.sorted_by(face => names.any(name => face.answers_to(name)))
+  if not moved.map(face => face.material != 0).is_sorted() { fail CantMove.needs_material }
+  moved
+}
+
+fn Face.answers_to(self, name: [u8]) -> Bool {
+  (object, group, _) = @name
+  if object.is_empty() and group.is_empty() { return name == "default" }
+  if not object.is_empty() and not group.is_empty() and name == concat([object, "/", group]) {
+    return true
+  }
+
+  not name.is_empty() and (name == object or name == group or group.words().has(name))
 }
 
 fn cached(face: Face) -> List<(Int, [Int; 3])> { face.corners.map(one => (face.material, one)) }

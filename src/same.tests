@@ -1,24 +1,36 @@
 // Compares the program with the plain version in plain_run.tests, on generated files.
 import random
 import ./joined { arranged }
+import ./last
 import ./marks
 import ./obj_reader
 import ./piece { Unreadable }
 import ./plain { SmallCache }
 import ./plain_obj { Setting, Stretch, file_of }
-import ./plain_run { Counts, Tally }
+import ./plain_run { CantMove, Counts, Tally }
 import ./reorder { reorder }
 
-type Answer = saved(List<u8>, List<Counts>, Tally) | refused(Unreadable)
+type Answer = saved(List<u8>, List<Counts>, Tally) | refused(Unreadable) | cant_move(CantMove)
 
 type Cut = Int where 5 <= it <= 3000  // The size of the pieces that a file is read in.
 
 const mark = "g x\nf 1 1 1\n# order-sensitive: x"
 
-fn answer(file: [u8], size: SmallCache, cut: Cut, triangulate: Bool = false) -> Answer {
+fn answer(
+  file: [u8],
+  size: SmallCache,
+  cut: Cut,
+  triangulate: Bool = false,
+  names: [Text] = [],
+) -> Answer {
   var model = obj_reader.read(file, cut, triangulate) catch e { return :refused(e) }
   marks.apply(edit model, []) catch _ { panic("the marked part is there") }
+  is_last = last.find_parts(model.parts, names.map(name => copy name.bytes)) catch e {
+    return :cant_move(:unknown(e.name))
+  }
+
   outcomes = reorder(edit model, size)
+  last.move_parts(edit model, is_last) catch _ { return :cant_move(:needs_material) }
   var counts = List<Counts>()
   for at, outcome in outcomes {
     part = model.parts[at]
@@ -33,8 +45,19 @@ fn answer(file: [u8], size: SmallCache, cut: Cut, triangulate: Bool = false) -> 
   :saved(arranged(model, 1 + cut % 20), counts, tally)
 }
 
-fn plain_answer(file: [u8], size: SmallCache, triangulate: Bool = false) -> Answer {
-  (bytes, counts, tally) = plain_run.run(file, size, triangulate) catch e { return :refused(e) }
+fn plain_answer(
+  file: [u8],
+  size: SmallCache,
+  triangulate: Bool = false,
+  names: [Text] = [],
+) -> Answer {
+  (bytes, counts, tally) = plain_run.run(file, size, triangulate, names) catch failure {
+    return match failure {
+      Unreadable(e) => :refused(e)
+      CantMove(e) => :cant_move(e)
+    }
+  }
+
   :saved(bytes, counts, tally)
 }
 
@@ -158,4 +181,28 @@ test "so do damaged ones, with the option or without" (seed: u64, size: SmallCac
   file = damaged(any_polygons(seed), seed)
   triangulate = each(false, true)
   expect answer(file, size, cut, triangulate) == plain_answer(file, size, triangulate)
+}
+
+// Up to three, which the file may lack.
+fn any_names(seed: u64) -> List<Text> {
+  var rng = random.new(seed)
+  List.filled_by(rng.between(1, 3), _ => {
+    pick(
+      edit rng,
+      if rng.chance(0.7) { ["default", "x"][..] } else { ["a", "b", "y", "x y", "a/x"][..] },
+    )
+  })
+}
+
+test "parts that are named last get the plain version's answer" (
+  stretches: List<Stretch>,
+  seed: u64,
+  size: SmallCache,
+  cut: Cut,
+) {
+  start = each("", "usemtl red\n") + "v 0 0 0\nf 1 1 1\n"
+  file = start + each(file_of(stretches + stretches) + mark, any_polygons(seed))
+  names = any_names(seed)
+  expect answer(file, size, cut, triangulate: true, names: names)
+    == plain_answer(file, size, triangulate: true, names: names)
 }
