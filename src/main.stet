@@ -102,8 +102,13 @@ fn save_drawing(drawing: Drawing, path: Path) {
 fn run(options: Options) -> Text {
   // No step is left out.
   claim before reorder(_, _) { marks.apply returned _ }
+  claim before last.move_parts(_, is_last) {
+    reorder returned _ and last.find_parts returned is_last
+  }
+
   claim before save_drawing(drawing, _) {
     reorder returned _
+      and last.move_parts returned _
       and io.is_same_file returned false
       and every table in drawing.tables { first_use.is_in_first_use_order(table, drawing.batches) }
   }
