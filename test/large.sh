@@ -79,6 +79,14 @@ timeout 60 "$PROGRAM" strip.obj out.obj > report
 test "$(grep -c 'kept, no gain' report)" = 2
 cmp strip.obj out.obj
 
+# Drawing one of them last gives what moving it by hand does.
+awk '$1 == "v" { print; next } $1 == "g" { g = $2 } { print > (g ".faces") }' strip.obj > moved.obj
+cat b.faces a.faces >> moved.obj
+timeout 60 "$PROGRAM" moved.obj by-hand.obj > by-hand
+timeout 60 "$PROGRAM" strip.obj out.obj --last a > report
+cmp by-hand.obj out.obj
+cmp by-hand report
+
 # One vertex is in every triangle. In the second model, it has another normal each time.
 for has_normals in 0 1; do
   awk -v has_normals=$has_normals 'BEGIN {
@@ -101,3 +109,10 @@ awk 'BEGIN {
 }' > crumbs.obj
 reorder crumbs "2835498094 25066974"
 test "$(grep -c 'kept, order-sensitive' report)" = 100000
+
+# The first 10,000 of those are drawn last.
+timeout 60 "$PROGRAM" crumbs.obj out.obj $(seq -f '-l p%g' 10000 -1 1) > report
+{ seq 10001 200000; seq 10000; } > wanted
+sed -n 's/^g p//p' out.obj | cmp - wanted
+sed -n 's/^usemtl m//p' out.obj | cmp - wanted
+sed -n 's/.*kept.*  p//p' report | cmp - wanted
