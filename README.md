@@ -2,7 +2,7 @@
 
 Reorders a model's triangles and vertices, so that a viewer can reuse the corners that it has just processed. It reads and writes Wavefront OBJ, and prints each part's cache misses per triangle. That's 3 at worst, and about 0.5 at best for a smooth surface.
 
-Triangles are emitted in fans around one vertex at a time, by the "Tipsify" method of Sander, Nehab and Barczak. A part's new order is used only if it causes fewer misses in a simulated first-in, first-out cache. A reordered part is gathered where it began, and all other triangles keep their sequence among themselves. The vertices are then moved into the order in which they're first used.
+Triangles are emitted in fans around one vertex at a time, by the "Tipsify" method of Sander, Nehab and Barczak. A part's new order is used only if it causes fewer misses in a simulated first-in, first-out cache. A reordered part is gathered where it began, and all other triangles keep their sequence among themselves. Any parts that `--last` names go to the end. The vertices are then moved into the order in which they're first used.
 
 ## Running it
 
@@ -22,13 +22,21 @@ That saves tmp/fast.obj, and prints:
 - `--cache N` is how many corners the viewer's cache holds, 16 by default. If in doubt, guess low.
 - `--order-sensitive PART` keeps a part's triangle sequence, and can be repeated. So does `# order-sensitive: PART` on a line of its own, anywhere in the model. PART is the name on a `g` or an `o` line, or the name in the report.
 - A mark can be in upper or lower case. If it has its colon, any spaces, tabs, hyphens and underscores, or nothing, may join the two words, as in `# order sensitive: skin` or `#OrderSensitive : skin`. Only `order-sensitive` is a mark without a colon.
+- `--last PART`, or `-l PART`, draws a see-through part after the others, as below.
 - `--triangulate`, or `-t`, splits quads and larger faces, as below. Without it they're refused.
 - For just the numbers, save to /dev/null.
 - Export the model with smooth shading or no normals. Flat-shaded triangles share no corners, so no order helps them.
 - Let the export finish first. A model that's seen to be changing is read again or refused. One with no triangles is refused, and OUT is neither made nor changed.
 - Keep the original if you have morph targets or other files that go by vertex number.
 
-It exits with 1 for a mistake in the model or a part's name, or a model with no triangles, with 2 for a wrong option or a file that can't be read or saved, and with 3 if the model was saved but the report couldn't be printed.
+It exits with 1 for a mistake in the model or a part's name, a model with no triangles, or a part that needs a material to be drawn last, with 2 for a wrong option or a file that can't be read or saved, and with 3 if the model was saved but the report couldn't be printed.
+
+## Drawing parts last
+`--last PART` can be repeated, and PART is matched as for `--order-sensitive`. Of the triangles that OUT would have without it, those of the named parts move to the end, even if they're order-sensitive. They keep their sequence among themselves, whatever the order of the options, and so do the rest. The report's rows move in the same way, and its numbers don't change. Naming a part doesn't make it order-sensitive, and saves no comment. A name that matches no triangles is refused.
+
+OBJ can't unset a material. So if a named part has triangles with no material, and a part that isn't named has some with one, nothing is saved. Give the part a material, and run it again:
+
+    triorder: give all of skin a material, or --last would give it another's
 
 ## Splitting faces
 With `--triangulate`, a face of n corners, from 4 to 10,000, becomes n − 2 triangles of its own corners. No vertex is added or changed. OUT and the report are as if you had written those triangles where the face stood, even in an order-sensitive part.
@@ -64,6 +72,8 @@ These are shuffled closed surfaces, read from a file and saved to a file, on a s
 | 10 million in a body of 200 parts, with textures and normals | 1.1 GB | 1.5 s | 740 MB | 7.1 s, 1,700 MB |
 | 10 million, flat-shaded | 990 MB | 4.9 s | 2,000 MB | 13 s, 2,800 MB |
 
+`--last` adds little: 100 million triangles in ten parts took about 10 s and 3,600 MB, with it or without.
+
 A shuffled sheet of 5 million quads takes about 3 s and 530 MB with `--triangulate`, and one of 50 million about 38 s and 5,200 MB without saving. The time to split a notched face grows with the square of its corners. At 10,000, the slowest shape that was tried took 0.3 s.
 
 Some models get the same answer more slowly:
@@ -74,12 +84,18 @@ Some models get the same answer more slowly:
 ## What's proved
 These hold for every model, for each step that finishes. They're about the model in memory, from the end of reading to the start of writing, unless they say otherwise.
 
-**Reordering,** by the fast walk or the plain one (`reorder`):
+**Reordering,** by the fast walk or the plain one, before `--last` moves anything (`reorder`):
 - No triangle is lost, doubled or invented. Each keeps its corners in their order, its material, its smoothing group and its part. For the fast walk, this rests on the run-time checks below.
 - A part that's flagged as order-sensitive is left as it was.
 - The triangles of kept parts, order-sensitive or not, never change places with one another. If no part is reordered, the whole model keeps its sequence.
 - The counts of misses, before and after, are exactly those of a first-in, first-out cache of the part's numbered corners. A part's sequence changes only if its count falls. Each part is counted by itself, so this says nothing of a viewer that draws several parts in one go.
 - After scattered parts are gathered, each triangle is still drawn once, in its part's sequence (`model.each_is_drawn_once`). The writer is handed just those triangles, each with its own part, material, smoothing group and corners (`Drawing.new`).
+
+**Drawing parts last** (`last.find_parts`, `last.move_parts`):
+- A part is chosen just if one of its names was given. What its names are is only tested.
+- The chosen parts' triangles come after all others. They keep their sequence among themselves, and so do the rest. With no name, nothing moves.
+- No part changes, and nor does its own sequence of triangles, so its counts of misses still hold.
+- Triangles that are recorded as having no material never come to follow others that have one, and the move is refused only if they would. That this record is right, and that they start out first, is only tested.
 
 **Moving the vertices** (`first_use.arrange`):
 - Every corner keeps its position, texture coordinates, normal and paint, and no vertex is lost or altered.
@@ -112,6 +128,7 @@ Each split is also checked for backward triangles, which doesn't stop the run. I
 - That the new order is Tipsify's, and that a better order is taken. The fast walk is compared with the plain one, and that with a slow version of the method.
 - That a reordered part is gathered where it began, that triangles with no material stay first, and that unused vertices keep their order.
 - That the output, the counts and each refusal of a line are those of a slow, plain version of the whole command, in src/plain_run.tests, however the file is cut into pieces.
+- That `--last` refuses the first name that matches no triangles, and no other, and that it moves the report's rows.
 - That a model with no triangles gets its message and exit code, and that no other model does.
 - That a model which changes while it's being read is read again, or refused if it keeps changing.
 - That the report prints the right numbers and verdicts, and that the time is near-linear, on a million triangles or quads and on awkward shapes.
