@@ -82,35 +82,39 @@ Some models get the same answer more slowly:
 - A model that comes through a pipe is held in memory whole.
 
 ## What's proved
-These hold for every model, for each step that finishes. They're about the model in memory, from the end of reading to the start of writing, unless they say otherwise.
+These hold for every model, for each step that finishes. They're about the model in memory, from the end of reading to the start of writing, unless they say otherwise. That each step is given the options that you typed is only tested.
 
-**Reordering,** by the fast walk or the plain one, before `--last` moves anything (`reorder`):
-- No triangle is lost, doubled or invented. Each keeps its corners in their order, its material, its smoothing group and its part. For the fast walk, this rests on the run-time checks below.
-- A part that's flagged as order-sensitive is left as it was.
+**Choosing parts by name** (`marks.apply`, `last.find_parts`):
+- A part is order-sensitive if a comment or the command line marks one of its names. Which comments are marks, and that no other part is order-sensitive, is only tested.
+- `--last` chooses every part that has a name you gave, and no other.
+- For both, which names a part has is only tested.
+
+**Reordering,** before `--last` moves anything (`reorder`):
+- No triangle is lost, doubled or invented. Each keeps its corners in their order, its material, its smoothing group and its part. For most parts, this rests on the fast walk's run-time checks below.
+- An order-sensitive part keeps its sequence of triangles.
 - The triangles of kept parts, order-sensitive or not, never change places with one another. If no part is reordered, the whole model keeps its sequence.
-- The counts of misses, before and after, are exactly those of a first-in, first-out cache of the part's numbered corners. A part's sequence changes only if its count falls. Each part is counted by itself, so this says nothing of a viewer that draws several parts in one go.
-- After scattered parts are gathered, each triangle is still drawn once, in its part's sequence (`model.each_is_drawn_once`). The writer is handed just those triangles, each with its own part, material, smoothing group and corners (`Drawing.new`).
+- The counts of misses, before and after, are exactly those of a first-in, first-out cache. That equal corners are recognized as one is only tested.
+- A part's sequence changes only if its count falls. Each part is counted by itself, so this says nothing of a viewer that draws several parts in one go.
 
-**Drawing parts last** (`last.find_parts`, `last.move_parts`):
-- A part is chosen just if one of its names was given. What its names are is only tested.
+**Drawing parts last** (`last.move_parts`):
 - The chosen parts' triangles come after all others. They keep their sequence among themselves, and so do the rest. With no name, nothing moves.
 - No part changes, and nor does its own sequence of triangles, so its counts of misses still hold.
-- Triangles that are recorded as having no material never come to follow others that have one, and the move is refused only if they would. That this record is right, and that they start out first, is only tested.
+- The move is refused if it would put a triangle with no material after one that has a material, and for no other reason. That the triangles with no material are rightly identified, and start out first, is only tested.
 
 **Moving the vertices** (`first_use.arrange`):
 - Every corner keeps its position, texture coordinates, normal and paint, and no vertex is lost or altered.
-- Each of the three tables ends in first-use order.
+- Positions, texture coordinates and normals each end in first-use order.
 
-**Splitting a face** (`tiles.leave_no_gap`):
-- Every split, doubtful or not, has n − 2 triangles of the face's corners, and leaves no gap. Each edge of the outline is in just one of them, running the same way, and each other edge is in two, once each way. That's proved of the triangles as they're made (`Faces.push_tiles`). Putting them in the face's place is only tested.
+**Splitting a face** (`tiles.leave_no_gap`, `Faces.push_tiles`):
+- Every split, doubtful or not, has n − 2 triangles of the face's corners, and leaves no gap. Each edge of the outline is in just one of them, running the same way, and each other edge is in two, once each way. Putting those triangles in the face's place is only tested.
 
 **Pieces of the reading and writing:**
-- A vertex line that's put in a table is written out byte for byte, however it's packed and moved meanwhile (`Vertices`).
-- The fast reader of faces adds just the numbers that are written in the lines it takes (`read_faces`). Of the slow one, that's proved for each number by itself (`read_index`).
+- Once a vertex's line has been read, it's written back byte for byte, wherever it has moved (`Vertices`).
+- A triangle's line that's read the quick way, as most are, gives just the corners that are written in it (`read_faces`). For other faces, such as quads or those with negative numbers, only each number's value is proved (`read_index`).
 - No face that's accepted refers to a vertex that the model lacks (`Reader`).
-- Numbering a part's corners leaves each triangle the corners of its face, and gives two materials no number in common (`corners.number`). The fast walk relies on the second, and the command is proved to give it only such parts.
-- Nothing is saved unless the writer is handed at least one triangle (`save_drawing`).
-- A part is flagged if one of its names is marked, by a comment or on the command line (`marks.apply`). What its names are, which comments are marks, and that no other part is flagged, is only tested.
+- Matching up a part's corners for the cache changes no triangle, and never takes two different corners, or those of two materials, for one (`corners.number`).
+- When writing starts, each triangle is there once, in its part's sequence, with its own part, material, smoothing group and corners (`model.each_is_drawn_once`, `Drawing.new`).
+- Nothing is saved unless there's at least one triangle to write (`save_drawing`).
 
 ## What's checked at run time
 It isn't proved that a run finishes. A bug that broke one of these would stop it, with no output saved.
@@ -128,7 +132,7 @@ Each split is also checked for backward triangles, which doesn't stop the run. I
 - That the new order is Tipsify's, and that a better order is taken. The fast walk is compared with the plain one, and that with a slow version of the method.
 - That a reordered part is gathered where it began, that triangles with no material stay first, and that unused vertices keep their order.
 - That the output, the counts and each refusal of a line are those of a slow, plain version of the whole command, in src/plain_run.tests, however the file is cut into pieces.
-- That `--last` refuses the first name that matches no triangles, and no other, and that it moves the report's rows.
+- That `--last` refuses the first name that matches no triangles, and no other, and that it moves the report's rows. It wrongly refuses a name that isn't UTF-8, as `--order-sensitive` does (see REVIEWS.md).
 - That a model with no triangles gets its message and exit code, and that no other model does.
 - That a model which changes while it's being read is read again, or refused if it keeps changing.
 - That the report prints the right numbers and verdicts, and that the time is near-linear, on a million triangles or quads and on awkward shapes.
