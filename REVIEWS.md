@@ -33,3 +33,35 @@ The limits that the owner has already settled are as README.md gives them:
 - A million parts, marks, materials or smoothing groups, a million triangles on one vertex or edge, and a comment of 200 MB, in under 4 s each.
 - 135 million vertices (18 s, 8.7 GB), and 270 million triangles on seven vertices, unsaved (22 s, 9.8 GB). The limit of a billion wasn't tried, for lack of memory.
 - Links, folders, pipes and devices as MODEL or OUT, a full standard output, a model that's growing or replaced, a model twice over, and the program's own output. A pipe as OUT is refused with 2, so the program can't be piped into itself.
+
+## 2027-01-08, again, at 5cfacca
+This review looked where the first didn't, in the same code. It found one small bug, akin to the one above. No run panicked, or lost or changed a triangle.
+
+### Bug: the report's name for a part is refused if the part's name has a tab
+In bash:
+
+    printf 'v 0 0 0\nv 1 0 0\nv 0 1 0\ng skin\tarm\nf 1 2 3\ng jaw\nf 3 2 1\n' > tmp/in.obj
+    tmp/main tmp/in.obj /dev/null                     # The report calls the part skin�arm.
+    tmp/main tmp/in.obj tmp/out.obj --last 'skin�arm'
+
+- **The right answer** is to save the jaw and then that part, since README.md says that PART may be the name in the report.
+- **The program** exits with 1, saves nothing, and says `no part has the name "skin�arm", given to --last`. `--order-sensitive` refuses it too.
+
+The same goes for a name with an invisible left-to-right mark (U+200E), as pasted text can have. Unlike in the first review's bug, these names are valid UTF-8, and typing the `g` line's exact bytes does work.
+
+### For the owner to decide
+Each of these exits with 0 and no warning, and follows the rules as they're written.
+1. **`--last skin` takes every group that has the word skin.** With `g skin` and then `g fat under skin`, both move, so the skin still comes first and hides the fat. `g heart # seen through skin` moves too. If the model has no `o` lines, no name chooses the skin alone. Should a whole name win over a word of another?
+2. **`triorder *.obj` in a folder of two models destroys the second.** skull.obj was replaced by the reordered heart.obj. Should it take an option to replace a file that the program didn't write?
+3. **A broken third coordinate can pass for a number.** Older Windows exporters write NaN and infinity as `-1.#QNAN0` and `1.#INF00`. With `--triangulate`, a quad that uses `v 1.#INF00 1 0` is refused. One that uses `v 1 1 1.#INF00` is split, since NOTES.md lets a comment follow the third number with no space. Should that be refused too?
+4. **Reordering scatters smoothing groups.** A sheet of 977,202 triangles in 32 bands went from 32 `s` lines to 25,663, while the report showed a gain from 1.001 to 0.601. A viewer that starts a new batch at each `s` line could be slower for it, though none was tried. Should they stay together, as materials do?
+5. **The advice on exporting can be no help.** "Try exporting with smooth shading, or without normals" is also printed for a model that has no normals, if each triangle has its own `v` lines, as from an STL scan, or its own `vt` lines. Should it say to merge the vertices, or the texture coordinates?
+
+### What was tried
+- 95,000 small models, most with a byte or two damaged, and over half padded so that they straddle or end near the 256 KB where the file is cut into pieces. A separate reader and cache agreed on each refusal's line, and on the triangles, first-use order and misses, with caches from 1 to a billion.
+- Parts of up to 2.3 million triangles, checked whole in the same way. They had paint, vertex lines of every width, doubled triangles, triangles that repeat a corner, and vertices in thousands of triangles.
+- 190,000 faces checked in whole numbers: warped, very thin, stepped, far from the origin, with doubled corners, and scaled by up to 1e±200. None whose outline neither crosses nor touches itself had a backward triangle. For 60,000 of them, the count of doubtful faces, each quad's diagonal and each corner's texture and normal were checked too.
+- 12,600 tilted, stepped outlines rounded to between 4 and 17 decimals, and 8,000 caps with up to five bridged holes. None was doubtful.
+- Four runs saving one OUT at once, a save that hits a limit on file size, runs on one and two cores, and runs suspended for 200 s.
+- A pipe of 4.5 GB, one that stalls for five minutes, and a report that isn't read for as long.
+- Odd values for each option, file names of 255 bytes or in Latin-1, and part names with quotes, backslashes, colons or a leading dash, whose saved marks held on a second run.
