@@ -74,6 +74,23 @@ test "only a reordered part is gathered" with scenarios {
   })
 }
 
+test "an eye draws its iris before its glass, though an earlier part has glass" with scenarios {
+  model = "{vertices}g tear\nusemtl glass\nf 7 6 5\n"
+    + "g eye\nusemtl iris\n{scattered}usemtl glass\nf 4 5 7\n"
+  with_model(model, () => {
+    stdout = """
+      Cache misses per triangle, with a cache of 3 corners:
+        triangles  before   after  order                  part
+                1   3.000   3.000  kept, no gain          tear
+                4   3.000   2.500  reordered              eye
+                5   3.000   2.600  in all
+
+      """
+    expect run_command("in.obj out.obj --cache 3") == CommandResult { stdout }
+    expect saved_view().map(one => one.material) == ["glass", "iris", "iris", "iris", "glass"]
+  })
+}
+
 test "a part that's marked once stays order-sensitive in later runs" with scenarios {
   with_model(head, () => {
     row = "3   3.000   3.000  kept, order-sensitive  head/jaw\n"
