@@ -29,6 +29,9 @@ pub fn reorder(edit model: Model, size: CacheSize) -> List<Outcome> {
   claim are_improved(model.parts, old model.parts, result, size)
   claim identical(model, Model { ..old model, parts: model.parts, runs: model.runs })
 
+  // Each part first uses its materials in the order that it did.
+  claim keep_material_order(model.parts, old model.parts, model.looks)
+
   // Every triangle is still drawn.
   claim draws_all(model.runs, model.parts)
 
@@ -66,6 +69,29 @@ spec fn is_improved(part: Part, given: Part, outcome: Outcome, size: Int) -> Boo
   }
 
   is_same_part and is_counted and is_no_worse
+}
+
+spec fn keep_material_order(parts: [Part], given: [Part], looks: [Look]) -> Bool {
+  parts.size == given.size
+    and every at, part in parts { keeps_material_order(part.spans, given[at].spans, looks) }
+}
+
+spec fn keeps_material_order(spans: [Span], given: [Span], looks: [Look]) -> Bool {
+  opaque
+  begin_in_same_order(materials_in(spans, looks), materials_in(given, looks))
+}
+
+spec fn begin_in_same_order(materials: [u32], given: [u32]) -> Bool {
+  every a in given {
+    every b in given {
+      (first_use(a, materials) < first_use(b, materials))
+        == (first_use(a, given) < first_use(b, given))
+    }
+  }
+}
+
+spec fn first_use(material: u32, materials: [u32]) -> Int {
+  materials.find(material) else materials.size
 }
 
 spec fn kept_turns(runs: [Run], outcomes: [Outcome]) -> List<Turn> {

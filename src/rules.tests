@@ -44,6 +44,26 @@ test "a part changes only for fewer misses, as reported" (
   }
 }
 
+test "a part first uses its materials in the same order as in the model" (
+  stretches: List<Stretch>,
+  size: SmallCache,
+) {
+  // The file first names them in either order, and a second smoothing group means the plain walk.
+  start = each("", "usemtl red\nusemtl blue\n", "usemtl blue\nusemtl red\n")
+  end = each("", "s 2\nf 1 2 3\n") + "usemtl blue\nf 1 2 3\nusemtl red\nf 1 2 3\n"
+  file = start + file_of(stretches + stretches) + end
+  (written, _) = reordered(file, size)
+  new_parts = view(written).group_by(one => one.part())
+  for name, given in view(file).group_by(one => one.part()) {
+    first_uses = Set.of(given.map(one => one.material)).keys()
+
+    // A part that changes has each material's triangles together.
+    var materials = new_parts[name].map(one => one.material)
+    materials.dedup()
+    expect new_parts[name] == given or materials == first_uses
+  }
+}
+
 test "order-sensitive triangles keep their sequence" (stretches: List<Stretch>, size: SmallCache) {
   // This name can cover several parts, whose triangles may alternate.
   file = file_of(stretches) + "g x\nf 1 2 3\n# order-sensitive: x\n"
