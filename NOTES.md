@@ -19,6 +19,7 @@
 13. In whatever is saved, the triangles of the parts that `--last` names come after all others.
 14. `--last` never changes a part's own sequence of triangles, or its counts of misses.
 15. Two triangles change places because of `--last` only if just one of them is in a named part.
+16. A part first uses its materials in the same order in OUT as in the model.
 
 ## Other rules
 - The format is Wavefront OBJ. A part is marked as order-sensitive by a comment in the model, or by the option `--order-sensitive`. README.md gives the comment's spellings.
@@ -30,7 +31,7 @@
 - Two corners are the same to the cache if they have the same position, texture and normal numbers, and the same material. Vertices with equal coordinates aren't merged.
 - A part is an object and a group together, shown as `object/group`, or `default` with neither. As OBJ says, a group lasts past an `o` line, but what follows that line is another part.
 - A part that's scattered through the file is gathered where it began, but only if it's reordered. Its misses, before and after, are those of its own triangles alone.
-- Triangles before the first `usemtl` stay before it, since OBJ can't unset a material. A new order keeps each of a part's materials together.
+- Triangles before the first `usemtl` stay before it, since OBJ can't unset a material.
 - A mark covers every part with that object or group, including each name in `g skin arm`. Case matters in the name. A mark that matches no triangles is an error.
 - `leg/skin` marks just the part with that name in the report, and not `leg/skin left`. A `#` may be part of a name, as in `o Sphere #2`, so `skin` doesn't mark `o skin # outer`.
 - A mark from the command line is saved in the output as a comment, so later runs respect it.

@@ -4,6 +4,8 @@ Reorders a model's triangles and vertices, so that a viewer can reuse the corner
 
 Triangles are emitted in fans around one vertex at a time, by the "Tipsify" method of Sander, Nehab and Barczak. A part's new order is used only if it causes fewer misses in a simulated first-in, first-out cache. A reordered part is gathered where it began, and all other triangles keep their sequence among themselves. Any parts that `--last` names go to the end. The vertices are then moved into the order in which they're first used.
 
+A reordered part has each material's triangles together, and its materials come in the order that it first uses them. So a part that returns to an earlier material, as in glass, iris, glass, needs an order-sensitive mark to keep that sequence.
+
 ## Running it
 
     stet build -o tmp/triorder
@@ -92,6 +94,7 @@ These hold for every model, for each step that finishes. They're about the model
 **Reordering,** before `--last` moves anything (`reorder`):
 - No triangle is lost, doubled or invented. Each keeps its corners in their order, its material, its smoothing group and its part. For most parts, this rests on the fast walk's run-time checks below.
 - An order-sensitive part keeps its sequence of triangles.
+- Each part first uses its materials in the same order as before.
 - The triangles of kept parts, order-sensitive or not, never change places with one another. If no part is reordered, the whole model keeps its sequence.
 - The counts of misses, before and after, are exactly those of a first-in, first-out cache. That equal corners are recognized as one is only tested.
 - A part's sequence changes only if its count falls. Each part is counted by itself, so this says nothing of a viewer that draws several parts in one go.
@@ -130,7 +133,7 @@ Each split is also checked for backward triangles, which doesn't stop the run. I
 - Reading a vertex's numbers, counting the split and doubtful faces, and that `--triangulate` changes nothing for a model of triangles.
 - That equal corners get one number. If they didn't, the counts of misses could be wrong.
 - That the new order is Tipsify's, and that a better order is taken. The fast walk is compared with the plain one, and that with a slow version of the method.
-- That a reordered part is gathered where it began, that triangles with no material stay first, and that unused vertices keep their order.
+- That a reordered part is gathered where it began and has each material's triangles together, that triangles with no material stay first, and that unused vertices keep their order.
 - That the output, the counts and each refusal of a line are those of a slow, plain version of the whole command, in src/plain_run.tests, however the file is cut into pieces.
 - That `--last` refuses the first name that matches no triangles, and no other, and that it moves the report's rows. It wrongly refuses a name that isn't UTF-8, as `--order-sensitive` does (see REVIEWS.md).
 - That a model with no triangles gets its message and exit code, and that no other model does.

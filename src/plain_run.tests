@@ -50,7 +50,9 @@ pub fn run(
   for name in parts.keys() {
     given = parts[name]
     order = plain.fan_order(given.map(cached), size)
-    proposed = order.map(at => given[at]).sorted_by(face => face.material)
+    by_material = order.map(at => given[at]).group_by(face => face.material)
+    first_uses = Set.of(given.map(face => face.material)).keys()
+    proposed = first_uses.flat_map(material => by_material[material])
     before = plain.misses(given.flat_map(cached), size)
     after = if name.1.has('x') { before } else { plain.misses(proposed.flat_map(cached), size) }
     counts.push((given.size, Set.of(given.flat_map(cached)).size, before, min(before, after)))

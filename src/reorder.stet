@@ -112,6 +112,7 @@ data Work { part: Part, outcome: Outcome = kept(:no_gain, 0) }
 fn improve_parts(edit model: Model, size: CacheSize) -> List<Outcome> {
   proved require model.is_well_formed()
   claim are_improved(model.parts, old model.parts, result, size)
+  claim keep_material_order(model.parts, old model.parts, model.looks)
   claim identical(model, Model { ..old model, parts: model.parts })
 
   sizes = model.parts.map(part => part.triangles.size)
@@ -127,6 +128,7 @@ fn improve_parts(edit model: Model, size: CacheSize) -> List<Outcome> {
   all.items.parallel_each((done, edit job) => {
     invariant every at in 0..done {
       is_improved(all.items[at].part, given[at].part, all.items[at].outcome, size)
+        and keeps_material_order(all.items[at].part.spans, given[at].part.spans, model.looks)
     }
 
     job.outcome = improve(edit job.part, model.looks, size)
@@ -136,6 +138,7 @@ fn improve_parts(edit model: Model, size: CacheSize) -> List<Outcome> {
   finished = all.into_given_order()
   for at, Work { part, outcome } in take finished {
     invariant are_improved(model.parts, (old model.parts)[..at], outcomes, size)
+    invariant keep_material_order(model.parts, (old model.parts)[..at], model.looks)
 
     outcomes.push(outcome)
     model.parts.push(part)
@@ -180,35 +183,41 @@ const max_shares = 4
 fn improve(edit part: Part, looks: [Look], size: CacheSize) -> Outcome {
   proved require part.is_well_formed(looks)
   claim is_improved(part, old part, result, size)
+  claim keeps_material_order(part.spans, old part.spans, looks)
 
   if part.is_order_sensitive {
     return kept(:order_sensitive, count_misses(part.triangles, part.corner_count, size))
   }
 
+  ranks = Ranks(part.spans, looks)
+
   // Stars are large, so they're wasted on triangles that share few corners. Nor do they keep a
   // triangle's look, which has to follow from its material.
-  by_material = spans_by_material(part.spans, looks)
+  by_material = spans_by_material(part.spans, ranks)
   if fast_fans.can_order(part.triangles.size, part.corner_count)
       and part.corner_count <= 3 * part.triangles.size / 2 + 4
       and by_material is some((spans, seeds)) {
     shares = (part.triangles.size / min_share).clamp(1, max_shares)
-    materials: ProofOnly<List<u32>> = proof_only(materials_in(part.spans, looks))
+    materials: ProofOnly<List<u32>> = proof_only(ranks_in(part.spans, ranks))
+    proof ranks_keep_apart(part, ranks)
     (plan, before) = parallel.both_complete(
       () => Plan(part.triangles, part.corner_count, seeds, materials, size, shares),
       () => count_misses(part.triangles, part.corner_count, size),
     )
 
     if plan.misses >= before { return kept(:no_gain, before) }
-    proof looks_follow(plan.order, looks_in(spans), part.triangles, looks_in(part.spans), looks)
+    proof looks_follow(plan.order, looks_in(spans), part.triangles, looks_in(part.spans), ranks)
+    proof sorting_keeps_material_order(spans, part.spans, ranks)
     plan.write(edit part.triangles)
     part.spans = spans
     return Outcome { verdict: :reordered, misses_before: before, misses_after: plan.misses }
   }
 
   before = count_misses(part.triangles, part.corner_count, size)
-  (triangles, spans) = in_plain_fans(part, looks, size)
+  (triangles, spans) = in_plain_fans(part, ranks, size)
   after = count_misses(triangles, part.corner_count, size)
   if after >= before { return kept(:no_gain, before) }
+  proof sorting_keeps_material_order(spans, part.spans, ranks)
   part.triangles = triangles
   part.spans = spans
   Outcome { verdict: :reordered, misses_before: before, misses_after: after }
@@ -218,33 +227,56 @@ fn kept(verdict: Verdict, misses: Size) -> Outcome {
   Outcome { verdict, misses_before: misses, misses_after: misses }
 }
 
+// A new order has a part's materials by rank. A material's rank is the index of the part's first
+// triangle that has it, so it doesn't depend on the other parts.
+type Ranks { looks: [Look], by_material: Map<u32, u32> }
+
+fn Ranks.new(spans: [Span], looks: [Look]) -> Ranks {
+  require spans.all(span => span.size > 0)
+  claim result.looks == looks and are_first_uses(result.by_material, materials_in(spans, looks))
+
+  var by_material = Map<u32, u32>(), start = u32(0)
+  for at, span in spans {
+    invariant start == span_start(spans, at)
+    invariant are_first_uses(by_material, materials_in(spans[..at], looks))
+
+    _ = by_material.get_or_insert(looks[span.look].material, start)
+    start += span.size
+  }
+
+  Ranks { looks, by_material }
+}
+
+inline fn Ranks.of(self, look: u32) -> u32 { @by_material[@looks[look].material] }
+
 // Returns a span for each material, in order, and where to find their triangles. Returns none if a
 // material has more than one look.
-fn spans_by_material(spans: [Span], looks: [Look]) -> (List<Span>, List<Seeds>)? {
+fn spans_by_material(spans: [Span], ranks: Ranks) -> (List<Span>, List<Seeds>)? {
   claim if result is some((joined, seeds)) {
     is_permutation(looks_in(joined), looks_in(spans))
-      and rise_by_material(looks_in(joined), looks)
-      and are_by_material(seeds, materials_in(spans, looks))
+      and rise_by_rank(looks_in(joined), ranks)
+      and are_by_material(seeds, ranks_in(spans, ranks))
   }
 
   var order = List.filled_by(spans.size, at => at)
   proof orders.counts_of_range(spans.size)
-  order.sort_by_int(at => looks[spans[at].look].material)
+  keys = spans.map(span => ranks.of(span.look))
+  order.sort_by_int(at => keys[at])
   sorted = order.map(at => spans[at])
   proof orders.picks_each_once(sorted, spans, order)
   proof looks_move_with_spans(sorted, spans)
-  joined = try joined_spans(sorted, looks)
-  (joined, seeds_for(joined, spans, order, looks))
+  joined = try joined_spans(sorted, ranks)
+  (joined, seeds_for(joined, spans, order, ranks))
 }
 
 // Joins the spans that have one material, or returns none if their looks differ.
-fn joined_spans(sorted: [Span], looks: [Look]) -> List<Span>? {
+fn joined_spans(sorted: [Span], ranks: Ranks) -> List<Span>? {
   proved require every at in 1..sorted.size {
-    material_of(sorted[at - 1].look, looks) <= material_of(sorted[at].look, looks)
+    rank_of(sorted[at - 1].look, ranks) <= rank_of(sorted[at].look, ranks)
   }
 
   claim if result is some(joined) {
-    looks_in(joined) == looks_in(sorted) and rise_by_material(looks_in(joined), looks)
+    looks_in(joined) == looks_in(sorted) and rise_by_rank(looks_in(joined), ranks)
   }
 
   var joined = List<Span>()
@@ -252,12 +284,12 @@ fn joined_spans(sorted: [Span], looks: [Look]) -> List<Span>? {
     invariant looks_in(joined) == looks_in(sorted[..at])
       and joined.last()?.look == sorted[..at].last()?.look
     invariant every look in looks_in(joined) {
-      at > 0 and may_precede(look, sorted[at - 1].look, looks)
+      at > 0 and may_precede(look, sorted[at - 1].look, ranks)
     }
 
     if joined.last() is some(last)
         and last.look != span.look
-        and looks[last.look].material == looks[span.look].material {
+        and ranks.of(last.look) == ranks.of(span.look) {
       return none
     }
 
@@ -276,12 +308,12 @@ inline fn add_span(edit spans: List<Span>, span: Span) {
 }
 
 // A range for each span, in `order`. Its total counts up to the end of its joined span.
-fn seeds_for(joined: [Span], spans: [Span], order: [Int], looks: [Look]) -> List<Seeds> {
+fn seeds_for(joined: [Span], spans: [Span], order: [Int], ranks: Ranks) -> List<Seeds> {
   proved require every i in 1..order.size {
-    material_in(spans, order[i - 1], looks) <= material_in(spans, order[i], looks)
+    rank_in(spans, order[i - 1], ranks) <= rank_in(spans, order[i], ranks)
   }
 
-  claim are_by_material(result, materials_in(spans, looks))
+  claim are_by_material(result, ranks_in(spans, ranks))
 
   var starts: List<u32> = [0]
   for at, span in spans {
@@ -292,7 +324,7 @@ fn seeds_for(joined: [Span], spans: [Span], order: [Int], looks: [Look]) -> List
 
   var seeds = List<Seeds>(), begun = 0, total = u32(0)
   for i, at in order {
-    invariant i == 0 or seeds[i - 1].material == material_in(spans, order[i - 1], looks)
+    invariant i == 0 or seeds[i - 1].material == rank_in(spans, order[i - 1], ranks)
 
     if joined[..begun].last()?.look != spans[at].look {
       total += joined[begun].size
@@ -304,22 +336,27 @@ fn seeds_for(joined: [Span], spans: [Span], order: [Int], looks: [Look]) -> List
       start: starts[at],
       end: starts[at + 1],
       total,
-      material: proof_only(material_of(spans[at].look, looks)),
+      material: proof_only(rank_of(spans[at].look, ranks)),
     })
   }
 
   seeds
 }
 
-fn in_plain_fans(part: Part, looks: [Look], size: CacheSize) -> (List<Triangle>, List<Span>) {
+fn in_plain_fans(part: Part, ranks: Ranks, size: CacheSize) -> (List<Triangle>, List<Span>) {
   proved require looks_in(part.spans).size == part.triangles.size
   claim has_same_triangles(result.0, result.1, part)
   claim every triangle in result.0 { part.triangles.has(triangle) }
+  claim is_permutation(looks_in(result.1), looks_in(part.spans)) and are_by_rank(result.1, ranks)
 
   // A viewer draws one material at a time. Materials share no corners, so this splits no fan.
   look_of = each_look(part.spans)
   var order = fans.in_fans(part.triangles, part.corner_count, size)
-  if part.spans.size > 1 { order.sort_by_int(at => looks[look_of[at]].material) }
+  if part.spans.size > 1 {
+    keys = look_of.map(look => ranks.of(look))
+    order.sort_by_int(at => keys[at])
+  }
+
   prove every index: u32 { order.count_of(index) == Int(index < part.triangles.size) }
 
   var spans = List<Span>()
@@ -331,6 +368,7 @@ fn in_plain_fans(part: Part, looks: [Look], size: CacheSize) -> (List<Triangle>,
   }
 
   triangles = order.map(at => part.triangles[at])
+  proof picked_by_index(looks_in(spans), look_of, order)
   proof picked_by_index(
     with_looks(triangles, looks_in(spans)),
     with_looks(part.triangles, look_of),

@@ -1,14 +1,51 @@
 part of reorder
 
-// Whether the looks are sorted by material, and no material has two.
-spec fn rise_by_material(in_order: [u32], looks: [Look]) -> Bool {
-  every j, later in in_order {
-    every i in 0..j { may_precede(in_order[i], later, looks) }
+spec fn rank_of(look: u32, ranks: Ranks) -> u32 {
+  ranks.by_material.get(material_of(look, ranks.looks)) else 0
+}
+
+// The rank of each triangle.
+spec fn ranks_in(spans: [Span], ranks: Ranks) -> List<u32> {
+  looks_in(spans).map(look => rank_of(look, ranks))
+}
+
+spec fn are_first_uses(by_material: Map<u32, u32>, materials: [u32]) -> Bool {
+  (every material, first in by_material { materials.get(first) == material })
+    and every at, material in materials { by_material.get(material) is some(first) and first <= at }
+}
+
+spec fn are_by_rank(spans: [Span], ranks: Ranks) -> Bool {
+  every j, later in looks_in(spans) {
+    every i in 0..j { rank_of(looks_in(spans)[i], ranks) <= rank_of(later, ranks) }
   }
 }
 
-spec fn may_precede(look: u32, later: u32, looks: [Look]) -> Bool {
-  look == later or material_of(look, looks) < material_of(later, looks)
+proof fn ranks_keep_apart(part: Part, ranks: Ranks) {
+  require keeps_materials_apart(part.triangles, materials_in(part.spans, ranks.looks))
+  claim keeps_materials_apart(part.triangles, ranks_in(part.spans, ranks))
+}
+
+proof fn sorting_keeps_material_order(spans: [Span], given: [Span], ranks: Ranks) {
+  require are_first_uses(ranks.by_material, materials_in(given, ranks.looks))
+  require is_permutation(looks_in(spans), looks_in(given)), are_by_rank(spans, ranks)
+  claim keeps_material_order(spans, given, ranks.looks)
+
+  (after, before) = (materials_in(spans, ranks.looks), materials_in(given, ranks.looks))
+  prove every material in before { after.has(material) }
+  prove every material in before {
+    rank_of(looks_in(spans)[first_use(material, after)], ranks) == first_use(material, before)
+  }
+}
+
+// Whether the looks are sorted by rank, and no material has two.
+spec fn rise_by_rank(in_order: [u32], ranks: Ranks) -> Bool {
+  every j, later in in_order {
+    every i in 0..j { may_precede(in_order[i], later, ranks) }
+  }
+}
+
+spec fn may_precede(look: u32, later: u32, ranks: Ranks) -> Bool {
+  look == later or rank_of(look, ranks) < rank_of(later, ranks)
 }
 
 proof fn looks_move_with_spans(sorted: [Span], spans: [Span]) {
@@ -37,28 +74,28 @@ proof fn looks_follow(
   new_looks: [u32],
   triangles: [Triangle],
   old_looks: [u32],
-  looks: [Look],
+  ranks: Ranks,
 ) {
-  spec materials = old_looks.map(look => material_of(look, looks))
+  spec materials = old_looks.map(look => rank_of(look, ranks))
 
   require keeps_materials_apart(triangles, materials)
   require is_permutation(order, triangles), is_by_material(order, triangles, materials)
-  require is_permutation(new_looks, old_looks), rise_by_material(new_looks, looks)
+  require is_permutation(new_looks, old_looks), rise_by_rank(new_looks, ranks)
 
   claim is_permutation(with_looks(order, new_looks), with_looks(triangles, old_looks))
 
   prove every a in old_looks {
-    every b in old_looks { a == b or material_of(a, looks) != material_of(b, looks) }
+    every b in old_looks { a == b or rank_of(a, ranks) != rank_of(b, ranks) }
   }
 
   prove every at, triangle in triangles {
     look_for(triangle, triangles, old_looks) == old_looks[at]
-      and label_at(triangle.corners[0], triangles, materials) == material_of(old_looks[at], looks)
+      and label_at(triangle.corners[0], triangles, materials) == rank_of(old_looks[at], ranks)
   }
 
   followed = order.map(triangle => look_for(triangle, triangles, old_looks))
 
-  sorted_looks_agree(followed, new_looks, looks)
+  sorted_looks_agree(followed, new_looks, ranks)
   pairs_move_together(order, triangles, old_looks)
 }
 
@@ -66,15 +103,15 @@ spec fn look_for(triangle: Triangle, triangles: [Triangle], looks: [u32]) -> u32
   label_at(triangle.corners[0], triangles, looks)
 }
 
-proof fn sorted_looks_agree(a: [u32], b: [u32], looks: [Look]) {
-  require is_permutation(a, b), rise_by_material(b, looks)
+proof fn sorted_looks_agree(a: [u32], b: [u32], ranks: Ranks) {
+  require is_permutation(a, b), rise_by_rank(b, ranks)
   require every j, later in a {
-    every i in 0..j { material_of(a[i], looks) <= material_of(later, looks) }
+    every i in 0..j { rank_of(a[i], ranks) <= rank_of(later, ranks) }
   }
 
   claim a == b
 
-  permutation_sorted(a, b, (x, y) => material_of(x, looks) < material_of(y, looks))
+  permutation_sorted(a, b, (x, y) => rank_of(x, ranks) < rank_of(y, ranks))
 }
 
 proof fn pairs_move_together(order: [Triangle], triangles: [Triangle], looks: [u32]) {
@@ -103,8 +140,8 @@ proof fn picked_by_index<T: Exact>(picked: [T], items: [T], order: [u32]) {
   orders.picks_each_once(picked, items, indexes)
 }
 
-spec fn material_in(spans: [Span], at: Int, looks: [Look]) -> u32 {
-  if 0 <= at < spans.size { material_of(spans[at].look, looks) } else { 0 }
+spec fn rank_in(spans: [Span], at: Int, ranks: Ranks) -> u32 {
+  if 0 <= at < spans.size { rank_of(spans[at].look, ranks) } else { 0 }
 }
 
 spec fn kept_runs(runs: [Run], outcomes: [Outcome]) -> List<Run> {
