@@ -453,6 +453,41 @@ test "one name may move several parts" with scenarios {
   })
 }
 
+test "a whole name moves the skin alone, and still marks all that it covers" with scenarios {
+  model = "{vertices}g skin\nf 1 2 3\ng fat under skin\nf 4 5 6\ng rib\nf 2 3 4\n"
+    + "g skin\nf 3 2 7\no heart\nf 5 6 7\n"
+  with_model(model, () => {
+    stdout = """
+      Cache misses per triangle, with a cache of 16 corners:
+        triangles  before   after  order                  part
+                1   3.000   3.000  kept, order-sensitive  fat under skin
+                1   3.000   3.000  kept, no gain          rib
+                1   3.000   3.000  kept, order-sensitive  heart/skin
+                2   2.000   2.000  kept, order-sensitive  skin
+                5   2.600   2.600  in all
+
+      """
+    expect run_command("in.obj out.obj --last skin -s skin") == CommandResult { stdout }
+    expect saved_view() == [1, 2, 4, 0, 3].map(at => view(model)[at])
+  })
+}
+
+test "a group that's no part's whole name moves every part that has it" with scenarios {
+  model = "{vertices}o body\ng skin\nf 1 2 3\no arm\nf 4 5 6\no rib\ng bone\nf 5 6 7\n"
+  with_model(model, () => {
+    stdout = """
+      Cache misses per triangle, with a cache of 16 corners:
+        triangles  before   after  order                  part
+                1   3.000   3.000  kept, no gain          rib/bone
+                1   3.000   3.000  kept, no gain          body/skin
+                1   3.000   3.000  kept, no gain          arm/skin
+                3   3.000   3.000  in all
+
+      """
+    expect run_command("in.obj out.obj --last skin") == CommandResult { stdout }
+  })
+}
+
 test "the first doubtful face is still the first in the model" with scenarios {
   model = "v 0 0 0\nv 1 0 0\nv 1 1 0\nv 0 1 0\ng skin\nf 1 2 3 4\nf 1 2 4 3\ng jaw\nf 1 3 2 4\n"
   with_model(model, () => {
