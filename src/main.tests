@@ -551,6 +551,54 @@ test "the option only moves the named triangles and rows, unless a material woul
   })
 }
 
+// With so few pieces, one part's name is often inside another's.
+table Syllable | bytes: [u8] {
+  x            | "x"
+  default      | "default"
+  space        | " "
+  slash        | "/"
+}
+
+type Syllables = List<Syllable> where it.size <= 3
+data Naming { is_object: Bool, syllables: Syllables }
+type Namings = List<Naming> where it.size <= 5
+
+// Each `o` or `g` line is followed by triangles that would gain from a new order.
+fn model_named(namings: Namings) -> List<u8> {
+  concat([vertices, scattered]) + namings.flat_map(naming => {
+    name = naming.syllables.flat_map(one => copy one.bytes)
+    concat([if naming.is_object { "o " } else { "g " }, name, "\n", scattered])
+  })
+}
+
+data Row { is_marked: Bool, name: Text }
+
+// The parts' rows, from a run that has to succeed.
+fn rows_of(command: Str) -> List<Row> {
+  ended = run_command(command)
+  expect ended.exit_code == 0
+  lines = ended.stdout.lines()
+  column = lines[1].size - "part".size
+  lines[2..lines.size - 1].map(line => Row {
+    is_marked: line[..column].contains("sensitive"),
+    name: line[column..],
+  })
+}
+
+test "both options know each name in the report, and --last moves just the rows that show it" (
+  namings: Namings,
+) with scenarios {
+  with_model("", () => {
+    write_file("in.obj", model_named(namings))
+    rows = rows_of("in.obj out.obj -c 3")
+    for name in Set.of(rows.map(row => row.name)) {
+      expect rows_of("in.obj out.obj -c 3 -l '{name}'") == rows.sorted_by(row => row.name == name)
+      expect rows_of("in.obj out.obj -c 3 -s '{name}'")
+        .all(row => row.is_marked or row.name != name)
+    }
+  })
+}
+
 test "the first misspelled name for --last is refused, ahead of a lack of material" with scenarios {
   command = "in.obj out.obj --last skin --last skni --last Jaw"
   message = "no part has the name skni, given to --last"
