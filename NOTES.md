@@ -20,6 +20,7 @@
 14. `--last` never changes a part's own sequence of triangles, or its counts of misses.
 15. Two triangles change places because of `--last` only if just one of them is in a named part.
 16. A part first uses its materials in the same order in OUT as in the model.
+17. Every part's name that the report prints is known to both options, and for `--last` chooses just the rows that show it.
 
 ## Other rules
 - The format is Wavefront OBJ. A part is marked as order-sensitive by a comment in the model, or by the option `--order-sensitive`. README.md gives the comment's spellings.

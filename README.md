@@ -34,7 +34,11 @@ That saves tmp/fast.obj, and prints:
 It exits with 1 for a mistake in the model or a part's name, a model with no triangles, or a part that needs a material to be drawn last, with 2 for a wrong option or a file that can't be read or saved, and with 3 if the model was saved but the report couldn't be printed.
 
 ## Drawing parts last
-`--last PART` can be repeated, and PART is matched as for `--order-sensitive`. Of the triangles that OUT would have without it, those of the named parts move to the end, even if they're order-sensitive. They keep their sequence among themselves, whatever the order of the options, and so do the rest. The report's rows move in the same way, and its numbers don't change. Naming a part doesn't make it order-sensitive, and saves no comment. A name that matches no triangles is refused.
+`--last PART` can be repeated. If PART is a part's whole name in the report, it chooses only the parts with that whole name. Any other name is matched as for `--order-sensitive`.
+
+Take care: a group lasts past an `o` line. After `o body` and `g skin`, an `o heart` with no `g` line of its own is `heart/skin`, and `--last skin` moves both. The report's name, such as `body/skin`, chooses exactly.
+
+Of the triangles that OUT would have without `--last`, those of the named parts move to the end, even if they're order-sensitive. They keep their sequence among themselves, whatever the order of the options, and so do the rest. The report's rows move in the same way, and its numbers don't change. Naming a part doesn't make it order-sensitive, and saves no comment. A name that matches no triangles is refused.
 
 OBJ can't unset a material. So if a named part has triangles with no material, and a part that isn't named has some with one, nothing is saved. Give the part a material, and run it again:
 
@@ -88,8 +92,8 @@ These hold for every model, for each step that finishes. They're about the model
 
 **Choosing parts by name** (`marks.apply`, `last.find_parts`):
 - A part is order-sensitive if a comment or the command line marks one of its names. Which comments are marks, and that no other part is order-sensitive, is only tested.
-- `--last` chooses every part that has a name you gave, and no other.
-- For both, which names a part has is only tested.
+- A name given to `--last` chooses the parts that have it as their whole name, or if there are none, every part that has it as another name. No other part is chosen.
+- For both, which names a part has, and which of them are whole, is only tested.
 
 **Reordering,** before `--last` moves anything (`reorder`):
 - No triangle is lost, doubled or invented. Each keeps its corners in their order, its material, its smoothing group and its part. For most parts, this rests on the fast walk's run-time checks below.

@@ -1,7 +1,7 @@
 // Moves the parts that `--last` names to the end, so that a see-through one hides nothing.
 part proofs/last
 
-import ./marks { aliases }
+import ./marks { aliases, whole_names }
 import ./model {
   Model, Name, Part, Run, Turn, drawn_by, draws_all, each_is_drawn_once, turns, turns_of,
 }
@@ -11,19 +11,23 @@ pub data UnknownPart { name: List<u8> }
 // OBJ can't unset a material, so at the end this part would take on another's.
 pub data NeedsMaterial { name: Name }
 
-// Returns whether each part answers to one of the names.
+// Returns whether each part is chosen. A name that's some part's whole name chooses only the parts
+// with that whole name, and any other chooses all that answer to it.
 pub fn find_parts(parts: [Part], names: [List<u8>]) -> List<Bool> {
-  claim if succeeds { are_named(result, parts, names) }
+  claim if succeeds {
+    result.size == parts.size and are_named(result, parts, names)
+  }
 
   if names.is_empty() { return List.filled(parts.size, false) }
 
   wanted = Set.of(names)
+  whole = whole_among(wanted, parts)
   var is_last = List<Bool>(), found = Set<List<u8>>()
   for at, part in parts {
-    invariant are_named(is_last, parts[..at], names)
+    invariant is_last.size == at and are_named(is_last, parts, names)
 
     own = aliases(part.name).into_filtered(alias => wanted.has(alias))
-    is_last.push(not own.is_empty())
+    is_last.push(own.any(alias => not whole.has(alias) or whole_names(part.name).has(alias)))
     found.extend(own)
   }
 
@@ -32,6 +36,19 @@ pub fn find_parts(parts: [Part], names: [List<u8>]) -> List<Bool> {
   }
 
   is_last
+}
+
+fn whole_among(names: Set<List<u8>>, parts: [Part]) -> Set<List<u8>> {
+  claim every name in names { result.has(name) == is_whole(name, parts) }
+
+  var whole = Set<List<u8>>()
+  for at, part in parts {
+    invariant every name in names { whole.has(name) == is_whole(name, parts[..at]) }
+
+    whole.extend(whole_names(part.name).into_filtered(name => names.has(name)))
+  }
+
+  whole
 }
 
 pub fn move_parts(edit model: Model, is_last: [Bool]) {
@@ -87,9 +104,21 @@ pub fn move_parts(edit model: Model, is_last: [Bool]) {
 }
 
 spec fn are_named(is_last: [Bool], parts: [Part], names: [List<u8>]) -> Bool {
-  is_last.size == parts.size and every at, part in parts {
-    if aliases(part.name) returns own { is_last[at] == own.any(alias => names.has(alias)) }
+  is_last.size <= parts.size and every at, is_chosen in is_last {
+    if aliases(parts[at].name) returns own {
+      is_chosen == any name in own {
+        names.has(name) and (has_whole_name(parts[at], name) or not is_whole(name, parts))
+      }
+    }
   }
+}
+
+spec fn is_whole(name: [u8], parts: [Part]) -> Bool {
+  any part in parts { has_whole_name(part, name) }
+}
+
+spec fn has_whole_name(part: Part, name: [u8]) -> Bool {
+  if whole_names(part.name) returns own { own.has(name) }
 }
 
 spec fn turns_on_side(runs: [Run], is_last: [Bool], side: Bool) -> List<Turn> {

@@ -14,7 +14,13 @@ test found_by {
   ["skin", "left"]       => [false, true, false, true]
 }
 
-test "a name covers the parts that it would mark as order-sensitive" {
+test "each name is whole or not by itself, wherever its part comes" {
+  parts = obj_reader.read(body + "o\ng skin\nf 1 1 1\n").parts
+  expect find_parts(parts, [copy "skin".bytes, copy "arm".bytes])
+    == [false, true, true, false, true]
+}
+
+test "where no whole name is in another, a name covers the parts that it would mark" {
   name = each("default", "arm", "bone", "skin", "left", "skin left", "leg/skin", "arm/skin left")
   var model = obj_reader.read(body)
   marks.apply(edit model, [copy name.bytes])

@@ -532,11 +532,17 @@ test "the option only moves the named triangles and rows, unless a material woul
   stretches: List<Stretch>,
 ) with scenarios {
   // The stretches come twice, so that parts come back.
-  model = each("", "usemtl red\n") + "v 0\ng x\nf 1 1 1\ng y\n" + file_of(stretches + stretches)
+  model = each("", "usemtl red\n")
+    + "v 0\ng {each("x", "x z")}\nf 1 1 1\ng y\n"
+    + file_of(stretches + stretches)
   with_model(model, () => {
     without = run_command("in.obj out.obj -c 3").stdout
     (earlier, given) = (read_file("out.obj"), saved_view())
-    wanted = given.sorted_by(one => one.group.has('x'))
+    is_whole = without.contains("  x\n")
+    wanted = given.sorted_by(one => {
+      if is_whole { one.object == "" and one.group == "x" } else { one.group.has('x') }
+    })
+
     ended = run_command("in.obj out.obj -c 3 --last x")
     if not wanted.map(one => one.material != "").is_sorted() {
       expect ended.exit_code == 1 and ended.stdout == "" and read_file("out.obj") == earlier
@@ -546,7 +552,7 @@ test "the option only moves the named triangles and rows, unless a material woul
     expect ended.exit_code == 0 and saved_view() == wanted
     var lines = without.lines()
     total = lines.find_where(line => line.ends_with("in all")) else panic("there's a total")
-    lines[2..total].sort_by(row => row.has('x'))
+    lines[2..total].sort_by(row => if is_whole { row.ends_with("  x") } else { row.has('x') })
     expect ended.stdout.lines() == lines
   })
 }

@@ -34,10 +34,12 @@ fn after_word(text: [u8], word: Str) -> [u8]? {
   if text.starts_with_no_case_ascii(word) { text[word.size..] } else { none }
 }
 
+pub fn whole_names(name: Name) -> List<List<u8>> { [name.title()] }
+
 // All that a part answers to. In OBJ, `g skin arm` puts it in two groups, but some programs mean
 // one name with a space in it.
 pub fn aliases(name: Name) -> List<List<u8>> {
-  var all = [name.title(), name.object, name.group].list()
+  var all = whole_names(name) + [name.object, name.group]
   for word in name.group.words() { all.push(word) }
   all.into_filtered(alias => not alias.is_empty())
 }

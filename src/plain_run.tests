@@ -83,18 +83,23 @@ fn with_last(faces: [Face], names: [Text]) -> List<Face> {
     if not faces.any(face => face.answers_to(name)) { fail CantMove.unknown(copy name.bytes) }
   }
 
-  moved = faces.sorted_by(face => names.any(name => face.answers_to(name)))
+  moved = faces.sorted_by(face => names.any(name => {
+    if faces.any(one => one.is_called(name)) { face.is_called(name) } else { face.answers_to(name) }
+  }))
+
   if not moved.map(face => face.material != 0).is_sorted() { fail CantMove.needs_material }
   moved
 }
 
-fn Face.answers_to(self, name: [u8]) -> Bool {
-  (object, group, _) = @name
-  if object.is_empty() and group.is_empty() { return name == "default" }
-  if not object.is_empty() and not group.is_empty() and name == concat([object, "/", group]) {
-    return true
-  }
+// Whether that's its part's whole name.
+fn Face.is_called(self, name: [u8]) -> Bool {
+  whole = [@name.0, @name.1].filter(one => not one.is_empty()).join("/")
+  if whole.is_empty() { name == "default" } else { name == whole }
+}
 
+fn Face.answers_to(self, name: [u8]) -> Bool {
+  if @is_called(name) { return true }
+  (object, group, _) = @name
   not name.is_empty() and (name == object or name == group or group.words().has(name))
 }
 
