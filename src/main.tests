@@ -149,6 +149,31 @@ test "other spellings are marks too, if they have their colon" with scenarios {
   })
 }
 
+test "a mark that's pasted from a document keeps its part" with scenarios {
+  model = "# order\u{2013}sensitive: jaw\n#\u{A0}Order\u{2011}Sensitive: lens\n"
+    + "# order\u{A0}sensitive\u{202F}: skin\n# Order\u{2013}sensitive parts are listed above\n"
+    + "{vertices}g jaw\n{scattered}g lens\n{scattered}g skin\n{scattered}g rib\n{scattered}"
+  with_model(model, () => {
+    stdout = """
+      Cache misses per triangle, with a cache of 3 corners:
+        triangles  before   after  order                  part
+                3   3.000   3.000  kept, order-sensitive  jaw
+                3   3.000   3.000  kept, order-sensitive  lens
+                3   3.000   3.000  kept, order-sensitive  skin
+                3   3.000   2.333  reordered              rib
+               12   3.000   2.833  in all
+
+      """
+    expect run_command("in.obj out.obj --cache 3") == CommandResult { stdout }
+  })
+}
+
+test "a pasted mark needs a line of its own too" with scenarios {
+  model = "{vertices}g jaw\nf 1 2 3 # order\u{2013}sensitive: jaw\nf 5 6 4\nf 3 2 7\n"
+  message = "line 9: an order-sensitive mark needs a line of its own"
+  expect_refusal(model, "in.obj out.obj --cache 3", 1, message)
+}
+
 test "she's told when flat shading leaves nothing to share" with scenarios {
   is_flat = each(false, true)
   var model: Text = vertices
