@@ -1,4 +1,6 @@
 import ./obj_reader
+import ./piece { Unreadable }
+import ./plain_obj { Spelling }
 import ./plain_run
 
 const body = """
@@ -17,8 +19,8 @@ const body = """
   """
 
 // The titles of the parts that a comment marks.
-fn marked_by(comment: Str) -> List<Text> {
-  file = body + comment
+fn marked_by(comment: [u8]) -> List<Text> {
+  file = concat([body, comment])
   var model = obj_reader.read(file)
   apply(edit model, [])
   model.parts.filter(part => part.is_order_sensitive).map(part => part.name.title().utf8_lossy())
@@ -48,6 +50,30 @@ test "marks are told from near misses as the plain version tells them" {
 
   expect (marked_name(concat(["#", comment])) is not none) == plain_run.is_mark(comment)
   expect has_misplaced_mark(concat(["g a #", comment])) == plain_run.is_mark(comment)
+}
+
+type NotAscii = u8 where it >= 0x80
+
+test "any bytes outside ASCII may be in any gap before a mark's colon" (
+  spelling: Spelling,
+  strays: List<(u16, NotAscii)>,
+) {
+  var mark = concat([spelling.before_colon(), ":"])
+  for (place, byte) in strays {
+    gaps = List.filled_by(mark.size - 1, at => at + 1).filter(at => {
+      not mark[at - 1].is_letter() or mark[..at].count(one => one.is_letter()) is 5 | 14
+    })
+
+    mark.insert(gaps[Int(place) % gaps.size], byte)
+  }
+
+  expect marked_by(concat([mark, " bone"])) == ["arm/bone"]
+  expect marked_by(concat([mark, " bonne"])) fails UnknownPart { .. }
+  expect marked_by(concat([
+    each("v 0 0 0 ", "f 1 1 1", "g bone ", "# note "),
+    mark,
+    " bone",
+  ])) fails Unreadable { problem: :misplaced_mark, .. }
 }
 
 test "a mark that matches no triangles is refused" {
