@@ -24,6 +24,7 @@ That saves tmp/fast.obj, and prints:
 - `--cache N` is how many corners the viewer's cache holds, 16 by default. If in doubt, guess low.
 - `--order-sensitive PART` keeps a part's triangle sequence, and can be repeated. So does `# order-sensitive: PART` on a line of its own, anywhere in the model. PART is the name on a `g` or an `o` line, or the name in the report.
 - A mark can be in upper or lower case. If it has its colon, any spaces, tabs, hyphens and underscores, or nothing, may join the two words, as in `# order sensitive: skin` or `#OrderSensitive : skin`. Only `order-sensitive` is a mark without a colon.
+- A mark that has its colon may be pasted from a document. Any bytes outside ASCII, such as an en dash or a non-breaking space, count as spaces after the `#`, between the two words and before the colon. After the colon they're part of the name.
 - `--last PART`, or `-l PART`, draws a see-through part after the others, as below.
 - `--triangulate`, or `-t`, splits quads and larger faces, as below. Without it they're refused.
 - For just the numbers, save to /dev/null.

@@ -5,29 +5,42 @@ import ./model { Model, Name, Part }
 const keyword = "order-sensitive"
 const joiners = ascii_set(" \t-_")
 const blanks = ascii_set(" \t")
+const whitespace = ascii_set_where(byte => byte.is_space())
 
 // A misspelled name would let its part be reordered, so it stops the run.
 pub data UnknownPart { name: List<u8> }
 
 // Returns the name that a comment marks. It's lenient, since a mark that's missed does harm.
 fn marked_name(note: [u8]) -> [u8]? {
-  text = (try note.strip_prefix("#")).trim_start_chars("#").trim()
-  rest = (try after_keyword(text)).trim()
-  (rest.strip_prefix(":") else rest).trim()
+  comment = (try note.strip_prefix("#")).trim_start_chars("#")
+  (try after_keyword(comment)).trim()
 }
 
 // Whether a mark follows something else on the line, where `marked_name` wouldn't see it.
 pub fn has_misplaced_mark(line: [u8]) -> Bool {
   comments = line.trim_start_chars("#").cut('#').1 else return false
-  comments.split('#').any(comment => after_keyword(comment.trim_start()) is not none)
+  comments.split('#').any(comment => after_keyword(comment) is not none)
 }
 
 // Other spellings of the keyword need a colon, which tells them from the start of a sentence.
-fn after_keyword(text: [u8]) -> [u8]? {
-  if after_word(text, keyword) is some(rest) { return rest }
-  second = (try after_word(text, "order")).trim_start_chars(joiners)
-  rest = (try after_word(second, "sensitive")).trim_start_chars(blanks)
-  if rest.starts_with(":") { rest } else { none }
+fn after_keyword(comment: [u8]) -> [u8]? {
+  after_colon(comment) else after_word(comment.trim_start(), keyword)
+}
+
+fn after_colon(comment: [u8]) -> [u8]? {
+  text = after_gap(comment, whitespace)
+  if after_word(text, keyword) is some(rest) {
+    return after_gap(rest, whitespace).strip_prefix(":")
+  }
+
+  second = after_gap(try after_word(text, "order"), joiners)
+  after_gap(try after_word(second, "sensitive"), blanks).strip_prefix(":")
+}
+
+// Bytes outside ASCII count as spaces, since pasted text has dashes and spaces in any encoding.
+fn after_gap(text: [u8], gap: AsciiSet) -> [u8] {
+  end = text.find_where(byte => byte < 0x80 and not gap.has(byte)) else text.size
+  text[end..]
 }
 
 fn after_word(text: [u8], word: Str) -> [u8]? {

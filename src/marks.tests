@@ -32,6 +32,9 @@ test marked_by {
   "##Order-Sensitive  bone"                         => ["arm/bone"]
   "# ORDER - sensitive\t:bone"                      => ["arm/bone"]
   "# order sensitive bone"                          => []
+  "# order-sensitive\u{A0}: bone"                   => ["arm/bone"]
+  "# order\u{2013}sensitive bone"                   => []
+  "#\u{A0}order-sensitive bone"                     => []
   "# order-sensitive: arm"                          => ["arm/skin left", "arm/bone"]
   "# order-sensitive: skin"                         => ["arm/skin left", "leg/skin"]
   "# order-sensitive: skin left"                    => ["arm/skin left"]
@@ -42,10 +45,10 @@ test marked_by {
 
 test "marks are told from near misses as the plain version tells them" {
   comment = concat([
-    each("order", "\tORDER", " reorder", " orders", ""),
-    each("-", "", " ", "_", "--", " -\t_", ".", " is "),
+    each("order", "\tORDER", " reorder", " orders", "", "\u{A0} order"),
+    each("-", "", " ", "_", "--", " -\t_", ".", " is ", "\u{2013}"),
     each("sensitive", "Sensitive", "insensitive", ""),
-    each(":", " \t: a", "", " a", "-: a", "_: a", " parts: a"),
+    each(":", " \t: a", "", " a", "-: a", "_: a", " parts: a", "\u{A0}: a", "\u{A0}a", "\u{C}:"),
   ])
 
   expect (marked_name(concat(["#", comment])) is not none) == plain_run.is_mark(comment)
@@ -79,6 +82,11 @@ test "any bytes outside ASCII may be in any gap before a mark's colon" (
 test "a mark that matches no triangles is refused" {
   name = each("Bone", "ski", "nothing", "")
   expect marked_by("# order-sensitive: {name}") fails UnknownPart { .. }
+}
+
+test "bytes outside ASCII belong to the name, after the colon or without one" {
+  comment = each("# order\u{2013}sensitive:", "# order-sensitive") + "\u{A0}bone"
+  expect marked_by(comment) fails UnknownPart(e) and e.name == "\u{A0}bone".bytes
 }
 
 test "a name from the command line becomes a comment, once" {

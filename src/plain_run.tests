@@ -208,7 +208,9 @@ fn programs_choice(points: [Point]) -> (List<Places>, Bool) {
 pub fn is_mark(comment: [u8]) -> Bool {
   text = comment.trim().lower_ascii()
   if text.starts_with("order-sensitive") { return true }
-  (words, some(_)) = text.cut(':') else return false
+  spaced = text.map(byte => if byte < 128 { byte } else { u8(' ') })
+  (words, some(_)) = spaced.trim().cut(':') else return false
+  if words.trim() == "order-sensitive" { return true }
   after_order = words.trim_end_chars(ascii_set(" \t")).strip_prefix("order") else return false
   between = after_order.strip_suffix("sensitive") else return false
   between.all(byte => byte is ' ' | '\t' | '-' | '_')
