@@ -1,5 +1,6 @@
 // These tests run the real main on a simulated machine.
 import sim
+import system
 import server/scenarios { CommandResult, check_all_or_nothing, read_file, run_command, write_file }
 import ./plain_obj { Drawn, Stretch, file_of, view }
 
@@ -579,6 +580,35 @@ test "the option only moves the named triangles and rows, unless a material woul
     total = lines.find_where(line => line.ends_with("in all")) else panic("there's a total")
     lines[2..total].sort_by(row => if is_whole { row.ends_with("  x") } else { row.has('x') })
     expect ended.stdout.lines() == lines
+  })
+}
+
+test "the options take a name as the report prints it, and its mark lasts" with scenarios {
+  unseen = each("\t", "\u{200E}")
+  with_model("{vertices}g skin{unseen}arm\n{scattered}g jaw\nf 7 6 5\n", () => {
+    name = "skin\u{FFFD}arm"
+    stdout = """
+      Cache misses per triangle, with a cache of 3 corners:
+        triangles  before   after  order                  part
+                1   3.000   3.000  kept, no gain          jaw
+                3   3.000   3.000  kept, order-sensitive  {name}
+                4   3.000   3.000  in all
+
+      """
+    expect run_command("in.obj out.obj --cache 3 --last {name} -s {name}")
+      == CommandResult { stdout }
+    expect run_command("out.obj again.obj --cache 3") == CommandResult { stdout }
+  })
+}
+
+test "they take a name in Latin-1, as it's written or as it's printed" with scenarios {
+  exact = concat(["cr", [u8(0xE2)], "ne"])
+  name = each(system.decode_file_name(exact), "cr\u{FFFD}ne")
+  with_model("", () => {
+    write_file("in.obj", skin_first.bytes.replace("skin", exact))
+    rows = [Row { is_marked: false, name: "jaw" }, Row { is_marked: true, name: "cr\u{FFFD}ne" }]
+    expect rows_of("in.obj out.obj -l {name} -s {name}") == rows
+    expect rows_of("out.obj again.obj") == rows
   })
 }
 
