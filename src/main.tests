@@ -1,4 +1,5 @@
 // These tests run the real main on a simulated machine.
+import shlex
 import sim
 import system
 import server/scenarios { CommandResult, check_all_or_nothing, read_file, run_command, write_file }
@@ -612,12 +613,22 @@ test "they take a name in Latin-1, as it's written or as it's printed" with scen
   })
 }
 
-// With so few pieces, one part's name is often inside another's.
-table Syllable | bytes: [u8] {
-  x            | "x"
-  default      | "default"
-  space        | " "
-  slash        | "/"
+// With so few pieces, one part's name is often inside another's, or prints as it does.
+table Syllable  | bytes: [u8] {
+  x             | "x"
+  default       | "default"
+  space         | " "
+  slash         | "/"
+  dash          | "-"
+  hash          | "#"
+  colon         | ":"
+  tab           | "\t"
+  zero          | "\u{0}"
+  left_to_right | "\u{200E}"
+  replacement   | "\u{FFFD}"
+  private_use   | "\u{10FEE2}"  // An argument's text has this in place of the byte E2.
+  latin_1       | [0xE2]
+  cut_short     | [0xE2, 0x80]
 }
 
 type Syllables = List<Syllable> where it.size <= 3
@@ -653,10 +664,32 @@ test "both options know each name in the report, and --last moves just the rows 
     write_file("in.obj", model_named(namings))
     rows = rows_of("in.obj out.obj -c 3")
     for name in Set.of(rows.map(row => row.name)) {
-      expect rows_of("in.obj out.obj -c 3 -l '{name}'") == rows.sorted_by(row => row.name == name)
-      expect rows_of("in.obj out.obj -c 3 -s '{name}'")
-        .all(row => row.is_marked or row.name != name)
+      expect rows_of("in.obj out.obj -c 3 --last='{name}'")
+        == rows.sorted_by(row => row.name == name)
+      marked = rows_of("in.obj out.obj -c 3 --order-sensitive='{name}'")
+      expect marked.all(row => row.is_marked or row.name != name)
+      expect rows_of("out.obj again.obj -c 3") == marked
     }
+  })
+}
+
+// No line can hold a line end, and no argument a zero.
+type NameByte = u8 where it is not 0 | '\n' | '\r'
+
+test "they know each name of a part by its exact bytes, and tell it from one that prints alike" (
+  bytes: List<NameByte>,
+) with scenarios {
+  odd = concat([[u8(0xFE)], bytes, "z"])
+  (object, word) = (concat(["o", odd]), concat(["w", [u8(0xFE)]]))
+  group = concat([word, " g", odd])
+  part = concat(["o ", object, "\ng ", group, "\n", scattered])
+  typed = each(concat([object, "/", group]), copy object, copy group, copy word)
+  name = shlex.quote(system.decode_file_name(typed))
+  with_model("", () => {
+    write_file("in.obj", concat([vertices, part, part.replace([0xFE], [0xFF])]))
+    rows = rows_of("in.obj out.obj -l {name} -s {name}")
+    expect rows[0].name == rows[1].name and rows.map(row => row.is_marked) == [false, true]
+    expect rows_of("out.obj again.obj") == rows
   })
 }
 
