@@ -35,7 +35,8 @@
 - Triangles before the first `usemtl` stay before it, since OBJ can't unset a material.
 - A mark covers every part with that object or group, including each name in `g skin arm`. Case matters in the name. A mark that matches no triangles is an error.
 - `leg/skin` marks just the part with that name in the report, and not `leg/skin left`. A `#` may be part of a name, as in `o Sphere #2`, so `skin` doesn't mark `o skin # outer`.
-- A mark from the command line is saved in the output as a comment, so later runs respect it.
+- A mark from the command line is saved in the output as a comment, in the bytes that were given, so later runs respect it.
+- Only a part's whole name has a printed form. So `skin�arm` doesn't name `body/skin�arm`, though the group's exact bytes do.
 - A name given to `--last` that matches no triangles is reported after any mistake in the model or its marks, and ahead of a part that can't move for lack of a material.
 - A part with no object, group or smoothing group that comes to follow one that has them is written with a bare `o`, a bare `g` or `s off`.
 - Vertex lines are copied as they're written. Positions, texture coordinates and normals each get their own first-use order, with unused ones last.

@@ -26,6 +26,7 @@ That saves tmp/fast.obj, and prints:
 - A mark can be in upper or lower case. If it has its colon, any spaces, tabs, hyphens and underscores, or nothing, may join the two words, as in `# order sensitive: skin` or `#OrderSensitive : skin`. Only `order-sensitive` is a mark without a colon.
 - A mark that has its colon may be pasted from a document. Any bytes outside ASCII, such as an en dash or a non-breaking space, count as spaces after the `#`, between the two words and before the colon. After the colon they're part of the name.
 - `--last PART`, or `-l PART`, draws a see-through part after the others, as below.
+- The report prints `�` for a tab, another control character, a direction mark, or bytes that aren't UTF-8. Both options and a comment's mark take a part's names in their exact bytes, or its whole name as it's printed, which covers all the parts that print alike. Join a name that starts with a dash to its option, as in `--last=-x`.
 - `--triangulate`, or `-t`, splits quads and larger faces, as below. Without it they're refused.
 - For just the numbers, save to /dev/null.
 - Export the model with smooth shading or no normals. Flat-shaded triangles share no corners, so no order helps them.
@@ -140,7 +141,8 @@ Each split is also checked for backward triangles, which doesn't stop the run. I
 - That the new order is Tipsify's, and that a better order is taken. The fast walk is compared with the plain one, and that with a slow version of the method.
 - That a reordered part is gathered where it began and has each material's triangles together, that triangles with no material stay first, and that unused vertices keep their order.
 - That the output, the counts and each refusal of a line are those of a slow, plain version of the whole command, in src/plain_run.tests, however the file is cut into pieces.
-- That `--last` refuses the first name that matches no triangles, and no other, and that it moves the report's rows. It wrongly refuses a name that isn't UTF-8, as `--order-sensitive` does (see REVIEWS.md).
+- That `--last` refuses the first name that matches no triangles, and no other, and that it moves the report's rows.
+- That both options know a part by its exact bytes and by its printed name, and that a saved mark holds on a second run.
 - That a model with no triangles gets its message and exit code, and that no other model does.
 - That a model which changes while it's being read is read again, or refused if it keeps changing.
 - That the report prints the right numbers and verdicts, and that the time is near-linear, on a million triangles or quads and on awkward shapes.

@@ -4,6 +4,7 @@
 import cli
 import file_changes
 import io
+import system
 import tasks
 import ./cache { CacheSize }
 import ./drawing { Drawing }
@@ -119,8 +120,8 @@ fn run(options: Options) -> Text {
   if io.is_same_file(options.model.path(), options.out.path()) { fail OutputIsInput {} }
   var model = read_model(options.model.path(), options.triangulate)
   if model.parts.all(part => part.triangles.is_empty()) { fail NoTriangles {} }
-  marks.apply(edit model, options.order_sensitive.map(name => copy name.bytes))
-  is_last = last.find_parts(model.parts, options.last.map(name => copy name.bytes))
+  marks.apply(edit model, options.order_sensitive.map(name => system.raw_name_bytes(name)))
+  is_last = last.find_parts(model.parts, options.last.map(name => system.raw_name_bytes(name)))
   outcomes = reorder(edit model, options.cache)
   last.move_parts(edit model, is_last)
   text = report(model.parts, outcomes, is_last, model.splits, options.cache)
@@ -131,16 +132,26 @@ fn run(options: Options) -> Text {
   text
 }
 
+// A message spells out an argument's bytes that aren't UTF-8. Any other name is from a comment.
+fn as_given(name: [u8], arguments: [Text]) -> Text {
+  typed = system.decode_file_name(name)
+  if arguments.has(typed) { typed } else { name.utf8_lossy() }
+}
+
 fn main() -> u8 {
   options = cli.read<Options>("triorder") catch e { return cli.report(e) }
   text = run(options) catch failure {
     return match failure {
       Unreadable(e) => io.report(1, "triorder: line {e.line_number}: {e.problem.message}")
       NoTriangles(_) => io.report(1, "triorder: the model has no triangles")
-      marks.UnknownPart(e) =>
-        io.report(1, "triorder: no part has the order-sensitive name {e.name.utf8_lossy()}")
-      last.UnknownPart(e) =>
-        io.report(1, "triorder: no part has the name {e.name.utf8_lossy()}, given to --last")
+      marks.UnknownPart(e) => {
+        name = as_given(e.name, options.order_sensitive)
+        io.report(1, "triorder: no part has the order-sensitive name {name}")
+      }
+      last.UnknownPart(e) => {
+        name = as_given(e.name, options.last)
+        io.report(1, "triorder: no part has the name {name}, given to --last")
+      }
       last.NeedsMaterial(e) => {
         part = e.name.title().utf8_lossy()
         io.report(1, "triorder: give all of {part} a material, or --last would give it another's")

@@ -613,6 +613,16 @@ test "they take a name in Latin-1, as it's written or as it's printed" with scen
   })
 }
 
+test "one that's refused is shown with its bytes" with scenarios {
+  name = system.decode_file_name(concat(["cr", [u8(0xE2)], "ne"]))
+  (option, message) = each(
+    ("-l", `no part has the name "cr\x{e2}ne", given to --last`),
+    ("-s", `no part has the order-sensitive name "cr\x{e2}ne"`),
+  )
+
+  expect_refusal(head, "in.obj out.obj {option} {name}", 1, message)
+}
+
 // With so few pieces, one part's name is often inside another's, or prints as it does.
 table Syllable  | bytes: [u8] {
   x             | "x"

@@ -47,7 +47,8 @@ fn after_word(text: [u8], word: Str) -> [u8]? {
   if text.starts_with_no_case_ascii(word) { text[word.size..] } else { none }
 }
 
-pub fn whole_names(name: Name) -> List<List<u8>> { [name.title()] }
+// In its exact bytes, and as the report prints it.
+pub fn whole_names(name: Name) -> List<List<u8>> { [name.title(), name.printed().into_bytes()] }
 
 // All that a part answers to. In OBJ, `g skin arm` puts it in two groups, but some programs mean
 // one name with a space in it.

@@ -1,4 +1,5 @@
 // A model in memory: named parts, whose triangles refer to shared tables of vertices.
+import printf
 import ./mesh { Triangle, are_in_range }
 import ./vertex_table { Vertices }
 
@@ -15,6 +16,9 @@ pub fn Name.title(self) -> List<u8> {
   separator = if @object.is_empty() or @group.is_empty() { "" } else { "/" }
   concat([@object, separator, @group])
 }
+
+// As the report shows it, which is safe for a terminal. Different titles may print alike.
+pub fn Name.printed(self) -> Text { printf.replace_control_chars(@title().utf8_lossy()) }
 
 // Materials are numbered from 1 as they first appear, and 0 means none.
 pub data Look { material: u32 = 0, smoothing: List<u8>? = none }

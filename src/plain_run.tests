@@ -94,7 +94,12 @@ fn with_last(faces: [Face], names: [Text]) -> List<Face> {
 // Whether that's its part's whole name.
 fn Face.is_called(self, name: [u8]) -> Bool {
   whole = [@name.0, @name.1].filter(one => not one.is_empty()).join("/")
-  if whole.is_empty() { name == "default" } else { name == whole }
+  var printed = ""
+  for c in whole.utf8_lossy().chars {
+    printed.push_char(if c.is_unsafe_to_print() { '\u{FFFD}' } else { c })
+  }
+
+  if whole.is_empty() { name == "default" } else { name == whole or name == printed }
 }
 
 fn Face.answers_to(self, name: [u8]) -> Bool {

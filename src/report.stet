@@ -1,7 +1,6 @@
 // The table of cache misses that the user is shown.
-import printf
 import ./cache { CacheSize }
-import ./model { Name, Part, Splits }
+import ./model { Part, Splits }
 import ./reorder { Outcome }
 
 pub fn report(
@@ -18,7 +17,7 @@ pub fn report(
   var last_rows = ""
   for at, part in parts {
     outcome = outcomes[at]
-    remark = "{outcome.verdict.text.pad_end(21)}  {title(part.name)}"
+    remark = "{outcome.verdict.text.pad_end(21)}  {part.name.printed()}"
     edit rows = if is_last[at] { last_rows } else { text }
     rows += counts_row(part.triangles.size, outcome.misses_before, outcome.misses_after, remark)
   }
@@ -42,15 +41,13 @@ pub fn report(
   text
 }
 
-fn title(name: Name) -> Text { printf.replace_control_chars(name.title().utf8_lossy()) }
-
 fn split_lines(splits: Splits) -> Text {
   if splits.faces == 0 { return "" }
   text = "Faces split: {splits.faces.with_commas()}, "
     + "into {splits.triangles.with_commas()} triangles.\n"
   doubtful = splits.doubtful else return text
   "{text}Doubtful faces: {doubtful.faces.with_commas()}, "
-    + "the first on line {doubtful.line_number}, in {title(doubtful.name)}.\n"
+    + "the first on line {doubtful.line_number}, in {doubtful.name.printed()}.\n"
 }
 
 // A smooth surface has about half a corner for each triangle, and a flat-shaded one up to three. So
