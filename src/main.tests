@@ -191,6 +191,29 @@ test "she's told when flat shading leaves nothing to share" with scenarios {
   })
 }
 
+const merging = "Try merging equal vertices, and any texture coordinates, before exporting."
+
+test "for a scan with no normals, she's told to merge its vertices" with scenarios {
+  var model = ""
+  for x in 0..50 {
+    model += "v {x} 0 0\nv {x + 1} 0 0\nv {x} 1 0\nv {x + 1} 0 0\nv {x + 1} 1 0\nv {x} 1 0\n"
+  }
+
+  model += "g scan\n"
+  for first in 1..300 by 3 { model += "f {first} {first + 1} {first + 2}\n" }
+  with_model(model, () => {
+    stdout = """
+      Cache misses per triangle, with a cache of 16 corners:
+        triangles  before   after  order                  part
+              100   3.000   3.000  kept, no gain          scan
+              100   3.000   3.000  in all
+      Few corners are shared, so no order can go below 3.000. {merging}
+
+      """
+    expect run_command("in.obj out.obj") == CommandResult { stdout }
+  })
+}
+
 // A thorough run also tries damaged copies of this model.
 test "a model with every kind of line" with scenarios {
   model = """
