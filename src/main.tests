@@ -214,6 +214,30 @@ test "for a scan with no normals, she's told to merge its vertices" with scenari
   })
 }
 
+test "whatever keeps corners apart, the advice speaks of normals just if there's a vn line"
+    with scenarios {
+  face = each(
+    "v 0\nv 0\nv 0\nf -3 -2 -1\n",
+    "vt 0\nf 1/-1 2/-1 3/-1\n",
+    "vn 0\nf 1//-1 2//-1 3//-1\n",
+    "usemtl N\nf 1 2 3\n",
+    "g N\nf 1 2 3\n",
+  )
+
+  var model: Text = vertices
+  for n in 0..100 { model += face.replace("N", "{n}") }
+  model += each("", "vn 0 0 1\n", "# vn 0 0 1\n")
+  advice = if model.contains("\nvn ") {
+    "Try exporting with smooth shading, or without normals."
+  } else {
+    merging
+  }
+
+  with_model(model, () => {
+    expect run_command("in.obj out.obj").stdout.ends_with("can go below 3.000. {advice}\n")
+  })
+}
+
 // A thorough run also tries damaged copies of this model.
 test "a model with every kind of line" with scenarios {
   model = """
