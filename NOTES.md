@@ -48,6 +48,6 @@
 - These are refused, with their line's number: faces of under three corners, or over three (over 10,000 with `--triangulate`), lines, points, curves and other statements, lines continued by a backslash, a face that comes before its vertices, and an order-sensitive mark that follows something else on its line.
 - A model with no triangles is refused. A mistake in a line or in the paint is reported ahead of that, and that ahead of a mark that matches no part.
 - A model with over a billion triangles, after splitting, is refused, since numbers are 32 bits.
-- If 100 or more triangles average 1.5 distinct corners each or more, the report ends with advice on exporting.
+- If 100 or more triangles average 1.5 distinct corners each or more, the report ends with advice on exporting. That's to merge equal vertices if the model has no `vn` line, and otherwise to use smooth shading or no normals.
 - If the model's size or time changes while it's being read, it's read again, and has to have stayed the same for a second. After three tries it's refused.
 - The output can't be the model itself, by any name.

@@ -29,7 +29,7 @@ That saves tmp/fast.obj, and prints:
 - The report prints `�` for a tab, another control character, a direction mark, or bytes that aren't UTF-8. Both options and a comment's mark take a part's names in their exact bytes, or its whole name as it's printed, which covers all the parts that print alike. Join a name that starts with a dash to its option, as in `--last=-x`.
 - `--triangulate`, or `-t`, splits quads and larger faces, as below. Without it they're refused.
 - For just the numbers, save to /dev/null.
-- Export the model with smooth shading or no normals. Flat-shaded triangles share no corners, so no order helps them.
+- Export the model with smooth shading or no normals. Flat-shaded triangles share no corners, so no order helps them. Nor does it help a scan from STL, until its equal vertices are merged.
 - Let the export finish first. A model that's seen to be changing is read again or refused. One with no triangles is refused, and OUT is neither made nor changed.
 - Keep the original if you have morph targets or other files that go by vertex number.
 

@@ -124,7 +124,7 @@ fn run(options: Options) -> Text {
   is_last = last.find_parts(model.parts, options.last.map(name => system.raw_name_bytes(name)))
   outcomes = reorder(edit model, options.cache)
   last.move_parts(edit model, is_last)
-  text = report(model.parts, outcomes, is_last, model.splits, options.cache)
+  text = report(model, outcomes, is_last, options.cache)
   proof draws_at_least_each_part(model.runs)
   var drawing = Drawing(model)
   first_use.arrange(edit drawing)

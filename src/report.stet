@@ -1,17 +1,12 @@
 // The table of cache misses that the user is shown.
 import ./cache { CacheSize }
-import ./model { Part, Splits }
+import ./model { Model, Splits }
 import ./reorder { Outcome }
 
-pub fn report(
-  parts: [Part],
-  outcomes: [Outcome],
-  is_last: [Bool],
-  splits: Splits,
-  size: CacheSize,
-) -> Text {
-  require parts.size == outcomes.size, parts.size == is_last.size
+pub fn report(model: Model, outcomes: [Outcome], is_last: [Bool], size: CacheSize) -> Text {
+  require model.parts.size == outcomes.size, model.parts.size == is_last.size
 
+  parts = model.parts
   var text = "Cache misses per triangle, with a cache of {size.with_noun("corner", "corners")}:\n"
   text += row("triangles", "before", "after", "{"order".pad_end(21)}  part")
   var last_rows = ""
@@ -28,14 +23,18 @@ pub fn report(
   before = outcomes.sum(outcome => outcome.misses_before)
   after = outcomes.sum(outcome => outcome.misses_after)
   text += counts_row(triangles, before, after, "in all")
-  text += split_lines(splits)
+  text += split_lines(model.splits)
 
   // Counting the corners takes a while, and isn't needed if there can't be that many.
   if not shares_few_corners(parts.sum(part => part.corner_count), triangles) { return text }
   corners = parts.sum(part => part.used_corner_count())
   if shares_few_corners(corners, triangles) {
     text += "Few corners are shared, so no order can go below {ratio(corners, triangles)}. "
-    text += "Try exporting with smooth shading, or without normals.\n"
+    text += if model.normals.size == 0 {
+      "Try merging equal vertices, and any texture coordinates, before exporting.\n"
+    } else {
+      "Try exporting with smooth shading, or without normals.\n"
+    }
   }
 
   text
