@@ -1,8 +1,5 @@
 # Notes
 
-## Open questions about the spec
-- What should `--last` do if a named part has triangles with no material, and a part that isn't named has some with one? OBJ can't unset a material, so at the end they would take on another part's, against rule 3. For now the run exits with 1, saves nothing, and asks her to give the part a material. The other ways are to make one up, or to leave those triangles ahead of the first `usemtl`, where they would still hide the organs.
-
 ## Rules that must always hold
 1. No triangle is lost, doubled or invented. A split face of n corners counts as its n − 2 triangles, written where it stood.
 2. Every triangle keeps its corners and faces the way it did.
@@ -37,6 +34,7 @@
 - `leg/skin` marks just the part with that name in the report, and not `leg/skin left`. A `#` may be part of a name, as in `o Sphere #2`, so `skin` doesn't mark `o skin # outer`.
 - A mark from the command line is saved in the output as a comment, in the bytes that were given, so later runs respect it.
 - Only a part's whole name has a printed form. So `skin�arm` doesn't name `body/skin�arm`, though the group's exact bytes do.
+- `--last` is refused if a named part has triangles with no material, and a part that isn't named has some with one. OBJ can't unset a material, so moving them would break rule 3.
 - A name given to `--last` that matches no triangles is reported after any mistake in the model or its marks, and ahead of a part that can't move for lack of a material.
 - A part with no object, group or smoothing group that comes to follow one that has them is written with a bare `o`, a bare `g` or `s off`.
 - Vertex lines are copied as they're written. Positions, texture coordinates and normals each get their own first-use order, with unused ones last.

@@ -61,11 +61,14 @@ The report then gains the first of these lines, and the second if any face was d
     Doubtful faces: 2, the first on line 1450, in skull/jaw.
 
 ## Limits
+- OUT is replaced without asking, even if it's another model, as with `triorder *.obj` in a folder of two, or the one that was piped in.
 - A warped quad's diagonal may differ from your sculpting program's, which changes the surface a little.
 - A face of over 10,000 corners is refused. So is a face to be split that uses a `v` line whose first three values aren't all finite decimal numbers. Lines, points and curves are always refused.
+- A `#` ends a vertex's third number, so `1.#INF00` there is read as 1.
 - A doubtful face may have backward or overlapping triangles. One whose outline crosses or touches itself may be doubtful even though it has a good split.
 - Directions are worked out to about 16 digits. Where rounding decides, as for corners that are almost in a line, a face may get either answer, but the same one on every run.
 - Gathering a reordered part can add misses in a viewer that draws several parts in one go. The report won't show that, since it counts each part by itself.
+- Reordering can scatter a part's smoothing groups, so OUT may have many more `s` lines.
 - A file that's cut short after some triangles can pass for whole. It needs no final line end.
 - One material name is one material, whichever `mtllib` defines it.
 - Ctrl-C during the save can leave a hidden `.OUT.….saving~` file beside OUT, which may be deleted.
