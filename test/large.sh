@@ -10,7 +10,7 @@ digest() {
        $1 == "f" { print g, v[$2 + 0], v[$3 + 0], v[$4 + 0] }' "$1" | sort | cksum
 }
 
-# The checksums are of what the program wrote before it was tuned.
+# The checksums are of what the program wrote before it was tuned, with today's advice.
 reorder() {
   timeout 60 "$PROGRAM" "$1.obj" out.obj > report
   test "$(digest "$1.obj")" = "$(digest out.obj)"
@@ -107,7 +107,7 @@ awk 'BEGIN {
     if (i % 2) print "# order-sensitive: p" i
   }
 }' > crumbs.obj
-reorder crumbs "2835498094 25066974"
+reorder crumbs "2442153185 25066994"
 test "$(grep -c 'kept, order-sensitive' report)" = 100000
 
 # The first 10,000 of those are drawn last.
@@ -116,3 +116,24 @@ timeout 60 "$PROGRAM" crumbs.obj out.obj $(seq -f '-l p%g' 10000 -1 1) > report
 sed -n 's/^g p//p' out.obj | cmp - wanted
 sed -n 's/^usemtl m//p' out.obj | cmp - wanted
 sed -n 's/.*kept.*  p//p' report | cmp - wanted
+
+# Each of 200,000 parts has a tab in its name, and the word skin. Only those that are named move.
+awk 'BEGIN {
+  print "v 0 0 0\ng skin\nf 1 1 1"
+  for (i = 1; i <= 200000; i++) print "g skin\t" i "\nf 1 1 1"
+}' > names.obj
+printed=$(printf 'skin\357\277\275')
+timeout 60 "$PROGRAM" names.obj out.obj -l skin $(seq -f "-l $printed%g" 10000) > report
+{ seq 10001 200000; echo; seq 10000; } > wanted
+sed -n 's/^g skin.\{0,1\}//p' out.obj | cmp - wanted
+
+# A part uses 100,000 materials twice over, in the opposite order to the part before it.
+awk 'BEGIN {
+  n = 100000; print "v 0 0 0\nv 1 0 0\nv 0 1 0\ng tear"
+  for (i = n; i >= 1; i--) print "usemtl m" i "\nf 1 2 3"
+  print "g eye"
+  for (i = 0; i < 2 * n; i++) print "usemtl m" (i % n + 1) "\nf 1 2 3"
+}' > layers.obj
+timeout 60 "$PROGRAM" layers.obj out.obj > report
+{ seq 100000 -1 1; seq 100000; } > wanted
+sed -n 's/^usemtl m//p' out.obj | cmp - wanted
