@@ -217,6 +217,8 @@ fn improve(edit part: Part, looks: [Look], size: CacheSize) -> Outcome {
   (triangles, spans) = in_plain_fans(part, ranks, size)
   after = count_misses(triangles, part.corner_count, size)
   if after >= before { return kept(:no_gain, before) }
+
+  // The prover doesn't need this, but it's why the materials keep their order.
   proof sorting_keeps_material_order(spans, part.spans, ranks)
   part.triangles = triangles
   part.spans = spans
@@ -259,7 +261,6 @@ fn spans_by_material(spans: [Span], ranks: Ranks) -> (List<Span>, List<Seeds>)? 
   }
 
   var order = List.filled_by(spans.size, at => at)
-  proof orders.counts_of_range(spans.size)
   keys = spans.map(span => ranks.of(span.look))
   order.sort_by_int(at => keys[at])
   sorted = order.map(at => spans[at])
