@@ -1,5 +1,9 @@
 # Notes
 
+## Open questions about the spec
+- Should a full-width colon, as in `# order-sensitive：jaw`, count as a mark's colon? For now only ASCII's does. So that comment stops the run, as a mark for `：jaw`, and with an en dash as well it's no mark at all.
+- What should be saved for a printed name that itself spells a mark, such as `a#order�sensitive:b`, where the model has a control character? For now it's saved as given, so a second run stops at it as a misplaced mark. Its exact bytes do hold.
+
 ## Rules that must always hold
 1. No triangle is lost, doubled or invented. A split face of n corners counts as its n − 2 triangles, written where it stood.
 2. Every triangle keeps its corners and faces the way it did.
