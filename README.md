@@ -65,6 +65,8 @@ The report then gains the first of these lines, and the second if any face was d
 - A warped quad's diagonal may differ from your sculpting program's, which changes the surface a little.
 - A face of over 10,000 corners is refused. So is a face to be split that uses a `v` line whose first three values aren't all finite decimal numbers. Lines, points and curves are always refused.
 - A `#` ends a vertex's third number, so `1.#INF00` there is read as 1.
+- Only ASCII's colon is a mark's colon. With a full-width one, `# order-sensitive：jaw` stops the run, and the other spellings are plain comments.
+- If a part's printed name itself spells a mark, as `a#order�sensitive:b` does, the mark that's saved from it stops a second run. Give the name's exact bytes instead.
 - A doubtful face may have backward or overlapping triangles. One whose outline crosses or touches itself may be doubtful even though it has a good split.
 - Directions are worked out to about 16 digits. Where rounding decides, as for corners that are almost in a line, a face may get either answer, but the same one on every run.
 - Gathering a reordered part can add misses in a viewer that draws several parts in one go. The report won't show that, since it counts each part by itself.
