@@ -2,8 +2,8 @@
 // corner only if they have the same material.
 part proofs/corners
 
-import ./mesh { Triangle, are_in_range, lookahead }
-import ./model { Corner, Look, Span, keeps_materials_apart, materials_in, span_start }
+import ./mesh { Triangle, are_in_range, keeps_apart, lookahead }
+import ./model { Corner, Look, Span, materials_in, span_start }
 import ./tiles { Tile, leave_no_gap }
 
 // Each triangle's numbers in the file's three tables. `textures` and `normals` may stop early, and
@@ -339,7 +339,7 @@ pub simd fn number(
     }
   }
 
-  claim keeps_materials_apart(result.0, materials_in(spans, looks))
+  claim keeps_apart(result.0, materials_in(spans, looks))
 
   spec given = faces
   var triangles = take faces.positions

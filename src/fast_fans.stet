@@ -7,8 +7,7 @@ part proofs/fast_fans
 
 import parallel
 import ./cache { CacheSize, after_corners, is_cached, missed_corners, misses_in, stands_for }
-import ./mesh { Triangle, lookahead, prefetch_ahead }
-import ./model { keeps_materials_apart }
+import ./mesh { Triangle, keeps_apart, lookahead, prefetch_ahead }
 import ./orders
 import ./stars {
   Extra, Spoke, Star, Stars, Use, lists_only, max_corners, star_size, times_among, times_extra,
@@ -39,32 +38,33 @@ pub type Plan {
   claim @fans.centers.size == @fans.spoke_sets.size
 
 // The triangles from `start` up to `end` may each begin a connected piece. Once `total` triangles
-// have been emitted, there's no need to look further among them.
-pub data Seeds { start: u32, end: u32, total: u32, material: ProofOnly<u32> = proof_only(0) }
+// have been emitted, there's no need to look further among them. They all have the same rank.
+pub data Seeds { start: u32, end: u32, total: u32, rank: ProofOnly<u32> = proof_only(0) }
 
-// The stars are filled in `shares` jobs. `materials` has that of each triangle.
+// The stars are filled in `shares` jobs. `ranks` has a number for each triangle, which says how
+// early its material is drawn. Only the proof needs it, since the seeds are already in that order.
 pub fn Plan.new(
   triangles: [Triangle],
   corner_count: Size,
   seeds: [Seeds],
-  materials: ProofOnly<List<u32>>,
+  ranks: ProofOnly<List<u32>>,
   size: CacheSize,
   shares: Size = 1,
 ) -> Plan {
   require can_order(triangles.size, corner_count), corner_count > 0, shares > 0
   proved require mesh.are_in_range(triangles, corner_count)
-  proved require keeps_materials_apart(triangles, materials), are_by_material(seeds, materials)
+  proved require keeps_apart(triangles, ranks), are_by_rank(seeds, ranks)
 
   // No triangle is doubled or invented. So none is lost, given the check of their count below.
   claim is_permutation(result.order, triangles)
   claim result.misses == misses_in(result.order, size)
 
-  // The materials come one after another, as the seeds do.
-  claim is_by_material(result.order, triangles, materials)
+  // The triangles are in order of rank, as the seeds are.
+  claim is_by_rank(result.order, triangles, ranks)
 
   var all = Stars(triangles, corner_count, shares)
-  spec given = Given { triangles, all, size, materials }
-  proof spokes_keep_to_materials(given)
+  spec given = Given { triangles, all, size, ranks }
+  proof spokes_keep_to_ranks(given)
   var fans = Fans { given: proof_only(given) }
   fans.centers.reserve_exact(corner_count + all.extras.size)
   fans.spoke_sets.reserve_exact(corner_count + all.extras.size)
@@ -72,7 +72,7 @@ pub fn Plan.new(
   for at, range in seeds {
     invariant given.rises_to(
       fans.triangles(given.all),
-      if at == 0 { 0 } else { seeds[at - 1].material },
+      if at == 0 { 0 } else { seeds[at - 1].rank },
     )
 
     for seed in range.start..range.end {
@@ -82,7 +82,7 @@ pub fn Plan.new(
       prefetch_ahead(all.stars, triangles, seed)
       if is_emitted(triangles[seed], all.stars) { continue }
       center = triangles[seed].corners[0]
-      proof corners_have_its_material(triangles, materials, seed)
+      proof corners_have_its_rank(triangles, ranks, seed)
       misses = walk(center, misses, u32(size), edit all.stars, all.extras, edit fans, edit touched)
     }
   }
@@ -113,19 +113,19 @@ simd fn walk(
   edit touched: List<u32>,
 ) -> u32 {
   spec given = old fans.given
-  spec material = given.material_at(first_center)
+  spec rank = given.rank_at(first_center)
   proved require given.is_sound(), extras == given.all.extras, size == given.size
   proved require given.is_walked(stars, fans, misses_before)
-  proved require given.keeps_to_materials(), given.rises_to(fans.triangles(given.all), material)
+  proved require given.keeps_to_ranks(), given.rises_to(fans.triangles(given.all), rank)
   claim given.is_walked(stars, fans, result)
-  claim given.rises_to(fans.triangles(given.all), material)
+  claim given.rises_to(fans.triangles(given.all), rank)
 
   var center = first_center, misses = misses_before, top: Size = 0, swept: Size = 0
   var fresh = [u32(0); 2 * star_size]
   loop {
     invariant given.is_walked(stars, fans, misses)
-    invariant given.rises_to(fans.triangles(given.all), material)
-    invariant given.material_at(center) == material and given.all_have(touched, top, material)
+    invariant given.rises_to(fans.triangles(given.all), rank)
+    invariant given.rank_at(center) == rank and given.all_have(touched, top, rank)
     invariant swept <= top
 
     spec (before, earlier) = (stars, fans.triangles(given.all))
@@ -142,7 +142,7 @@ simd fn walk(
       invariant spoke_set < 256 and fan + picked(spokes, center, spoke_set) == own
       invariant has_drawn(stars, before, fan)
       invariant is_cache_after(earlier + fan, stars, misses, size)
-      invariant fan_start <= top and given.all_have(touched, top, material)
+      invariant fan_start <= top and given.all_have(touched, top, rank)
 
       spoke = stars[center].spoke(spoke_set.trailing_zeros())
       prove spoke == spokes[spoke_set.trailing_zeros()]
@@ -156,7 +156,7 @@ simd fn walk(
 
       draw_spoke(spoke, center, edit stars, edit misses, size)
       spec fan = fan + [spoke.triangle(center)]
-      prove spoke.next() != 0 and given.has_material(spoke, material)
+      prove spoke.next() != 0 and given.has_rank(spoke, rank)
     }
 
     prove fan == own
@@ -171,7 +171,7 @@ simd fn walk(
     prove has_drawn(stars, before, own + beyond)
     proof fan_is_new(given, before, stars, center, earlier, own, beyond)
     prove given.is_walked(stars, fans, misses)
-    proof fan_has_one_material(given, stars, center, earlier, own + beyond)
+    proof fan_has_one_rank(given, stars, center, earlier, own + beyond)
 
     // A corner that has just entered the cache may soon be a center.
     for corner in fresh[..fresh_count] {
@@ -180,8 +180,8 @@ simd fn walk(
 
     var best_score = 0, kept = fan_start
     for at in fan_start..top {
-      invariant kept <= max(at, fan_start) and given.all_have(touched, top, material)
-      invariant given.material_at(center) == material
+      invariant kept <= max(at, fan_start) and given.all_have(touched, top, rank)
+      invariant given.rank_at(center) == rank
 
       corner = touched[at]
       own_score = score(stars[corner], misses, size)
@@ -338,15 +338,15 @@ fn emit_extras(
   spec given = old fans.given
   spec earlier = (old fans).triangles(given.all)
   proved require extras == given.all.extras, fans.are_counted(given.all)
-  proved require given.keeps_to_materials(), not has_some_left(0, stars)
-  proved require given.all_have(touched, touched.size, given.material_at(center))
+  proved require given.keeps_to_ranks(), not has_some_left(0, stars)
+  proved require given.all_have(touched, touched.size, given.rank_at(center))
   proved require is_cache_after(earlier, stars, misses_before, size)
   claim fans.are_counted(given.all) and earlier.is_prefix_of(fans.triangles(given.all))
   claim has_drawn(stars, old stars, fans.triangles(given.all)[earlier.size..])
   claim are_among_extras(fans.triangles(given.all)[earlier.size..], extras, center)
   claim is_cache_after(fans.triangles(given.all), stars, result, size)
   claim touched.size >= old touched.size
-    and given.all_have(touched, touched.size, given.material_at(center))
+    and given.all_have(touched, touched.size, given.rank_at(center))
   claim center < stars.size and stars[center].left() == 0
 
   var misses = misses_before
@@ -426,25 +426,25 @@ simd fn write_fans(all: Stars, centers: [u32], spoke_sets: [u8], edit triangles:
   }
 }
 
-pub spec fn are_by_material(seeds: [Seeds], materials: [u32]) -> Bool {
+pub spec fn are_by_rank(seeds: [Seeds], ranks: [u32]) -> Bool {
   every at, range in seeds {
-    (at == 0 or seeds[at - 1].material <= range.material)
+    (at == 0 or seeds[at - 1].rank <= range.rank)
       and every seed in Int(range.start)..Int(range.end) {
-        seed < materials.size and materials[seed] == range.material
+        seed < ranks.size and ranks[seed] == range.rank
       }
   }
 }
 
-pub spec fn is_by_material(order: [Triangle], triangles: [Triangle], materials: [u32]) -> Bool {
+pub spec fn is_by_rank(order: [Triangle], triangles: [Triangle], ranks: [u32]) -> Bool {
   every j, later in order {
     every i in 0..j {
-      label_at(order[i].corners[0], triangles, materials)
-        <= label_at(later.corners[0], triangles, materials)
+      label_at(order[i].corners[0], triangles, ranks)
+        <= label_at(later.corners[0], triangles, ranks)
     }
   }
 }
 
-// The label, such as the material, of the first triangle that has the corner.
+// The label, such as a rank or a look, of the first triangle that has the corner.
 pub spec fn label_at(corner: u32, triangles: [Triangle], labels: [u32]) -> u32 {
   labels.get(first_with(corner, triangles)) else 0
 }

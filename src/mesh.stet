@@ -24,3 +24,17 @@ pub spec fn are_in_range(triangles: [Triangle], count: Int) -> Bool {
 pub spec fn Triangle.is_in_range(self, count: Int) -> Bool {
   0 < @corners[0] < count and 0 < @corners[1] < count and 0 < @corners[2] < count
 }
+
+// Whether each triangle has a label, such as its material, and shares corners only with those that
+// have the same.
+pub spec fn keeps_apart(triangles: [Triangle], labels: [u32]) -> Bool {
+  opaque
+
+  claim if result { labels.size == triangles.size }
+
+  labels.size == triangles.size and every i, one in triangles {
+    every j, other in triangles {
+      labels[i] == labels[j] or every corner in one.corners { not other.corners.has(corner) }
+    }
+  }
+}

@@ -1,6 +1,6 @@
 // A model in memory: named parts, whose triangles refer to shared tables of vertices.
 import printf
-import ./mesh { Triangle, are_in_range }
+import ./mesh { Triangle, are_in_range, keeps_apart }
 import ./vertex_table { Vertices }
 
 // What a viewer processes and caches. Each number counts from 1 in its table, and 0 means none.
@@ -198,21 +198,7 @@ pub spec fn Model.is_well_formed(self) -> Bool {
 }
 
 pub spec fn Part.is_well_formed(self, looks: [Look]) -> Bool {
-  are_in_range(@triangles, @corner_count)
-    and keeps_materials_apart(@triangles, materials_in(@spans, looks))
-}
-
-// Whether each triangle has a material, and shares corners only with those that have the same.
-pub spec fn keeps_materials_apart(triangles: [Triangle], materials: [u32]) -> Bool {
-  opaque
-
-  claim if result { materials.size == triangles.size }
-
-  materials.size == triangles.size and every i, one in triangles {
-    every j, other in triangles {
-      materials[i] == materials[j] or every corner in one.corners { not other.corners.has(corner) }
-    }
-  }
+  are_in_range(@triangles, @corner_count) and keeps_apart(@triangles, materials_in(@spans, looks))
 }
 
 // The look of each triangle.

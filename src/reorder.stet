@@ -4,12 +4,12 @@ part proofs/reorder
 import parallel
 import ./cache { CacheSize, count_misses, misses_in }
 import ./fans
-import ./fast_fans { Plan, Seeds, are_by_material, is_by_material, label_at }
+import ./fast_fans { Plan, Seeds, are_by_rank, is_by_rank, label_at }
 import ./jobs
-import ./mesh { Triangle, are_in_range }
+import ./mesh { Triangle, are_in_range, keeps_apart }
 import ./model {
-  Look, Model, Part, Run, Span, Turn, drawn_by, draws_all, keeps_materials_apart, looks_in,
-  material_of, materials_in, span_start, turns_of,
+  Look, Model, Part, Run, Span, Turn, drawn_by, draws_all, looks_in, material_of, materials_in,
+  span_start, turns_of,
 }
 import ./orders
 
@@ -198,10 +198,10 @@ fn improve(edit part: Part, looks: [Look], size: CacheSize) -> Outcome {
       and part.corner_count <= 3 * part.triangles.size / 2 + 4
       and by_material is some((spans, seeds)) {
     shares = (part.triangles.size / min_share).clamp(1, max_shares)
-    materials: ProofOnly<List<u32>> = proof_only(ranks_in(part.spans, ranks))
+    rank_of_each: ProofOnly<List<u32>> = proof_only(ranks_in(part.spans, ranks))
     proof ranks_keep_apart(part, ranks)
     (plan, before) = parallel.both_complete(
-      () => Plan(part.triangles, part.corner_count, seeds, materials, size, shares),
+      () => Plan(part.triangles, part.corner_count, seeds, rank_of_each, size, shares),
       () => count_misses(part.triangles, part.corner_count, size),
     )
 
@@ -257,7 +257,7 @@ fn spans_by_material(spans: [Span], ranks: Ranks) -> (List<Span>, List<Seeds>)? 
   claim if result is some((joined, seeds)) {
     is_permutation(looks_in(joined), looks_in(spans))
       and rise_by_rank(looks_in(joined), ranks)
-      and are_by_material(seeds, ranks_in(spans, ranks))
+      and are_by_rank(seeds, ranks_in(spans, ranks))
   }
 
   var order = List.filled_by(spans.size, at => at)
@@ -314,7 +314,7 @@ fn seeds_for(joined: [Span], spans: [Span], order: [Int], ranks: Ranks) -> List<
     rank_in(spans, order[i - 1], ranks) <= rank_in(spans, order[i], ranks)
   }
 
-  claim are_by_material(result, ranks_in(spans, ranks))
+  claim are_by_rank(result, ranks_in(spans, ranks))
 
   var starts: List<u32> = [0]
   for at, span in spans {
@@ -325,7 +325,7 @@ fn seeds_for(joined: [Span], spans: [Span], order: [Int], ranks: Ranks) -> List<
 
   var seeds = List<Seeds>(), begun = 0, total = u32(0)
   for i, at in order {
-    invariant i == 0 or seeds[i - 1].material == rank_in(spans, order[i - 1], ranks)
+    invariant i == 0 or seeds[i - 1].rank == rank_in(spans, order[i - 1], ranks)
 
     if joined[..begun].last()?.look != spans[at].look {
       total += joined[begun].size
@@ -337,7 +337,7 @@ fn seeds_for(joined: [Span], spans: [Span], order: [Int], ranks: Ranks) -> List<
       start: starts[at],
       end: starts[at + 1],
       total,
-      material: proof_only(rank_of(spans[at].look, ranks)),
+      rank: proof_only(rank_of(spans[at].look, ranks)),
     })
   }
 
@@ -348,7 +348,8 @@ fn in_plain_fans(part: Part, ranks: Ranks, size: CacheSize) -> (List<Triangle>, 
   proved require looks_in(part.spans).size == part.triangles.size
   claim has_same_triangles(result.0, result.1, part)
   claim every triangle in result.0 { part.triangles.has(triangle) }
-  claim is_permutation(looks_in(result.1), looks_in(part.spans)) and are_by_rank(result.1, ranks)
+  claim is_permutation(looks_in(result.1), looks_in(part.spans))
+    and looks_are_by_rank(result.1, ranks)
 
   // A viewer draws one material at a time. Materials share no corners, so this splits no fan.
   look_of = each_look(part.spans)

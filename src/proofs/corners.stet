@@ -78,5 +78,5 @@ proof fn numbers_keep_apart(
   require materials.size == triangles.size,
     numbers.has_all(triangles, triangles.size, faces, materials)
   require not numbers.materials.is_empty() or are_all_one(materials)
-  claim keeps_materials_apart(triangles, materials)
+  claim keeps_apart(triangles, materials)
 }

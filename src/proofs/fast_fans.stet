@@ -4,7 +4,7 @@ part of fast_fans
 // none. So no later fan can have it again, and within one fan each spoke comes once.
 
 // What the walk starts from.
-spec data Given { triangles: List<Triangle>, all: Stars, size: Int, materials: List<u32> }
+spec data Given { triangles: List<Triangle>, all: Stars, size: Int, ranks: List<u32> }
 
 spec fn Given.is_sound(self) -> Bool {
   lists_only(@all.stars, 0, @all.extras, @triangles) and not has_some_left(0, @all.stars)
@@ -265,87 +265,85 @@ proof fn center_hits(
   }
 }
 
-// Materials share no corners, so a walk never leaves the material of its seed.
+// Triangles of different ranks share no corners, so a walk never leaves the rank of its seed.
 
-spec fn Given.material_at(self, corner: u32) -> u32 { label_at(corner, @triangles, @materials) }
+spec fn Given.rank_at(self, corner: u32) -> u32 { label_at(corner, @triangles, @ranks) }
 
-spec fn Given.all_have(self, corners: [u32], count: Int, material: u32) -> Bool {
-  count <= corners.size and every at in 0..count { @material_at(corners[at]) == material }
+spec fn Given.all_have(self, corners: [u32], count: Int, rank: u32) -> Bool {
+  count <= corners.size and every at in 0..count { @rank_at(corners[at]) == rank }
 }
 
-spec fn Given.has_material(self, spoke: Spoke, material: u32) -> Bool {
-  spoke.next() == 0
-    or (@material_at(spoke.next()) == material and @material_at(spoke.previous()) == material)
+spec fn Given.has_rank(self, spoke: Spoke, rank: u32) -> Bool {
+  spoke.next() == 0 or (@rank_at(spoke.next()) == rank and @rank_at(spoke.previous()) == rank)
 }
 
-spec fn Given.keeps_to_materials(self) -> Bool {
+spec fn Given.keeps_to_ranks(self) -> Bool {
   @all.stars.size <= max_corners
-    and keeps_materials_apart(@triangles, @materials)
-    and (every extra in @all.extras { @has_material(extra.spoke, @material_at(extra.corner)) })
+    and keeps_apart(@triangles, @ranks)
+    and (every extra in @all.extras { @has_rank(extra.spoke, @rank_at(extra.corner)) })
     and every corner, star in @all.stars {
-      every spoke in star.spokes() { @has_material(spoke, @material_at(u32(corner))) }
+      every spoke in star.spokes() { @has_rank(spoke, @rank_at(u32(corner))) }
     }
 }
 
-spec fn Given.rises_to(self, emitted: [Triangle], material: u32) -> Bool {
+spec fn Given.rises_to(self, emitted: [Triangle], rank: u32) -> Bool {
   opaque
-  is_by_material(emitted, @triangles, @materials)
-    and every triangle in emitted { @material_at(triangle.corners[0]) <= material }
+  is_by_rank(emitted, @triangles, @ranks)
+    and every triangle in emitted { @rank_at(triangle.corners[0]) <= rank }
 }
 
-pub proof fn corners_have_its_material(triangles: [Triangle], materials: [u32], at: Int) {
-  require keeps_materials_apart(triangles, materials), 0 <= at < triangles.size
+proof fn corners_have_its_rank(triangles: [Triangle], ranks: [u32], at: Int) {
+  require keeps_apart(triangles, ranks), 0 <= at < triangles.size
   claim every corner in triangles[at].corners {
     first = first_with(corner, triangles)
-    0 <= first < triangles.size and materials[first] == materials[at]
+    0 <= first < triangles.size and ranks[first] == ranks[at]
   }
 }
 
-proof fn listed_spoke_has_material(given: Given, center: u32, spoke: Spoke) {
+proof fn listed_spoke_has_rank(given: Given, center: u32, spoke: Spoke) {
   spec use = Use { corner: center, triangle: spoke.triangle(center) }
 
-  require given.is_sound(), keeps_materials_apart(given.triangles, given.materials)
+  require given.is_sound(), keeps_apart(given.triangles, given.ranks)
   require spokes_at(center, given.all).has(spoke)
     or given.all.extras.has(Extra { corner: center, spoke })
 
-  claim given.has_material(spoke, given.material_at(center))
+  claim given.has_rank(spoke, given.rank_at(center))
 
   if spoke.next() == 0 { return }
   prove times_listed(given.all.stars, 0, given.all.extras, use) > 0
   if given.triangles.find(use.triangle) is some(at) {
-    corners_have_its_material(given.triangles, given.materials, at)
+    corners_have_its_rank(given.triangles, given.ranks, at)
   }
 }
 
-proof fn spokes_keep_to_materials(given: Given) {
+proof fn spokes_keep_to_ranks(given: Given) {
   require given.is_sound(),
-    keeps_materials_apart(given.triangles, given.materials),
+    keeps_apart(given.triangles, given.ranks),
     given.all.stars.size <= max_corners
-  claim given.keeps_to_materials()
+  claim given.keeps_to_ranks()
 
   prove every extra in given.all.extras {
-    given.has_material(extra.spoke, given.material_at(extra.corner))
+    given.has_rank(extra.spoke, given.rank_at(extra.corner))
   } by {
-    listed_spoke_has_material(given, extra.corner, extra.spoke)
+    listed_spoke_has_rank(given, extra.corner, extra.spoke)
   }
 }
 
-proof fn fan_has_one_material(
+proof fn fan_has_one_rank(
   given: Given,
   stars: [Star],
   center: u32,
   earlier: [Triangle],
   fan: [Triangle],
 ) {
-  spec material = given.material_at(center)
+  spec rank = given.rank_at(center)
 
-  require keeps_materials_apart(given.triangles, given.materials),
-    given.has_emitted(stars, earlier + fan)
-  require given.rises_to(earlier, material), every triangle in fan { triangle.corners.has(center) }
+  require keeps_apart(given.triangles, given.ranks), given.has_emitted(stars, earlier + fan)
+  require given.rises_to(earlier, rank), every triangle in fan { triangle.corners.has(center) }
 
-  claim given.rises_to(earlier + fan, material)
+  claim given.rises_to(earlier + fan, rank)
 
-  prove every i, triangle in fan { given.material_at(triangle.corners[0]) == material } by {
+  prove every i, triangle in fan { given.rank_at(triangle.corners[0]) == rank } by {
     prove (earlier + fan)[earlier.size + i] == triangle and given.triangles.count_of(triangle) > 0
   }
 }

@@ -14,20 +14,20 @@ spec fn are_first_uses(by_material: Map<u32, u32>, materials: [u32]) -> Bool {
     and every at, material in materials { by_material.get(material) is some(first) and first <= at }
 }
 
-spec fn are_by_rank(spans: [Span], ranks: Ranks) -> Bool {
+spec fn looks_are_by_rank(spans: [Span], ranks: Ranks) -> Bool {
   every j, later in looks_in(spans) {
     every i in 0..j { rank_of(looks_in(spans)[i], ranks) <= rank_of(later, ranks) }
   }
 }
 
 proof fn ranks_keep_apart(part: Part, ranks: Ranks) {
-  require keeps_materials_apart(part.triangles, materials_in(part.spans, ranks.looks))
-  claim keeps_materials_apart(part.triangles, ranks_in(part.spans, ranks))
+  require keeps_apart(part.triangles, materials_in(part.spans, ranks.looks))
+  claim keeps_apart(part.triangles, ranks_in(part.spans, ranks))
 }
 
 proof fn sorting_keeps_material_order(spans: [Span], given: [Span], ranks: Ranks) {
   require are_first_uses(ranks.by_material, materials_in(given, ranks.looks))
-  require is_permutation(looks_in(spans), looks_in(given)), are_by_rank(spans, ranks)
+  require is_permutation(looks_in(spans), looks_in(given)), looks_are_by_rank(spans, ranks)
   claim keeps_material_order(spans, given, ranks.looks)
 
   (after, before) = (materials_in(spans, ranks.looks), materials_in(given, ranks.looks))
@@ -76,10 +76,10 @@ proof fn looks_follow(
   old_looks: [u32],
   ranks: Ranks,
 ) {
-  spec materials = old_looks.map(look => rank_of(look, ranks))
+  spec old_ranks = old_looks.map(look => rank_of(look, ranks))
 
-  require keeps_materials_apart(triangles, materials)
-  require is_permutation(order, triangles), is_by_material(order, triangles, materials)
+  require keeps_apart(triangles, old_ranks)
+  require is_permutation(order, triangles), is_by_rank(order, triangles, old_ranks)
   require is_permutation(new_looks, old_looks), rise_by_rank(new_looks, ranks)
 
   claim is_permutation(with_looks(order, new_looks), with_looks(triangles, old_looks))
@@ -90,7 +90,7 @@ proof fn looks_follow(
 
   prove every at, triangle in triangles {
     look_for(triangle, triangles, old_looks) == old_looks[at]
-      and label_at(triangle.corners[0], triangles, materials) == rank_of(old_looks[at], ranks)
+      and label_at(triangle.corners[0], triangles, old_ranks) == rank_of(old_looks[at], ranks)
   }
 
   followed = order.map(triangle => look_for(triangle, triangles, old_looks))
