@@ -26,6 +26,15 @@ pub data Look { material: u32 = 0, smoothing: List<u8>? = none }
 // The next `size` triangles of a part, which all have the same look.
 pub data Span { look: u32, size: u32 }
 
+// Lengthens the last span, if that has the same look.
+pub inline fn add_span(edit spans: List<Span>, span: Span) {
+  claim looks_in(spans) == looks_in(old spans) + repeated(span.look, span.size)
+  claim spans.last()?.look == span.look
+
+  if spans.last()?.look != span.look { spans.push(Span { look: span.look, size: 0 }) }
+  spans[spans.size - 1].size += span.size
+}
+
 // Each part numbers its own corners, so the work on it doesn't depend on the size of the others.
 // The numbers count from 1, and are below `corner_count`.
 pub data Part {

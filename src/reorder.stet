@@ -8,10 +8,13 @@ import ./fast_fans { Plan, Seeds, are_by_rank, is_by_rank, label_at }
 import ./jobs
 import ./mesh { Triangle, are_in_range, keeps_apart }
 import ./model {
-  Look, Model, Part, Run, Span, Turn, drawn_by, draws_all, looks_in, material_of, materials_in,
-  span_start, turns_of,
+  Look, Model, Part, Run, Span, Turn, add_span, drawn_by, draws_all, looks_in, material_of,
+  materials_in, span_start, turns_of,
 }
 import ./orders
+import ./ranks {
+  Ranks, are_first_uses, looks_are_by_rank, rank_of, ranks_in, rise_by_rank, spans_by_rank,
+}
 
 pub table Verdict | text: Str {
   reordered       | "reordered"
@@ -193,10 +196,10 @@ fn improve(edit part: Part, looks: [Look], size: CacheSize) -> Outcome {
 
   // Stars are large, so they're wasted on triangles that share few corners. Nor do they keep a
   // triangle's look, which has to follow from its material.
-  by_material = spans_by_material(part.spans, ranks)
+  by_rank = spans_by_rank(part.spans, ranks)
   if fast_fans.can_order(part.triangles.size, part.corner_count)
       and part.corner_count <= 3 * part.triangles.size / 2 + 4
-      and by_material is some((spans, seeds)) {
+      and by_rank is some((spans, seeds)) {
     shares = (part.triangles.size / min_share).clamp(1, max_shares)
     rank_of_each: ProofOnly<List<u32>> = proof_only(ranks_in(part.spans, ranks))
     proof ranks_keep_apart(part, ranks)
@@ -227,121 +230,6 @@ fn improve(edit part: Part, looks: [Look], size: CacheSize) -> Outcome {
 
 fn kept(verdict: Verdict, misses: Size) -> Outcome {
   Outcome { verdict, misses_before: misses, misses_after: misses }
-}
-
-// A new order has a part's materials by rank. A material's rank is the index of the part's first
-// triangle that has it, so it doesn't depend on the other parts.
-type Ranks { looks: [Look], by_material: Map<u32, u32> }
-
-fn Ranks.new(spans: [Span], looks: [Look]) -> Ranks {
-  require spans.all(span => span.size > 0)
-  claim result.looks == looks and are_first_uses(result.by_material, materials_in(spans, looks))
-
-  var by_material = Map<u32, u32>(), start = u32(0)
-  for at, span in spans {
-    invariant start == span_start(spans, at)
-    invariant are_first_uses(by_material, materials_in(spans[..at], looks))
-
-    _ = by_material.get_or_insert(looks[span.look].material, start)
-    start += span.size
-  }
-
-  Ranks { looks, by_material }
-}
-
-inline fn Ranks.of(self, look: u32) -> u32 { @by_material[@looks[look].material] }
-
-// Returns a span for each material, in order, and where to find their triangles. Returns none if a
-// material has more than one look.
-fn spans_by_material(spans: [Span], ranks: Ranks) -> (List<Span>, List<Seeds>)? {
-  claim if result is some((joined, seeds)) {
-    is_permutation(looks_in(joined), looks_in(spans))
-      and rise_by_rank(looks_in(joined), ranks)
-      and are_by_rank(seeds, ranks_in(spans, ranks))
-  }
-
-  var order = List.filled_by(spans.size, at => at)
-  keys = spans.map(span => ranks.of(span.look))
-  order.sort_by_int(at => keys[at])
-  sorted = order.map(at => spans[at])
-  proof orders.picks_each_once(sorted, spans, order)
-  proof looks_move_with_spans(sorted, spans)
-  joined = try joined_spans(sorted, ranks)
-  (joined, seeds_for(joined, spans, order, ranks))
-}
-
-// Joins the spans that have one material, or returns none if their looks differ.
-fn joined_spans(sorted: [Span], ranks: Ranks) -> List<Span>? {
-  proved require every at in 1..sorted.size {
-    rank_of(sorted[at - 1].look, ranks) <= rank_of(sorted[at].look, ranks)
-  }
-
-  claim if result is some(joined) {
-    looks_in(joined) == looks_in(sorted) and rise_by_rank(looks_in(joined), ranks)
-  }
-
-  var joined = List<Span>()
-  for at, span in sorted {
-    invariant looks_in(joined) == looks_in(sorted[..at])
-      and joined.last()?.look == sorted[..at].last()?.look
-    invariant every look in looks_in(joined) {
-      at > 0 and may_precede(look, sorted[at - 1].look, ranks)
-    }
-
-    if joined.last() is some(last)
-        and last.look != span.look
-        and ranks.of(last.look) == ranks.of(span.look) {
-      return none
-    }
-
-    add_span(edit joined, span)
-  }
-
-  joined
-}
-
-inline fn add_span(edit spans: List<Span>, span: Span) {
-  claim looks_in(spans) == looks_in(old spans) + model.repeated(span.look, span.size)
-  claim spans.last()?.look == span.look
-
-  if spans.last()?.look != span.look { spans.push(Span { look: span.look, size: 0 }) }
-  spans[spans.size - 1].size += span.size
-}
-
-// A range for each span, in `order`. Its total counts up to the end of its joined span.
-fn seeds_for(joined: [Span], spans: [Span], order: [Int], ranks: Ranks) -> List<Seeds> {
-  proved require every i in 1..order.size {
-    rank_in(spans, order[i - 1], ranks) <= rank_in(spans, order[i], ranks)
-  }
-
-  claim are_by_rank(result, ranks_in(spans, ranks))
-
-  var starts: List<u32> = [0]
-  for at, span in spans {
-    invariant starts.size == at + 1 and every i, start in starts { start == span_start(spans, i) }
-
-    starts.push(starts[at] + span.size)
-  }
-
-  var seeds = List<Seeds>(), begun = 0, total = u32(0)
-  for i, at in order {
-    invariant i == 0 or seeds[i - 1].rank == rank_in(spans, order[i - 1], ranks)
-
-    if joined[..begun].last()?.look != spans[at].look {
-      total += joined[begun].size
-      begun += 1
-    }
-
-    proof model.span_has_its_look(spans, at)
-    seeds.push(Seeds {
-      start: starts[at],
-      end: starts[at + 1],
-      total,
-      rank: proof_only(rank_of(spans[at].look, ranks)),
-    })
-  }
-
-  seeds
 }
 
 fn in_plain_fans(part: Part, ranks: Ranks, size: CacheSize) -> (List<Triangle>, List<Span>) {

@@ -1,25 +1,5 @@
 part of reorder
 
-spec fn rank_of(look: u32, ranks: Ranks) -> u32 {
-  ranks.by_material.get(material_of(look, ranks.looks)) else 0
-}
-
-// The rank of each triangle.
-spec fn ranks_in(spans: [Span], ranks: Ranks) -> List<u32> {
-  looks_in(spans).map(look => rank_of(look, ranks))
-}
-
-spec fn are_first_uses(by_material: Map<u32, u32>, materials: [u32]) -> Bool {
-  (every material, first in by_material { materials.get(first) == material })
-    and every at, material in materials { by_material.get(material) is some(first) and first <= at }
-}
-
-spec fn looks_are_by_rank(spans: [Span], ranks: Ranks) -> Bool {
-  every j, later in looks_in(spans) {
-    every i in 0..j { rank_of(looks_in(spans)[i], ranks) <= rank_of(later, ranks) }
-  }
-}
-
 proof fn ranks_keep_apart(part: Part, ranks: Ranks) {
   require keeps_apart(part.triangles, materials_in(part.spans, ranks.looks))
   claim keeps_apart(part.triangles, ranks_in(part.spans, ranks))
@@ -35,36 +15,6 @@ proof fn sorting_keeps_material_order(spans: [Span], given: [Span], ranks: Ranks
   prove every material in before {
     rank_of(looks_in(spans)[first_use(material, after)], ranks) == first_use(material, before)
   }
-}
-
-// Whether the looks are sorted by rank, and no material has two.
-spec fn rise_by_rank(in_order: [u32], ranks: Ranks) -> Bool {
-  every j, later in in_order {
-    every i in 0..j { may_precede(in_order[i], later, ranks) }
-  }
-}
-
-spec fn may_precede(look: u32, later: u32, ranks: Ranks) -> Bool {
-  look == later or rank_of(look, ranks) < rank_of(later, ranks)
-}
-
-proof fn looks_move_with_spans(sorted: [Span], spans: [Span]) {
-  require is_permutation(sorted, spans)
-  claim is_permutation(looks_in(sorted), looks_in(spans))
-
-  prove every look: u32 {
-    looks_in(sorted).count_of(look) == looks_in(spans).count_of(look)
-  } by {
-    count_of_look(sorted, look)
-  }
-}
-
-spec fn size_with(span: Span, look: u32) -> Int {
-  model.repeated(span.look, span.size).count_of(look)
-}
-
-proof fn count_of_look(spans: [Span], look: u32) {
-  claim looks_in(spans).count_of(look) == spans.sum(span => size_with(span, look))
 }
 
 // A triangle's look follows from its first corner. The new order's looks and the new spans' are
@@ -138,10 +88,6 @@ proof fn picked_by_index<T: Exact>(picked: [T], items: [T], order: [u32]) {
   indexes = order.map(at => Int(at))
 
   orders.picks_each_once(picked, items, indexes)
-}
-
-spec fn rank_in(spans: [Span], at: Int, ranks: Ranks) -> u32 {
-  if 0 <= at < spans.size { rank_of(spans[at].look, ranks) } else { 0 }
 }
 
 spec fn kept_runs(runs: [Run], outcomes: [Outcome]) -> List<Run> {
