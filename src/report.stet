@@ -1,7 +1,7 @@
 // The table of cache misses that the user is shown.
 import ./cache { CacheSize }
 import ./model { Model, Splits }
-import ./reorder { Outcome }
+import ./reorder_rules { Outcome }
 
 pub fn report(model: Model, outcomes: [Outcome], is_last: [Bool], size: CacheSize) -> Text {
   require model.parts.size == outcomes.size, model.parts.size == is_last.size

@@ -5,7 +5,8 @@ import ./obj_reader
 import ./piece { Unreadable }
 import ./plain { SmallCache }
 import ./plain_obj { Drawn, Spelling, Stretch, file_of, lines_of, view }
-import ./reorder { Outcome, reorder }
+import ./reorder { reorder }
+import ./reorder_rules { Outcome }
 
 fn reordered(file: Str, size: SmallCache) -> (Text, List<Outcome>) {
   var model = obj_reader.read(file)

@@ -1,0 +1,115 @@
+// Finds a new order for one part's triangles, and uses it if it causes fewer misses.
+part proofs/improve
+
+import parallel
+import ./cache { CacheSize, count_misses }
+import ./fans
+import ./fast_fans { Plan, is_by_rank, label_at }
+import ./mesh { Triangle, keeps_apart }
+import ./model { Look, Part, Span, add_span, looks_in, materials_in }
+import ./orders
+import ./ranks {
+  Ranks, are_first_uses, looks_are_by_rank, rank_of, ranks_in, rise_by_rank, spans_by_rank,
+}
+import ./reorder_rules {
+  Outcome, Verdict, first_use, has_same_triangles, is_improved, keeps_material_order, with_looks,
+}
+
+// Each core that fills stars has to read all the triangles, so only a huge part gets several.
+const min_share = 1 << 20
+const max_shares = 4
+
+// Puts a part's triangles in fans, if that's allowed and causes fewer misses.
+pub fn improve(edit part: Part, looks: [Look], size: CacheSize) -> Outcome {
+  proved require part.is_well_formed(looks)
+  claim is_improved(part, old part, result, size)
+  claim keeps_material_order(part.spans, old part.spans, looks)
+
+  if part.is_order_sensitive {
+    return kept(:order_sensitive, count_misses(part.triangles, part.corner_count, size))
+  }
+
+  ranks = Ranks(part.spans, looks)
+
+  // Stars are large, so they're wasted on triangles that share few corners. Nor do they keep a
+  // triangle's look, which has to follow from its material.
+  by_rank = spans_by_rank(part.spans, ranks)
+  if fast_fans.can_order(part.triangles.size, part.corner_count)
+      and part.corner_count <= 3 * part.triangles.size / 2 + 4
+      and by_rank is some((spans, seeds)) {
+    shares = (part.triangles.size / min_share).clamp(1, max_shares)
+    rank_of_each: ProofOnly<List<u32>> = proof_only(ranks_in(part.spans, ranks))
+    proof ranks_keep_apart(part, ranks)
+    (plan, before) = parallel.both_complete(
+      () => Plan(part.triangles, part.corner_count, seeds, rank_of_each, size, shares),
+      () => count_misses(part.triangles, part.corner_count, size),
+    )
+
+    if plan.misses >= before { return kept(:no_gain, before) }
+    proof looks_follow(plan.order, looks_in(spans), part.triangles, looks_in(part.spans), ranks)
+    proof sorting_keeps_material_order(spans, part.spans, ranks)
+    plan.write(edit part.triangles)
+    part.spans = spans
+    return Outcome { verdict: :reordered, misses_before: before, misses_after: plan.misses }
+  }
+
+  before = count_misses(part.triangles, part.corner_count, size)
+  (triangles, spans) = in_plain_fans(part, ranks, size)
+  after = count_misses(triangles, part.corner_count, size)
+  if after >= before { return kept(:no_gain, before) }
+
+  // The prover doesn't need this, but it's why the materials keep their order.
+  proof sorting_keeps_material_order(spans, part.spans, ranks)
+  part.triangles = triangles
+  part.spans = spans
+  Outcome { verdict: :reordered, misses_before: before, misses_after: after }
+}
+
+fn kept(verdict: Verdict, misses: Size) -> Outcome {
+  Outcome { verdict, misses_before: misses, misses_after: misses }
+}
+
+fn in_plain_fans(part: Part, ranks: Ranks, size: CacheSize) -> (List<Triangle>, List<Span>) {
+  proved require looks_in(part.spans).size == part.triangles.size
+  claim has_same_triangles(result.0, result.1, part)
+  claim every triangle in result.0 { part.triangles.has(triangle) }
+  claim is_permutation(looks_in(result.1), looks_in(part.spans))
+    and looks_are_by_rank(result.1, ranks)
+
+  // A viewer draws one material at a time. Materials share no corners, so this splits no fan.
+  look_of = each_look(part.spans)
+  var order = fans.in_fans(part.triangles, part.corner_count, size)
+  if part.spans.size > 1 {
+    keys = look_of.map(look => ranks.of(look))
+    order.sort_by_int(at => keys[at])
+  }
+
+  prove every index: u32 { order.count_of(index) == Int(index < part.triangles.size) }
+
+  var spans = List<Span>()
+  for done, at in order {
+    invariant looks_in(spans).size == done
+      and every i, look in looks_in(spans) { look_of.get(order[i]) == look }
+
+    add_span(edit spans, Span { look: look_of[at], size: 1 })
+  }
+
+  triangles = order.map(at => part.triangles[at])
+  proof picked_by_index(looks_in(spans), look_of, order)
+  proof picked_by_index(
+    with_looks(triangles, looks_in(spans)),
+    with_looks(part.triangles, look_of),
+    order,
+  )
+  (triangles, spans)
+}
+
+// The look of each triangle.
+fn each_look(spans: [Span]) -> List<u32> {
+  claim result == looks_in(spans)
+
+  var looks = List<u32>()
+  for span in spans { looks.grow_by(span.size, span.look) }
+
+  looks
+}
