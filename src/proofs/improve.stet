@@ -1,5 +1,24 @@
 part of improve
 
+spec fn Proposal.triangles(self) -> List<Triangle> {
+  match @order {
+    :planned(plan) => plan.order
+    :listed(triangles) => triangles
+  }
+}
+
+// Whether it has just the part's triangles, and their real count of misses.
+spec fn Proposal.reorders(self, part: Part, size: Int) -> Bool {
+  has_same_triangles(@triangles(), @spans, part)
+    and are_in_range(@triangles(), part.corner_count)
+    and @misses == misses_in(@triangles(), size)
+}
+
+// Whether the spans have the given ones' looks, in order of rank.
+spec fn are_sorted(spans: [Span], given: [Span], ranks: Ranks) -> Bool {
+  is_permutation(looks_in(spans), looks_in(given)) and looks_are_by_rank(spans, ranks)
+}
+
 proof fn ranks_keep_apart(part: Part, ranks: Ranks) {
   require keeps_apart(part.triangles, materials_in(part.spans, ranks.looks))
   claim keeps_apart(part.triangles, ranks_in(part.spans, ranks))
@@ -7,7 +26,7 @@ proof fn ranks_keep_apart(part: Part, ranks: Ranks) {
 
 proof fn sorting_keeps_material_order(spans: [Span], given: [Span], ranks: Ranks) {
   require are_first_uses(ranks.by_material, materials_in(given, ranks.looks))
-  require is_permutation(looks_in(spans), looks_in(given)), looks_are_by_rank(spans, ranks)
+  require are_sorted(spans, given, ranks)
   claim keeps_material_order(spans, given, ranks.looks)
 
   (after, before) = (materials_in(spans, ranks.looks), materials_in(given, ranks.looks))
