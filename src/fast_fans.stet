@@ -11,7 +11,7 @@ import ./mesh { Triangle, keeps_apart, lookahead, prefetch_ahead }
 import ./orders
 import ./stars {
   Extra, Spoke, Star, Stars, Use, lists_only, max_corners, star_size, times_among, times_extra,
-  times_listed,
+  times_listed, xor_cancels,
 }
 
 // Whether a part is small enough for the stars' numbers.
@@ -256,7 +256,7 @@ inline fn others_of(spoke: Spoke) -> [u32; 2] {
     }
 
   first = if spoke.position() == 1 { spoke.previous() } else { spoke.next() }
-  proof xor_cancels(spoke.previous(), spoke.next())
+  proof xor_cancels(spoke.previous(), spoke.next(), 0)
   [first, first ^ spoke.previous() ^ spoke.next()]
 }
 

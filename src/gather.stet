@@ -1,7 +1,5 @@
 // Brings each reordered part's runs together, and leaves the kept parts' runs as they are.
-part proofs/gather
-
-import ./model { Run, drawn_by, turns_of }
+import ./model { Run, drawn_by, turns_follow_runs }
 import ./reorder_rules { Outcome, are_all_kept, is_kept, kept_turns }
 
 // Joins a reordered part's runs where the first one was, so that a viewer draws it in one go. Runs
@@ -27,7 +25,11 @@ pub fn gathered(runs: [Run], outcomes: [Outcome]) -> List<Run> {
     if place == joined.size { joined.push(run) } else { joined[place].size += run.size }
   }
 
-  proof kept_turns_follow_runs(runs, outcomes)
-  proof kept_turns_follow_runs(joined, outcomes)
+  proof turns_follow_runs(runs, part => is_kept(part, outcomes))
+  proof turns_follow_runs(joined, part => is_kept(part, outcomes))
   joined
+}
+
+spec fn kept_runs(runs: [Run], outcomes: [Outcome]) -> List<Run> {
+  runs.filter(run => is_kept(run.part, outcomes))
 }

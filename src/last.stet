@@ -1,9 +1,8 @@
 // Moves the parts that `--last` names to the end, so that a see-through one hides nothing.
-part proofs/last
-
 import ./marks { aliases, whole_names }
 import ./model {
-  Model, Name, Part, Run, Turn, drawn_by, draws_all, each_is_drawn_once, turns, turns_of,
+  Model, Name, Part, Run, Turn, draws_all, each_is_drawn_once, turns_follow_runs, turns_join,
+  turns_of,
 }
 
 pub data UnknownPart { name: List<u8> }
@@ -79,8 +78,8 @@ pub fn move_parts(edit model: Model, is_last: [Bool]) {
       )
   }
 
-  proof sides_follow_runs(model.runs, is_last, false)
-  proof sides_follow_runs(model.runs, is_last, true)
+  proof turns_follow_runs(model.runs, part => side_of(part, is_last) == false)
+  proof turns_follow_runs(model.runs, part => side_of(part, is_last) == true)
   if not is_last.has(true) { return }
 
   staying = model.runs.filter(run => not is_last[run.part])

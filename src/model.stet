@@ -1,4 +1,6 @@
 // A model in memory: named parts, whose triangles refer to shared tables of vertices.
+part proofs/model
+
 import printf
 import ./mesh { Triangle, are_in_range, keeps_apart }
 import ./vertex_table { Vertices }
@@ -183,24 +185,6 @@ pub spec fn Stretch.has_its_look(self, parts: [Part]) -> Bool {
     and every at in Int(@start)..Int(@end) { looks_in(parts[@part].spans).get(at) == @look }
 }
 
-// Runs that draw all of a part draw each of its triangles once, and in the part's own sequence.
-pub proof fn each_is_drawn_once(runs: [Run], part: Int) {
-  claim turns_of(runs).filter(turn => turn.part == part) == turns(part, 0, drawn_by(runs, part))
-
-  if runs.last() is some(last) {
-    each_is_drawn_once(runs[..runs.size - 1], part)
-    start = drawn_by(runs[..runs.size - 1], last.part)
-    added = turns(last.part, start, start + last.size)
-    prove added.filter(turn => turn.part == part) == if last.part == part { added } else { [] }
-  }
-}
-
-pub proof fn draws_at_least_each_part(runs: [Run]) {
-  claim every part: Int { turns_of(runs).size >= drawn_by(runs, part) }
-
-  if runs.size > 0 { draws_at_least_each_part(runs[..runs.size - 1]) }
-}
-
 // What the reader is proved to make, and what the later steps rely on.
 pub spec fn Model.is_well_formed(self) -> Bool {
   draws_all(@runs, @parts) and every part in @parts { part.is_well_formed(@looks) }
@@ -235,18 +219,6 @@ pub spec fn span_start(spans: [Span], number: Int) -> Int {
   require 0 <= number <= spans.size
 
   looks_in(spans[..number]).size
-}
-
-pub proof fn span_has_its_look(spans: [Span], number: Int) {
-  require 0 <= number < spans.size
-  decreases spans.size
-  claim span_start(spans, number + 1) == span_start(spans, number) + spans[number].size
-  claim span_start(spans, number + 1) <= looks_in(spans).size
-  claim every at in span_start(spans, number)..span_start(spans, number + 1) {
-    looks_in(spans)[at] == spans[number].look
-  }
-
-  if number + 1 < spans.size { span_has_its_look(spans[..spans.size - 1], number) }
 }
 
 // Whether the runs draw just as many of each part's triangles as it has.

@@ -201,8 +201,6 @@ proof fn one_more_job(fans: Fans, start: Int, stop: Int, all: Stars) {
   if start < end { one_more_job(fans, start, end - 1, all) }
 }
 
-proof fn xor_cancels(a: u32, b: u32) { claim a ^ a ^ b == b and b ^ a ^ b == a by bits }
-
 // The stars simulate the cache just as cache.stet does.
 
 spec fn moments(stars: [Star]) -> List<u32> { stars.map(star => star.leaves_at()) }

@@ -201,6 +201,6 @@ proof fn two_shares_join(
   }
 }
 
-proof fn xor_cancels(a: u32, b: u32, c: u32) {
+pub proof fn xor_cancels(a: u32, b: u32, c: u32) {
   claim a ^ b ^ c ^ a ^ c == b and a ^ b ^ c ^ c ^ b == a and a ^ b ^ c ^ b ^ a == c by bits
 }
