@@ -1,5 +1,6 @@
 // Sorts a file's triangles into parts as they arrive, and then numbers each part's corners.
-import ./corners { Faces, Limits }
+import ./corners
+import ./faces { Faces, Limits }
 import ./jobs
 import ./mesh
 import ./model { Look, Name, Part, Run, Span, drawn_by, draws_all }

@@ -7,7 +7,7 @@
 part proofs/face_lines
 
 import masks
-import ./corners { Face, Faces, Limits }
+import ./faces { Face, Faces, Limits, number_at }
 import ./mesh { Triangle }
 import ./model { Corner }
 

@@ -1,7 +1,7 @@
 // Reads a Wavefront OBJ file. Its pieces are read on all cores, and joined in order.
 import cores
 import ./builder { Builder }
-import ./corners { Faces, Limits }
+import ./faces { Faces, Limits }
 import ./model { Corner, Look, Model, Name }
 import ./paint
 import ./piece { Counts, Piece, Setting, Unreadable, margin }

@@ -1,7 +1,7 @@
 // Reads some whole lines of an OBJ file. Whatever couldn't be carried through a reordering is
 // refused, and not dropped.
-import ./corners { Faces, Limits }
 import ./face_lines { face_margin, past_line_end, read_faces }
+import ./faces { Faces, Limits }
 import ./marks
 import ./mesh { max_triangles }
 import ./model { Corner }

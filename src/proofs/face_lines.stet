@@ -69,9 +69,9 @@ spec fn is_extended(
 ) -> Bool {
   column.size <= size + count and every at in 0..size + count {
     every k in 0..3 {
-      corners.number_at(column, at, k)
+      number_at(column, at, k)
         == if at < size {
-          corners.number_at(before, at, k)
+          number_at(before, at, k)
         } else if is_used {
           number_in(words, 3 * (at - size) + k)
         } else {
