@@ -25,6 +25,18 @@ type Numbers {
   materials: List<u32>,  // Each corner's material, if the part has several.
 }
 
+// A smooth surface has half a corner for each triangle.
+inline fn Numbers.new(triangle_count: Size, has_several_materials: Bool) -> Numbers {
+  var numbers = Numbers {
+    buckets: List.filled(triangle_count * 5 / 16, Bucket {}),
+    corners: [Corner { position: 0 }],
+    materials: if has_several_materials { [0] } else { [] },
+  }
+
+  numbers.corners.reserve_exact(triangle_count * 9 / 16)
+  numbers
+}
+
 inline fn home_of(corner: Corner, material: u32, bucket_count: u32) -> u32 {
   sum = corner.position *% 0x9E37_79B1
     +% corner.texture *% 0x85EB_CA77
@@ -103,18 +115,57 @@ fn Numbers.make_room(edit self, more: Size) {
 
 // Triangles are taken a group at a time, so that their corners can be hashed side by side.
 const group_size = 128
-type Group = [u32; 3 * group_size]
-const zeros: Group = [0; 3 * group_size]
+type Slots = [u32; 3 * group_size]  // One for each corner.
+const zeros: Slots = [0; 3 * group_size]
+
+data Group {
+  positions: Slots = zeros,
+  textures: Slots = zeros,
+  normals: Slots = zeros,
+  materials: Slots = zeros,
+  homes: Slots = zeros,
+  numbers: Slots = zeros,
+}
+
+inline fn Group.corner(self, at: Int) -> Corner {
+  Corner { position: @positions[at], texture: @textures[at], normal: @normals[at] }
+}
+
+// How many corners ahead their buckets are asked for, so that each has come from memory by its
+// turn.
+const bucket_lookahead = 24
+
+// Fills in the numbers of the group's first `count` corners.
+inline fn Numbers.number_group(edit self, edit group: Group, count: Size) {
+  proved require @is_sound()
+  claim @is_sound() and @materials.is_empty() == (old @materials).is_empty()
+  claim (old @corners).is_prefix_of(@corners) and (old @materials).is_prefix_of(@materials)
+  claim group == Group { ..old group, homes: group.homes, numbers: group.numbers }
+  claim @has_numbered(group, count)
+
+  bucket_count = u32(@buckets.size)
+  for at in 0..count {
+    group.homes[at] = home_of(group.corner(at), group.materials[at], bucket_count)
+  }
+
+  for home in group.homes[..bucket_lookahead] { @buckets.prefetch(home) }
+  for at in 0..count {
+    invariant @is_sound() and @has_numbered(group, at)
+
+    if group.homes.get(at + bucket_lookahead) is some(later) { @buckets.prefetch(later) }
+    group.numbers[at] = @of(group.corner(at), group.materials[at], group.homes[at])
+  }
+}
 
 // A column's numbers for the group of triangles from `start` on.
-inline fn load(edit group: Group, column: [Triangle], start: Size) {
-  claim is_loaded(group, column, start)
+inline fn load(edit slots: Slots, column: [Triangle], start: Size) {
+  claim is_loaded(slots, column, start)
 
   triangles = column[min(start, column.size)..].first_items(group_size)
-  if triangles.size < group_size { group.fill(0) }
+  if triangles.size < group_size { slots.fill(0) }
   for at, triangle in triangles {
     column.prefetch(start + group_size + at)
-    for k in 0..3 { group[3 * at + k] = triangle.corners[k] }
+    for k in 0..3 { slots[3 * at + k] = triangle.corners[k] }
   }
 }
 
@@ -124,7 +175,7 @@ data SpanCursor { begun: Size = 0, end: Size = 0, material: u32 = 0 }
 // The materials of `count` triangles from `start` on.
 inline fn SpanCursor.load(
   edit self,
-  edit group: Group,
+  edit slots: Slots,
   spans: [Span],
   looks: [Look],
   start: Size,
@@ -133,7 +184,7 @@ inline fn SpanCursor.load(
   proved require @is_at(start, spans, looks)
   claim @is_at(start + count, spans, looks)
   claim every slot in 0..3 * count {
-    group.get(slot) == materials_in(spans, looks).get(start + slot / 3)
+    slots.get(slot) == materials_in(spans, looks).get(start + slot / 3)
   }
 
   for at in 0..count {
@@ -147,7 +198,7 @@ inline fn SpanCursor.load(
       @begun += 1
     }
 
-    group[3 * at..3 * at + 3].fill(@material)
+    slots[3 * at..3 * at + 3].fill(@material)
   }
 }
 
@@ -186,55 +237,32 @@ pub simd fn number(
   has_only_positions = faces.textures.is_empty() and faces.normals.is_empty() and not is_mixed
   if has_only_positions and position_count <= triangles.size { return (triangles, []) }
 
-  // A smooth surface has half a corner for each triangle.
-  var numbers = Numbers {
-    buckets: List.filled(triangles.size * 5 / 16, Bucket {}),
-    corners: [Corner { position: 0 }],
-    materials: if is_mixed { [0] } else { [] },
-  }
-
-  numbers.corners.reserve_exact(triangles.size * 9 / 16)
-  var positions = zeros, textures = zeros, normals = zeros, materials = zeros, homes = zeros
-  var cursor = SpanCursor {}
-  for group in 0..triangles.size.ceil_div(group_size) {
-    spec done = min(group * group_size, triangles.size)
+  var numbers = Numbers(triangles.size, is_mixed)
+  var group = Group {}, cursor = SpanCursor {}
+  for index in 0..triangles.size.ceil_div(group_size) {
+    spec done = min(index * group_size, triangles.size)
 
     invariant numbers.is_sound() and numbers.materials.is_empty() == not is_mixed
     invariant triangles.size == given.size()
       and every at in done..triangles.size { triangles[at] == given.positions[at] }
     invariant if is_mixed { cursor.is_at(done, spans, looks) }
 
-    start = group * group_size
+    start = index * group_size
     count = min(group_size, triangles.size - start)
     numbers.make_room(3 * count)
-    load(edit positions, triangles, start)
-    load(edit textures, faces.textures, start)
-    load(edit normals, faces.normals, start)
-    if is_mixed { cursor.load(edit materials, spans, looks, start, count) }
-
-    bucket_count = u32(numbers.buckets.size)
-    for at in 0..3 * count {
-      corner = Corner { position: positions[at], texture: textures[at], normal: normals[at] }
-      homes[at] = home_of(corner, materials[at], bucket_count)
+    load(edit group.positions, triangles, start)
+    load(edit group.textures, faces.textures, start)
+    load(edit group.normals, faces.normals, start)
+    if is_mixed {
+      cursor.load(edit group.materials, spans, looks, start, count)
     }
 
-    for home in homes[..24] { numbers.buckets.prefetch(home) }
-    for at in 0..3 * count {
-      invariant numbers.is_sound() and numbers.materials.is_empty() == not is_mixed
-      invariant every slot in 0..at {
-        numbers.has(positions[slot], given.corner(start + slot / 3, slot % 3), materials[slot])
-      }
-
-      if at + 24 < homes.size { numbers.buckets.prefetch(homes[at + 24]) }
-      corner = Corner { position: positions[at], texture: textures[at], normal: normals[at] }
-      positions[at] = numbers.of(corner, materials[at], homes[at])
-    }
-
+    numbers.number_group(edit group, 3 * count)
     for at in 0..count {
       triangles[start + at].corners = [
-        positions[3 * at],
-        positions[3 * at + 1],
-        positions[3 * at + 2],
+        group.numbers[3 * at],
+        group.numbers[3 * at + 1],
+        group.numbers[3 * at + 2],
       ]
     }
   }

@@ -23,6 +23,19 @@ spec fn Numbers.has(self, number: u32, corner: Corner, material: u32) -> Bool {
     and (@materials.is_empty() or @materials.get(number) == material)
 }
 
+// Whether the group's first `count` corners have their numbers.
+spec fn Numbers.has_numbered(self, group: Group, count: Int) -> Bool {
+  count <= 3 * group_size and every at in 0..count {
+    corner = Corner {
+      position: group.positions[at],
+      texture: group.textures[at],
+      normal: group.normals[at],
+    }
+
+    @has(group.numbers[at], corner, group.materials[at])
+  }
+}
+
 // Whether the first `count` triangles have been numbered.
 spec fn Numbers.has_all(
   self,
@@ -38,8 +51,8 @@ spec fn Numbers.has_all(
   }
 }
 
-spec fn is_loaded(group: Group, column: [Triangle], start: Int) -> Bool {
-  every slot, number in group { number == number_at(column, start + slot / 3, slot % 3) }
+spec fn is_loaded(slots: Slots, column: [Triangle], start: Int) -> Bool {
+  every slot, number in slots { number == number_at(column, start + slot / 3, slot % 3) }
 }
 
 spec fn SpanCursor.is_at(self, at: Int, spans: [Span], looks: [Look]) -> Bool {
