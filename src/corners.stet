@@ -116,15 +116,15 @@ fn Numbers.make_room(edit self, more: Size) {
 // Triangles are taken a group at a time, so that their corners can be hashed side by side.
 const group_size = 128
 type Slots = [u32; 3 * group_size]  // One for each corner.
-const zeros: Slots = [0; 3 * group_size]
 
+// A named constant as the default would be copied for each part, which is slower than zeroing.
 data Group {
-  positions: Slots = zeros,
-  textures: Slots = zeros,
-  normals: Slots = zeros,
-  materials: Slots = zeros,
-  homes: Slots = zeros,
-  numbers: Slots = zeros,
+  positions: Slots = [0; 3 * group_size],
+  textures: Slots = [0; 3 * group_size],
+  normals: Slots = [0; 3 * group_size],
+  materials: Slots = [0; 3 * group_size],
+  homes: Slots = [0; 3 * group_size],
+  numbers: Slots = [0; 3 * group_size],
 }
 
 inline fn Group.corner(self, at: Int) -> Corner {
