@@ -7,7 +7,7 @@
 part proofs/face_lines
 
 import masks
-import ./faces { Face, Faces, Limits, number_at }
+import ./faces { Face, Faces, Limits, VertexCounts, number_at }
 import ./mesh { Triangle }
 import ./model { Corner }
 
@@ -16,7 +16,7 @@ pub const face_margin = 128
 const lead = 8
 
 // `highest` is the highest number used in each table. A number that's 0 counts as too high for any.
-pub data Progress { at: Size, highest: [Int; 3] = [0; 3] }
+pub data Progress { at: Size, highest: VertexCounts = VertexCounts {} }
 
 // Reads as many lines as it can from `at`, which may be none. The text ends at `end`, with a margin
 // of line ends after it.
@@ -52,6 +52,14 @@ inline fn stops_at(text: [u8], at: Int) -> u32 {
 const group_size = 32
 type Words = [u64; 3 * group_size]
 
+// The words of a group of lines, which wait to be converted. A named constant as the default would
+// be copied, which is slower than zeroing.
+data SetAside {
+  positions: Words = [0; 3 * group_size],
+  textures: Words = [0; 3 * group_size],
+  normals: Words = [0; 3 * group_size],
+}
+
 inline fn read_run(
   text: [u8],
   start: Size,
@@ -64,7 +72,7 @@ inline fn read_run(
   claim start <= result.at <= text.size and adds_written(faces, old faces, text[start..result.at])
   claim adds_within(faces, old faces, result.highest)
 
-  var at = start, highest = [0; 3], words = [[u64(0); 3 * group_size]; 3]
+  var at = start, highest = VertexCounts {}, words = SetAside {}
   loop {
     invariant adds_within(faces, old faces, highest)
     invariant start <= at <= text.size and adds_written(faces, old faces, text[start..at])
@@ -95,15 +103,16 @@ inline fn read_run(
     if count == 0 { return Progress { at, highest } }
     if has_textures {
       faces.pad_textures()
-      highest[1] = max(highest[1], convert(words[1], count, edit faces.textures))
+      highest.textures = max(highest.textures, convert(words.textures, count, edit faces.textures))
     }
 
     if has_normals {
       faces.pad_normals()
-      highest[2] = max(highest[2], convert(words[2], count, edit faces.normals))
+      highest.normals = max(highest.normals, convert(words.normals, count, edit faces.normals))
     }
 
-    highest[0] = max(highest[0], convert(words[0], count, edit faces.positions))
+    highest.positions =
+      max(highest.positions, convert(words.positions, count, edit faces.positions))
     proof faces_are_added(before, faces, words, has_textures, has_normals, count)
   }
 }
@@ -113,7 +122,7 @@ inline fn read_line(
   line: [u8],
   has_textures: Bool,
   has_normals: Bool,
-  edit words: [Words; 3],
+  edit words: SetAside,
   slot: Int,
 ) -> Int? {
   claim keeps_words(words, old words, slot)
@@ -134,14 +143,14 @@ inline fn read_line(
 }
 
 // These return where each of the line's corners ends.
-inline fn read_positions(line: [u8], edit words: [Words; 3], slot: Int) -> [Int; 3]? {
+inline fn read_positions(line: [u8], edit words: SetAside, slot: Int) -> [Int; 3]? {
   proved require line.get(lead + 1) == ' '
   claim keeps_words(words, old words, slot)
   claim if result is some(ends) { has_corners(line, ends, face_of(words, false, false, slot)) }
 
   ends = try number_ends(line, lead + 2, true, true)
   if line[ends[0]] != ' ' or line[ends[1]] != ' ' { return none }
-  for k in 0..3 { words[0][slot + k] = line.load_le64(ends[k] - 8) }
+  for k in 0..3 { words.positions[slot + k] = line.load_le64(ends[k] - 8) }
   proof word_has_number(line, lead + 2, ends[0])
   ends
 }
@@ -150,7 +159,7 @@ inline fn read_corners(
   line: [u8],
   has_textures: Bool,
   has_normals: Bool,
-  edit words: [Words; 3],
+  edit words: SetAside,
   slot: Int,
 ) -> [Int; 3]? {
   proved require line.get(lead + 1) == ' '
@@ -175,7 +184,7 @@ inline fn read_corner(
   at: Int,
   has_textures: Bool,
   has_normals: Bool,
-  edit words: [Words; 3],
+  edit words: SetAside,
   slot: Int,
 ) -> Int? {
   proved require line.get(at - 1) == ' '
@@ -187,9 +196,9 @@ inline fn read_corner(
 
   ends = try number_ends(line, at, has_textures, has_normals)
   if line[ends[0]] != '/' or (has_normals and line[ends[1]] != '/') { return none }
-  words[0][slot] = line.load_le64(ends[0] - 8)
-  if has_textures { words[1][slot] = line.load_le64(ends[1] - 8) }
-  if has_normals { words[2][slot] = line.load_le64(ends[2] - 8) }
+  words.positions[slot] = line.load_le64(ends[0] - 8)
+  if has_textures { words.textures[slot] = line.load_le64(ends[1] - 8) }
+  if has_normals { words.normals[slot] = line.load_le64(ends[2] - 8) }
   proof {
     word_has_number(line, at, ends[0])
     corner_is_spelled(
@@ -280,11 +289,11 @@ pub inline fn past_line_end(text: [u8], at: Int) -> Int? {
   if text[end] == '\r' or text[end] == '\n' { end + 1 } else { none }
 }
 
-spec fn adds_within(faces: Faces, before: Faces, highest: [Int; 3]) -> Bool {
+spec fn adds_within(faces: Faces, before: Faces, highest: VertexCounts) -> Bool {
   every limits: Limits {
-    is_enough = limits.positions >= highest[0]
-      and limits.textures >= highest[1]
-      and limits.normals >= highest[2]
+    is_enough = limits.positions >= highest.positions
+      and limits.textures >= highest.textures
+      and limits.normals >= highest.normals
     if before.are_within(limits) and is_enough { faces.are_within(limits) }
   }
 }

@@ -12,7 +12,11 @@ test "a face is read as it is the slow way" {
   line = each("f {odd} {usual} {usual}", "f {usual} {usual} {odd}")
   text = concat([before_it, line, end, "\n".repeat(piece.margin)])
 
-  before = piece.Counts { vertices: [4_000_000_000; 3] }
+  many = 4_000_000_000
+  before = piece.Counts {
+    vertices: VertexCounts { positions: many, textures: many, normals: many },
+  }
+
   expected: Faces? = piece.read_after(before, text).faces catch _ { none }
   ahead = piece.read_ahead(text)
   expect (if ahead is some(read) and read.can_follow(before) { read.faces } else { none })

@@ -46,11 +46,40 @@ pub spec fn number_at(column: [Triangle], at: Int, k: Int) -> u32 {
   if 0 <= at < column.size and 0 <= k < 3 { column[at].corners[k] } else { 0 }
 }
 
+// How many vertices there are in each of the file's tables, which is also the highest number there.
+pub data VertexCounts { positions: Int = 0, textures: Int = 0, normals: Int = 0 }
+
+pub inline fn VertexCounts.plus(self, more: VertexCounts) -> VertexCounts {
+  VertexCounts {
+    positions: @positions + more.positions,
+    textures: @textures + more.textures,
+    normals: @normals + more.normals,
+  }
+}
+
+pub inline fn VertexCounts.total(self) -> Int { @positions + @textures + @normals }
+
+pub inline fn VertexCounts.are_at_most(self, other: VertexCounts) -> Bool {
+  @positions <= other.positions and @textures <= other.textures and @normals <= other.normals
+}
+
+// Vertices are numbered in 32 bits.
+pub const max_vertices = VertexCounts {
+  positions: u32.max_value(),
+  textures: u32.max_value(),
+  normals: u32.max_value(),
+}
+
 // The highest number that may be used in each table.
 pub spec data Limits { positions: Int, textures: Int, normals: Int }
 
-pub spec fn Limits.of(counts: [Int; 3]) -> Limits {
-  Limits { positions: counts[0], textures: counts[1], normals: counts[2] }
+pub spec fn Limits.of(counts: VertexCounts) -> Limits {
+  Limits { positions: counts.positions, textures: counts.textures, normals: counts.normals }
+}
+
+pub spec fn Limits.are_possible(self) -> Bool {
+  0 <= min(@positions, min(@textures, @normals))
+    and max(@positions, max(@textures, @normals)) <= u32.max_value()
 }
 
 pub spec fn Limits.allows(self, corner: Corner) -> Bool {

@@ -1,10 +1,10 @@
 // Reads a Wavefront OBJ file. Its pieces are read on all cores, and joined in order.
 import cores
 import ./builder { Builder }
-import ./faces { Faces, Limits }
+import ./faces { Faces, Limits, VertexCounts }
 import ./model { Corner, Look, Model, Name }
 import ./paint
-import ./piece { Counts, Piece, Setting, Unreadable, margin }
+import ./piece { Counts, Piece, Setting, Unreadable, line_ends, margin }
 import ./points { Points }
 import ./split
 import ./tiles { Tile, leave_no_gap }
@@ -28,8 +28,12 @@ type Reader {
   // the mistake that's reported doesn't depend on how the file is cut.
   bad_position_line: Int? = none,
 }
-  claim @counts.vertices == [@model.positions.size, @model.textures.size, @model.normals.size]
-  claim every count in @counts.vertices { count <= u32.max_value() }
+  claim @counts.vertices == VertexCounts {
+    positions: @model.positions.size,
+    textures: @model.textures.size,
+    normals: @model.normals.size,
+  }
+  claim Limits.of(@counts.vertices).are_possible()
   // No face refers to a vertex that hasn't been read.
   claim @builder.is_within(Limits.of(@counts.vertices))
 
@@ -106,8 +110,6 @@ inline fn with_lines<R: Owned, E>(
   }
 }
 
-const line_ends = ascii_set("\r\n")
-
 // Returns the first start of a line at or after `from`, if the text goes far enough to tell.
 fn line_start(text: [u8], from: Int) -> Int? {
   after = from + try (try text.slice(from - 1, text.size - 1)).find_in(line_ends)
@@ -119,9 +121,9 @@ fn Reader.add(edit self, next: Piece) {
 
   @model.notes.extend(next.notes)
   @model.colors.extend(next.colors)
-  @model.positions.extend(next.tables[0])
-  @model.textures.extend(next.tables[1])
-  @model.normals.extend(next.tables[2])
+  @model.positions.extend(next.positions)
+  @model.textures.extend(next.textures)
+  @model.normals.extend(next.normals)
   if not next.polygons.is_empty() { @points.catch_up(@model.positions) }
   lines_before = @counts.lines
   @counts = @counts.plus(next.counts())

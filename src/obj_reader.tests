@@ -97,10 +97,19 @@ test "a face can't use a vertex from later in the file" {
   expect read(text, each(1..40)) fails Unreadable { line_number: 4, problem: :no_such_vertex }
 }
 
+test "a number that counts back is left until it's known what comes before its piece" {
+  text = concat([each("f 1 2 -1\n", " \tf\t1 2 -1\n"), "\n".repeat(margin)])
+  before = Counts { vertices: VertexCounts { positions: 5 } }
+  expect piece.read_ahead(text) is none
+  expect piece.read_after(before, text).faces.positions[0].corners == [1, 2, 5]
+}
+
 test "a model has a limit of triangles and of vertices, in whichever piece it's reached" {
   (line, before) = each(
-    ("f 1 1 1\n", Counts { vertices: [1, 0, 0], triangles: 999_999_999 }),
-    ("vt 1\n", Counts { vertices: [0, u32.max_value() - 1, 0] }),
+    ("f 1 1 1\n", Counts { vertices: VertexCounts { positions: 1 }, triangles: 999_999_999 }),
+    ("v 1\n", Counts { vertices: VertexCounts { positions: u32.max_value() - 1 } }),
+    ("vt 1\n", Counts { vertices: VertexCounts { textures: u32.max_value() - 1 } }),
+    ("vn 1\n", Counts { vertices: VertexCounts { normals: u32.max_value() - 1 } }),
   )
 
   one = concat([line, "\n".repeat(margin)])
@@ -110,9 +119,9 @@ test "a model has a limit of triangles and of vertices, in whichever piece it's 
   expect piece.read_after(before, two) fails Unreadable { line_number: 2, problem: :too_large }
 }
 
-test "a split face's triangles count toward that limit" {
+test "a split face's triangles count toward the limit of triangles" {
   text = concat(["f 1 1 1 1 1\n", "\n".repeat(margin)])
-  before = Counts { vertices: [1, 0, 0], triangles: 999_999_997 }
+  before = Counts { vertices: VertexCounts { positions: 1 }, triangles: 999_999_997 }
   expect piece.read_after(before, text, triangulate: true).can_follow(before)
 
   fuller = Counts { ..before, triangles: 999_999_998 }

@@ -1,7 +1,7 @@
 // Reads some whole lines of an OBJ file. Whatever couldn't be carried through a reordering is
 // refused, and not dropped.
 import ./face_lines { face_margin, past_line_end, read_faces }
-import ./faces { Faces, Limits }
+import ./faces { Faces, Limits, VertexCounts, max_vertices }
 import ./marks
 import ./mesh { max_triangles }
 import ./model { Corner }
@@ -10,7 +10,7 @@ import ./tiles { fan }
 import ./vertex_table { Vertices, is_one_line, line_margin }
 
 const blanks = ascii_set(" \t")
-const line_ends = ascii_set("\r\n")
+pub const line_ends = ascii_set("\r\n")
 
 // How many LFs have to follow a piece's text, so that it can be read many bytes at a time.
 pub const margin = max(face_margin, line_margin + 3)
@@ -34,20 +34,19 @@ pub table Problem  | message: LogLine {
 
 pub data Unreadable { line_number: Int, problem: Problem }
 
-// How much of each thing there is in some of a file. Its tables are positions, textures and
-// normals.
-pub data Counts { lines: Int = 0, vertices: [Int; 3] = [0; 3], triangles: Int = 0 }
+// How much of each thing there is in some of a file.
+pub data Counts { lines: Int = 0, vertices: VertexCounts = VertexCounts {}, triangles: Int = 0 }
 
 pub fn Counts.plus(self, more: Counts) -> Counts {
   Counts {
     lines: @lines + more.lines,
-    vertices: [
-      @vertices[0] + more.vertices[0],
-      @vertices[1] + more.vertices[1],
-      @vertices[2] + more.vertices[2],
-    ],
+    vertices: @vertices.plus(more.vertices),
     triangles: @triangles + more.triangles,
   }
+}
+
+inline fn Counts.can_be_numbered(self) -> Bool {
+  @triangles <= max_triangles and @vertices.are_at_most(max_vertices)
 }
 
 pub type Keyword = o | g | s | usemtl
@@ -63,56 +62,54 @@ pub type Piece {
   triangulate: Bool,
   pub readonly line_count: Int = 0,
   pub readonly notes: List<List<u8>> = [],
-  pub readonly tables: [Vertices; 3] = [Vertices("v"), Vertices("vt"), Vertices("vn")],
+  pub readonly positions: Vertices = Vertices("v"),
+  pub readonly textures: Vertices = Vertices("vt"),
+  pub readonly normals: Vertices = Vertices("vn"),
   pub readonly colors: List<u8> = [],
   pub readonly faces: Faces = Faces {},
   pub readonly polygons: List<Polygon> = [],
   pub readonly settings: List<Setting> = [],
   // How many vertices have to come before it, for its faces' sake.
-  pub readonly needs: [Int; 3] = [0; 3],
+  pub readonly needs: VertexCounts = VertexCounts {},
 }
-  claim every need in @needs { need >= 0 }
-  claim @faces.are_aligned()
-  claim @faces.are_within(Limits {
-    positions: @needs[0] + @tables[0].size,
-    textures: @needs[1] + @tables[1].size,
-    normals: @needs[2] + @tables[2].size,
-  })
+  claim @needs.positions >= 0 and @needs.textures >= 0 and @needs.normals >= 0
+  claim @faces.are_aligned() and @faces.are_within(@limits())
+
+inline fn Piece.vertex_counts(self) -> VertexCounts {
+  VertexCounts { positions: @positions.size, textures: @textures.size, normals: @normals.size }
+}
 
 pub fn Piece.counts(self) -> Counts {
-  vertices: [Int; 3] = [@tables[0].size, @tables[1].size, @tables[2].size]
-  Counts { lines: @line_count, vertices, triangles: @faces.size() }
+  Counts { lines: @line_count, vertices: @vertex_counts(), triangles: @faces.size() }
 }
 
 // Whether its faces refer only to its own vertices and to those before it.
 pub spec fn Piece.has_vertices_after(self, before: Counts) -> Bool {
-  every kind in 0..3 {
-    @needs[kind] <= before.vertices[kind] <= u32.max_value() - @tables[kind].size
-  }
-}
-
-spec fn Piece.stays_after(self, before: Counts?) -> Bool {
-  if before is some(counts) { @has_vertices_after(counts) } else { true }
+  @needs.positions <= before.vertices.positions <= u32.max_value() - @positions.size
+    and @needs.textures <= before.vertices.textures <= u32.max_value() - @textures.size
+    and @needs.normals <= before.vertices.normals <= u32.max_value() - @normals.size
 }
 
 // Whether a piece that was read ahead is right, now that it's known what comes before it.
 pub fn Piece.can_follow(self, before: Counts) -> Bool {
   claim if result { @has_vertices_after(before) }
 
-  after = before.plus(@counts())
-  after.triangles <= max_triangles
-    and after.vertices.all(count => count <= u32.max_value())
-    and [0, 1, 2].all(kind => @needs[kind] <= before.vertices[kind])
+  before.plus(@counts()).can_be_numbered() and @needs.are_at_most(before.vertices)
 }
 
 // Reads a piece, knowing what comes before it. The text ends with the margin.
 pub fn read_after(before: Counts, text: [u8], triangulate: Bool = false) -> Piece {
-  proved require every count in before.vertices { 0 <= count <= u32.max_value() }
+  proved require Limits.of(before.vertices).are_possible()
   claim if succeeds { result.has_vertices_after(before) }
 
   var piece = Piece { triangulate }, at = 0
   while at < text.size - margin {
-    at = piece.read_line_at(text, at, before) catch problem {
+    invariant piece.has_vertices_after(before)
+
+    {
+      piece.read_line(next_line(text, edit at), before.vertices.plus(piece.vertex_counts()))
+      if not before.plus(piece.counts()).can_be_numbered() { fail Problem.too_large }
+    } catch problem {
       fail Unreadable { line_number: before.lines + piece.line_count, problem }
     }
   }
@@ -120,40 +117,47 @@ pub fn read_after(before: Counts, text: [u8], triangulate: Bool = false) -> Piec
   piece
 }
 
-// Reads a piece quickly, and without knowing what comes before it. Returns none if it has a
-// mistake, or a number that counts back.
+// Reads a piece quickly, and without knowing what comes before it. So its faces may use any number,
+// and `can_follow` checks them later. Returns none if it has to be left to `read_after`, because it
+// has a mistake or a number that counts back.
 pub fn read_ahead(text: [u8], triangulate: Bool = false) -> Piece? {
   end = text.size - margin
   var piece = Piece { triangulate }, at = 0
   while at < end {
-    next = piece.read_run(text, at, end)
-    at = if next > at {
-      next
-    } else {
-      piece.read_line_at(text, at, none) catch _ { return none }
-    }
+    start = at
+    at = piece.read_run(text, start, end)
+    if at > start { continue }
+
+    line = next_line(text, edit at)
+    if may_count_back(line) { return none }
+    piece.read_line(line, max_vertices) catch _ { return none }
   }
 
   piece
 }
 
+fn may_count_back(line: [u8]) -> Bool { line.first() == 'f' and line.has('-') }
+
 // Reads a run of ordinary lines of one kind, and returns where it ends.
 fn Piece.read_run(edit self, text: [u8], at: Size, end: Size) -> Size {
   before = @counts()
   next = match (text[at], text[at + 1]) {
-    ('v', 't') => read_vertices(text, at, end, edit @tables[1])
-    ('v', 'n') => read_vertices(text, at, end, edit @tables[2])
-    ('v', _) => read_vertices(text, at, end, edit @tables[0])
+    ('v', 't') => read_vertices(text, at, end, edit @textures)
+    ('v', 'n') => read_vertices(text, at, end, edit @normals)
+    ('v', _) => read_vertices(text, at, end, edit @positions)
     ('f', _) => {
       progress = read_faces(text, at, end, edit @faces)
-      note_use(edit @needs, @tables, progress.highest)
+      note_use(edit @needs, before.vertices, progress.highest)
       progress.at
     }
     else => return at
   }
 
   after = @counts()
-  @line_count += after.triangles - before.triangles + after.vertices.sum() - before.vertices.sum()
+  @line_count += after.triangles
+    - before.triangles
+    + after.vertices.total()
+    - before.vertices.total()
   next
 }
 
@@ -172,32 +176,29 @@ simd fn read_vertices(text: [u8], start: Size, end: Size, edit vertices: Vertice
   at
 }
 
-fn note_use(edit needs: [Int; 3], tables: [Vertices; 3], numbers: [Int; 3]) {
-  claim every kind in 0..3 {
-    needs[kind] == max((old needs)[kind], numbers[kind] - tables[kind].size)
-  }
-
-  for kind in 0..3 {
-    needs[kind] = max(needs[kind], numbers[kind] - tables[kind].size)
-  }
+// A piece needs the vertices that it has used and doesn't have.
+inline fn note_use(edit needs: VertexCounts, own: VertexCounts, used: VertexCounts) {
+  needs.positions = max(needs.positions, used.positions - own.positions)
+  needs.textures = max(needs.textures, used.textures - own.textures)
+  needs.normals = max(needs.normals, used.normals - own.normals)
 }
 
-// Returns where the next line starts.
-fn Piece.read_line_at(edit self, text: [u8], at: Size, before: Counts?) -> Size {
-  proved require @stays_after(before)
-  claim if succeeds { @stays_after(before) }
+// Returns the line at `at` without the space around it, and moves on to the next.
+inline fn next_line(text: [u8], edit at: Int) -> [u8] {
+  claim is_one_line(result)
 
-  end = at + text[at..].find_in_or_end(line_ends)
-  @line_count += 1
-  @read_line(text[at..end].trim(), before)
-  if text[end..].starts_with("\r\n") { end + 2 } else { end + 1 }
+  start = at
+  end = start + text[start..].find_in_or_end(line_ends)
+  at = if text[end..].starts_with("\r\n") { end + 2 } else { end + 1 }
+  text[start..end].trim()
 }
 
-fn Piece.read_line(edit self, line: [u8], before: Counts?) {
+// `highest` has the highest number that a face on this line may use in each table.
+fn Piece.read_line(edit self, line: [u8], highest: VertexCounts) {
   proved require is_one_line(line)
-  proved require @stays_after(before)
-  claim if succeeds { @stays_after(before) }
+  claim @needs_no_more(old self, highest)
 
+  @line_count += 1
   if line.is_empty() { return }
   if marks.has_misplaced_mark(line) { fail Problem.misplaced_mark }
   if line[0] == '#' { return @read_comment(line) }
@@ -207,10 +208,10 @@ fn Piece.read_line(edit self, line: [u8], before: Counts?) {
   while keyword_size < line.size and not blanks.has(line[keyword_size]) { keyword_size += 1 }
   rest = line[keyword_size..].trim_start()
   match line[..keyword_size] {
-    "f" => @read_face(rest, before)
-    "v" => @add_vertex(0, line, before)
-    "vt" => @add_vertex(1, line, before)
-    "vn" => @add_vertex(2, line, before)
+    "f" => @read_face(rest, highest)
+    "v" => @positions.push(line)
+    "vt" => @textures.push(line)
+    "vn" => @normals.push(line)
     "mtllib" => @notes.push(copy line)
     "o" => @add_setting(:o, rest)
     "g" => @add_setting(:g, rest)
@@ -225,88 +226,70 @@ fn Piece.read_comment(edit self, line: [u8]) {
   if not paint.read_line(line, edit @colors) { fail Problem.bad_paint }
 }
 
-fn Piece.add_vertex(edit self, kind: Int, line: [u8], before: Counts?) {
-  proved require is_one_line(line)
-
-  if before is some(counts) and counts.vertices[kind] + @tables[kind].size == u32.max_value() {
-    fail Problem.too_large
-  }
-
-  @tables[kind].push(line)
-}
-
 fn Piece.add_setting(edit self, keyword: Keyword, value: [u8]) {
   @settings.push(Setting { keyword, value, face: @faces.size(), line_number: @line_count })
 }
 
-fn Piece.read_face(edit self, text: [u8], before: Counts?) {
-  proved require @stays_after(before)
-  claim if succeeds { @stays_after(before) }
+fn Piece.read_face(edit self, text: [u8], highest: VertexCounts) {
+  claim @needs_no_more(old self, highest)
 
-  if before is none and text.has('-') { fail Problem.no_such_vertex }  // It's read again later.
-  counts = before?.plus(@counts()) else Counts { vertices: [Int(u32.max_value()); 3] }
   var at = 0
-  a = read_corner(text, edit at, counts.vertices)
-  b = read_corner(text, edit at, counts.vertices)
-  c = read_corner(text, edit at, counts.vertices)
-  if not is_at_end(text, at) { return @read_polygon([a, b, c], text[at..], counts) }
-  if counts.triangles == max_triangles { fail Problem.too_large }
-
-  note_use(edit @needs, @tables, [a.position, a.texture, a.normal])
-  note_use(edit @needs, @tables, [b.position, b.texture, b.normal])
-  note_use(edit @needs, @tables, [c.position, c.texture, c.normal])
-  @faces.push([a, b, c])
+  a = @use_corner(text, edit at, highest)
+  b = @use_corner(text, edit at, highest)
+  c = @use_corner(text, edit at, highest)
+  if is_at_end(text, at) { return @faces.push([a, b, c]) }
+  @read_polygon([a, b, c], text[at..], highest)
 }
 
 // `text` has the corners after the first three.
-fn Piece.read_polygon(edit self, take outline: List<Corner>, text: [u8], counts: Counts) {
-  proved require outline.all(corner => Limits.of(counts.vertices).allows(corner))
-  claim every kind in 0..3 {
-    @needs[kind] <= max((old @needs)[kind], counts.vertices[kind] - @tables[kind].size)
-  }
+fn Piece.read_polygon(edit self, take outline: List<Corner>, text: [u8], highest: VertexCounts) {
+  proved require outline.all(corner => @limits().allows(corner))
+  claim @needs_no_more(old self, highest)
 
   if not @triangulate { fail Problem.not_a_triangle }
   var at = 0
   while not is_at_end(text, at) {
-    invariant outline.all(corner => Limits.of(counts.vertices).allows(corner))
+    invariant outline.all(corner => @limits().allows(corner))
 
     if outline.size == max_corners { fail Problem.too_many_corners }
-    outline.push(read_corner(text, edit at, counts.vertices))
-  }
-
-  tiles = fan(outline.size)
-  if counts.triangles + tiles.size > max_triangles { fail Problem.too_large }
-  for done, corner in outline {
-    invariant every one in outline[..done] {
-      one.position <= @needs[0] + @tables[0].size
-        and one.texture <= @needs[1] + @tables[1].size
-        and one.normal <= @needs[2] + @tables[2].size
-    }
-
-    note_use(edit @needs, @tables, [corner.position, corner.texture, corner.normal])
+    outline.push(@use_corner(text, edit at, highest))
   }
 
   start = @faces.size()
-  @faces.push_tiles(outline, tiles)
+  @faces.push_tiles(outline, fan(outline.size))
   @polygons.push(Polygon { start, end: @faces.size(), line_number: @line_count })
+}
+
+// Reads a corner, and notes the vertices that it needs.
+inline fn Piece.use_corner(edit self, text: [u8], edit at: Int, highest: VertexCounts) -> Corner {
+  corner = read_corner(text, edit at, highest)
+  own = @vertex_counts()
+  used = VertexCounts {
+    positions: corner.position,
+    textures: corner.texture,
+    normals: corner.normal,
+  }
+
+  note_use(edit @needs, own, used)
+  corner
 }
 
 fn is_at_end(text: [u8], at: Int) -> Bool { at == text.size or text[at] == '#' }
 
 // Reads `1`, `1/2`, `1//3` or `1/2/3`, and the blanks after it.
-inline fn read_corner(text: [u8], edit at: Int, counts: [Int; 3]) -> Corner {
+inline fn read_corner(text: [u8], edit at: Int, counts: VertexCounts) -> Corner {
   claim if succeeds {
-    1 <= result.position <= counts[0]
-      and result.texture <= max(counts[1], 0)
-      and result.normal <= max(counts[2], 0)
+    1 <= result.position <= counts.positions
+      and result.texture <= max(counts.textures, 0)
+      and result.normal <= max(counts.normals, 0)
   }
 
   if is_at_end(text, at) { fail Problem.too_few_corners }
-  var corner = Corner { position: read_index(text, edit at, counts[0]) }
+  var corner = Corner { position: read_index(text, edit at, counts.positions) }
   if accept(text, edit at, '/') {
-    if text.get(at) != '/' { corner.texture = read_index(text, edit at, counts[1]) }
+    if text.get(at) != '/' { corner.texture = read_index(text, edit at, counts.textures) }
 
-    if accept(text, edit at, '/') { corner.normal = read_index(text, edit at, counts[2]) }
+    if accept(text, edit at, '/') { corner.normal = read_index(text, edit at, counts.normals) }
   }
 
   if not is_at_end(text, at) and not blanks.has(text[at]) { fail Problem.bad_corner }
@@ -344,4 +327,20 @@ inline fn accept(text: [u8], edit at: Int, byte: u8) -> Bool {
   if text.get(at) != byte { return false }
   at += 1
   true
+}
+
+// The highest numbers that its faces may have, for all that's been noted.
+spec fn Piece.limits(self) -> Limits {
+  Limits {
+    positions: @needs.positions + @positions.size,
+    textures: @needs.textures + @textures.size,
+    normals: @needs.normals + @normals.size,
+  }
+}
+
+// Whether all that it has come to need since `earlier` is for numbers up to `highest`.
+spec fn Piece.needs_no_more(self, earlier: Piece, highest: VertexCounts) -> Bool {
+  @needs.positions <= max(earlier.needs.positions, highest.positions - earlier.positions.size)
+    and @needs.textures <= max(earlier.needs.textures, highest.textures - earlier.textures.size)
+    and @needs.normals <= max(earlier.needs.normals, highest.normals - earlier.normals.size)
 }

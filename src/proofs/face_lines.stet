@@ -15,15 +15,15 @@ spec fn converted(word: u64) -> u32 {
   number_of(word)
 }
 
-spec fn corner_of(words: [Words; 3], has_textures: Bool, has_normals: Bool, slot: Int) -> Corner {
+spec fn corner_of(words: SetAside, has_textures: Bool, has_normals: Bool, slot: Int) -> Corner {
   Corner {
-    position: number_in(words[0], slot),
-    texture: if has_textures { number_in(words[1], slot) } else { 0 },
-    normal: if has_normals { number_in(words[2], slot) } else { 0 },
+    position: number_in(words.positions, slot),
+    texture: if has_textures { number_in(words.textures, slot) } else { 0 },
+    normal: if has_normals { number_in(words.normals, slot) } else { 0 },
   }
 }
 
-spec fn face_of(words: [Words; 3], has_textures: Bool, has_normals: Bool, slot: Int) -> Face {
+spec fn face_of(words: SetAside, has_textures: Bool, has_normals: Bool, slot: Int) -> Face {
   Face {
     a: corner_of(words, has_textures, has_normals, slot),
     b: corner_of(words, has_textures, has_normals, slot + 1),
@@ -31,20 +31,15 @@ spec fn face_of(words: [Words; 3], has_textures: Bool, has_normals: Bool, slot: 
   }
 }
 
-spec fn faces_of(
-  words: [Words; 3],
-  has_textures: Bool,
-  has_normals: Bool,
-  count: Int,
-) -> List<Face> {
+spec fn faces_of(words: SetAside, has_textures: Bool, has_normals: Bool, count: Int) -> List<Face> {
   range_list(0, count).map(at => face_of(words, has_textures, has_normals, 3 * at))
 }
 
-spec fn keeps_words(words: [Words; 3], before: [Words; 3], count: Int) -> Bool {
+spec fn keeps_words(words: SetAside, before: SetAside, count: Int) -> Bool {
   every slot in 0..min(count, 3 * group_size) {
-    words[0][slot] == before[0][slot]
-      and words[1][slot] == before[1][slot]
-      and words[2][slot] == before[2][slot]
+    words.positions[slot] == before.positions[slot]
+      and words.textures[slot] == before.textures[slot]
+      and words.normals[slot] == before.normals[slot]
   }
 }
 
@@ -84,16 +79,16 @@ spec fn is_extended(
 proof fn faces_are_added(
   before: Faces,
   faces: Faces,
-  words: [Words; 3],
+  words: SetAside,
   has_textures: Bool,
   has_normals: Bool,
   count: Int,
 ) {
   spec size = before.positions.size
 
-  require count >= 0, is_converted(faces.positions, before.positions, words[0], count)
-  require is_extended(faces.textures, before.textures, size, has_textures, words[1], count)
-  require is_extended(faces.normals, before.normals, size, has_normals, words[2], count)
+  require count >= 0, is_converted(faces.positions, before.positions, words.positions, count)
+  require is_extended(faces.textures, before.textures, size, has_textures, words.textures, count)
+  require is_extended(faces.normals, before.normals, size, has_normals, words.normals, count)
 
   claim faces.are_aligned()
     and faces.all() == before.all() + faces_of(words, has_textures, has_normals, count)
