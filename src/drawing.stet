@@ -20,7 +20,9 @@ pub type BatchSize = Int where 1 <= it <= max_batch_size
 // `uses` has three numbers for each triangle, which say where its corners are in the batch's lists.
 pub data Batch { stretches: List<Stretch>, uses: List<u16> }
 
-// The positions, the texture coordinates or the normals.
+pub type Kind = positions | textures | normals
+
+// The vertices of one kind.
 pub data Table {
   vertices: Vertices,
   colors: List<u8> = [],
@@ -47,8 +49,10 @@ pub data Drawing {
   looks: List<Look>,
   names: List<Name>,  // Each part's.
   batches: List<Batch>,
-  tables: [Table; 3],
+  tables: [Table; 3],  // One for each Kind, in an array so that they can be worked on side by side.
 }
+
+pub inline fn Drawing.table(self, kind: Kind) -> edit Table { @tables[Int(kind)] }
 
 pub fn Drawing.new(take model: Model, batch_size: BatchSize = max_batch_size) -> Drawing {
   proved require count_from_one(model.parts)
@@ -61,10 +65,10 @@ pub fn Drawing.new(take model: Model, batch_size: BatchSize = max_batch_size) ->
     and every at in 0..result.batches.size { result.listed(at).has_corners_of(model.parts) }
 
   // All else is handed on as it is.
-  claim result.tables[0].vertices.given == model.positions.given
-    and result.tables[0].colors == model.colors
-  claim result.tables[1].vertices.given == model.textures.given
-  claim result.tables[2].vertices.given == model.normals.given
+  claim result.table(:positions).vertices.given == model.positions.given
+    and result.table(:positions).colors == model.colors
+  claim result.table(:textures).vertices.given == model.textures.given
+  claim result.table(:normals).vertices.given == model.normals.given
   claim result.names == model.parts.map(part => part.name) and result.notes == model.notes
   claim result.looks == model.looks and result.materials == model.materials
 
@@ -86,9 +90,9 @@ pub fn Drawing.new(take model: Model, batch_size: BatchSize = max_batch_size) ->
 
   for Listed { batch, positions, textures, normals } in take listed {
     drawing.batches.push(batch)
-    drawing.tables[0].numbers.push(positions)
-    drawing.tables[1].numbers.push(textures)
-    drawing.tables[2].numbers.push(normals)
+    drawing.table(:positions).numbers.push(positions)
+    drawing.table(:textures).numbers.push(textures)
+    drawing.table(:normals).numbers.push(normals)
   }
 
   proof flat_map_same(drawing.batches, batch => batch.stretches, groups, group => group)
@@ -243,9 +247,9 @@ spec fn Drawing.listed(self, at: Int) -> Listed {
 
   Listed {
     batch: @batches[at],
-    positions: @tables[0].numbers[at],
-    textures: @tables[1].numbers[at],
-    normals: @tables[2].numbers[at],
+    positions: @table(:positions).numbers[at],
+    textures: @table(:textures).numbers[at],
+    normals: @table(:normals).numbers[at],
   }
 }
 

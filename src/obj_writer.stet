@@ -1,5 +1,5 @@
 // Writes a model as a Wavefront OBJ file: its notes, then its vertices, and then its triangles.
-import ./drawing { Drawing }
+import ./drawing { Drawing, Kind }
 import ./face_text { CornerTexts }
 import ./model { Look, Name, Stretch }
 import ./paint
@@ -9,7 +9,7 @@ pub const vertices_per_piece = 4096
 const round_size = 12
 
 // A table's lines or colors from some vertex on, or the faces of a batch.
-type Job = notes | vertices(Size, Size) | colors(Size, Size) | faces(Size)
+type Job = notes | vertices(Kind, Size) | colors(Kind, Size) | faces(Size)
 
 // The file's pieces, each of which can be made by itself, on any core.
 pub type Pieces { drawing: read Drawing, step: Size, jobs: List<Job> }
@@ -18,7 +18,8 @@ pub fn Pieces.new(drawing: Drawing, step: Size = vertices_per_piece) -> Pieces {
   require step > 0
 
   var jobs: List<Job> = [:notes]
-  for kind, table in drawing.tables {
+  for kind in Kind.all {
+    table = drawing.table(kind)
     for start in 0..table.vertices.size by step { jobs.push(:vertices(kind, start)) }
     for start in 0..table.colors.size by color_bytes(step) { jobs.push(:colors(kind, start)) }
   }
@@ -55,12 +56,11 @@ pub fn Pieces.write<E>(self, add: fn([u8]) fails E) {
 }
 
 fn Pieces.run(self, job: Job, edit out: List<u8>) {
-  tables = @drawing.tables[..]
   match job {
     :notes => for note in @drawing.notes { put_note(edit out, note) }
-    :vertices(kind, start) => tables[kind].vertices.write(start, @step, edit out)
+    :vertices(kind, start) => @drawing.table(kind).vertices.write(start, @step, edit out)
     :colors(kind, start) =>
-      paint.write(tables[kind].colors[start..].first_items(color_bytes(@step)), edit out)
+      paint.write(@drawing.table(kind).colors[start..].first_items(color_bytes(@step)), edit out)
     :faces(number) => put_faces(edit out, @drawing, number)
   }
 }
@@ -73,9 +73,11 @@ fn put_note(edit out: List<u8>, note: [u8]) {
 
 fn put_faces(edit out: List<u8>, drawing: Drawing, number: Size) {
   batch = drawing.batches[number]
-  tables = drawing.tables[..]
-  texts =
-    CornerTexts(tables[0].numbers[number], tables[1].numbers[number], tables[2].numbers[number])
+  texts = CornerTexts(
+    drawing.table(:positions).numbers[number],
+    drawing.table(:textures).numbers[number],
+    drawing.table(:normals).numbers[number],
+  )
   var previous = drawing.batches[..number].last()?.stretches.last(), written = 0
   for stretch in batch.stretches {
     if previous is some(last) {
