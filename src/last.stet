@@ -1,9 +1,9 @@
 // Moves the parts that `--last` names to the end, so that a see-through one hides nothing.
-import ./marks { aliases, whole_names }
 import ./model {
   Model, Name, Part, Run, Turn, draws_all, each_is_drawn_once, turns_follow_runs, turns_join,
   turns_of,
 }
+import ./part_names { aliases, has_whole_name, is_whole, whole_among, whole_forms }
 
 pub data UnknownPart { name: List<u8> }
 
@@ -26,7 +26,7 @@ pub fn find_parts(parts: [Part], names: [List<u8>]) -> List<Bool> {
     invariant is_last.size == at and are_named(is_last, parts, names)
 
     own = aliases(part.name).into_filtered(alias => wanted.has(alias))
-    is_last.push(own.any(alias => not whole.has(alias) or whole_names(part.name).has(alias)))
+    is_last.push(own.any(alias => not whole.has(alias) or whole_forms(part.name).has(alias)))
     found.extend(own)
   }
 
@@ -35,19 +35,6 @@ pub fn find_parts(parts: [Part], names: [List<u8>]) -> List<Bool> {
   }
 
   is_last
-}
-
-fn whole_among(names: Set<List<u8>>, parts: [Part]) -> Set<List<u8>> {
-  claim every name in names { result.has(name) == is_whole(name, parts) }
-
-  var whole = Set<List<u8>>()
-  for at, part in parts {
-    invariant every name in names { whole.has(name) == is_whole(name, parts[..at]) }
-
-    whole.extend(whole_names(part.name).into_filtered(name => names.has(name)))
-  }
-
-  whole
 }
 
 pub fn move_parts(edit model: Model, is_last: [Bool]) {
@@ -110,14 +97,6 @@ spec fn are_named(is_last: [Bool], parts: [Part], names: [List<u8>]) -> Bool {
       }
     }
   }
-}
-
-spec fn is_whole(name: [u8], parts: [Part]) -> Bool {
-  any part in parts { has_whole_name(part, name) }
-}
-
-spec fn has_whole_name(part: Part, name: [u8]) -> Bool {
-  if whole_names(part.name) returns own { own.has(name) }
 }
 
 spec fn turns_on_side(runs: [Run], is_last: [Bool], side: Bool) -> List<Turn> {

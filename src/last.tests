@@ -1,10 +1,9 @@
+import ./marks
 import ./obj_reader
-
-const body = "v 0 0 0\nf 1 1 1\no arm\ng skin left\nf 1 1 1\ng bone\nf 1 1 1\n"
-  + "o leg\ng skin\nf 1 1 1\ng nothing\n"
+import ./plain_obj { limbs }
 
 fn found_by(names: [Str]) -> List<Bool> {
-  find_parts(obj_reader.read(body).parts, names.map(name => copy name.bytes))
+  find_parts(obj_reader.read(limbs).parts, names.map(name => copy name.bytes))
 }
 
 test found_by {
@@ -15,14 +14,14 @@ test found_by {
 }
 
 test "each name is whole or not by itself, wherever its part comes" {
-  parts = obj_reader.read(body + "o\ng skin\nf 1 1 1\n").parts
+  parts = obj_reader.read(limbs + "o\ng skin\nf 1 1 1\n").parts
   expect find_parts(parts, [copy "skin".bytes, copy "arm".bytes])
     == [false, true, true, false, true]
 }
 
 test "where no whole name is in another, a name covers the parts that it would mark" {
   name = each("default", "arm", "bone", "skin", "left", "skin left", "leg/skin", "arm/skin left")
-  var model = obj_reader.read(body)
+  var model = obj_reader.read(limbs)
   marks.apply(edit model, [copy name.bytes])
   expect found_by([name]) == model.parts.map(part => part.is_order_sensitive)
 }

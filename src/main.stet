@@ -14,6 +14,7 @@ import ./marks
 import ./model { Model, draws_at_least_each_part, turns_in }
 import ./obj_reader
 import ./obj_writer { Pieces, Round }
+import ./part_names { whole_name }
 import ./piece { Unreadable }
 import ./reorder { reorder }
 import ./report { report }
@@ -153,7 +154,7 @@ fn main() -> u8 {
         io.report(1, "triorder: no part has the name {name}, given to --last")
       }
       last.NeedsMaterial(e) => {
-        part = e.name.title().utf8_lossy()
+        part = whole_name(e.name).utf8_lossy()
         io.report(1, "triorder: give all of {part} a material, or --last would give it another's")
       }
       OutputIsInput(_) => io.report(2, "triorder: OUT is the model itself, so choose another name")

@@ -1,6 +1,7 @@
 // Finds the parts that are order-sensitive. A model names them in comments such as
 // `# order-sensitive: skin`, and the command line can name more.
-import ./model { Model, Name, Part }
+import ./model { Model, Part }
+import ./part_names { aliases }
 
 const keyword = "order-sensitive"
 const joiners = ascii_set(" \t-_")
@@ -45,17 +46,6 @@ fn after_gap(text: [u8], gap: AsciiSet) -> [u8] {
 
 fn after_word(text: [u8], word: Str) -> [u8]? {
   if text.starts_with_no_case_ascii(word) { text[word.size..] } else { none }
-}
-
-// In its exact bytes, and as the report prints it.
-pub fn whole_names(name: Name) -> List<List<u8>> { [name.title(), name.printed().into_bytes()] }
-
-// All that a part answers to. In OBJ, `g skin arm` puts it in two groups, but some programs mean
-// one name with a space in it.
-pub fn aliases(name: Name) -> List<List<u8>> {
-  var all = whole_names(name) + [name.object, name.group]
-  for word in name.group.words() { all.push(word) }
-  all.into_filtered(alias => not alias.is_empty())
 }
 
 // Marks the parts that the model's comments or `more` name. Each of `more` is added to the

@@ -1,29 +1,17 @@
 import ./obj_reader
+import ./part_names { whole_name }
 import ./piece { Unreadable }
-import ./plain_obj { Spelling }
+import ./plain_obj { Spelling, limbs }
 import ./plain_run
 
-const body = """
-  v 0 0 0
-  f 1 1 1
-  o arm
-  g skin left
-  f 1 1 1
-  g bone
-  f 1 1 1
-  o leg
-  g skin
-  f 1 1 1
-  g nothing
-
-  """
-
-// The titles of the parts that a comment marks.
+// The whole names of the parts that a comment marks.
 fn marked_by(comment: [u8]) -> List<Text> {
-  file = concat([body, comment])
+  file = concat([limbs, comment])
   var model = obj_reader.read(file)
   apply(edit model, [])
-  model.parts.filter(part => part.is_order_sensitive).map(part => part.name.title().utf8_lossy())
+  model.parts
+    .filter(part => part.is_order_sensitive)
+    .map(part => whole_name(part.name).utf8_lossy())
 }
 
 test marked_by {
@@ -90,7 +78,7 @@ test "bytes outside ASCII belong to the name, after the colon or without one" {
 }
 
 test "a name from the command line becomes a comment, once" {
-  file = body + "# order-sensitive: bone"
+  file = limbs + "# order-sensitive: bone"
   var model = obj_reader.read(file)
   apply(edit model, [copy "leg".bytes, copy "bone".bytes, copy "leg".bytes])
   expect model.parts.map(part => part.is_order_sensitive) == [false, false, true, true]

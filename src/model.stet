@@ -1,7 +1,6 @@
 // A model in memory: named parts, whose triangles refer to shared tables of vertices.
 part proofs/model
 
-import printf
 import ./mesh { Triangle, are_in_range, keeps_apart }
 import ./vertex_table { Vertices }
 
@@ -9,18 +8,8 @@ import ./vertex_table { Vertices }
 pub data Corner { position: u32, texture: u32 = 0, normal: u32 = 0 }
 
 // The `o` and `g` lines in effect. Viewers differ on whether a group outlasts the next `o` line, so
-// which of the two came last is part of the name.
+// which of the two came last is part of the name. part_names.stet says what the user calls it.
 pub data Name { object: List<u8> = [], group: List<u8> = [], object_is_last: Bool = false }
-
-// Such as "skull/jaw", or "default", which is what OBJ calls a part with no name.
-pub fn Name.title(self) -> List<u8> {
-  if @object.is_empty() and @group.is_empty() { return copy "default".bytes }
-  separator = if @object.is_empty() or @group.is_empty() { "" } else { "/" }
-  concat([@object, separator, @group])
-}
-
-// As the report shows it, which is safe for a terminal. Different titles may print alike.
-pub fn Name.printed(self) -> Text { printf.replace_control_chars(@title().utf8_lossy()) }
 
 // Materials are numbered from 1 as they first appear, and 0 means none.
 pub data Look { material: u32 = 0, smoothing: List<u8>? = none }

@@ -126,3 +126,19 @@ pub fn Spelling.before_colon(self) -> Text {
     + "{@joiners.map(one => one.text).join("")}{letters[5..]}"
     + @after_words.map(one => one.text).join("")
 }
+
+// Its parts are default, arm/skin left, arm/bone and leg/skin. The last group has no triangles.
+pub const limbs = """
+  v 0 0 0
+  f 1 1 1
+  o arm
+  g skin left
+  f 1 1 1
+  g bone
+  f 1 1 1
+  o leg
+  g skin
+  f 1 1 1
+  g nothing
+
+  """

@@ -1,6 +1,7 @@
 // The table of cache misses that the user is shown.
 import ./cache { CacheSize }
 import ./model { Model, Splits }
+import ./part_names { printed_name }
 import ./reorder_rules { Outcome }
 
 pub fn report(model: Model, outcomes: [Outcome], is_last: [Bool], size: CacheSize) -> Text {
@@ -12,7 +13,7 @@ pub fn report(model: Model, outcomes: [Outcome], is_last: [Bool], size: CacheSiz
   var last_rows = ""
   for at, part in parts {
     outcome = outcomes[at]
-    remark = "{outcome.verdict.text.pad_end(21)}  {part.name.printed()}"
+    remark = "{outcome.verdict.text.pad_end(21)}  {printed_name(part.name)}"
     edit rows = if is_last[at] { last_rows } else { text }
     rows += counts_row(part.triangles.size, outcome.misses_before, outcome.misses_after, remark)
   }
@@ -46,7 +47,7 @@ fn split_lines(splits: Splits) -> Text {
     + "into {splits.triangles.with_commas()} triangles.\n"
   doubtful = splits.doubtful else return text
   "{text}Doubtful faces: {doubtful.faces.with_commas()}, "
-    + "the first on line {doubtful.line_number}, in {doubtful.name.printed()}.\n"
+    + "the first on line {doubtful.line_number}, in {printed_name(doubtful.name)}.\n"
 }
 
 // A smooth surface has about half a corner for each triangle, and a flat-shaded one up to three. So
