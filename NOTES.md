@@ -23,6 +23,7 @@
 ### Names and marks
 - A part is an object and a group together, shown as `object/group`, or `default` with neither.
 - A mark covers every part with that object or group, including each name in `g skin arm`, but `leg/skin` doesn't cover `leg/skin left`. Case matters in the name. A `#` may be part of a name, as in `o Sphere #2`, so `skin` doesn't mark `o skin # outer`.
+- A form feed may come before the colon of `order-sensitive`, but makes any other spelling a plain comment.
 - Only a part's whole name has a printed form. So `skin�arm` doesn't name `body/skin�arm`, though the group's exact bytes do.
 - A mark from the command line is saved in the output as a comment, in the bytes that were given, so later runs respect it.
 

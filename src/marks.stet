@@ -30,12 +30,13 @@ fn after_keyword(comment: [u8]) -> [u8]? {
 
 fn after_colon(comment: [u8]) -> [u8]? {
   text = after_gap(comment, whitespace)
-  if after_word(text, keyword) is some(rest) {
-    return after_gap(rest, whitespace).strip_prefix(":")
-  }
-
   second = after_gap(try after_word(text, "order"), joiners)
-  after_gap(try after_word(second, "sensitive"), blanks).strip_prefix(":")
+  rest = try after_word(second, "sensitive")
+
+  // These gaps differ only in a form feed. The keyword itself is a mark even without a colon, so
+  // stopping at one would put the colon in the name. It leaves any other spelling a plain comment.
+  gap = if text.starts_with_no_case_ascii(keyword) { whitespace } else { blanks }
+  after_gap(rest, gap).strip_prefix(":")
 }
 
 // Bytes outside ASCII count as spaces, since pasted text has dashes and spaces in any encoding.

@@ -23,6 +23,10 @@ test marked_by {
   "# order-sensitive\u{A0}: bone"                   => ["arm/bone"]
   "# order\u{2013}sensitive bone"                   => []
   "#\u{A0}order-sensitive bone"                     => []
+  "# order-sensitive\u{C}: bone"                    => ["arm/bone"]
+  "# order sensitive\u{C}: bone"                    => []
+  "# order sensitive\u{FF1A}bone"                   => []
+  "# order\u{2013}sensitive\u{FF1A}bone"            => []
   "# order-sensitive: arm"                          => ["arm/skin left", "arm/bone"]
   "# order-sensitive: skin"                         => ["arm/skin left", "leg/skin"]
   "# order-sensitive: skin left"                    => ["arm/skin left"]
