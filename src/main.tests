@@ -21,11 +21,18 @@ fn expect_refusal(model: Str, command: Str, exit_code: u8, message: Str) {
   })
 }
 
+// The report's first two lines.
+fn heading(cache: Int) -> Text {
+  """
+    Cache misses per triangle, with a cache of {cache} corners:
+      triangles  before   after  order                  part
+
+    """
+}
+
 test "she gets the reordered model and its misses per triangle" with scenarios {
   with_model(head, () => {
-    stdout = """
-      Cache misses per triangle, with a cache of 3 corners:
-        triangles  before   after  order                  part
+    stdout = heading(cache: 3) + """
                 3   3.000   2.333  reordered              head/jaw
                 1   3.000   3.000  kept, no gain          head/tooth
                 4   3.000   2.500  in all
@@ -42,9 +49,7 @@ test "she gets the reordered model and its misses per triangle" with scenarios {
 test "kept parts that alternate stay as they were" with scenarios {
   model = "{vertices}g a\nf 1 2 3\ng b\nf 3 2 4\ng a\nf 3 4 5\ng b\nf 5 4 6\n"
   with_model(model, () => {
-    stdout = """
-      Cache misses per triangle, with a cache of 3 corners:
-        triangles  before   after  order                  part
+    stdout = heading(cache: 3) + """
                 2   2.500   2.500  kept, no gain          a
                 2   2.500   2.500  kept, no gain          b
                 4   2.500   2.500  in all
@@ -59,9 +64,7 @@ test "only a reordered part is gathered" with scenarios {
   model = "{vertices}g a\nf 1 2 3\ng jaw\nf 1 2 3\ng a\nf 3 2 4\ng jaw\nf 5 6 4\n"
     + "g b\nf 5 6 7\ng jaw\nf 3 2 7\ng a\nf 3 4 5\n"
   with_model(model, () => {
-    stdout = """
-      Cache misses per triangle, with a cache of 3 corners:
-        triangles  before   after  order                  part
+    stdout = heading(cache: 3) + """
                 3   1.667   1.667  kept, no gain          a
                 3   3.000   2.333  reordered              jaw
                 1   3.000   3.000  kept, no gain          b
@@ -80,9 +83,7 @@ test "an eye draws its iris before its glass, though an earlier part has glass" 
   model = "{vertices}g tear\nusemtl glass\nf 7 6 5\n"
     + "g eye\nusemtl iris\n{scattered}usemtl glass\nf 4 5 7\n"
   with_model(model, () => {
-    stdout = """
-      Cache misses per triangle, with a cache of 3 corners:
-        triangles  before   after  order                  part
+    stdout = heading(cache: 3) + """
                 1   3.000   3.000  kept, no gain          tear
                 4   3.000   2.500  reordered              eye
                 5   3.000   2.600  in all
@@ -120,9 +121,7 @@ test "a mark at the end of a line isn't passed over" with scenarios {
 
 test "a mark without its hyphen keeps its part, and is copied as written" with scenarios {
   with_model("# order sensitive: skin\n{vertices}g skin\n{scattered}", () => {
-    stdout = """
-      Cache misses per triangle, with a cache of 3 corners:
-        triangles  before   after  order                  part
+    stdout = heading(cache: 3) + """
                 3   3.000   3.000  kept, order-sensitive  skin
                 3   3.000   3.000  in all
 
@@ -138,9 +137,7 @@ test "other spellings are marks too, if they have their colon" with scenarios {
   model = "#Order_Sensitive : skin\n# Order sensitive parts come last\n{vertices}"
     + "g jaw\n{scattered}g skin\n{scattered}g cornea\n{scattered}# OrderSensitive:cornea\n"
   with_model(model, () => {
-    stdout = """
-      Cache misses per triangle, with a cache of 3 corners:
-        triangles  before   after  order                  part
+    stdout = heading(cache: 3) + """
                 3   3.000   2.333  reordered              jaw
                 3   3.000   3.000  kept, order-sensitive  skin
                 3   3.000   3.000  kept, order-sensitive  cornea
@@ -156,9 +153,7 @@ test "a mark that's pasted from a document keeps its part" with scenarios {
     + "# order\u{A0}sensitive\u{202F}: skin\n# Order\u{2013}sensitive parts are listed above\n"
     + "{vertices}g jaw\n{scattered}g lens\n{scattered}g skin\n{scattered}g rib\n{scattered}"
   with_model(model, () => {
-    stdout = """
-      Cache misses per triangle, with a cache of 3 corners:
-        triangles  before   after  order                  part
+    stdout = heading(cache: 3) + """
                 3   3.000   3.000  kept, order-sensitive  jaw
                 3   3.000   3.000  kept, order-sensitive  lens
                 3   3.000   3.000  kept, order-sensitive  skin
@@ -202,9 +197,7 @@ test "for a scan with no normals, she's told to merge its vertices" with scenari
   model += "g scan\n"
   for first in 1..300 by 3 { model += "f {first} {first + 1} {first + 2}\n" }
   with_model(model, () => {
-    stdout = """
-      Cache misses per triangle, with a cache of 16 corners:
-        triangles  before   after  order                  part
+    stdout = heading(cache: 16) + """
               100   3.000   3.000  kept, no gain          scan
               100   3.000   3.000  in all
       Few corners are shared, so no order can go below 3.000. {merging}
@@ -322,9 +315,7 @@ test "quads are split only if she asks" with scenarios {
 
 test "an order-sensitive part is split too, and a second run has nothing to split" with scenarios {
   with_model(sculpt, () => {
-    stdout = """
-      Cache misses per triangle, with a cache of 4 corners:
-        triangles  before   after  order                  part
+    stdout = heading(cache: 4) + """
                 7   2.000   1.429  reordered              jaw
                 6   2.000   2.000  kept, order-sensitive  skin
                13   2.000   1.692  in all
@@ -336,9 +327,7 @@ test "an order-sensitive part is split too, and a second run has nothing to spli
     written = read_file("out.obj") else panic("it was saved")
     expect view(written)[7..] == view(sculpt.replace(quads, fans))[7..]
 
-    again = """
-      Cache misses per triangle, with a cache of 4 corners:
-        triangles  before   after  order                  part
+    again = heading(cache: 4) + """
                 7   1.429   1.429  kept, no gain          jaw
                 6   2.000   2.000  kept, order-sensitive  skin
                13   1.692   1.692  in all
@@ -353,9 +342,7 @@ test "a notched quad gets the diagonal that's inside it, in any form of corner" 
     + "vt 0 0\nvn 0 -1 0\ng a\nf 5 1 2\nf 1 2 3 4\ng b\nf 5/1 2/1 3/1\nf 2/1 3/1 4/1 1/1\n"
     + "g c\nf 5//1 3//1 4//1\nf -3//-1 -2//-1 -5//-1 -4//-1\n"
   with_model(model, () => {
-    stdout = """
-      Cache misses per triangle, with a cache of 3 corners:
-        triangles  before   after  order                  part
+    stdout = heading(cache: 3) + """
                 3   2.000   1.667  reordered              a
                 3   1.667   1.667  kept, no gain          b
                 3   2.000   1.667  reordered              c
@@ -371,9 +358,7 @@ test "a notched cap is split, whichever way it faces" with scenarios {
   model = "v 7 0 0\nv 7 6 0\nv 7 6 5\nv 7 4 5\nv 7 4 2\nv 7 2 2\nv 7 2 5\nv 7 0 5\nv 7 0 3\n"
     + "o kidney\ng front\nf 1 2 3 4 5 6 7 8 9\ng back\nf 9 8 7 6 5 4 3 2 1\n"
   with_model(model, () => {
-    stdout = """
-      Cache misses per triangle, with a cache of 16 corners:
-        triangles  before   after  order                  part
+    stdout = heading(cache: 16) + """
                 7   1.286   1.286  kept, no gain          kidney/front
                 7   1.286   1.286  kept, no gain          kidney/back
                14   1.286   1.286  in all
@@ -388,9 +373,7 @@ test "she's told of the first doubtful face in the file" with scenarios {
   model = "v 0 0 0\nv 4 0 0\nv 0 2 0\nv 1 2 0\nv 8 0 0\nv 9 0 0\n"
     + "o skull\ng brow\nf 1 2 3 3\ng jaw\nf 1 2 3 4\ng brow\nf 1 2 5 6\n"
   with_model(model, () => {
-    stdout = """
-      Cache misses per triangle, with a cache of 16 corners:
-        triangles  before   after  order                  part
+    stdout = heading(cache: 16) + """
                 4   1.250   1.250  kept, no gain          skull/brow
                 2   2.000   2.000  kept, no gain          skull/jaw
                 6   1.500   1.500  in all
@@ -443,9 +426,7 @@ fn saved_view() -> List<Drawn> { view(read_file("out.obj") else panic("it was sa
 
 test "a part that's named last is drawn last, and the vertices follow" with scenarios {
   with_model(skin_first, () => {
-    stdout = """
-      Cache misses per triangle, with a cache of 3 corners:
-        triangles  before   after  order                  part
+    stdout = heading(cache: 3) + """
                 1   3.000   3.000  kept, no gain          jaw
                 3   3.000   2.333  reordered              skin
                 4   3.000   2.500  in all
@@ -456,9 +437,7 @@ test "a part that's named last is drawn last, and the vertices follow" with scen
       == "v 7 0 0\nv 6 0 0\nv 5 0 0\nv 1 0 0\nv 2 0 0\nv 3 0 0\nv 4 0 0\n"
         + "g jaw\nf 1 2 3\ng skin\nf 4 5 6\nf 6 5 1\nf 3 2 7\n"
 
-    again = """
-      Cache misses per triangle, with a cache of 3 corners:
-        triangles  before   after  order                  part
+    again = heading(cache: 3) + """
                 1   3.000   3.000  kept, no gain          jaw
                 3   2.333   2.333  kept, no gain          skin
                 4   2.500   2.500  in all
@@ -472,9 +451,7 @@ test "named parts keep their sequence, whatever the order of the options" with s
   model = "{vertices}g skin\nf 1 2 3\ng jaw\nf 4 5 6\ng cornea\nf 5 6 7\n"
     + "g skin\nf 3 2 4\ng jaw\nf 6 5 7\n"
   with_model(model, () => {
-    stdout = """
-      Cache misses per triangle, with a cache of 3 corners:
-        triangles  before   after  order                  part
+    stdout = heading(cache: 3) + """
                 2   2.000   2.000  kept, no gain          jaw
                 2   2.000   2.000  kept, no gain          skin
                 1   3.000   3.000  kept, no gain          cornea
@@ -491,9 +468,7 @@ test "an order-sensitive part moves too, and passes a kept one" with scenarios {
   model = "# order-sensitive: skin\n{vertices}g skin\nusemtl film\n{scattered}"
     + "g jaw\nusemtl bone\n{scattered}g tooth\nf 7 6 5\n"
   with_model(model, () => {
-    stdout = """
-      Cache misses per triangle, with a cache of 3 corners:
-        triangles  before   after  order                  part
+    stdout = heading(cache: 3) + """
                 3   3.000   2.333  reordered              jaw
                 1   3.000   3.000  kept, no gain          tooth
                 3   3.000   3.000  kept, order-sensitive  skin
@@ -509,9 +484,7 @@ test "one name may move several parts" with scenarios {
   model = "{vertices}o leg\ng skin left\nf 1 2 3\ng bone\nf 2 3 4\n"
     + "o eye\ng lens\nf 3 4 5\ng cornea\nf 4 5 6\no arm\ng skin\nf 5 6 7\ng bone\nf 6 7 1\n"
   with_model(model, () => {
-    stdout = """
-      Cache misses per triangle, with a cache of 3 corners:
-        triangles  before   after  order                  part
+    stdout = heading(cache: 3) + """
                 1   3.000   3.000  kept, no gain          leg/bone
                 1   3.000   3.000  kept, no gain          arm/bone
                 1   3.000   3.000  kept, no gain          leg/skin left
@@ -531,9 +504,7 @@ test "a whole name moves the skin alone, and still marks all that it covers" wit
   model = "{vertices}g skin\nf 1 2 3\ng fat under skin\nf 4 5 6\ng rib\nf 2 3 4\n"
     + "g skin\nf 3 2 7\no heart\nf 5 6 7\n"
   with_model(model, () => {
-    stdout = """
-      Cache misses per triangle, with a cache of 16 corners:
-        triangles  before   after  order                  part
+    stdout = heading(cache: 16) + """
                 1   3.000   3.000  kept, order-sensitive  fat under skin
                 1   3.000   3.000  kept, no gain          rib
                 1   3.000   3.000  kept, order-sensitive  heart/skin
@@ -549,9 +520,7 @@ test "a whole name moves the skin alone, and still marks all that it covers" wit
 test "a group that's no part's whole name moves every part that has it" with scenarios {
   model = "{vertices}o body\ng skin\nf 1 2 3\no arm\nf 4 5 6\no rib\ng bone\nf 5 6 7\n"
   with_model(model, () => {
-    stdout = """
-      Cache misses per triangle, with a cache of 16 corners:
-        triangles  before   after  order                  part
+    stdout = heading(cache: 16) + """
                 1   3.000   3.000  kept, no gain          rib/bone
                 1   3.000   3.000  kept, no gain          body/skin
                 1   3.000   3.000  kept, no gain          arm/skin
@@ -565,9 +534,7 @@ test "a group that's no part's whole name moves every part that has it" with sce
 test "the first doubtful face is still the first in the model" with scenarios {
   model = "v 0 0 0\nv 1 0 0\nv 1 1 0\nv 0 1 0\ng skin\nf 1 2 3 4\nf 1 2 4 3\ng jaw\nf 1 3 2 4\n"
   with_model(model, () => {
-    stdout = """
-      Cache misses per triangle, with a cache of 3 corners:
-        triangles  before   after  order                  part
+    stdout = heading(cache: 3) + """
                 2   2.000   2.000  kept, no gain          jaw
                 4   1.750   1.750  kept, order-sensitive  skin
                 6   1.833   1.833  in all
@@ -635,9 +602,7 @@ test "the options take a name as the report prints it, and its mark lasts" with 
   unseen = each("\t", "\u{200E}")
   with_model("{vertices}g skin{unseen}arm\n{scattered}g jaw\nf 7 6 5\n", () => {
     name = "skin\u{FFFD}arm"
-    stdout = """
-      Cache misses per triangle, with a cache of 3 corners:
-        triangles  before   after  order                  part
+    stdout = heading(cache: 3) + """
                 1   3.000   3.000  kept, no gain          jaw
                 3   3.000   3.000  kept, order-sensitive  {name}
                 4   3.000   3.000  in all
