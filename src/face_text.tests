@@ -14,7 +14,7 @@ test "any corner is written in decimal" (position: u32, texture: u32, normal: u3
   expect_written(max(position, 1), texture, normal)
 }
 
-test "so is one with numbers of every size" {
+test "a corner with numbers of every size is written in decimal" {
   number = u32(each(Int(10).pow(each(1..10)) - each(0, 1), u32.max_value()))
   expect_written(number, each(0, number), each(0, number))
 }

@@ -24,11 +24,11 @@ test "a surface gets the plain order" (seed: u64, size: SmallCache, jobs: Few) {
   expect_plain_order(plain.shuffled_grid(7, seed), 1, size, jobs)
 }
 
-test "so does one that fills several sections, and whose stack is swept" {
+test "a surface that fills several sections, and whose stack is swept, gets the plain order" {
   expect_plain_order(plain.shuffled_grid(50, 1), 8, each(3, 16, 1_000_000_000), 2)
 }
 
-test "so do corners that have far more triangles than a star or a queue holds" {
+test "corners with far more triangles than a star or a queue holds get the plain order" {
   all = List.filled_by(600, n => triangle(n * 7 % few_corners, n * n % 11, n / 50))
   expect_plain_order(all, 1, each(3, 16), each(1, 5))
 }

@@ -3,7 +3,7 @@ import shlex
 import sim
 import system
 import server/scenarios { CommandResult, check_all_or_nothing, read_file, run_command, write_file }
-import ./plain_obj { Drawn, Stretch, file_of, view }
+import ./plain_obj { Drawn, Passage, file_of, view }
 
 const vertices = "v 1 0 0\nv 2 0 0\nv 3 0 0\nv 4 0 0\nv 5 0 0\nv 6 0 0\nv 7 0 0\n"
 const scattered = "f 1 2 3\nf 5 6 4\nf 3 2 7\n"
@@ -107,7 +107,7 @@ test "a misspelled order-sensitive part is refused" with scenarios {
   expect_refusal(head, "in.obj out.obj -s jaws", 1, "no part has the order-sensitive name jaws")
 }
 
-test "so is one in a mark without its hyphen" with scenarios {
+test "a misspelled part in a mark without its hyphen is refused" with scenarios {
   model = "# order sensitive: skni\n{vertices}g skin\n{scattered}"
   expect_refusal(model, "in.obj out.obj -c 3", 1, "no part has the order-sensitive name skni")
 }
@@ -133,7 +133,7 @@ test "a mark without its hyphen keeps its part, and is copied as written" with s
   })
 }
 
-test "other spellings are marks too, if they have their colon" with scenarios {
+test "other spellings of a mark count if they have their colon" with scenarios {
   model = "#Order_Sensitive : skin\n# Order sensitive parts come last\n{vertices}"
     + "g jaw\n{scattered}g skin\n{scattered}g cornea\n{scattered}# OrderSensitive:cornea\n"
   with_model(model, () => {
@@ -165,7 +165,7 @@ test "a mark that's pasted from a document keeps its part" with scenarios {
   })
 }
 
-test "a pasted mark needs a line of its own too" with scenarios {
+test "a pasted mark needs a line of its own" with scenarios {
   model = "{vertices}g jaw\nf 1 2 3 # order\u{2013}sensitive: jaw\nf 5 6 4\nf 3 2 7\n"
   message = "line 9: an order-sensitive mark needs a line of its own"
   expect_refusal(model, "in.obj out.obj --cache 3", 1, message)
@@ -232,7 +232,7 @@ test "whatever keeps corners apart, the advice speaks of normals just if there's
 }
 
 // A thorough run also tries damaged copies of this model.
-test "a model with every kind of line" with scenarios {
+test "every kind of line is carried into the output" with scenarios {
   model = """
     mtllib body.mtl
     v 1 0 0
@@ -279,7 +279,7 @@ test "a model with no triangles is refused, ahead of a mark that matches no part
   expect_refusal(model, "in.obj out.obj --cache 3", 1, "the model has no triangles")
 }
 
-test "a mistake in a line or in the paint is reported ahead of that" with scenarios {
+test "a mistake in a line or in the paint is reported ahead of a lack of triangles" with scenarios {
   (last_line, message) = each(
     ("f 1 2", "this face has fewer than three corners"),
     ("#MRGB ff000001", "the #MRGB comments don't have exactly one color for each vertex"),
@@ -385,7 +385,7 @@ test "she's told of the first doubtful face in the file" with scenarios {
   })
 }
 
-test "those lines come before the advice, with commas in their counts and a safe name"
+test "the counts of split faces come before the advice, with commas and a safe name"
     with scenarios {
   model =
     "{"v 0 0 0\n".repeat(1444)}g a\u{1B}b\n" + "{"v 0 0 0\n".repeat(4)}f -4 -3 -2 -1\n".repeat(1200)
@@ -400,10 +400,10 @@ test "those lines come before the advice, with commas in their counts and a safe
   })
 }
 
-test "for a model of triangles, the option changes neither the output nor the report" (
-  stretches: List<Stretch>,
+test "for a model of triangles, --triangulate changes neither the output nor the report" (
+  passages: List<Passage>,
 ) with scenarios {
-  with_model(file_of(stretches) + "v not numbers\nf 1 2 -1\n", () => {
+  with_model(file_of(passages) + "v not numbers\nf 1 2 -1\n", () => {
     expect run_command("in.obj out.obj -c 3") == run_command("-t in.obj split.obj -c 3")
     expect read_file("out.obj") == read_file("split.obj")
   })
@@ -447,7 +447,7 @@ test "a part that's named last is drawn last, and the vertices follow" with scen
   })
 }
 
-test "named parts keep their sequence, whatever the order of the options" with scenarios {
+test "parts named last keep their sequence, whatever the order of the options" with scenarios {
   model = "{vertices}g skin\nf 1 2 3\ng jaw\nf 4 5 6\ng cornea\nf 5 6 7\n"
     + "g skin\nf 3 2 4\ng jaw\nf 6 5 7\n"
   with_model(model, () => {
@@ -464,7 +464,7 @@ test "named parts keep their sequence, whatever the order of the options" with s
   })
 }
 
-test "an order-sensitive part moves too, and passes a kept one" with scenarios {
+test "--last moves even an order-sensitive part past a kept one" with scenarios {
   model = "# order-sensitive: skin\n{vertices}g skin\nusemtl film\n{scattered}"
     + "g jaw\nusemtl bone\n{scattered}g tooth\nf 7 6 5\n"
   with_model(model, () => {
@@ -480,7 +480,7 @@ test "an order-sensitive part moves too, and passes a kept one" with scenarios {
   })
 }
 
-test "one name may move several parts" with scenarios {
+test "one name given to --last may move several parts" with scenarios {
   model = "{vertices}o leg\ng skin left\nf 1 2 3\ng bone\nf 2 3 4\n"
     + "o eye\ng lens\nf 3 4 5\ng cornea\nf 4 5 6\no arm\ng skin\nf 5 6 7\ng bone\nf 6 7 1\n"
   with_model(model, () => {
@@ -531,7 +531,7 @@ test "a group that's no part's whole name moves every part that has it" with sce
   })
 }
 
-test "the first doubtful face is still the first in the model" with scenarios {
+test "after --last, the first doubtful face is still the first in the model" with scenarios {
   model = "v 0 0 0\nv 1 0 0\nv 1 1 0\nv 0 1 0\ng skin\nf 1 2 3 4\nf 1 2 4 3\ng jaw\nf 1 3 2 4\n"
   with_model(model, () => {
     stdout = heading(cache: 3) + """
@@ -556,7 +556,7 @@ test "a part that's moved takes on no name or smoothing group from the others" w
 
 const partly_bare = "{vertices}g skin\nf 1 2 3\ng fat\nf 2 3 4\ng jaw\nusemtl bone\nf 3 4 5\n"
 
-test "one that would take on a material is refused" with scenarios {
+test "--last refuses to move a part that would take on a material" with scenarios {
   model = partly_bare + each("", "g skin\nusemtl film\nf 4 5 6\n")
   message = "give all of skin a material, or --last would give it another's"
   expect_refusal(model, "in.obj out.obj -l skin", 1, message)
@@ -569,13 +569,13 @@ test "a part needs no material to pass others that have none" with scenarios {
   })
 }
 
-test "the option only moves the named triangles and rows, unless a material would change" (
-  stretches: List<Stretch>,
+test "--last only moves the named triangles and rows, unless a material would change" (
+  passages: List<Passage>,
 ) with scenarios {
-  // The stretches come twice, so that parts come back.
+  // The passages come twice, so that parts come back.
   model = each("", "usemtl red\n")
     + "v 0\ng {each("x", "x z")}\nf 1 1 1\ng y\n"
-    + file_of(stretches + stretches)
+    + file_of(passages + passages)
   with_model(model, () => {
     without = run_command("in.obj out.obj -c 3").stdout
     (earlier, given) = (read_file("out.obj"), saved_view())
@@ -598,7 +598,7 @@ test "the option only moves the named triangles and rows, unless a material woul
   })
 }
 
-test "the options take a name as the report prints it, and its mark lasts" with scenarios {
+test "--last and -s take a name as the report prints it, and its mark lasts" with scenarios {
   unseen = each("\t", "\u{200E}")
   with_model("{vertices}g skin{unseen}arm\n{scattered}g jaw\nf 7 6 5\n", () => {
     name = "skin\u{FFFD}arm"
@@ -614,7 +614,7 @@ test "the options take a name as the report prints it, and its mark lasts" with 
   })
 }
 
-test "they take a name in Latin-1, as it's written or as it's printed" with scenarios {
+test "--last and -s take a name in Latin-1, as it's written or as it's printed" with scenarios {
   exact = concat(["cr", [u8(0xE2)], "ne"])
   name = each(system.decode_file_name(exact), "cr\u{FFFD}ne")
   with_model("", () => {
@@ -625,7 +625,7 @@ test "they take a name in Latin-1, as it's written or as it's printed" with scen
   })
 }
 
-test "one that's refused is shown with its bytes" with scenarios {
+test "an unknown name that isn't UTF-8 is shown with its bytes" with scenarios {
   name = system.decode_file_name(concat(["cr", [u8(0xE2)], "ne"]))
   (option, message) = each(
     ("-l", `no part has the name "cr\x{e2}ne", given to --last`),
@@ -679,7 +679,7 @@ fn rows_of(command: Str) -> List<Row> {
   })
 }
 
-test "both options know each name in the report, and --last moves just the rows that show it" (
+test "--last and -s know each name in the report, and --last moves just the rows that show it" (
   namings: Namings,
 ) with scenarios {
   with_model("", () => {
@@ -698,7 +698,7 @@ test "both options know each name in the report, and --last moves just the rows 
 // No line can hold a line end, and no argument a zero.
 type NameByte = u8 where it is not 0 | '\n' | '\r'
 
-test "they know each name of a part by its exact bytes, and tell it from one that prints alike" (
+test "--last and -s know a part by the exact bytes of any name, though another prints alike" (
   bytes: List<NameByte>,
 ) with scenarios {
   odd = concat([[u8(0xFE)], bytes, "z"])
@@ -721,7 +721,7 @@ test "the first misspelled name for --last is refused, ahead of a lack of materi
   expect_refusal(each(skin_first, partly_bare), command, 1, message)
 }
 
-test "a mistake in the model or its marks is reported ahead of that name" with scenarios {
+test "a mistake in the model or its marks is reported ahead of a wrong --last" with scenarios {
   command = "in.obj out.obj --last skni"
   unknown_mark = "no part has the order-sensitive name jwa"
   (model, more, message) = each(
@@ -754,7 +754,7 @@ test "whatever fails, the output is the old one or the new one" with scenarios {
   with_model(head, () => check_all_or_nothing("in.obj out.obj"))
 }
 
-test "so it is for a model that's read in pieces" with scenarios {
+test "whatever fails for a model of several pieces, the output is old or new" with scenarios {
   set_time_limit(120s)
   model = "# {"long ".repeat(obj_reader.piece_size / 5)}\n{head}"
   with_model(model, () => check_all_or_nothing("in.obj out.obj"))

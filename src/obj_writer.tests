@@ -37,8 +37,8 @@ test "a comment that ends in a backslash doesn't swallow the first vertex" {
   expect rewritten("v 1\nf 1 1 1\n# from C:\\\n") == "# from C:\\\n\nv 1\nf 1 1 1\n"
 }
 
-test "a viewer draws the same from what's written" (stretches: List<plain_obj.Stretch>) {
-  file = file_of(stretches)
+test "a viewer draws the same from what's written" (passages: List<plain_obj.Passage>) {
+  file = file_of(passages)
   written = rewritten(file)
   expect view(written) == view(file)
   for keyword in ["v", "vt", "vn", "#", "mtllib"] {

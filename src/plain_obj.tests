@@ -53,20 +53,21 @@ fn look_up(corner: Str, tables: [List<Text>]) -> Text {
   text
 }
 
-pub table Setting | line: Str {
-  object_a        | "o a"
-  object_b        | "o b"
-  group_x         | "g x"
-  group_y         | "g y"
-  group_x_y       | "g x y"
-  group_a         | "g a"
-  no_group        | "g"
-  red             | "usemtl red"
-  blue            | "usemtl blue"
-  smooth          | "s 1"
-  flat            | "s off"
-  comment         | "# a note"
-  folder          | "# from C:\\\n"
+// A line that may come before some faces.
+pub table Preamble | line: Str {
+  object_a         | "o a"
+  object_b         | "o b"
+  group_x          | "g x"
+  group_y          | "g y"
+  group_x_y        | "g x y"
+  group_a          | "g a"
+  no_group         | "g"
+  red              | "usemtl red"
+  blue             | "usemtl blue"
+  smooth           | "s 1"
+  flat             | "s off"
+  comment          | "# a note"
+  folder           | "# from C:\\\n"
 }
 
 pub table Form | suffix: Str {
@@ -78,17 +79,19 @@ pub table Form | suffix: Str {
 
 pub type Index = Int where 1 <= it <= 7
 pub type Face = (Index, Index, Index)
-pub data Stretch { setting: Setting?, adds_vertex: Bool, form: Form, faces: List<Face> }
+
+// Some lines of a generated file.
+pub data Passage { preamble: Preamble?, adds_vertex: Bool, form: Form, faces: List<Face> }
 
 // Every vertex has its own text. A corner of 7 stands for the latest position.
-pub fn file_of(stretches: [Stretch]) -> Text {
+pub fn file_of(passages: [Passage]) -> Text {
   var file = "mtllib body.mtl\nvt 0 1\nvt 0 2\nvn 0 0 1\nvn 0 0 2\nvn 0 0 3\n"
   for n in 1..=6 { file += "v {n} 0 0\n" }
-  for at, stretch in stretches {
-    if stretch.setting is some(setting) { file += "{setting.line}\n" }
-    if stretch.adds_vertex { file += "v 0 {at} 1\n" }
-    for (a, b, c) in stretch.faces {
-      corners = [a, b, c].map(n => "{if n == 7 { -1 } else { n }}{stretch.form.suffix}")
+  for at, passage in passages {
+    if passage.preamble is some(preamble) { file += "{preamble.line}\n" }
+    if passage.adds_vertex { file += "v 0 {at} 1\n" }
+    for (a, b, c) in passage.faces {
+      corners = [a, b, c].map(n => "{if n == 7 { -1 } else { n }}{passage.form.suffix}")
       file += "f {corners.join(" ")}\n"
     }
   }

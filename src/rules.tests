@@ -4,7 +4,7 @@ import ./marks
 import ./obj_reader
 import ./piece { Unreadable }
 import ./plain { SmallCache }
-import ./plain_obj { Drawn, Spelling, Stretch, file_of, lines_of, view }
+import ./plain_obj { Drawn, Passage, Spelling, file_of, lines_of, view }
 import ./reorder { reorder }
 import ./reorder_rules { Outcome }
 
@@ -20,19 +20,19 @@ fn misses(drawn: [Drawn], size: Int) -> Int {
 }
 
 test "every triangle keeps its corners, facing, part and look" (
-  stretches: List<Stretch>,
+  passages: List<Passage>,
   size: SmallCache,
 ) {
-  file = file_of(stretches)
+  file = file_of(passages)
   (written, _) = reordered(file, size)
   expect view(written).map(one => one.key()).sorted() == view(file).map(one => one.key()).sorted()
 }
 
 test "a part changes only for fewer misses, as reported" (
-  stretches: List<Stretch>,
+  passages: List<Passage>,
   size: SmallCache,
 ) {
-  file = file_of(stretches)
+  file = file_of(passages)
   (written, outcomes) = reordered(file, size)
   old_parts = view(file).group_by(one => one.part())
   new_parts = view(written).group_by(one => one.part())
@@ -46,13 +46,13 @@ test "a part changes only for fewer misses, as reported" (
 }
 
 test "a part first uses its materials in the same order as in the model" (
-  stretches: List<Stretch>,
+  passages: List<Passage>,
   size: SmallCache,
 ) {
   // The file first names them in either order, and a second smoothing group means the plain walk.
   start = each("", "usemtl red\nusemtl blue\n", "usemtl blue\nusemtl red\n")
   end = each("", "s 2\nf 1 2 3\n") + "usemtl blue\nf 1 2 3\nusemtl red\nf 1 2 3\n"
-  file = start + file_of(stretches + stretches) + end
+  file = start + file_of(passages + passages) + end
   (written, _) = reordered(file, size)
   new_parts = view(written).group_by(one => one.part())
   for name, given in view(file).group_by(one => one.part()) {
@@ -65,19 +65,19 @@ test "a part first uses its materials in the same order as in the model" (
   }
 }
 
-test "order-sensitive triangles keep their sequence" (stretches: List<Stretch>, size: SmallCache) {
+test "order-sensitive triangles keep their sequence" (passages: List<Passage>, size: SmallCache) {
   // This name can cover several parts, whose triangles may alternate.
-  file = file_of(stretches) + "g x\nf 1 2 3\n# order-sensitive: x\n"
+  file = file_of(passages) + "g x\nf 1 2 3\n# order-sensitive: x\n"
   (written, _) = reordered(file, size)
   expect view(written).filter(one => one.group.has('x'))
     == view(file).filter(one => one.group.has('x'))
 }
 
 test "the triangles of parts that are called kept never change places with one another" (
-  stretches: List<Stretch>,
+  passages: List<Passage>,
   size: SmallCache,
 ) {
-  file = file_of(stretches + stretches)  // Twice, so that parts come back.
+  file = file_of(passages + passages)  // Twice, so that parts come back.
   (written, outcomes) = reordered(file, size)
   var kept = Set<Text>()
   for at, name in Set.of(view(file).map(one => one.part())).keys() {
@@ -89,9 +89,9 @@ test "the triangles of parts that are called kept never change places with one a
 }
 
 // Adds a mark for x after one of the model's lines, or at the end of that line.
-fn expect_respected_or_refused(mark: Str, stretches: [Stretch], place: u16) {
+fn expect_respected_or_refused(mark: Str, passages: [Passage], place: u16) {
   gap = each("\n", " ", "")
-  text = file_of(stretches) + "g x\nf 1 2 3\nf 4 5 6\nf 3 2 1\n"
+  text = file_of(passages) + "g x\nf 1 2 3\nf 4 5 6\nf 3 2 1\n"
   var lines = text.lines().map(line => "{line}")
   at = Int(place) % lines.size
   lines[at] += "{gap}{mark}"
@@ -106,15 +106,19 @@ fn expect_respected_or_refused(mark: Str, stretches: [Stretch], place: u16) {
 }
 
 test "wherever a mark is written, it's respected or its line is refused" (
-  stretches: List<Stretch>,
+  passages: List<Passage>,
   place: u16,
 ) {
   mark = each("# order-sensitive: x", "##Order-Sensitive x", "#\torder-sensitive:x")
-  expect_respected_or_refused(mark, stretches, place)
+  expect_respected_or_refused(mark, passages, place)
 }
 
-test "so it is however it's spelled" (spelling: Spelling, stretches: List<Stretch>, place: u16) {
-  expect_respected_or_refused("{spelling.before_colon()}: x", stretches, place)
+test "however a mark is spelled, it's respected or its line is refused" (
+  spelling: Spelling,
+  passages: List<Passage>,
+  place: u16,
+) {
+  expect_respected_or_refused("{spelling.before_colon()}: x", passages, place)
 }
 
 const seven_vertices = "v 1\nv 2\nv 3\nv 4\nv 5\nv 6\nv 7\n"
@@ -142,16 +146,16 @@ test "a sculpt's paint stays on its vertices" (face: plain_obj.Face) {
   expect paint.join("") == lines_of(written, "v").join("").replace("v ", "")
 }
 
-test "so does paint that follows a tab" {
+test "paint that follows a tab stays on its vertices" {
   (written, _) = reordered("v 1\nv 2\n#MRGB\tff000001ff000002\nf 2 1 1\n", 14)
   expect written == "v 2\nv 1\n#MRGB ff000002ff000001\nf 1 2 2\n"
 }
 
 test "vertices are in first-use order, and none is lost" (
-  stretches: List<Stretch>,
+  passages: List<Passage>,
   size: SmallCache,
 ) {
-  file = file_of(stretches)
+  file = file_of(passages)
   (written, _) = reordered(file, size)
   used = view(written).flat_map(one => one.corners).join("").replace(";", "\n")
   for keyword in ["v", "vt", "vn"] {

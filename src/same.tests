@@ -6,7 +6,7 @@ import ./marks
 import ./obj_reader
 import ./piece { Unreadable }
 import ./plain { SmallCache }
-import ./plain_obj { Setting, Stretch, file_of }
+import ./plain_obj { Passage, Preamble, file_of }
 import ./plain_run { CantMove, Counts, Tally }
 import ./reorder { reorder }
 
@@ -94,7 +94,10 @@ fn any_sculpt(seed: u64) -> Text {
 
   for face in plain.shuffled_grid(side, seed) {
     if rng.below(40) < oddness { form = pick(edit rng, forms) }
-    if rng.below(20) < oddness { file += Setting.all[rng.below(Setting.all.size)].line + end }
+    if rng.below(20) < oddness {
+      file += Preamble.all[rng.below(Preamble.all.size)].line + end
+    }
+
     file += "f"
     for corner in face.corners {
       seam = if rng.below(10) == 0 { 2 } else { 1 }
@@ -111,11 +114,11 @@ fn any_sculpt(seed: u64) -> Text {
 }
 
 test "any sketch gets the plain version's answer" (
-  stretches: List<Stretch>,
+  passages: List<Passage>,
   size: SmallCache,
   cut: Cut,
 ) {
-  file = file_of(stretches) + mark
+  file = file_of(passages) + mark
   expect answer(file, size, cut) == plain_answer(file, size)
 }
 
@@ -157,7 +160,7 @@ fn any_polygons(seed: u64) -> Text {
       count += 1
       file += "v {rng.below(5)} {rng.between(-2, 2)} {rng.below(2)} # {count}\n"
     } else if rng.chance(0.2) {
-      file += Setting.all[rng.below(Setting.all.size)].line + "\n"
+      file += Preamble.all[rng.below(Preamble.all.size)].line + "\n"
     } else {
       sign = if rng.chance(0.05) { "-" } else { "" }
       corners = List.filled_by(if rng.chance(0.5) { 4 } else { rng.between(3, 7) }, _ => {
@@ -177,7 +180,11 @@ test "faces to be split get the plain version's answer" (seed: u64, size: SmallC
   expect expected is :saved(_, _, _) and answer(file, size, cut, triangulate: true) == expected
 }
 
-test "so do damaged ones, with the option or without" (seed: u64, size: SmallCache, cut: Cut) {
+test "damaged polygons get the plain version's answer, with --triangulate or without" (
+  seed: u64,
+  size: SmallCache,
+  cut: Cut,
+) {
   file = damaged(any_polygons(seed), seed)
   triangulate = each(false, true)
   expect answer(file, size, cut, triangulate) == plain_answer(file, size, triangulate)
@@ -195,13 +202,13 @@ fn any_names(seed: u64) -> List<Text> {
 }
 
 test "parts that are named last get the plain version's answer" (
-  stretches: List<Stretch>,
+  passages: List<Passage>,
   seed: u64,
   size: SmallCache,
   cut: Cut,
 ) {
   start = each("", "usemtl red\n") + "v 0 0 0\nf 1 1 1\n"
-  file = start + each(file_of(stretches + stretches) + mark, any_polygons(seed))
+  file = start + each(file_of(passages + passages) + mark, any_polygons(seed))
   names = any_names(seed)
   expect answer(file, size, cut, triangulate: true, names: names)
     == plain_answer(file, size, triangulate: true, names: names)

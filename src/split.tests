@@ -78,7 +78,7 @@ test "an outline that neither crosses nor touches itself is never doubtful" (see
   expect_by_the_rules(floats(points), points)
 }
 
-test "nor is it when it's tilted, so that corners in a line are rounded off it" (seed: u64) {
+test "a tilted outline isn't doubtful, though corners in a line are rounded off it" (seed: u64) {
   var rng = random.new(seed)
   points = any_simple_face(edit rng, 1)
   for distance in [0.0, 1.0, 1e3, 1e6, 1e9, 1e11] {
@@ -90,7 +90,7 @@ test "nor is it when it's tilted, so that corners in a line are rounded off it" 
   }
 }
 
-test "a cap with a repeated corner, or with a hole that's joined to its rim, is split too" {
+test "a cap with a repeated corner, or with a hole that's joined to its rim, is split" {
   outline = each(
     [(0, 0), (6, 0), (6, 5), (6, 5), (3, 1), (3, 1), (0, 5), (0, 0)].list(),
     [(0, 0), (6, 0), (6, 6), (0, 6), (0, 0), (2, 2), (2, 4), (4, 4), (4, 2), (2, 2)].list(),

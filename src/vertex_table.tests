@@ -24,13 +24,13 @@ test "every line comes back as it was written" (drafts: List<List<Token>>) {
   expect table_of(lines).lines() == lines
 }
 
-test "so does a line of any length, among shorter ones" {
+test "a line of any length comes back as it was written, among shorter ones" {
   line = concat(["vt ", "-0.123456789e+ 1".repeat(5).first_bytes(each(1..80)).trim()])
   lines = [copy "vt 1".bytes, line, copy "vt 0.5 0.25 0.125".bytes, copy "vt".bytes, line]
   expect table_of(lines).lines() == lines
 }
 
-test "so does any byte" (byte: u8) {
+test "any byte in a line comes back as it was written" (byte: u8) {
   if byte == '\n' or byte == '\r' { return }
   lines = [concat(["vt 1", [byte], "2"])]
   expect table_of(lines).lines() == lines
