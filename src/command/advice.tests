@@ -1,8 +1,9 @@
 // The report's advice on exporting, when few corners are shared.
-import server/scenarios { CommandResult, run_command }
+import server/scenarios { CommandResult, read_file, run_command }
 import ./helpers { heading, vertices, with_model }
 
 const merging = "Try merging equal vertices, and any texture coordinates, before exporting."
+const smoothing = "Try exporting with smooth shading, or without normals."
 
 test "she's told when flat shading leaves nothing to share" with scenarios {
   is_flat = each(false, true)
@@ -16,6 +17,27 @@ test "she's told when flat shading leaves nothing to share" with scenarios {
     stdout = run_command("in.obj out.obj").stdout
     expect stdout.contains("in all\nFew corners are shared, so no order can go below 3.000.")
       == is_flat
+  })
+}
+
+test "a flat-shaded model keeps its order, and she's told to export it smooth" with scenarios {
+  var model = "v 0 0 0\nv 1 0 0\nv 0 1 0\ng jaw\n", normals = "", faces = ""
+  for n in 1..=100 {
+    (normal, face) = ("vn 0 0 {n}\n", "f 1//{n} 2//{n} 3//{n}\n")
+    model += normal + face
+    normals += normal
+    faces += face
+  }
+
+  with_model(model, () => {
+    stdout = heading(cache: 1) + """
+              100   3.000   3.000  kept, no gain          jaw
+              100   3.000   3.000  in all
+      Few corners are shared, so no order can go below 3.000. {smoothing}
+
+      """
+    expect run_command("in.obj out.obj --cache 1") == CommandResult { stdout }
+    expect read_file("out.obj") == "v 0 0 0\nv 1 0 0\nv 0 1 0\n{normals}g jaw\n{faces}"
   })
 }
 
@@ -51,11 +73,7 @@ test "whatever keeps corners apart, the advice speaks of normals just if there's
   var model: Text = vertices
   for n in 0..100 { model += face.replace("N", "{n}") }
   model += each("", "vn 0 0 1\n", "# vn 0 0 1\n")
-  advice = if model.contains("\nvn ") {
-    "Try exporting with smooth shading, or without normals."
-  } else {
-    merging
-  }
+  advice = if model.contains("\nvn ") { smoothing } else { merging }
 
   with_model(model, () => {
     expect run_command("in.obj out.obj").stdout.ends_with("can go below 3.000. {advice}\n")

@@ -11,7 +11,7 @@ pub const skin_first = "{vertices}g skin\n{scattered}g jaw\nf 7 6 5\n"
 // The report's first two lines.
 pub fn heading(cache: Int) -> Text {
   """
-    Cache misses per triangle, with a cache of {cache} corners:
+    Cache misses per triangle, with a cache of {cache} {if cache == 1 { "corner" } else { "corners" }}:
       triangles  before   after  order                  part
 
     """

@@ -78,3 +78,15 @@ test "a pasted mark needs a line of its own" with scenarios {
   message = "line 9: an order-sensitive mark needs a line of its own"
   expect_refusal(model, "in.obj out.obj --cache 3", 1, message)
 }
+
+test "uneven paint is reported ahead of a mark that matches no part" with scenarios {
+  model = "{vertices}#MRGB ff000001ff000002\ng jaw\n{scattered}"
+  message = "line 12: the #MRGB comments don't have exactly one color for each vertex"
+  expect_refusal(model, "in.obj out.obj -s jwa", 1, message)
+}
+
+test "a full-width colon after order-sensitive is taken for part of the name" with scenarios {
+  model = "# order-sensitive\u{FF1A}jaw\n{vertices}g jaw\n{scattered}"
+  message = "no part has the order-sensitive name \"\u{FF1A}jaw\""
+  expect_refusal(model, "in.obj out.obj --cache 3", 1, message)
+}

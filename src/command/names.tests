@@ -130,3 +130,16 @@ test "--last and -s know a part by the exact bytes of any name, though another p
     expect rows_of("out.obj again.obj") == rows
   })
 }
+
+test "a printed name that spells a mark stops a second run, unlike its exact bytes" with scenarios {
+  (exact, printed) = ("a#order\u{1}sensitive:b", "a#order\u{FFFD}sensitive:b")
+  with_model("{vertices}g {exact}\n{scattered}", () => {
+    rows = [Row { is_marked: true, name: printed }]
+    expect rows_of("in.obj out.obj -s '{printed}'") == rows
+    stderr = "triorder: line 1: an order-sensitive mark needs a line of its own\n"
+    expect run_command("out.obj again.obj") == CommandResult { exit_code: 1, stderr }
+
+    expect rows_of("in.obj out.obj -s '{exact}'") == rows
+    expect rows_of("out.obj again.obj") == rows
+  })
+}

@@ -108,3 +108,52 @@ test "every kind of line is carried into the output" with scenarios {
       """
   })
 }
+
+test "a painted export from Windows is saved with LFs and positive numbers" with scenarios {
+  model = "\u{FEFF}mtllib body.mtl\r\nv 1 0 0\r\nv 2 0 0\r\nv 3 0 0\r\nv 4 0 0\r\n"
+    + "v 5 0 0\r\nv 6 0 0\r\nv 7 0 0\r\n"
+    + "#MRGB ff000001ff000002ff000003ff000004ff000005ff000006ff000007\r\nvt 0 0\r\n"
+    + "vt 1 1\r\nf 1 2 3\r\nf -5 -6 -4\r\no arm\r\ng seam\r\nf 1/1 2/1 3/1\r\n"
+    + "f 3/2 2/1 4/1\r\ng nail\r\nusemtl skin\r\nf 5 6 7\r\nusemtl horn\r\n"
+    + "f 5 6 7 # again\r\n"
+  saved = "mtllib body.mtl\nv 1 0 0\nv 2 0 0\nv 3 0 0\nv 4 0 0\nv 5 0 0\nv 6 0 0\nv 7 0 0\n"
+    + "#MRGB ff000001ff000002ff000003ff000004ff000005ff000006ff000007\nvt 0 0\nvt 1 1\n"
+    + "f 1 2 3\nf 3 2 4\no arm\ng seam\nf 1/1 2/1 3/1\nf 3/2 2/1 4/1\ng nail\n"
+    + "usemtl skin\nf 5 6 7\nusemtl horn\nf 5 6 7\n"
+  with_model(model, () => {
+    stdout = heading(cache: 16) + """
+                2   2.000   2.000  kept, no gain          default
+                2   2.500   2.500  kept, no gain          arm/seam
+                2   3.000   3.000  kept, no gain          arm/nail
+                6   2.500   2.500  in all
+
+      """
+    expect run_command("in.obj out.obj") == CommandResult { stdout }
+    expect read_file("out.obj") == saved
+  })
+}
+
+test "a material with two smoothing groups is reordered, and then has no gain" with scenarios {
+  model = "{vertices}g eye\nusemtl iris\ns 1\nf 1 2 3\nusemtl glass\nf 4 5 7\nusemtl iris\n"
+    + "s 2\nf 5 6 4\nf 3 2 7\nusemtl glass\nf 7 5 1\n"
+  saved = "v 1 0 0\nv 2 0 0\nv 3 0 0\nv 7 0 0\nv 5 0 0\nv 6 0 0\nv 4 0 0\ng eye\n"
+    + "usemtl iris\ns 1\nf 1 2 3\ns 2\nf 3 2 4\nf 5 6 7\nusemtl glass\ns 1\nf 7 5 4\n"
+    + "s 2\nf 4 5 1\n"
+  with_model(model, () => {
+    stdout = heading(cache: 3) + """
+                5   3.000   2.200  reordered              eye
+                5   3.000   2.200  in all
+
+      """
+    expect run_command("in.obj out.obj --cache 3") == CommandResult { stdout }
+    expect read_file("out.obj") == saved
+
+    again = heading(cache: 3) + """
+                5   2.200   2.200  kept, no gain          eye
+                5   2.200   2.200  in all
+
+      """
+    expect run_command("out.obj again.obj --cache 3") == CommandResult { stdout: again }
+    expect read_file("again.obj") == saved
+  })
+}
