@@ -150,8 +150,6 @@ inline fn Numbers.number_group(edit self, edit group: Group, count: Size) {
 
   for home in group.homes[..bucket_lookahead] { @buckets.prefetch(home) }
   for at in 0..count {
-    invariant @is_sound() and @has_numbered(group, at)
-
     if group.homes.get(at + bucket_lookahead) is some(later) { @buckets.prefetch(later) }
     group.numbers[at] = @of(group.corner(at), group.materials[at], group.homes[at])
   }

@@ -74,7 +74,6 @@ inline fn read_run(
 
   var at = start, highest = VertexCounts {}, words = SetAside {}
   loop {
-    invariant adds_within(faces, old faces, highest)
     invariant start <= at <= text.size and adds_written(faces, old faces, text[start..at])
 
     // With a constant limit, the compiler would unroll this loop beyond what the processor caches.

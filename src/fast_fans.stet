@@ -6,7 +6,7 @@
 part proofs/fast_fans
 
 import parallel
-import ./cache { CacheSize, after_corners, is_cached, missed_corners, misses_in, stands_for }
+import ./cache { CacheSize, after_corners, missed_corners, misses_in, stands_for }
 import ./mesh { Triangle, keeps_apart, lookahead, prefetch_ahead }
 import ./orders
 import ./stars {
@@ -270,7 +270,6 @@ inline fn draw_spoke(spoke: Spoke, center: u32, edit stars: [Star], edit misses:
     prove moments(stars) == moments(old stars)
     others = others_of(spoke)
     for corner in others { draw(corner, edit stars, edit misses, size) }
-    prove has_cached(stars, misses, old stars, old misses, others, size)
 
     // This is why the center can skip the cache.
     proof center_hits(

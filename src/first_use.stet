@@ -1,7 +1,7 @@
 // Moves a model's vertices into the order in which its triangles first use them.
 part proofs/first_use
 
-import ./drawing { Batch, Drawing, Table, is_used_before, uses_in_order }
+import ./drawing { Batch, Drawing, Table, uses_in_order }
 import ./moving { move_in_place }
 import ./orders { are_places }
 import ./paint
@@ -103,9 +103,7 @@ fn renumber(edit batches: [List<u32>], vertex_count: Size) -> List<u32> {
     spec earlier = batches[..batch]
     edit numbers = batches[batch]
     spec given = numbers
-    spec numbers_before = new_numbers
     for at in 0..numbers.size {
-      invariant keeps_given(new_numbers, numbers_before)
       invariant numbers.size == given.size and numbers[at..] == given[at..]
       invariant is_renumbered(numbers[..at], given[..at], new_numbers)
       invariant follows_in_order(earlier, numbers[..at])
@@ -127,7 +125,6 @@ fn renumber(edit batches: [List<u32>], vertex_count: Size) -> List<u32> {
   spec of_used = new_numbers
   for vertex in 1..new_numbers.size {
     invariant has_given(new_numbers, count) and keeps_given(new_numbers, of_used)
-    invariant every other in 1..vertex { new_numbers[other] != 0 }
 
     if new_numbers[vertex] != 0 { continue }
     count += 1

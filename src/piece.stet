@@ -104,8 +104,6 @@ pub fn read_after(before: Counts, text: [u8], triangulate: Bool = false) -> Piec
 
   var piece = Piece { triangulate }, at = 0
   while at < text.size - margin {
-    invariant piece.has_vertices_after(before)
-
     {
       piece.read_line(next_line(text, edit at), before.vertices.plus(piece.vertex_counts()))
       if not before.plus(piece.counts()).can_be_numbered() { fail Problem.too_large }

@@ -164,16 +164,6 @@ proof fn word_has_number(line: [u8], start: Int, end: Int) {
 
   word = line.load_le64(end - 8)
   converts_exactly(word, end - start)
-  digits_have_value(line[start..end], word)
-}
-
-proof fn digits_have_value(digits: [u8], word: u64) {
-  require 1 <= digits.size <= 8
-  require every at, digit in digits {
-    digit_of(digit) == digit_in(word, 8 - digits.size + at, digits.size)
-  }
-
-  claim value_of_digits(digits, 10) == value_in(word, digits.size)
 }
 
 proof fn corner_is_spelled(line: [u8], at: Int, ends: [Int; 3], has_normals: Bool, corner: Corner) {

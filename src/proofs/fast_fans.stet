@@ -249,17 +249,6 @@ proof fn center_hits(
     if is_cache(leaves_at, misses, missed, size) {
       after_corners(missed, corners, size) == after_corners(missed, [a, b], size)
     }
-  } by {
-    entered = Int(leaves_at[center]) - size - 1
-    one = after_corners(missed, [a], size)
-    two = after_corners(missed, [a, b], size)
-    prove missed[entered] == center and one[entered] == center and two[entered] == center
-    prove is_cached(center, missed, size)
-      and is_cached(center, one, size)
-      and is_cached(center, two, size)
-    prove after_corners(missed, [center], size) == missed
-    prove after_corners(missed, [center, a], size) == one
-      and after_corners(missed, [a, center], size) == one
   }
 }
 

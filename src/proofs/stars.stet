@@ -195,10 +195,6 @@ proof fn two_shares_join(
   require is_filled(stars[..bound], 0, extras, triangles),
     is_filled(stars[bound..], bound, more, triangles)
   claim is_filled(stars, 0, extras + more, triangles)
-
-  prove every use: Use {
-    times_listed(stars, 0, extras + more, use) <= triangles.count_of(use.triangle)
-  }
 }
 
 pub proof fn xor_cancels(a: u32, b: u32, c: u32) {

@@ -164,7 +164,6 @@ proof fn joined_rows(
 
   claim holds_lines(both, width, prefix, others, lines + more)
 
-  earlier_rows_stay(first, both, lines.size, width)
   prove every i in lines.size..lines.size + more.size {
     padded(both, i, width) == padded(second, i - lines.size, width)
   }
