@@ -131,8 +131,7 @@ inline fn Group.corner(self, at: Int) -> Corner {
   Corner { position: @positions[at], texture: @textures[at], normal: @normals[at] }
 }
 
-// How many corners ahead their buckets are asked for, so that each has come from memory by its
-// turn.
+// A bucket is asked for this many corners ahead, so that it has come from memory when it's needed.
 const bucket_lookahead = 24
 
 // Fills in the numbers of the group's first `count` corners.

@@ -176,6 +176,10 @@ simd fn read_vertices(text: [u8], start: Size, end: Size, edit vertices: Vertice
 
 // A piece needs the vertices that it has used and doesn't have.
 inline fn note_use(edit needs: VertexCounts, own: VertexCounts, used: VertexCounts) {
+  claim needs.positions == max(old needs.positions, used.positions - own.positions)
+  claim needs.textures == max(old needs.textures, used.textures - own.textures)
+  claim needs.normals == max(old needs.normals, used.normals - own.normals)
+
   needs.positions = max(needs.positions, used.positions - own.positions)
   needs.textures = max(needs.textures, used.textures - own.textures)
   needs.normals = max(needs.normals, used.normals - own.normals)
