@@ -10,22 +10,19 @@
 7. Vertices come out in the order that they're first used, and none is lost or altered.
 8. A split face of n corners counts as its n − 2 triangles, written where it stood. `--triangulate` does nothing else, so for a model that's all triangles it changes neither OUT nor the report.
 9. A split face leaves no gap: each edge of its outline is in just one of its triangles, running the same way, and each other edge is in two, once each way. None of them is backward, unless the report counts the face as doubtful.
-10. Every part's name that the report prints is known to both options, and for `--last` chooses just the rows that show it.
+10. Every part's name that the report prints is known to `--order-sensitive` and `--last`, and for `--last` it chooses just the rows that show it.
 11. A run that fails never touches the model, and leaves any earlier output as it was, unless the whole new one was already saved. A model with no triangles always fails.
 
 ## Other rules
 
 ### Counting misses
-- Each part is counted from an empty cache, as when a viewer draws one part at a time.
 - Two corners are the same to the cache if they have the same position, texture and normal numbers, and the same material. Vertices with equal coordinates aren't merged.
 - If 100 or more triangles average 1.5 distinct corners each or more, the report ends with advice on exporting. That's to merge equal vertices if the model has no `vn` line, and otherwise to use smooth shading or no normals.
 
 ### Names and marks
-- A part is an object and a group together, shown as `object/group`, or `default` with neither.
 - A mark covers every part with that object or group, including each name in `g skin arm`, but `leg/skin` doesn't cover `leg/skin left`. Case matters in the name. A `#` may be part of a name, as in `o Sphere #2`, so `skin` doesn't mark `o skin # outer`.
 - A form feed may come before the colon of `order-sensitive`, but makes any other spelling a plain comment.
 - Only a part's whole name has a printed form. So `skin�arm` doesn't name `body/skin�arm`, though the group's exact bytes do.
-- A mark from the command line is saved in the output as a comment, in the bytes that were given, so later runs respect it.
 
 ### Reading the model
 - If the model's size or time changes while it's being read, it's read again, and has to have stayed the same for a second. After three tries it's refused.
